@@ -1,0 +1,90 @@
+// These tests run the real main on a simulated network, disk and clock.
+import server/scenarios { checkpoint, power_loss, send_sigterm, start, wait, write_bytes }
+
+with scenarios
+
+const keeper_token = "a-token-only-for-these-tests"
+
+fn with_server(scenario: fn()) {
+  scenarios.run(
+    main,
+    settings: ["--listen", "127.0.0.1:8090", "KEEPER_TOKEN={keeper_token}"],
+    scenario,
+  )
+}
+
+// Sends a line on the named connection, which stays open. Returns what comes back, with plain line
+// ends, which is empty if nothing does.
+fn send(connection: Str, line: Str) -> Text {
+  write_bytes(connection, "{line}\r\n", 10s).bytes().utf8_lossy().replace("\r\n", "\n").trim_end()
+}
+
+fn dial(connection: Str) {
+  expect send(connection, "").starts_with("OK Outback order line")
+}
+
+fn sign_in_keeper(connection: Str) {
+  dial(connection)
+  expect send(connection, "KEEPER {keeper_token}").starts_with("OK hello, shopkeeper")
+}
+
+test "the shopkeeper's catalog survives a power failure" {
+  with_server(() => {
+    sign_in_keeper("before")
+    expect send("before", "item Milk  2 L Full Cream") == "OK milk: 2 L Full Cream"
+    expect send("before", "ITEM bread white loaf") == "OK bread: white loaf"
+
+    power_loss()
+    start([])
+    sign_in_keeper("after")
+    expect send("after", "ITEMS") == "  bread: white loaf\n  milk: 2 L Full Cream\nOK 2 items"
+    expect send("after", "ITEMS M") == "  milk: 2 L Full Cream\nOK 1 item"
+  })
+}
+
+test "a stranger's first mistake ends the call, and the lines after it aren't run" {
+  with_server(() => {
+    dial("stranger")
+    (line, refusal) = each(
+      ("HELLO", "ERR unknown: no such command, try HELP"),
+      ("KEEPER guess", "ERR denied: that sign-in is wrong"),
+      ("ITEMS", "ERR denied: sign in first"),
+      ("ITEM tea bags", "ERR denied: that's for the shopkeeper"),
+      ("x".repeat(600)[..], "ERR closing: a line is up to 512 bytes"),
+    )
+    reply = write_bytes("stranger", "{line}\nHELP\n", 5s)
+    expect reply.bytes() == "{refusal}\r\n" and reply.is_closed()
+  })
+}
+
+test "a typing mistake doesn't end the call of someone who has signed in" {
+  with_server(() => {
+    sign_in_keeper("keeper")
+    expect send("keeper", "ITME tea bags") == "ERR unknown: no such command, try HELP"
+    expect send("keeper", "ITEM tea") == "ERR usage: ITEM item description"
+    expect send("keeper", "ITEM tea \u{1b}[2J").starts_with("ERR usage: a description")
+    expect send("keeper", "HELP").contains("  ITEMS [prefix]: list what can be ordered\n")
+
+    reply = write_bytes("keeper", "QUIT\n", 5s)
+    expect reply.bytes() == "OK goodbye\r\n" and reply.is_closed()
+  })
+}
+
+test "a line may take minutes to arrive" {
+  with_server(() => {
+    sign_in_keeper("keeper")
+    _ = write_bytes("keeper", "ITEM tea 100", 1s)
+    wait(3m)
+    expect send("keeper", " bags") == "OK tea: 100 bags"
+  })
+}
+
+test "a shutdown doesn't wait for an idle caller" {
+  with_server(() => {
+    sign_in_keeper("keeper")
+    since = checkpoint()
+    send_sigterm()
+    expect since.exit_codes() == [0]
+    expect checkpoint().at - since.at < 1000
+  })
+}

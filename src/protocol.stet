@@ -1,0 +1,59 @@
+// Parses a line into a request. Commands and names may be typed in either case.
+import ./reply { rejection }
+import ./words { Description, Item }
+
+pub type Request =
+  | help
+  | quit
+  | keeper_sign_in(token: Text)
+  | items(prefix: Text)
+  | keeper_change(KeeperChange)
+
+pub type KeeperChange = list_item(item: Item, description: Description)
+
+// Who a command is offered to by HELP.
+pub type Audience = anyone | stranger | signed_in | keeper
+
+table Verb | audience: Audience | arguments: Str      | purpose: Str {
+  keeper   | :stranger          | " token"            | "sign in as the shopkeeper"
+  items    | :signed_in         | " [prefix]"         | "list what can be ordered"
+  item     | :keeper            | " item description" | "add an item, or describe it again"
+  help     | :anyone            | ""                  | "list the commands"
+  quit     | :anyone            | ""                  | "hang up"
+}
+
+fn Verb.usage(self) -> Text { "{@name.upper_ascii()}{@arguments}" }
+
+pub fn help(audiences: [Audience]) -> List<Text> {
+  Verb.all
+    .filter(verb => audiences.has(verb.audience))
+    .map(verb => "{verb.usage()}: {verb.purpose}")
+}
+
+pub fn parse(line: [u8]) -> Request {
+  text = line.utf8() else fail rejection(:unknown, "that isn't text")
+  words = text.words().list()
+  verb = Verb.from_name((words.first() else "").lower_ascii())
+    else fail rejection(:unknown, "no such command, try HELP")
+
+  match (verb, words[1..]) {
+    (:help, []) => :help
+    (:quit, []) => :quit
+    (:keeper, [token]) => :keeper_sign_in(token)
+    (:items, []) => :items("")
+    (:items, [prefix]) => :items(prefix.lower_ascii())
+    (:item, [item, _, ..]) =>
+      :keeper_change(:list_item(parse_item(item), parse_description(words[2..])))
+    else => fail rejection(:usage, verb.usage())
+  }
+}
+
+fn parse_item(word: Str) -> Item {
+  Item.of(word.lower_ascii())
+    else fail rejection(:usage, "an item is up to 32 letters, digits and hyphens")
+}
+
+fn parse_description(words: [Str]) -> Description {
+  Description.of(words.join(" "))
+    else fail rejection(:usage, "a description is up to 120 bytes of printable text")
+}

@@ -1,0 +1,120 @@
+// Handles one connection: who the caller is, what they may do, and when their changes are saved.
+import error
+import net
+import tasks
+import server/auth_throttle
+import server/config
+import server/listener
+import server/rules
+import ./catalog
+import ./commands
+import ./protocol { Request }
+import ./reply { ok, rejection, Rejection, Reply }
+import ./state { database }
+
+const max_line_size = 512
+
+// The timeouts are long because the links are slow, and people type their lines by hand.
+pub const options: listener.Options = listener.Options {
+  idle_timeout: 15m,
+  request_read_timeout: 5m,
+  write_timeout: 5m,
+  shutdown_timeout: 10s,
+}
+
+pub data Shop { keeper_tokens: config.Tokens }
+
+type Caller = stranger | keeper
+
+pub fn handle_connection(edit connection: listener.Connection, shop: Shop) {
+  var caller = Caller.stranger
+  connection.send(ok("Outback order line. Sign in, or try HELP").wire())
+  loop {
+    connection.mark_idle()  // A shutdown doesn't wait for a connection that is between requests.
+    line = connection.read_line(max_line_size)
+    if line.trim().is_empty() { continue }
+
+    request = protocol.parse(line) catch refusal {
+      connection.send(refusal.wire())
+      if caller is :stranger { return }  // It may be speaking some other protocol.
+      continue
+    }
+
+    answer = respond(edit caller, request, connection.socket, shop) catch e {
+      match e {
+        Rejection(refusal) => connection.send(refusal.wire())
+        error.Error(failure) => connection.send(report_unsaved(failure).wire())
+      }
+
+      if caller is :stranger { return }
+      continue
+    }
+
+    connection.send(answer.wire())
+    if request is :quit { return }
+  }
+}
+
+fn respond(edit caller: Caller, request: Request, socket: net.Conn, shop: Shop) -> Reply {
+  match request {
+    :help => Reply { lines: protocol.help(caller.audiences()), summary: "one command to a line" }
+    :quit => ok("goodbye")
+    :keeper_sign_in(token) => {
+      caller = :stranger
+      _ = verified(auth_throttle.verify_token_text(socket, token, shop.keeper_tokens))
+      caller = :keeper
+      ok("hello, shopkeeper")
+    }
+    :items(prefix) => {
+      if caller is :stranger { fail rejection(:denied, "sign in first") }
+      catalog.show(database.state(), prefix)
+    }
+    :keeper_change(change) => {
+      caller.check_keeper()
+      database.change(rules.no_caller(), (state, _) => commands.keeper_change(edit state, change))
+    }
+  }
+}
+
+fn Caller.audiences(self) -> List<protocol.Audience> {
+  match self {
+    :stranger => [:anyone, :stranger]
+    :keeper => [:anyone, :signed_in, :keeper]
+  }
+}
+
+fn Caller.check_keeper(self) {
+  if self is not :keeper { fail rejection(:denied, "that's for the shopkeeper") }
+}
+
+fn verified<T: Owned>(take outcome: auth_throttle.Outcome<T>) -> T {
+  match take outcome {
+    :valid(value) => value
+    :invalid => fail rejection(:denied, "that sign-in is wrong")
+    :try_later => fail rejection(:denied, "too many wrong sign-ins, try later")
+  }
+}
+
+fn report_unsaved(failure: error.Error) -> Rejection {
+  Log.line("can't save a change: {failure}")
+  outcome = if failure.had_no_effect() {
+    "that wasn't saved"
+  } else {
+    "that may not have been saved"
+  }
+
+  rejection(:down, "{outcome}, send it again later")
+}
+
+// The listener calls this whenever a connection ends, unless handle_connection returned normally.
+pub fn send_goodbye(socket: net.Conn, reason: listener.EndReason) {
+  message = match reason {
+    :full => "the line is busy, call again later"
+    :draining => "the line is shutting down, call again later"
+    :idle => "nothing heard for too long"
+    :too_long => "a line is up to {max_line_size} bytes"
+    :stopped(_) | :closed | :aborted => return
+  }
+
+  _ = Net.write(socket, rejection(:closing, message).wire())
+}

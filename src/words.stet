@@ -1,0 +1,14 @@
+// The names and numbers that callers send. Each one's range is part of its type, so it's checked
+// once, where it's read from a line or from the disk.
+
+pub type Item = Text where is_name(it)
+pub type Description = Text where is_description(it)
+
+fn is_name(text: Str) -> Bool {
+  1 <= text.size <= 32 and text.bytes.all(c => c is 'a'..='z' | '0'..='9' | '-')
+}
+
+// A description is shown on other people's terminals, so it can't hold control characters.
+fn is_description(text: Str) -> Bool {
+  1 <= text.size <= 120 and text.chars.all(c => not c.is_unsafe_to_print())
+}
