@@ -28,6 +28,16 @@ fn sign_in_keeper(connection: Str) {
   expect send(connection, "KEEPER {keeper_token}").starts_with("OK hello, shopkeeper")
 }
 
+// Enrols a household from the connection called "keeper", and returns its LOGIN line.
+fn enrol(name: Str) -> Text { login_line(send("keeper", "ENROL {name}")) }
+
+fn login_line(reply: Str) -> Text { reply.cut_text(" signs in with ").1 else panic("no code") }
+
+fn sign_in(connection: Str, login: Str) {
+  dial(connection)
+  expect send(connection, login).starts_with("OK hello, ")
+}
+
 test "the shopkeeper's catalog survives a power failure" {
   with_server(() => {
     sign_in_keeper("before")
@@ -47,6 +57,7 @@ test "a stranger's first mistake ends the call, and the lines after it aren't ru
     dial("stranger")
     (line, refusal) = each(
       ("HELLO", "ERR unknown: no such command, try HELP"),
+      ("LOGIN ann guess", "ERR denied: that sign-in is wrong"),
       ("KEEPER guess", "ERR denied: that sign-in is wrong"),
       ("ITEMS", "ERR denied: sign in first"),
       ("ITEM tea bags", "ERR denied: that's for the shopkeeper"),
@@ -86,5 +97,49 @@ test "a shutdown doesn't wait for an idle caller" {
     send_sigterm()
     expect since.exit_codes() == [0]
     expect checkpoint().at - since.at < 1000
+  })
+}
+
+test "a code signs in its own household alone, and isn't stored" {
+  with_server(() => {
+    sign_in_keeper("keeper")
+    login = enrol("ann")
+    _ = enrol("bob")
+    expect send("keeper", "ENROL Ann").starts_with("ERR exists")
+    expect send("keeper", "HOUSEHOLDS") == "  ann\n  bob\nOK 2 households"
+
+    sign_in("ann", login.upper_ascii())
+    code = login.trim_prefix("LOGIN ann ")
+    expect send("ann", "LOGIN bob {code}") == "ERR denied: that sign-in is wrong"
+    expect scenarios.count_files_containing(code) == 0
+  })
+}
+
+test "a household can't use the shopkeeper's commands" {
+  with_server(() => {
+    sign_in_keeper("keeper")
+    sign_in("ann", enrol("ann"))
+    for line in ["ITEM tea bags", "ENROL bob", "NEWCODE ann", "REMOVE ann", "HOUSEHOLDS"] {
+      expect send("ann", line) == "ERR denied: that's for the shopkeeper"
+    }
+  })
+}
+
+test "a new code or a removal shuts out a call that's already open" {
+  with_server(() => {
+    sign_in_keeper("keeper")
+    sign_in("old", enrol("ann"))
+    expect send("old", "ITEMS") == "OK 0 items"
+
+    if each(true, false) {
+      sign_in("new", login_line(send("keeper", "NEWCODE ann")))
+    } else {
+      expect send("keeper", "REMOVE ann") == "OK ann is removed"
+      expect send("keeper", "REMOVE ann") == "ERR missing: no household is called ann"
+      sign_in("new", enrol("ann"))
+    }
+
+    expect send("old", "ITEMS") == "ERR denied: your code no longer works, ask the shopkeeper"
+    expect send("new", "ITEMS") == "OK 0 items"
   })
 }

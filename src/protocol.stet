@@ -1,25 +1,38 @@
 // Parses a line into a request. Commands and names may be typed in either case.
 import ./reply { rejection }
-import ./words { Description, Item }
+import ./words { Description, Item, Name }
 
 pub type Request =
   | help
   | quit
+  | sign_in(name: Name, code: Text)
   | keeper_sign_in(token: Text)
   | items(prefix: Text)
   | keeper_change(KeeperChange)
+  | keeper_query(KeeperQuery)
 
-pub type KeeperChange = list_item(item: Item, description: Description)
+pub type KeeperChange =
+  | list_item(item: Item, description: Description)
+  | enrol(Name)
+  | new_code(Name)
+  | remove(Name)
+
+pub type KeeperQuery = | households
 
 // Who a command is offered to by HELP.
 pub type Audience = anyone | stranger | signed_in | keeper
 
-table Verb | audience: Audience | arguments: Str      | purpose: Str {
-  keeper   | :stranger          | " token"            | "sign in as the shopkeeper"
-  items    | :signed_in         | " [prefix]"         | "list what can be ordered"
-  item     | :keeper            | " item description" | "add an item, or describe it again"
-  help     | :anyone            | ""                  | "list the commands"
-  quit     | :anyone            | ""                  | "hang up"
+table Verb   | audience: Audience | arguments: Str      | purpose: Str {
+  login      | :stranger          | " household code"   | "sign in"
+  keeper     | :stranger          | " token"            | "sign in as the shopkeeper"
+  items      | :signed_in         | " [prefix]"         | "list what can be ordered"
+  item       | :keeper            | " item description" | "add an item, or describe it again"
+  enrol      | :keeper            | " household"        | "add a household, and get its code"
+  newcode    | :keeper            | " household"        | "replace a lost code"
+  remove     | :keeper            | " household"        | "remove a household and its standing order"
+  households | :keeper            | ""                  | "list the households"
+  help       | :anyone            | ""                  | "list the commands"
+  quit       | :anyone            | ""                  | "hang up"
 }
 
 fn Verb.usage(self) -> Text { "{@name.upper_ascii()}{@arguments}" }
@@ -39,13 +52,23 @@ pub fn parse(line: [u8]) -> Request {
   match (verb, words[1..]) {
     (:help, []) => :help
     (:quit, []) => :quit
+    (:login, [name, code]) => :sign_in(parse_name(name), code.lower_ascii())
     (:keeper, [token]) => :keeper_sign_in(token)
     (:items, []) => :items("")
     (:items, [prefix]) => :items(prefix.lower_ascii())
     (:item, [item, _, ..]) =>
       :keeper_change(:list_item(parse_item(item), parse_description(words[2..])))
+    (:enrol, [name]) => :keeper_change(:enrol(parse_name(name)))
+    (:newcode, [name]) => :keeper_change(:new_code(parse_name(name)))
+    (:remove, [name]) => :keeper_change(:remove(parse_name(name)))
+    (:households, []) => :keeper_query(:households)
     else => fail rejection(:usage, verb.usage())
   }
+}
+
+fn parse_name(word: Str) -> Name {
+  Name.of(word.lower_ascii())
+    else fail rejection(:usage, "a household is up to 32 letters, digits and hyphens")
 }
 
 fn parse_item(word: Str) -> Item {

@@ -1,11 +1,16 @@
 // The stored data, and the rules that every change to it has to follow.
 import server/saved_state
 import server/store
-import ./words { Description, Item }
+import ./words { Description, Item, Name }
 
 pub data Listing { description: Description }
 
-pub data State { catalog: store.Table<Item, Listing> = store.Table() }
+pub data Household { code_hash: [u8; 32] }
+
+pub data State {
+  catalog: store.Table<Item, Listing> = store.Table(),
+  households: store.Table<Name, Household> = store.Table(),
+}
 
 pub State is store.Tables
 

@@ -8,9 +8,11 @@ import server/listener
 import server/rules
 import ./catalog
 import ./commands
+import ./households { Pass }
 import ./protocol { Request }
 import ./reply { ok, rejection, Rejection, Reply }
-import ./state { database }
+import ./state { database, State }
+import ./words { Name }
 
 const max_line_size = 512
 
@@ -24,7 +26,7 @@ pub const options: listener.Options = listener.Options {
 
 pub data Shop { keeper_tokens: config.Tokens }
 
-type Caller = stranger | keeper
+type Caller = stranger | household(Pass) | keeper
 
 pub fn handle_connection(edit connection: listener.Connection, shop: Shop) {
   var caller = Caller.stranger
@@ -59,6 +61,14 @@ fn respond(edit caller: Caller, request: Request, socket: net.Conn, shop: Shop) 
   match request {
     :help => Reply { lines: protocol.help(caller.audiences()), summary: "one command to a line" }
     :quit => ok("goodbye")
+    :sign_in(name, code) => {
+      caller = :stranger
+      source = auth_throttle.from_conn(socket).unless_long_token_text(code)
+      outcome =
+        auth_throttle.attempt(source, () => households.sign_in(database.state(), name, code))
+      caller = :household(verified(outcome))
+      ok("hello, {name}")
+    }
     :keeper_sign_in(token) => {
       caller = :stranger
       _ = verified(auth_throttle.verify_token_text(socket, token, shop.keeper_tokens))
@@ -66,12 +76,17 @@ fn respond(edit caller: Caller, request: Request, socket: net.Conn, shop: Shop) 
       ok("hello, shopkeeper")
     }
     :items(prefix) => {
-      if caller is :stranger { fail rejection(:denied, "sign in first") }
-      catalog.show(database.state(), prefix)
+      state = database.state()
+      if caller is not :keeper { _ = caller.household_name(state) }
+      catalog.show(state, prefix)
     }
     :keeper_change(change) => {
       caller.check_keeper()
       database.change(rules.no_caller(), (state, _) => commands.keeper_change(edit state, change))
+    }
+    :keeper_query(query) => {
+      caller.check_keeper()
+      commands.keeper_query(database.state(), query)
     }
   }
 }
@@ -79,7 +94,17 @@ fn respond(edit caller: Caller, request: Request, socket: net.Conn, shop: Shop) 
 fn Caller.audiences(self) -> List<protocol.Audience> {
   match self {
     :stranger => [:anyone, :stranger]
+    :household(_) => [:anyone, :signed_in]
     :keeper => [:anyone, :signed_in, :keeper]
+  }
+}
+
+fn Caller.household_name(self, state: State) -> Name {
+  match self {
+    :stranger => fail rejection(:denied, "sign in first")
+    :keeper => fail rejection(:denied, "that's for a household")
+    :household(pass) if pass.is_valid(state) => pass.name
+    :household(_) => fail rejection(:denied, "your code no longer works, ask the shopkeeper")
   }
 }
 

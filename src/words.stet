@@ -1,6 +1,7 @@
 // The names and numbers that callers send. Each one's range is part of its type, so it's checked
 // once, where it's read from a line or from the disk.
 
+pub type Name = Text where is_name(it)  // A household's.
 pub type Item = Text where is_name(it)
 pub type Description = Text where is_description(it)
 

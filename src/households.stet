@@ -1,0 +1,61 @@
+// The households, and the codes that they sign in with. Only a code's hash is stored.
+import codec
+import sha256
+import ./reply { ok, rejection, Reply }
+import ./state { Household, State }
+import ./words { Name }
+
+const max_households = 500
+
+// What a connection keeps after signing in. It's checked again at each command, so a new code or a
+// removal takes effect on calls that are already open.
+pub type Pass { pub readonly name: Name, code_hash: [u8; 32] }
+
+// In lower case, as codes are compared, and with no 0, 1 or 8 to mistake for a letter.
+pub fn new_code() -> Text { codec.base32(Random.bytes(16)).trim_chars("=").lower_ascii() }
+
+fn hash(code: Str) -> [u8; 32] { sha256.sha256(code) }
+
+pub fn sign_in(state: State, name: Name, code: Str) -> Pass? {
+  pass = Pass { name, code_hash: hash(code) }
+  if pass.is_valid(state) { pass } else { none }
+}
+
+pub fn Pass.is_valid(self, state: State) -> Bool {
+  state.households.get(@name) is some(household)
+    and sha256.constant_time_eq(household.code_hash, @code_hash)
+}
+
+pub fn enrol(edit state: State, name: Name, code: Str) -> Reply {
+  if state.households.has(name) {
+    fail rejection(:exists, "{name} is enrolled already, and NEWCODE gives it another code")
+  }
+
+  if state.households.size() >= max_households {
+    fail rejection(:full, "the line holds {max_households} households")
+  }
+
+  state.households.insert(name, Household { code_hash: hash(code) })
+  ok("{name} signs in with LOGIN {name} {code}")
+}
+
+pub fn replace_code(edit state: State, name: Name, code: Str) -> Reply {
+  check_enrolled(state, name)
+  _ = state.households.update(name, household => { household.code_hash = hash(code) })
+  ok("{name} signs in with LOGIN {name} {code}")
+}
+
+pub fn remove(edit state: State, name: Name) -> Reply {
+  check_enrolled(state, name)
+  state.households.remove(name)
+  ok("{name} is removed")
+}
+
+pub fn show(state: State) -> Reply {
+  lines: List<Text> = state.households.all().map(row => "{row.key()}")
+  Reply { lines, summary: lines.size.with_noun("household", "households") }
+}
+
+fn check_enrolled(state: State, name: Name) {
+  if not state.households.has(name) { fail rejection(:missing, "no household is called {name}") }
+}
