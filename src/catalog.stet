@@ -19,3 +19,9 @@ pub fn show(state: State, prefix: Str) -> Reply {
     state.catalog.all().with_prefix(prefix).map(row => "{row.key()}: {row.value().description}")
   Reply { lines, summary: lines.size.with_noun("item", "items") }
 }
+
+pub fn check_listed(state: State, item: Item) {
+  if not state.catalog.has(item) {
+    fail rejection(:missing, "no item is called {item}, try ITEMS")
+  }
+}

@@ -2,9 +2,21 @@
 // rejected command's edits are discarded, so it doesn't have to undo them.
 import ./catalog
 import ./households
-import ./protocol { KeeperChange, KeeperQuery }
+import ./ordering
+import ./protocol { HouseholdQuery, KeeperChange, KeeperQuery, OrderChange }
 import ./reply { Reply }
 import ./state { State }
+import ./words { Name }
+
+pub fn order_change(edit state: State, name: Name, change: OrderChange) -> Reply {
+  ordering.change(edit state, name, change)
+}
+
+pub fn household_query(state: State, name: Name, query: HouseholdQuery) -> Reply {
+  match query {
+    :order => ordering.show(state, name)
+  }
+}
 
 pub fn keeper_change(edit state: State, change: KeeperChange) -> Reply {
   match change {

@@ -48,6 +48,7 @@ pub fn replace_code(edit state: State, name: Name, code: Str) -> Reply {
 pub fn remove(edit state: State, name: Name) -> Reply {
   check_enrolled(state, name)
   state.households.remove(name)
+  state.orders.remove(name)
   ok("{name} is removed")
 }
 

@@ -59,6 +59,8 @@ test "a stranger's first mistake ends the call, and the lines after it aren't ru
       ("HELLO", "ERR unknown: no such command, try HELP"),
       ("LOGIN ann guess", "ERR denied: that sign-in is wrong"),
       ("KEEPER guess", "ERR denied: that sign-in is wrong"),
+      ("ORDER", "ERR denied: sign in first"),
+      ("SKIP", "ERR denied: sign in first"),
       ("ITEMS", "ERR denied: sign in first"),
       ("ITEM tea bags", "ERR denied: that's for the shopkeeper"),
       ("x".repeat(600)[..], "ERR closing: a line is up to 512 bytes"),
@@ -139,7 +141,24 @@ test "a new code or a removal shuts out a call that's already open" {
       sign_in("new", enrol("ann"))
     }
 
-    expect send("old", "ITEMS") == "ERR denied: your code no longer works, ask the shopkeeper"
+    for line in ["ITEMS", "ORDER", "SKIP"] {
+      expect send("old", line) == "ERR denied: your code no longer works, ask the shopkeeper"
+    }
+
     expect send("new", "ITEMS") == "OK 0 items"
+  })
+}
+
+test "a line that a dropped link cuts short isn't run" {
+  with_server(() => {
+    sign_in_keeper("keeper")
+    _ = send("keeper", "ITEM milk 2 L")
+    login = enrol("ann")
+    sign_in("first", login)
+    _ = write_bytes("first", "SET milk 1", 1s)  // It was going to be 12.
+    scenarios.close("first")
+
+    sign_in("second", login)
+    expect send("second", "ORDER").starts_with("OK 0 items")
   })
 }

@@ -1,6 +1,6 @@
 // Parses a line into a request. Commands and names may be typed in either case.
 import ./reply { rejection }
-import ./words { Description, Item, Name }
+import ./words { max_quantity, Description, Item, Name, Quantity }
 
 pub type Request =
   | help
@@ -8,8 +8,21 @@ pub type Request =
   | sign_in(name: Name, code: Text)
   | keeper_sign_in(token: Text)
   | items(prefix: Text)
+  | order_change(OrderChange)
+  | household_query(HouseholdQuery)
   | keeper_change(KeeperChange)
   | keeper_query(KeeperQuery)
+
+pub type OrderChange = line(item: Item, change: LineChange) | skip_week | usual_week
+
+pub type LineChange =
+  | standing(Quantity)
+  | this_week(Quantity?)
+  | essential(Bool)
+  | substitutes(List<Item>)
+  | drop
+
+pub type HouseholdQuery = | order
 
 pub type KeeperChange =
   | list_item(item: Item, description: Description)
@@ -20,19 +33,28 @@ pub type KeeperChange =
 pub type KeeperQuery = | households
 
 // Who a command is offered to by HELP.
-pub type Audience = anyone | stranger | signed_in | keeper
+pub type Audience = anyone | stranger | signed_in | household | keeper
 
-table Verb   | audience: Audience | arguments: Str      | purpose: Str {
-  login      | :stranger          | " household code"   | "sign in"
-  keeper     | :stranger          | " token"            | "sign in as the shopkeeper"
-  items      | :signed_in         | " [prefix]"         | "list what can be ordered"
-  item       | :keeper            | " item description" | "add an item, or describe it again"
-  enrol      | :keeper            | " household"        | "add a household, and get its code"
-  newcode    | :keeper            | " household"        | "replace a lost code"
-  remove     | :keeper            | " household"        | "remove a household and its standing order"
-  households | :keeper            | ""                  | "list the households"
-  help       | :anyone            | ""                  | "list the commands"
-  quit       | :anyone            | ""                  | "hang up"
+table Verb   | audience: Audience | arguments: Str           | purpose: Str {
+  login      | :stranger          | " household code"        | "sign in"
+  keeper     | :stranger          | " token"                 | "sign in as the shopkeeper"
+  items      | :signed_in         | " [prefix]"              | "list what can be ordered"
+  order      | :household         | ""                       | "show your order"
+  set        | :household         | " item quantity"         | "get this many every week"
+  drop       | :household         | " item"                  | "take an item off your order"
+  once       | :household         | " item quantity"         | "get this many for one week only"
+  skip       | :household         | ""                       | "get nothing for one week"
+  usual      | :household         | " [item]"                | "undo ONCE and SKIP"
+  essential  | :household         | " item"                  | "mark an item that you can't do without"
+  optional   | :household         | " item"                  | "undo ESSENTIAL"
+  subs       | :household         | " item [substitute ...]" | "list what will do instead, best first"
+  item       | :keeper            | " item description"      | "add an item, or describe it again"
+  enrol      | :keeper            | " household"             | "add a household, and get its code"
+  newcode    | :keeper            | " household"             | "replace a lost code"
+  remove     | :keeper            | " household"             | "remove a household and its standing order"
+  households | :keeper            | ""                       | "list the households"
+  help       | :anyone            | ""                       | "list the commands"
+  quit       | :anyone            | ""                       | "hang up"
 }
 
 fn Verb.usage(self) -> Text { "{@name.upper_ascii()}{@arguments}" }
@@ -56,6 +78,16 @@ pub fn parse(line: [u8]) -> Request {
     (:keeper, [token]) => :keeper_sign_in(token)
     (:items, []) => :items("")
     (:items, [prefix]) => :items(prefix.lower_ascii())
+    (:order, []) => :household_query(:order)
+    (:set, [item, quantity]) => line_change(item, :standing(parse_quantity(quantity)))
+    (:drop, [item]) => line_change(item, :drop)
+    (:once, [item, quantity]) => line_change(item, :this_week(parse_quantity(quantity)))
+    (:skip, []) => :order_change(:skip_week)
+    (:usual, []) => :order_change(:usual_week)
+    (:usual, [item]) => line_change(item, :this_week(none))
+    (:essential, [item]) => line_change(item, :essential(true))
+    (:optional, [item]) => line_change(item, :essential(false))
+    (:subs, [item, ..]) => line_change(item, :substitutes(words[2..].map(parse_item)))
     (:item, [item, _, ..]) =>
       :keeper_change(:list_item(parse_item(item), parse_description(words[2..])))
     (:enrol, [name]) => :keeper_change(:enrol(parse_name(name)))
@@ -64,6 +96,18 @@ pub fn parse(line: [u8]) -> Request {
     (:households, []) => :keeper_query(:households)
     else => fail rejection(:usage, verb.usage())
   }
+}
+
+fn line_change(item: Str, change: LineChange) -> Request {
+  :order_change(:line(parse_item(item), change))
+}
+
+fn parse_quantity(word: Str) -> Quantity {
+  if word.parse_digits(10) is some(number) and Quantity.of(number) is some(quantity) {
+    return quantity
+  }
+
+  fail rejection(:usage, "a quantity is a whole number from 0 to {max_quantity}")
 }
 
 fn parse_name(word: Str) -> Name {

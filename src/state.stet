@@ -1,6 +1,7 @@
 // The stored data, and the rules that every change to it has to follow.
 import server/saved_state
 import server/store
+import ./order { Order }
 import ./words { Description, Item, Name }
 
 pub data Listing { description: Description }
@@ -10,6 +11,7 @@ pub data Household { code_hash: [u8; 32] }
 pub data State {
   catalog: store.Table<Item, Listing> = store.Table(),
   households: store.Table<Name, Household> = store.Table(),
+  orders: store.Table<Name, Order> = store.Table(),
 }
 
 pub State is store.Tables

@@ -80,6 +80,13 @@ fn respond(edit caller: Caller, request: Request, socket: net.Conn, shop: Shop) 
       if caller is not :keeper { _ = caller.household_name(state) }
       catalog.show(state, prefix)
     }
+    :order_change(change) => database.change(rules.no_caller(), (state, _) => {
+      commands.order_change(edit state, caller.household_name(state), change)
+    })
+    :household_query(query) => {
+      state = database.state()
+      commands.household_query(state, caller.household_name(state), query)
+    }
     :keeper_change(change) => {
       caller.check_keeper()
       database.change(rules.no_caller(), (state, _) => commands.keeper_change(edit state, change))
@@ -94,7 +101,7 @@ fn respond(edit caller: Caller, request: Request, socket: net.Conn, shop: Shop) 
 fn Caller.audiences(self) -> List<protocol.Audience> {
   match self {
     :stranger => [:anyone, :stranger]
-    :household(_) => [:anyone, :signed_in]
+    :household(_) => [:anyone, :signed_in, :household]
     :keeper => [:anyone, :signed_in, :keeper]
   }
 }

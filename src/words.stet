@@ -1,7 +1,10 @@
 // The names and numbers that callers send. Each one's range is part of its type, so it's checked
 // once, where it's read from a line or from the disk.
 
-pub type Name = Text where is_name(it)  // A household's.
+pub const max_quantity = 999
+
+pub type Quantity = Int where 0 <= it <= max_quantity  // Of one item, for one household.
+pub type Name = Text where is_name(it)                 // A household's.
 pub type Item = Text where is_name(it)
 pub type Description = Text where is_description(it)
 

@@ -1,0 +1,48 @@
+// A shop with no network and no disk, for the tests of commands.
+import server/saved_state
+import ./catalog
+import ./commands
+import ./protocol
+import ./reply { Reply }
+import ./state { State }
+import ./words { Name }
+
+pub data TestShop { state: State = State {}, now: Moment }
+
+// It's 10:00 on Monday 4 January 2027 in Darwin.
+pub fn new_shop() -> TestShop {
+  var shop = TestShop { now: Moment.from_seconds(1_799_022_600) }
+  for item in ["milk", "uht", "powder", "bread", "tea"] { shop.run("keeper", ["ITEM {item} x"]) }
+  for name in ["ann", "bob", "cy"] { shop.run("keeper", ["ENROL {name}"]) }
+
+  shop
+}
+
+// Handles a line as talk.stet does, including the store's rules, and returns the reply.
+pub fn TestShop.send(edit self, who: Name, line: Str) -> Text {
+  var draft = copy @state, tx = saved_state.fake_tx("", @now)
+  answer = @respond(edit draft, who, line) catch refusal { return refusal.wire().trim_end() }
+  saved_state.run_rules(@state, draft, edit tx)
+  expect tx.broken_rule is none
+  @state = draft
+  answer.wire().replace("\r\n", "\n").trim_end()
+}
+
+// Sends lines that all have to be accepted.
+pub fn TestShop.run(edit self, who: Name, lines: [Str]) {
+  for line in lines {
+    answer = @send(who, line)
+    expect not answer.starts_with("ERR")
+  }
+}
+
+fn TestShop.respond(self, edit state: State, who: Name, line: Str) -> Reply {
+  match protocol.parse(line) {
+    :items(prefix) => catalog.show(state, prefix)
+    :keeper_change(change) => commands.keeper_change(edit state, change)
+    :keeper_query(query) => commands.keeper_query(state, query)
+    :order_change(change) => commands.order_change(edit state, who, change)
+    :household_query(query) => commands.household_query(state, who, query)
+    :help | :quit | :sign_in(_, _) | :keeper_sign_in(_) => panic("that needs a connection")
+  }
+}

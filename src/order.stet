@@ -1,0 +1,79 @@
+// One household's order. Other modules can change it only through these methods.
+import bytes { Bytes }
+import ./words { Item, Quantity }
+
+// What a household has said about one item.
+pub data Line {
+  standing: Quantity = 0,
+  this_week: Quantity? = none,  // Replaces `standing` until the next cutoff.
+  is_essential: Bool = false,
+  substitutes: List<Item> = [],  // Best first.
+}
+
+pub fn Line.wanted(self) -> Quantity { @this_week else @standing }
+
+// The part of a line that carries on from week to week.
+spec fn lasting(line: Line) -> Line { Line { ..line, this_week: none } }
+
+pub type Order { pub readonly lines: Map<Item, Line> = Map() }
+
+pub Order is Bytes, Equal
+
+pub fn Order.new() -> Order { Order {} }
+
+// An item that isn't on the order has a blank line.
+pub fn Order.line(self, item: Item) -> Line { @lines.get(item) else Line {} }
+
+pub fn Order.items(self) -> List<Item> { @lines.keys().sorted() }
+
+fn Order.put(edit self, item: Item, line: Line) {
+  claim @line(item) == line
+  claim every other: Item { other == item or @line(other) == (old self).line(other) }
+
+  if line == Line {} { _ = @lines.swap_remove(item) } else { @lines[item] = line }
+}
+
+// ## The standing order
+
+pub fn Order.set_standing(edit self, item: Item, quantity: Quantity) {
+  @put(item, Line { ..@line(item), standing: quantity })
+}
+
+pub fn Order.set_essential(edit self, item: Item, is_essential: Bool) {
+  @put(item, Line { ..@line(item), is_essential })
+}
+
+pub fn Order.set_substitutes(edit self, item: Item, substitutes: List<Item>) {
+  @put(item, Line { ..@line(item), substitutes })
+}
+
+pub fn Order.drop(edit self, item: Item) { @put(item, Line {}) }
+
+// ## Changes for one week
+
+// A quantity of none goes back to the standing one.
+pub fn Order.change_week(edit self, item: Item, quantity: Quantity?) {
+  claim every any_item: Item {
+    lasting(@line(any_item)) == lasting((old self).line(any_item))
+  }
+
+  claim @line(item).this_week == quantity
+  claim every other: Item { other == item or @line(other) == (old self).line(other) }
+
+  @put(item, Line { ..@line(item), this_week: quantity })
+}
+
+pub fn Order.skip_week(edit self) {
+  claim every item: Item { lasting(@line(item)) == lasting((old self).line(item)) }
+  claim every item: Item { @line(item).wanted() == 0 }
+
+  for _, edit line in @lines { line.this_week = 0 }
+}
+
+// Leaves exactly the standing order.
+pub fn Order.forget_week(edit self) {
+  claim every item: Item { @line(item) == lasting((old self).line(item)) }
+
+  for _, edit line in @lines { line.this_week = none }
+  @lines.retain((_, line) => line != Line {})
+}

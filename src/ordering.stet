@@ -1,0 +1,87 @@
+// What a household can do with its order. Each command sets a value and none adds to one, so a
+// caller whose link dropped can safely send it again.
+import ./catalog
+import ./order { Line, Order }
+import ./protocol { OrderChange }
+import ./reply { rejection, Reply }
+import ./state { State }
+import ./words { Item, Name }
+
+const max_lines = 200
+const max_substitutes = 5
+
+pub fn change(edit state: State, name: Name, order_change: OrderChange) -> Reply {
+  var order = order_of(state, name)
+  summary = match order_change {
+    :line(item, line_change) => {
+      change_line(state, edit order, item, line_change)
+      describe(item, order.line(item))
+    }
+    :skip_week => {
+      order.skip_week()
+      "nothing this week, and your standing order is kept"
+    }
+    :usual_week => {
+      order.forget_week()
+      "back to your standing order"
+    }
+  }
+
+  if order.lines.size > max_lines { fail rejection(:full, "an order holds {max_lines} items") }
+  state.orders.put(name, order)
+  Reply { summary }
+}
+
+fn change_line(state: State, edit order: Order, item: Item, line_change: protocol.LineChange) {
+  catalog.check_listed(state, item)
+  match line_change {
+    :standing(quantity) => order.set_standing(item, quantity)
+    :this_week(quantity) => order.change_week(item, quantity)
+    :drop => order.drop(item)
+    :essential(is_essential) => {
+      if is_essential { check_ordered(order, item) }
+      order.set_essential(item, is_essential)
+    }
+    :substitutes(substitutes) => {
+      if not substitutes.is_empty() { check_ordered(order, item) }
+      check_substitutes(state, item, substitutes)
+      order.set_substitutes(item, substitutes)
+    }
+  }
+}
+
+// Otherwise a caller who only marked an item might think that they had ordered it.
+fn check_ordered(order: Order, item: Item) {
+  if not order.lines.has(item) {
+    fail rejection(:missing, "{item} isn't on your order, so SET it first")
+  }
+}
+
+fn check_substitutes(state: State, item: Item, substitutes: [Item]) {
+  if substitutes.size > max_substitutes {
+    fail rejection(:full, "an item can have {max_substitutes} substitutes")
+  }
+
+  for at, substitute in substitutes {
+    catalog.check_listed(state, substitute)
+    if substitute == item or substitutes[..at].has(substitute) {
+      fail rejection(:usage, "{substitute} is named twice")
+    }
+  }
+}
+
+pub fn show(state: State, name: Name) -> Reply {
+  order = order_of(state, name)
+  lines = order.items().map(item => describe(item, order.line(item)))
+  Reply { lines, summary: lines.size.with_noun("item", "items") }
+}
+
+fn order_of(state: State, name: Name) -> Order { state.orders.get(name) else Order() }
+
+fn describe(item: Item, line: Line) -> Text {
+  var text = "{item}: {line.standing} a week"
+  if line.this_week is some(quantity) { text.add(", {quantity} this week only") }
+  if line.is_essential { text.add(", essential") }
+  if not line.substitutes.is_empty() { text.add(", or else {line.substitutes.join(" or ")}") }
+  text
+}

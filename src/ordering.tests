@@ -1,0 +1,70 @@
+import ./helpers { new_shop }
+
+test "a household builds up its own order" {
+  var shop = new_shop()
+  expect shop.send("ann", "SET milk 2") == "OK milk: 2 a week"
+  expect shop.send("ann", "ESSENTIAL milk") == "OK milk: 2 a week, essential"
+  expect shop.send("ann", "SUBS milk uht powder")
+    == "OK milk: 2 a week, essential, or else uht or powder"
+  shop.run("ann", ["SET bread 1", "SET tea 1", "DROP tea", "OPTIONAL milk", "SUBS milk"])
+  expect shop.send("ann", "ORDER") == "  bread: 1 a week\n  milk: 2 a week\nOK 2 items"
+  expect shop.send("bob", "ORDER") == "OK 0 items"
+}
+
+test "one-week changes can be undone, one at a time or all together" {
+  var shop = new_shop()
+  shop.run("ann", ["SET milk 2", "ESSENTIAL milk", "SET bread 1"])
+  standing = shop.send("ann", "ORDER")
+
+  expect shop.send("ann", "ONCE milk 5") == "OK milk: 2 a week, 5 this week only, essential"
+  expect shop.send("ann", "USUAL milk") == "OK milk: 2 a week, essential"
+  shop.run("ann", ["ONCE tea 1", "SKIP"])
+  expect shop.send("ann", "ORDER").starts_with("  bread: 1 a week, 0 this week only\n")
+  shop.run("ann", ["USUAL"])
+  expect shop.send("ann", "ORDER") == standing
+}
+
+test "sending a change twice is the same as sending it once" {
+  var shop = new_shop()
+  shop.run("ann", ["SET milk 2"])
+  line = each("SET milk 3", "ONCE milk 1", "DROP milk", "ESSENTIAL milk", "SUBS milk uht", "SKIP")
+  first = (shop.send("ann", line), shop.send("ann", "ORDER"))
+  expect (shop.send("ann", line), shop.send("ann", "ORDER")) == first
+}
+
+test "a rejected change is told why" {
+  var shop = new_shop()
+  shop.run("ann", ["SET milk 2"])
+  for (line, refusal) in [
+    ("SET milk", "usage: SET item quantity"),
+    ("SET milk -1", "usage: a quantity is a whole number from 0 to 999"),
+    ("ONCE milk 1000", "usage: a quantity is a whole number from 0 to 999"),
+    ("SET caviar 1", "missing: no item is called caviar, try ITEMS"),
+    ("ESSENTIAL tea", "missing: tea isn't on your order, so SET it first"),
+    ("SUBS tea milk", "missing: tea isn't on your order, so SET it first"),
+    ("SUBS milk caviar", "missing: no item is called caviar, try ITEMS"),
+    ("SUBS milk milk", "usage: milk is named twice"),
+    ("SUBS milk uht uht", "usage: uht is named twice"),
+    ("SUBS milk a b c d e f", "full: an item can have 5 substitutes"),
+  ] {
+    expect shop.send("ann", line) == "ERR {refusal}"
+  }
+}
+
+test "a full order can still be changed, but can't grow" {
+  var shop = new_shop()
+  for number in 0..max_lines {
+    shop.run("keeper", ["ITEM item-{number} x"])
+    shop.run("ann", ["SET item-{number} 1"])
+  }
+
+  expect shop.send("ann", "ONCE milk 1") == "ERR full: an order holds 200 items"
+  shop.run("ann", ["SET item-0 0", "SET milk 1", "SET milk 2"])
+}
+
+test "a household that takes a removed one's name doesn't get its order" {
+  var shop = new_shop()
+  shop.run("ann", ["SET milk 2"])
+  shop.run("keeper", ["REMOVE ann", "ENROL ann"])
+  expect shop.send("ann", "ORDER") == "OK 0 items"
+}
