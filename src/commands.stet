@@ -1,14 +1,30 @@
 // Passes each command to the module that carries it out. Nothing from here down waits, and a
 // rejected command's edits are discarded, so it doesn't have to undo them.
+import zone { Zone }
 import ./catalog
 import ./households
 import ./ordering
-import ./protocol { HouseholdQuery, KeeperChange, KeeperQuery, OrderChange }
-import ./reply { Reply }
+import ./protocol { HouseholdQuery, KeeperChange, KeeperQuery, OrderChange, PublicQuery }
+import ./reply { ok, Reply }
 import ./state { State }
+import ./weeks
 import ./words { Name }
 
-pub fn order_change(edit state: State, name: Name, change: OrderChange) -> Reply {
+pub fn public_query(state: State, query: PublicQuery, local: Zone) -> Reply {
+  match query {
+    :items(prefix) => catalog.show(state, prefix)
+    :week => ok(weeks.status(state, local))
+  }
+}
+
+pub fn order_change(
+  edit state: State,
+  name: Name,
+  change: OrderChange,
+  now: Moment,
+  local: Zone,
+) -> Reply {
+  weeks.catch_up(edit state, now, local)
   ordering.change(edit state, name, change)
 }
 
@@ -18,12 +34,15 @@ pub fn household_query(state: State, name: Name, query: HouseholdQuery) -> Reply
   }
 }
 
-pub fn keeper_change(edit state: State, change: KeeperChange) -> Reply {
+pub fn keeper_change(edit state: State, change: KeeperChange, now: Moment, local: Zone) -> Reply {
+  weeks.catch_up(edit state, now, local)
   match change {
     :list_item(item, description) => catalog.list_item(edit state, item, description)
     :enrol(name) => households.enrol(edit state, name, households.new_code())
     :new_code(name) => households.replace_code(edit state, name, households.new_code())
     :remove(name) => households.remove(edit state, name)
+    :cutoff(wall) => weeks.set_cutoff(edit state, wall, now, local)
+    :close(week) => weeks.close_now(edit state, week, now, local)
   }
 }
 

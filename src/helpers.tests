@@ -1,17 +1,20 @@
 // A shop with no network and no disk, for the tests of commands.
+import tzdata
+import zone { Zone }
 import server/saved_state
-import ./catalog
 import ./commands
 import ./protocol
 import ./reply { Reply }
 import ./state { State }
+import ./weeks
 import ./words { Name }
 
-pub data TestShop { state: State = State {}, now: Moment }
+pub data TestShop { state: State = State {}, now: Moment, local: Zone }
 
 // It's 10:00 on Monday 4 January 2027 in Darwin.
 pub fn new_shop() -> TestShop {
-  var shop = TestShop { now: Moment.from_seconds(1_799_022_600) }
+  local = tzdata.load("Australia/Darwin") else panic("no such zone")
+  var shop = TestShop { now: Moment.from_seconds(1_799_022_600), local }
   for item in ["milk", "uht", "powder", "bread", "tea"] { shop.run("keeper", ["ITEM {item} x"]) }
   for name in ["ann", "bob", "cy"] { shop.run("keeper", ["ENROL {name}"]) }
 
@@ -37,11 +40,16 @@ pub fn TestShop.run(edit self, who: Name, lines: [Str]) {
 }
 
 fn TestShop.respond(self, edit state: State, who: Name, line: Str) -> Reply {
-  match protocol.parse(line) {
-    :items(prefix) => catalog.show(state, prefix)
-    :keeper_change(change) => commands.keeper_change(edit state, change)
+  request = protocol.parse(line)
+  if request is not :keeper_change(_) | :order_change(_) {
+    weeks.catch_up(edit state, @now, @local)
+  }
+
+  match request {
+    :public_query(query) => commands.public_query(state, query, @local)
+    :keeper_change(change) => commands.keeper_change(edit state, change, @now, @local)
     :keeper_query(query) => commands.keeper_query(state, query)
-    :order_change(change) => commands.order_change(edit state, who, change)
+    :order_change(change) => commands.order_change(edit state, who, change, @now, @local)
     :household_query(query) => commands.household_query(state, who, query)
     :help | :quit | :sign_in(_, _) | :keeper_sign_in(_) => panic("that needs a connection")
   }

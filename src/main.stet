@@ -3,6 +3,7 @@ import cli
 import net
 import system
 import tasks
+import tzdata
 import server/config
 import server/listener
 import server/saved_state
@@ -10,8 +11,9 @@ import ./state { database }
 import ./talk
 
 data Options is cli.Cli {
-  listen: net.Address,  // where callers connect
-  data: cli.File?,      // the folder that holds the orders (data by default)
+  listen: net.Address,              // where callers connect
+  data: cli.File?,                  // the folder that holds the orders (data by default)
+  zone: Text = "Australia/Darwin",  // the time zone of the cutoff
 }
 
 fn run_listener(address: net.Address, shop: talk.Shop) {
@@ -31,7 +33,9 @@ fn run_listener(address: net.Address, shop: talk.Shop) {
 fn main() {
   system.private_file_modes()  // so that this machine's other users can't read the orders
   options = cli.read<Options>("orderline")
-  shop = talk.Shop { keeper_tokens: config.token_from_env("KEEPER_TOKEN", "keeper") }
+  local = tzdata.load(options.zone)
+    else fail cli.invalid("orderline", "--zone takes a name such as Australia/Perth")
+  shop = talk.Shop { keeper_tokens: config.token_from_env("KEEPER_TOKEN", "keeper"), local }
   data: Path = options.data?.path() else "data"
   with saved_state.Store = database.open_in(data, saved_state.Options {}) {
     database.upkeep().run(() => run_listener(options.listen, shop))

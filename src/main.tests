@@ -1,5 +1,8 @@
 // These tests run the real main on a simulated network, disk and clock.
-import server/scenarios { checkpoint, power_loss, send_sigterm, start, wait, write_bytes }
+import tzdata
+import server/scenarios {
+  checkpoint, move_clock, power_loss, send_sigterm, start, wait, write_bytes,
+}
 
 with scenarios
 
@@ -121,7 +124,9 @@ test "a household can't use the shopkeeper's commands" {
   with_server(() => {
     sign_in_keeper("keeper")
     sign_in("ann", enrol("ann"))
-    for line in ["ITEM tea bags", "ENROL bob", "NEWCODE ann", "REMOVE ann", "HOUSEHOLDS"] {
+    for line in [
+      "ITEM tea bags", "CLOSE 1", "ENROL bob", "NEWCODE ann", "REMOVE ann", "HOUSEHOLDS",
+    ] {
       expect send("ann", line) == "ERR denied: that's for the shopkeeper"
     }
   })
@@ -160,5 +165,22 @@ test "a line that a dropped link cuts short isn't run" {
 
     sign_in("second", login)
     expect send("second", "ORDER").starts_with("OK 0 items")
+  })
+}
+
+test "a cutoff that passes while the server is down still closes the week, for good" {
+  with_server(() => {
+    sign_in_keeper("keeper")
+    darwin = tzdata.load("Australia/Darwin") else panic("no such zone")
+    cutoff = darwin.format("%F %H:%M", Clock.now() + 2h)
+    expect send("keeper", "CUTOFF {cutoff}").starts_with("OK week 1 is open until")
+
+    send_sigterm()
+    move_clock(3h)
+    start([])
+    sign_in_keeper("after")
+    expect send("after", "WEEK").starts_with("OK week 2 is open until")
+    move_clock(-3h)
+    expect send("after", "WEEK").starts_with("OK week 2 is open until")
   })
 }

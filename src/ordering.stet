@@ -29,7 +29,7 @@ pub fn change(edit state: State, name: Name, order_change: OrderChange) -> Reply
 
   if order.lines.size > max_lines { fail rejection(:full, "an order holds {max_lines} items") }
   state.orders.put(name, order)
-  Reply { summary }
+  Reply { summary: "{summary} (week {state.open_week})" }
 }
 
 fn change_line(state: State, edit order: Order, item: Item, line_change: protocol.LineChange) {
@@ -73,7 +73,7 @@ fn check_substitutes(state: State, item: Item, substitutes: [Item]) {
 pub fn show(state: State, name: Name) -> Reply {
   order = order_of(state, name)
   lines = order.items().map(item => describe(item, order.line(item)))
-  Reply { lines, summary: lines.size.with_noun("item", "items") }
+  Reply { lines, summary: "{lines.size.with_noun("item", "items")} (week {state.open_week})" }
 }
 
 fn order_of(state: State, name: Name) -> Order { state.orders.get(name) else Order() }

@@ -2,13 +2,13 @@ import ./helpers { new_shop }
 
 test "a household builds up its own order" {
   var shop = new_shop()
-  expect shop.send("ann", "SET milk 2") == "OK milk: 2 a week"
-  expect shop.send("ann", "ESSENTIAL milk") == "OK milk: 2 a week, essential"
+  expect shop.send("ann", "SET milk 2") == "OK milk: 2 a week (week 1)"
+  expect shop.send("ann", "ESSENTIAL milk") == "OK milk: 2 a week, essential (week 1)"
   expect shop.send("ann", "SUBS milk uht powder")
-    == "OK milk: 2 a week, essential, or else uht or powder"
+    == "OK milk: 2 a week, essential, or else uht or powder (week 1)"
   shop.run("ann", ["SET bread 1", "SET tea 1", "DROP tea", "OPTIONAL milk", "SUBS milk"])
-  expect shop.send("ann", "ORDER") == "  bread: 1 a week\n  milk: 2 a week\nOK 2 items"
-  expect shop.send("bob", "ORDER") == "OK 0 items"
+  expect shop.send("ann", "ORDER") == "  bread: 1 a week\n  milk: 2 a week\nOK 2 items (week 1)"
+  expect shop.send("bob", "ORDER") == "OK 0 items (week 1)"
 }
 
 test "one-week changes can be undone, one at a time or all together" {
@@ -16,8 +16,9 @@ test "one-week changes can be undone, one at a time or all together" {
   shop.run("ann", ["SET milk 2", "ESSENTIAL milk", "SET bread 1"])
   standing = shop.send("ann", "ORDER")
 
-  expect shop.send("ann", "ONCE milk 5") == "OK milk: 2 a week, 5 this week only, essential"
-  expect shop.send("ann", "USUAL milk") == "OK milk: 2 a week, essential"
+  expect shop.send("ann", "ONCE milk 5")
+    == "OK milk: 2 a week, 5 this week only, essential (week 1)"
+  expect shop.send("ann", "USUAL milk") == "OK milk: 2 a week, essential (week 1)"
   shop.run("ann", ["ONCE tea 1", "SKIP"])
   expect shop.send("ann", "ORDER").starts_with("  bread: 1 a week, 0 this week only\n")
   shop.run("ann", ["USUAL"])
@@ -66,5 +67,5 @@ test "a household that takes a removed one's name doesn't get its order" {
   var shop = new_shop()
   shop.run("ann", ["SET milk 2"])
   shop.run("keeper", ["REMOVE ann", "ENROL ann"])
-  expect shop.send("ann", "ORDER") == "OK 0 items"
+  expect shop.send("ann", "ORDER") == "OK 0 items (week 1)"
 }

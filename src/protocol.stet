@@ -1,17 +1,22 @@
 // Parses a line into a request. Commands and names may be typed in either case.
+import time
+import zone { LocalTime }
 import ./reply { rejection }
-import ./words { max_quantity, Description, Item, Name, Quantity }
+import ./words { max_quantity, Description, Item, Name, Quantity, Week }
 
 pub type Request =
   | help
   | quit
   | sign_in(name: Name, code: Text)
   | keeper_sign_in(token: Text)
-  | items(prefix: Text)
+  | public_query(PublicQuery)
   | order_change(OrderChange)
   | household_query(HouseholdQuery)
   | keeper_change(KeeperChange)
   | keeper_query(KeeperQuery)
+
+// For anyone who has signed in.
+pub type PublicQuery = items(prefix: Text) | week
 
 pub type OrderChange = line(item: Item, change: LineChange) | skip_week | usual_week
 
@@ -29,6 +34,8 @@ pub type KeeperChange =
   | enrol(Name)
   | new_code(Name)
   | remove(Name)
+  | cutoff(LocalTime)
+  | close(Week)
 
 pub type KeeperQuery = | households
 
@@ -39,6 +46,7 @@ table Verb   | audience: Audience | arguments: Str           | purpose: Str {
   login      | :stranger          | " household code"        | "sign in"
   keeper     | :stranger          | " token"                 | "sign in as the shopkeeper"
   items      | :signed_in         | " [prefix]"              | "list what can be ordered"
+  week       | :signed_in         | ""                       | "show the week and its cutoff"
   order      | :household         | ""                       | "show your order"
   set        | :household         | " item quantity"         | "get this many every week"
   drop       | :household         | " item"                  | "take an item off your order"
@@ -53,6 +61,8 @@ table Verb   | audience: Audience | arguments: Str           | purpose: Str {
   newcode    | :keeper            | " household"             | "replace a lost code"
   remove     | :keeper            | " household"             | "remove a household and its standing order"
   households | :keeper            | ""                       | "list the households"
+  cutoff     | :keeper            | " yyyy-mm-dd hh:mm"      | "close orders then, and weekly after that"
+  close      | :keeper            | " week"                  | "close orders now"
   help       | :anyone            | ""                       | "list the commands"
   quit       | :anyone            | ""                       | "hang up"
 }
@@ -76,8 +86,9 @@ pub fn parse(line: [u8]) -> Request {
     (:quit, []) => :quit
     (:login, [name, code]) => :sign_in(parse_name(name), code.lower_ascii())
     (:keeper, [token]) => :keeper_sign_in(token)
-    (:items, []) => :items("")
-    (:items, [prefix]) => :items(prefix.lower_ascii())
+    (:items, []) => :public_query(:items(""))
+    (:items, [prefix]) => :public_query(:items(prefix.lower_ascii()))
+    (:week, []) => :public_query(:week)
     (:order, []) => :household_query(:order)
     (:set, [item, quantity]) => line_change(item, :standing(parse_quantity(quantity)))
     (:drop, [item]) => line_change(item, :drop)
@@ -94,6 +105,8 @@ pub fn parse(line: [u8]) -> Request {
     (:newcode, [name]) => :keeper_change(:new_code(parse_name(name)))
     (:remove, [name]) => :keeper_change(:remove(parse_name(name)))
     (:households, []) => :keeper_query(:households)
+    (:cutoff, [date, clock]) => :keeper_change(:cutoff(parse_local_time(date, clock)))
+    (:close, [week]) => :keeper_change(:close(parse_week(week)))
     else => fail rejection(:usage, verb.usage())
   }
 }
@@ -108,6 +121,18 @@ fn parse_quantity(word: Str) -> Quantity {
   }
 
   fail rejection(:usage, "a quantity is a whole number from 0 to {max_quantity}")
+}
+
+fn parse_week(word: Str) -> Week {
+  if word.parse_digits(10) is some(number) and Week.of(number) is some(week) { return week }
+  fail rejection(:usage, "a week is a number, which WEEK shows")
+}
+
+fn parse_local_time(date_word: Str, clock_word: Str) -> LocalTime {
+  date = time.Date.parse(date_word) else fail rejection(:usage, "a date is like 2027-01-14")
+  clock =
+    time.TimeOfDay.parse("{clock_word}:00") else fail rejection(:usage, "a time is like 17:00")
+  LocalTime { date, time: clock }
 }
 
 fn parse_name(word: Str) -> Name {

@@ -1,17 +1,27 @@
 // The stored data, and the rules that every change to it has to follow.
+import zone
 import server/saved_state
 import server/store
 import ./order { Order }
-import ./words { Description, Item, Name }
+import ./words { Description, Item, Name, Week }
 
 pub data Listing { description: Description }
 
 pub data Household { code_hash: [u8; 32] }
 
+pub data Cutoff { at: Moment, repeats: zone.Cron }
+
 pub data State {
   catalog: store.Table<Item, Listing> = store.Table(),
   households: store.Table<Name, Household> = store.Table(),
+
+  // The week that callers are ordering for.
+  open_week: Week = 1,
+  cutoff: Cutoff? = none,
   orders: store.Table<Name, Order> = store.Table(),
+
+  // Each order as it stood at a week's cutoff.
+  closed_orders: store.Table<(Week, Name), Order> = store.Table(),
 }
 
 pub State is store.Tables
@@ -19,5 +29,12 @@ pub State is store.Tables
 pub const database = saved_state.Database<State>.new()
 
 pub State is saved_state.Stored {
-  fn rules(_before: State, _after: State, edit _tx: saved_state.Tx) {}
+  // This runs after every change, and nothing is saved if a rule is broken.
+  fn rules(before: State, after: State, edit tx: saved_state.Tx) {
+    orders_are_frozen = after.closed_orders.all_changes(
+      before.closed_orders,
+      (key, _, _) => key.0 >= before.open_week,
+    )
+    tx.guard_rule("a week's orders don't change after its cutoff", orders_are_frozen)
+  }
 }

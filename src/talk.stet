@@ -1,17 +1,17 @@
 // Handles one connection: who the caller is, what they may do, and when their changes are saved.
 import error
 import net
-import tasks
+import zone { Zone }
 import server/auth_throttle
 import server/config
 import server/listener
 import server/rules
-import ./catalog
 import ./commands
 import ./households { Pass }
 import ./protocol { Request }
 import ./reply { ok, rejection, Rejection, Reply }
 import ./state { database, State }
+import ./weeks
 import ./words { Name }
 
 const max_line_size = 512
@@ -24,7 +24,7 @@ pub const options: listener.Options = listener.Options {
   shutdown_timeout: 10s,
 }
 
-pub data Shop { keeper_tokens: config.Tokens }
+pub data Shop { keeper_tokens: config.Tokens, local: Zone }
 
 type Caller = stranger | household(Pass) | keeper
 
@@ -67,35 +67,46 @@ fn respond(edit caller: Caller, request: Request, socket: net.Conn, shop: Shop) 
       outcome =
         auth_throttle.attempt(source, () => households.sign_in(database.state(), name, code))
       caller = :household(verified(outcome))
-      ok("hello, {name}")
+      ok("hello, {name}: {weeks.status(shop.current_state(), shop.local)}")
     }
     :keeper_sign_in(token) => {
       caller = :stranger
       _ = verified(auth_throttle.verify_token_text(socket, token, shop.keeper_tokens))
       caller = :keeper
-      ok("hello, shopkeeper")
+      ok("hello, shopkeeper: {weeks.status(shop.current_state(), shop.local)}")
     }
-    :items(prefix) => {
-      state = database.state()
+    :public_query(query) => {
+      state = shop.current_state()
       if caller is not :keeper { _ = caller.household_name(state) }
-      catalog.show(state, prefix)
+      commands.public_query(state, query, shop.local)
     }
-    :order_change(change) => database.change(rules.no_caller(), (state, _) => {
-      commands.order_change(edit state, caller.household_name(state), change)
+    :order_change(change) => database.change(rules.no_caller(), (state, tx) => {
+      commands.order_change(edit state, caller.household_name(state), change, tx.now, shop.local)
     })
     :household_query(query) => {
-      state = database.state()
+      state = shop.current_state()
       commands.household_query(state, caller.household_name(state), query)
     }
     :keeper_change(change) => {
       caller.check_keeper()
-      database.change(rules.no_caller(), (state, _) => commands.keeper_change(edit state, change))
+      database.change(rules.no_caller(), (state, tx) => {
+        commands.keeper_change(edit state, change, tx.now, shop.local)
+      })
     }
     :keeper_query(query) => {
       caller.check_keeper()
-      commands.keeper_query(database.state(), query)
+      commands.keeper_query(shop.current_state(), query)
     }
   }
+}
+
+// Saves a cutoff that has passed, so that nobody is shown a week that's no longer open.
+fn Shop.current_state(self) -> Frozen<State> {
+  if weeks.is_past_cutoff(database.state(), Clock.now()) {
+    database.change(rules.no_caller(), (state, tx) => weeks.catch_up(edit state, tx.now, @local))
+  }
+
+  database.state()
 }
 
 fn Caller.audiences(self) -> List<protocol.Audience> {

@@ -4,7 +4,8 @@
 pub const max_quantity = 999
 
 pub type Quantity = Int where 0 <= it <= max_quantity  // Of one item, for one household.
-pub type Name = Text where is_name(it)                 // A household's.
+pub type Week = Int where it >= 1  // Weeks are numbered from the day that the line began.
+pub type Name = Text where is_name(it)  // A household's.
 pub type Item = Text where is_name(it)
 pub type Description = Text where is_description(it)
 

@@ -1,0 +1,19 @@
+// These tests break the store's rules on purpose, which the commands never do.
+import ./helpers { new_shop }
+
+fn is_allowed(before: State, make_edit: fn(edit State)) -> Bool {
+  var after = copy before, tx = saved_state.fake_tx("", Moment.epoch())
+  make_edit(edit after)
+  saved_state.run_rules(before, after, edit tx)
+  tx.broken_rule is none
+}
+
+test "a closed week's orders can't be changed, removed or added to" {
+  var shop = new_shop()
+  shop.run("ann", ["SET milk 2"])
+  shop.run("keeper", ["CLOSE 1"])
+  expect is_allowed(shop.state, state => state.orders.put("ann", Order()))
+  expect not is_allowed(shop.state, state => state.closed_orders.put((1, "ann"), Order()))
+  expect not is_allowed(shop.state, state => state.closed_orders.remove((1, "ann")))
+  expect not is_allowed(shop.state, state => state.closed_orders.put((1, "bob"), Order()))
+}

@@ -1,0 +1,60 @@
+// The weekly cutoff. It freezes the open week's orders, and opens the next week.
+import zone { LocalTime, Zone }
+import ./reply { ok, rejection, Reply }
+import ./state { Cutoff, State }
+import ./words { Week }
+
+const max_days_ahead = 366
+
+pub fn is_past_cutoff(state: State, now: Moment) -> Bool {
+  state.cutoff is some(cutoff) and cutoff.at <= now
+}
+
+// There's no timer. This runs before each command instead, which nobody can tell apart. If several
+// cutoffs pass with no command at all, nobody ordered a truck for them, so just one week closes.
+pub fn catch_up(edit state: State, now: Moment, local: Zone) {
+  if is_past_cutoff(state, now) { close_open_week(edit state, now, local) }
+}
+
+fn close_open_week(edit state: State, now: Moment, local: Zone) {
+  for (name, order) in state.orders.all().to_list() {
+    state.closed_orders.insert((state.open_week, name), order)
+    _ = state.orders.update(name, next => next.forget_week())
+  }
+
+  state.open_week += 1
+  if edit state.cutoff is some(cutoff) {
+    // Closing early uses up this week's cutoff.
+    cutoff.at = cutoff.repeats.next(local, max(now, cutoff.at)) else panic("it's due every week")
+  }
+}
+
+// The shopkeeper names the week, so that a repeated command doesn't close another.
+pub fn close_now(edit state: State, week: Week, now: Moment, local: Zone) -> Reply {
+  if week > state.open_week { fail rejection(:missing, "week {week} hasn't opened") }
+  if week == state.open_week { close_open_week(edit state, now, local) }
+  ok("week {week} is closed, and {status(state, local)}")
+}
+
+pub fn set_cutoff(edit state: State, wall: LocalTime, now: Moment, local: Zone) -> Reply {
+  at = match local.to_moment(wall) {
+    :unique(moment) | :ambiguous(moment, _) => moment
+    :skipped(_, _) => fail rejection(:usage, "the clocks go forward over that time")
+  }
+
+  if not (now < at <= now + 24h * max_days_ahead) {
+    fail rejection(:usage, "a cutoff has to be within the next {max_days_ahead} days")
+  }
+
+  repeats = zone.parse_cron(local.format("%M %H * * %a", at)) catch _ {
+    panic("any time and weekday make a schedule")
+  }
+
+  state.cutoff = Cutoff { at, repeats }
+  ok(status(state, local))
+}
+
+pub fn status(state: State, local: Zone) -> Text {
+  cutoff = state.cutoff else return "week {state.open_week} is open, with no cutoff set"
+  "week {state.open_week} is open until {local.format("%a %F %H:%M %Z", cutoff.at)}"
+}
