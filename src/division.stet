@@ -2,49 +2,77 @@
 import ./share { Need, Share }
 import ./words { Count, Item }
 
+const max_rounds = words.max_quantity
+
 pub type Goods = Map<Item, Count>
 
 pub fn count_of(goods: Goods, item: Item) -> Count { goods.get(item) else 0 }
 
-spec fn packed(shares: [Share], item: Item) -> Int { shares.sum(share => share.units_of(item)) }
-
 // `needs` are in turn order. Returns a share for each.
 pub fn divide(needs: [Need], arrived: Goods) -> List<Share> {
-  claim are_for(result, needs)
+  claim result.size == needs.size and every i, need in needs { result[i].need == need }
 
   // No more is packed than arrived.
   claim every item: Item { packed(result, item) <= count_of(arrived, item) }
 
   // Nobody has a second unit of an item while someone who ordered it has none.
   claim every waiting in result {
-    if waiting.need.wanted > 0 and waiting.own == 0 {
-      every other in result { other.units_of(waiting.need.item) <= 1 }
+    if waiting.need.wanted > 0 and waiting.own == 0 { nobody_has_two(result, waiting.need.item) }
+  }
+
+  // Nor while someone who would take it has nothing at all for an essential.
+  claim every waiting in result {
+    if waiting.need.is_essential and waiting.need.wanted > 0 and waiting.total == 0 {
+      every item in waiting.need.substitutes { nobody_has_two(result, item) }
     }
   }
 
   claim follows_turns(result)
+  claim substitutes_are_even(result)
 
-  // Nobody goes short while what they ordered is left over.
+  // Nobody goes short, or gets a substitute, while what they ordered is left over.
   claim every share in result {
-    if share.is_short() {
+    if share.own < share.need.wanted {
       packed(result, share.need.item) == count_of(arrived, share.need.item)
     }
   }
 
+  // Nobody goes short while one of their substitutes is left over.
+  claim every share in result {
+    if share.is_short() {
+      every item in share.need.substitutes { packed(result, item) == count_of(arrived, item) }
+    }
+  }
+
   var division = Division { arrived, left: arrived, shares: needs.map(need => Share(need)) }
-  for round in 1..words.max_quantity + 1 {
-    invariant identical(division.arrived, arrived) and are_for(division.shares, needs)
-    invariant follows_turns(division.shares)
+  division.share_ordered_items(1)
+  division.cover_essentials()
+  spec after_first_units = division
+
+  for round in 2..max_rounds + 1 {
+    invariant builds_on(division, after_first_units) and follows_turns(division.shares)
     invariant every share in division.shares { has_had_rounds(share, division.left, round - 1) }
 
     division.share_ordered_items(round)
   }
 
+  for round in 1..max_rounds + 1 {
+    invariant builds_on(division, after_first_units) and follows_turns(division.shares)
+    invariant is_ready_for_substitutes(division) and substitutes_are_even(division.shares)
+    invariant every share in division.shares { is_topped_up(share, division.left, round - 1) }
+
+    division.share_substitutes(round)
+  }
+
   division.shares
 }
 
-spec fn are_for(shares: [Share], needs: [Need]) -> Bool {
-  shares.size == needs.size and every i in 0..needs.size { shares[i].need == needs[i] }
+// ## The terms that the claims use
+
+spec fn packed(shares: [Share], item: Item) -> Int { shares.sum(share => share.units_of(item)) }
+
+spec fn nobody_has_two(shares: [Share], item: Item) -> Bool {
+  every share in shares { share.units_of(item) <= 1 }
 }
 
 // Someone who is short of an item has as many of it as anyone whose turn is later, and at most one
@@ -59,29 +87,35 @@ spec fn follows_turns(shares: [Share]) -> Bool {
   }
 }
 
-// A share has had a unit in each round, unless it was full or its item had run out.
-spec fn has_had_rounds(share: Share, left: Goods, rounds: Int) -> Bool {
-  share.own <= rounds
-    and (count_of(left, share.need.item) == 0 or share.own == min(share.need.wanted, rounds))
+// A substitute never takes someone more than one unit past another who is short and listed it.
+spec fn substitutes_are_even(shares: [Share]) -> Bool {
+  every short in shares {
+    every item in short.need.substitutes {
+      every other in shares {
+        if short.is_short() and other.units_instead(item) > 0 {
+          other.own + other.units_instead(item) <= short.total + 1
+        }
+      }
+    }
+  }
 }
+
+// ## The rounds
 
 type Division { arrived: Goods, left: Goods, shares: List<Share> }
   claim every item: Item {
     packed(@shares, item) + count_of(@left, item) == count_of(@arrived, item)
   }
 
+// Gives a unit to each share that is short, while its item lasts.
 fn Division.share_ordered_items(edit self, round: Int) {
   proved require round >= 1 and follows_turns(@shares)
   proved require every share in @shares { has_had_rounds(share, @left, round - 1) }
-  claim identical(@arrived, old @arrived) and @shares.size == (old @shares).size
-  claim every i, share in @shares { share.need == (old @shares)[i].need }
-  claim follows_turns(@shares)
+  claim builds_on(self, old self) and follows_turns(@shares)
   claim every share in @shares { has_had_rounds(share, @left, round) }
 
   for turn in 0..@shares.size {
-    invariant identical(@arrived, old @arrived) and @shares.size == (old @shares).size
-    invariant every i, share in @shares { share.need == (old @shares)[i].need }
-    invariant follows_turns(@shares)
+    invariant builds_on(self, old self) and follows_turns(@shares)
     invariant every i, share in @shares {
       has_had_rounds(share, @left, if i < turn { round } else { round - 1 })
     }
@@ -91,8 +125,102 @@ fn Division.share_ordered_items(edit self, round: Int) {
   }
 }
 
+// Gives one substitute for each essential that got nothing in the first round. This comes before
+// anyone's second unit, and is the only time that a substitute isn't from the leftovers.
+fn Division.cover_essentials(edit self) {
+  proved require follows_turns(@shares)
+  proved require every share in @shares { has_had_rounds(share, @left, 1) }
+  claim builds_on(self, old self) and follows_turns(@shares)
+  claim every share in @shares { has_had_rounds(share, @left, 1) }
+  claim every share in @shares {
+    if share.need.is_essential { is_topped_up(share, @left, 1) }
+  }
+
+  for turn in 0..@shares.size {
+    invariant builds_on(self, old self) and follows_turns(@shares)
+    invariant every share in @shares { has_had_rounds(share, @left, 1) }
+    invariant every i, share in @shares {
+      if i < turn and share.need.is_essential { is_topped_up(share, @left, 1) }
+    }
+
+    if @shares[turn].need.is_essential { @top_up(turn, 1) }
+  }
+}
+
+// A round is a level, so someone with two of what they ordered has no turn until the third.
+fn Division.share_substitutes(edit self, round: Int) {
+  proved require round >= 1 and follows_turns(@shares)
+  proved require is_ready_for_substitutes(self) and substitutes_are_even(@shares)
+  proved require every share in @shares { is_topped_up(share, @left, round - 1) }
+  claim builds_on(self, old self) and follows_turns(@shares)
+  claim is_ready_for_substitutes(self) and substitutes_are_even(@shares)
+  claim every share in @shares { is_topped_up(share, @left, round) }
+
+  for turn in 0..@shares.size {
+    invariant builds_on(self, old self) and follows_turns(@shares)
+    invariant is_ready_for_substitutes(self) and substitutes_are_even(@shares)
+    invariant every i, share in @shares {
+      is_topped_up(share, @left, if i < turn { round } else { round - 1 })
+    }
+
+    @top_up(turn, round)
+  }
+}
+
+// Gives a share that is below `level` a unit of the best of its substitutes that's left.
+fn Division.top_up(edit self, turn: Size, level: Int) {
+  share = @shares[turn]
+  if share.total >= level or not share.is_short() { return }
+  choice = share.need.substitutes.find_where(item => count_of(@left, item) > 0) else return
+  @give_substitute(turn, choice)
+}
+
 fn Division.give_own(edit self, turn: Size) {
   item = @shares[turn].need.item
   @left[item] = count_of(@left, item) - 1
   @shares[turn].add_own()
+}
+
+// `choice` is a position in the share's list of substitutes.
+fn Division.give_substitute(edit self, turn: Size, choice: Size) {
+  item = @shares[turn].need.substitutes[choice]
+  @left[item] = count_of(@left, item) - 1
+  @shares[turn].add_substitute(item)
+}
+
+// ## What holds between rounds
+
+// Nothing is taken back, so once an item has run out, who has it is settled.
+spec fn builds_on(now: Division, before: Division) -> Bool {
+  identical(now.arrived, before.arrived)
+    and now.shares.size == before.shares.size
+    and (every item: Item { count_of(now.left, item) <= count_of(before.left, item) })
+    and every i, share in now.shares {
+      share.need == before.shares[i].need
+        and share.own >= before.shares[i].own
+        and share.total >= before.shares[i].total
+        and every item: Item {
+          count_of(before.left, item) > 0 or share.units_of(item) == before.shares[i].units_of(item)
+        }
+    }
+}
+
+// A share has had a unit in each round, unless it was full or its item had run out. So far, a
+// substitute can only be its first unit.
+spec fn has_had_rounds(share: Share, left: Goods, rounds: Int) -> Bool {
+  share.total <= rounds
+    and (share.total == share.own or share.total == 1)
+    and (count_of(left, share.need.item) == 0 or share.own == min(share.need.wanted, rounds))
+}
+
+spec fn is_ready_for_substitutes(division: Division) -> Bool {
+  every share in division.shares {
+    share.own == share.need.wanted or count_of(division.left, share.need.item) == 0
+  }
+}
+
+// A share has reached a level, unless it's full or its substitutes have run out.
+spec fn is_topped_up(share: Share, left: Goods, level: Int) -> Bool {
+  share.total >= min(share.need.wanted, level)
+    or every item in share.need.substitutes { count_of(left, item) == 0 }
 }

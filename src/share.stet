@@ -13,23 +13,41 @@ pub data Need {
 
 pub type Share {
   pub readonly need: Need,
-  pub readonly own: Quantity = 0,  // Units of the item that was ordered.
+  pub readonly own: Quantity = 0,                     // Units of the item that was ordered.
+  pub readonly instead: Map<Item, Quantity> = Map(),  // Units of each substitute.
+  pub readonly total: Quantity = 0,
 }
-  // Nobody is given more than they asked for.
-  claim @own <= @need.wanted
+  claim @total == @own + @instead.values().sum()
+
+  // Nobody is given more than they asked for, or a substitute that they didn't list.
+  claim @total <= @need.wanted
+  // allow(slow-guard): an order lists at most five substitutes for an item.
+  claim every item, _ in @instead { @need.substitutes.has(item) }
 
 pub Share is Bytes, Equal
 
 pub fn Share.new(need: Need) -> Share { Share { need } }
 
-pub fn Share.is_short(self) -> Bool { @own < @need.wanted }
+pub fn Share.is_short(self) -> Bool { @total < @need.wanted }
+
+pub spec fn Share.units_instead(self, item: Item) -> Int { @instead.get(item) else 0 }
 
 pub spec fn Share.units_of(self, item: Item) -> Int {
-  if @need.item == item { @own } else { 0 }
+  claim 0 <= @units_instead(item) <= @total - @own
+
+  @units_instead(item) + if @need.item == item { @own } else { 0 }
 }
 
 pub fn Share.add_own(edit self) {
   require @is_short()
 
   @own += 1
+  @total += 1
+}
+
+pub fn Share.add_substitute(edit self, item: Item) {
+  require @is_short(), @need.substitutes.has(item)
+
+  @instead.get_or_insert(item, 0) += 1
+  @total += 1
 }
