@@ -1,4 +1,5 @@
 // Shares out a delivery in rounds, one unit at a time.
+import ./pairing
 import ./share { Need, Share }
 import ./words { Count, Item }
 
@@ -136,6 +137,15 @@ fn Division.cover_essentials(edit self) {
     if share.need.is_essential { is_topped_up(share, @left, 1) }
   }
 
+  for pick in pairing.pick(@shares, @left) {
+    invariant builds_on(self, old self) and follows_turns(@shares)
+    invariant every share in @shares { has_had_rounds(share, @left, 1) }
+
+    if @shares[pick.turn].total > 0 { panic("a pick is for a share that has nothing") }
+    @give_substitute(pick.turn, pick.choice)
+  }
+
+  // The pairing should have left nothing to do. It's only tested, so the last claim rests on this.
   for turn in 0..@shares.size {
     invariant builds_on(self, old self) and follows_turns(@shares)
     invariant every share in @shares { has_had_rounds(share, @left, 1) }

@@ -50,3 +50,8 @@ test "only an essential's first unit comes out of what others ordered, and never
   expect boxes([essential("milk", 2, ["uht"]), uht], [("uht", 3)]) == ["1 uht", "2 uht"]
   expect boxes([essential("milk", 2, ["uht"]), uht], [("uht", 1)]) == ["", "1 uht"]
 }
+
+test "nobody gets two substitutes for an essential while a swap would give another one" {
+  needs = [essential("milk", 2, ["uht", "powder"]), essential("milk", 2, ["uht"])]
+  expect boxes(needs, [("uht", 1), ("powder", 1)]) == ["1 powder", "1 uht"]
+}
