@@ -1,0 +1,37 @@
+import ./words { Name }
+
+fn turn(household: Name, is_essential: Bool, favour: Favour, seat: Size = 0) -> Turn {
+  need = Need { household, item: "milk", wanted: 5, is_essential, substitutes: [] }
+  Turn { need, favour, seat }
+}
+
+fn short(own: Quantity, total: Quantity, deliveries_without: Size) -> Favour {
+  :short_of_it(Shortfall { own, total, deliveries_without })
+}
+
+test "essentials go first, and then whoever did worst last time" {
+  turns = [
+    turn("essential", true, :not_short),
+    turn("longest-without", false, short(0, 5, 3)),
+    turn("got-nothing", false, short(0, 0, 1)),
+    turn("got-substitutes", false, short(0, 5, 1)),
+    turn("got-one", false, short(1, 1, 0)),
+    turn("short-of-tea", false, :short_of_another),
+    turn("first-seat", false, :not_short),
+    turn("second-seat", false, :not_short, seat: 1),
+  ]
+  expect in_order(turns.reversed()) == turns[..]
+}
+
+test "a run of deliveries without an item ends with its first unit, and is forgotten once it's filled" {
+  var share = Share(Need { ..turn("ann", true, :not_short).need, wanted: 2 })
+  var history = next_history(next_history(History(), [share]), [share])
+  expect favour(history, "milk") == short(0, 0, 2) and favour(history, "tea") == :short_of_another
+
+  share.add_own()
+  history = next_history(history, [share])
+  expect favour(history, "milk") == short(1, 1, 0)
+
+  share.add_own()
+  expect favour(next_history(history, [share]), "milk") == :not_short
+}
