@@ -7,6 +7,7 @@ import ./ordering
 import ./protocol { HouseholdQuery, KeeperChange, KeeperQuery, OrderChange, PublicQuery }
 import ./reply { ok, Reply }
 import ./state { State }
+import ./truck
 import ./weeks
 import ./words { Name }
 
@@ -43,11 +44,13 @@ pub fn keeper_change(edit state: State, change: KeeperChange, now: Moment, local
     :remove(name) => households.remove(edit state, name)
     :cutoff(wall) => weeks.set_cutoff(edit state, wall, now, local)
     :close(week) => weeks.close_now(edit state, week, now, local)
+    :arrived(item, count) => truck.record(edit state, item, count)
   }
 }
 
 pub fn keeper_query(state: State, query: KeeperQuery) -> Reply {
   match query {
     :households => households.show(state)
+    :totals(week) => truck.show_totals(state, week)
   }
 }

@@ -2,7 +2,7 @@
 import time
 import zone { LocalTime }
 import ./reply { rejection }
-import ./words { max_quantity, Description, Item, Name, Quantity, Week }
+import ./words { max_count, max_quantity, Count, Description, Item, Name, Quantity, Week }
 
 pub type Request =
   | help
@@ -36,8 +36,9 @@ pub type KeeperChange =
   | remove(Name)
   | cutoff(LocalTime)
   | close(Week)
+  | arrived(item: Item, count: Count)
 
-pub type KeeperQuery = | households
+pub type KeeperQuery = households | totals(Week?)
 
 // Who a command is offered to by HELP.
 pub type Audience = anyone | stranger | signed_in | household | keeper
@@ -63,6 +64,8 @@ table Verb   | audience: Audience | arguments: Str           | purpose: Str {
   households | :keeper            | ""                       | "list the households"
   cutoff     | :keeper            | " yyyy-mm-dd hh:mm"      | "close orders then, and weekly after that"
   close      | :keeper            | " week"                  | "close orders now"
+  totals     | :keeper            | " [week]"                | "add up what was ordered and what came"
+  arrived    | :keeper            | " item count"            | "enter or correct what the truck brought"
   help       | :anyone            | ""                       | "list the commands"
   quit       | :anyone            | ""                       | "hang up"
 }
@@ -107,6 +110,8 @@ pub fn parse(line: [u8]) -> Request {
     (:households, []) => :keeper_query(:households)
     (:cutoff, [date, clock]) => :keeper_change(:cutoff(parse_local_time(date, clock)))
     (:close, [week]) => :keeper_change(:close(parse_week(week)))
+    (:totals, [] | [_]) => :keeper_query(:totals(parse_any_week(words.get(1))))
+    (:arrived, [item, count]) => :keeper_change(:arrived(parse_item(item), parse_count(count)))
     else => fail rejection(:usage, verb.usage())
   }
 }
@@ -122,6 +127,13 @@ fn parse_quantity(word: Str) -> Quantity {
 
   fail rejection(:usage, "a quantity is a whole number from 0 to {max_quantity}")
 }
+
+fn parse_count(word: Str) -> Count {
+  if word.parse_digits(10) is some(number) and Count.of(number) is some(count) { return count }
+  fail rejection(:usage, "a count is a whole number from 0 to {max_count}")
+}
+
+fn parse_any_week(word: Str?) -> Week? { parse_week(try word) }
 
 fn parse_week(word: Str) -> Week {
   if word.parse_digits(10) is some(number) and Week.of(number) is some(week) { return week }

@@ -9,6 +9,7 @@ pub type Code =
   | denied   // The caller hasn't signed in as someone who may do this.
   | missing  // Something that the command names doesn't exist.
   | exists   // The name is taken.
+  | early    // The week hasn't got that far yet.
   | full     // A quota has been reached.
   | down     // The change couldn't be saved, or it isn't known whether it was.
   | closing  // The server is ending the connection.

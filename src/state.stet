@@ -3,13 +3,15 @@ import zone
 import server/saved_state
 import server/store
 import ./order { Order }
-import ./words { Description, Item, Name, Week }
+import ./words { Count, Description, Item, Name, Week }
 
 pub data Listing { description: Description }
 
 pub data Household { code_hash: [u8; 32] }
 
 pub data Cutoff { at: Moment, repeats: zone.Cron }
+
+pub data Arrival { count: Count }
 
 pub data State {
   catalog: store.Table<Item, Listing> = store.Table(),
@@ -22,6 +24,10 @@ pub data State {
 
   // Each order as it stood at a week's cutoff.
   closed_orders: store.Table<(Week, Name), Order> = store.Table(),
+
+  // The oldest week that hasn't been packed.
+  unpacked_week: Week = 1,
+  arrivals: store.Table<(Week, Item), Arrival> = store.Table(),
 }
 
 pub State is store.Tables

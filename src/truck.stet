@@ -1,0 +1,61 @@
+// What was ordered from the truck, and what it brought.
+import ./catalog
+import ./division { Goods }
+import ./order { Order }
+import ./reply { ok, rejection, Reply }
+import ./state { Arrival, State }
+import ./words { Count, Item, Week }
+
+// Weeks are packed oldest first, so this is the one that the next truck is for.
+pub fn awaited_week(state: State) -> Week? {
+  if state.unpacked_week < state.open_week { state.unpacked_week } else { none }
+}
+
+pub fn check_awaited(state: State) -> Week {
+  awaited_week(state) else fail rejection(:early, "week {state.open_week} is still taking orders")
+}
+
+pub fn arrivals(state: State, week: Week) -> Goods {
+  Map.of(state.arrivals.all().under(week).to_list(), ((key, arrival)) => (key.1, arrival.count))
+}
+
+// The count replaces any earlier one, so this also corrects a mistake.
+pub fn record(edit state: State, item: Item, count: Count) -> Reply {
+  week = check_awaited(state)
+  catalog.check_listed(state, item)
+  state.arrivals.put((week, item), Arrival { count })
+  ok("{item}: {count} arrived (week {week})")
+}
+
+pub fn show_totals(state: State, asked: Week?) -> Reply {
+  week = asked else state.unpacked_week
+  if week > state.open_week { fail rejection(:missing, "week {week} hasn't opened") }
+
+  ordered = totals(
+    if week == state.open_week {
+      state.orders.all().values()
+    } else {
+      state.closed_orders.all().under(week).values()
+    }
+  )
+  arrived = arrivals(state, week)
+
+  lines = Set.of(ordered.keys() + arrived.keys()).keys().sorted().map(item => {
+    line = "{item}: {ordered.get(item) else 0} ordered"
+    if arrived.get(item) is some(count) { "{line}, {count} arrived" } else { line }
+  })
+
+  stage = if week == state.open_week { "still open" } else { "closed" }
+  Reply { lines, summary: "{lines.size.with_noun("item", "items")} (week {week}, {stage})" }
+}
+
+fn totals(orders: [Order]) -> Map<Item, Int> {
+  var ordered = Map<Item, Int>()
+  for order in orders {
+    for item, line in order.lines {
+      if line.wanted() > 0 { ordered.get_or_insert(item, 0) += line.wanted() }
+    }
+  }
+
+  ordered
+}
