@@ -4,8 +4,10 @@ import zone { Zone }
 import ./catalog
 import ./households
 import ./ordering
+import ./proposals
 import ./protocol { HouseholdQuery, KeeperChange, KeeperQuery, OrderChange, PublicQuery }
 import ./reply { ok, Reply }
+import ./review
 import ./state { State }
 import ./truck
 import ./weeks
@@ -45,6 +47,7 @@ pub fn keeper_change(edit state: State, change: KeeperChange, now: Moment, local
     :cutoff(wall) => weeks.set_cutoff(edit state, wall, now, local)
     :close(week) => weeks.close_now(edit state, week, now, local)
     :arrived(item, count) => truck.record(edit state, item, count)
+    :propose => proposals.propose(edit state)
   }
 }
 
@@ -52,5 +55,8 @@ pub fn keeper_query(state: State, query: KeeperQuery) -> Reply {
   match query {
     :households => households.show(state)
     :totals(week) => truck.show_totals(state, week)
+    :review(week) => review.overview(state, week)
+    :shares(item, week) => review.item_shares(state, item, week)
+    :box(name, week) => review.box(state, name, week)
   }
 }

@@ -37,8 +37,14 @@ pub type KeeperChange =
   | cutoff(LocalTime)
   | close(Week)
   | arrived(item: Item, count: Count)
+  | propose
 
-pub type KeeperQuery = households | totals(Week?)
+pub type KeeperQuery =
+  | households
+  | totals(Week?)
+  | review(Week?)
+  | shares(item: Item, week: Week?)
+  | box(name: Name, week: Week?)
 
 // Who a command is offered to by HELP.
 pub type Audience = anyone | stranger | signed_in | household | keeper
@@ -66,6 +72,10 @@ table Verb   | audience: Audience | arguments: Str           | purpose: Str {
   close      | :keeper            | " week"                  | "close orders now"
   totals     | :keeper            | " [week]"                | "add up what was ordered and what came"
   arrived    | :keeper            | " item count"            | "enter or correct what the truck brought"
+  propose    | :keeper            | ""                       | "divide what arrived"
+  review     | :keeper            | " [week]"                | "show a division"
+  shares     | :keeper            | " item [week]"           | "show who gets an item"
+  box        | :keeper            | " household [week]"      | "show a packing list"
   help       | :anyone            | ""                       | "list the commands"
   quit       | :anyone            | ""                       | "hang up"
 }
@@ -112,6 +122,12 @@ pub fn parse(line: [u8]) -> Request {
     (:close, [week]) => :keeper_change(:close(parse_week(week)))
     (:totals, [] | [_]) => :keeper_query(:totals(parse_any_week(words.get(1))))
     (:arrived, [item, count]) => :keeper_change(:arrived(parse_item(item), parse_count(count)))
+    (:propose, []) => :keeper_change(:propose)
+    (:review, [] | [_]) => :keeper_query(:review(parse_any_week(words.get(1))))
+    (:shares, [item] | [item, _]) =>
+      :keeper_query(:shares(parse_item(item), parse_any_week(words.get(2))))
+    (:box, [name] | [name, _]) =>
+      :keeper_query(:box(parse_name(name), parse_any_week(words.get(2))))
     else => fail rejection(:usage, verb.usage())
   }
 }

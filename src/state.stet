@@ -3,6 +3,7 @@ import zone
 import server/saved_state
 import server/store
 import ./order { Order }
+import ./packing { PackingList }
 import ./words { Count, Description, Item, Name, Week }
 
 pub data Listing { description: Description }
@@ -28,6 +29,12 @@ pub data State {
   // The oldest week that hasn't been packed.
   unpacked_week: Week = 1,
   arrivals: store.Table<(Week, Item), Arrival> = store.Table(),
+  lists: store.Table<(Week, Name), PackingList> = store.Table(),
+
+  // The number of the proposal that the unpacked week's lists belong to. While it's none, any
+  // lists for that week are out of date.
+  proposal: Size? = none,
+  proposals_made: Size = 0,
 }
 
 pub State is store.Tables

@@ -19,10 +19,12 @@ pub fn arrivals(state: State, week: Week) -> Goods {
   Map.of(state.arrivals.all().under(week).to_list(), ((key, arrival)) => (key.1, arrival.count))
 }
 
-// The count replaces any earlier one, so this also corrects a mistake.
+// The count replaces any earlier one, so this also corrects a mistake. An item that's never
+// entered counts as 0.
 pub fn record(edit state: State, item: Item, count: Count) -> Reply {
   week = check_awaited(state)
   catalog.check_listed(state, item)
+  if count != (state.arrivals.get((week, item))?.count else 0) { state.proposal = none }
   state.arrivals.put((week, item), Arrival { count })
   ok("{item}: {count} arrived (week {week})")
 }
