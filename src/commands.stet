@@ -34,6 +34,7 @@ pub fn order_change(
 pub fn household_query(state: State, name: Name, query: HouseholdQuery) -> Reply {
   match query {
     :order => ordering.show(state, name)
+    :packing(week) => review.own_box(state, name, week)
   }
 }
 
@@ -48,6 +49,7 @@ pub fn keeper_change(edit state: State, change: KeeperChange, now: Moment, local
     :close(week) => weeks.close_now(edit state, week, now, local)
     :arrived(item, count) => truck.record(edit state, item, count)
     :propose => proposals.propose(edit state)
+    :confirm(number) => proposals.confirm(edit state, number)
   }
 }
 

@@ -3,7 +3,7 @@ import codec
 import sha256
 import ./reply { ok, rejection, Reply }
 import ./state { Household, State }
-import ./words { Name }
+import ./words { Name, Week }
 
 const max_households = 500
 
@@ -35,7 +35,7 @@ pub fn enrol(edit state: State, name: Name, code: Str) -> Reply {
     fail rejection(:full, "the line holds {max_households} households")
   }
 
-  state.households.insert(name, Household { code_hash: hash(code) })
+  state.households.insert(name, Household { code_hash: hash(code), first_week: state.open_week })
   ok("{name} signs in with LOGIN {name} {code}")
 }
 
@@ -55,6 +55,12 @@ pub fn remove(edit state: State, name: Name) -> Reply {
 pub fn show(state: State) -> Reply {
   lines: List<Text> = state.households.all().map(row => "{row.key()}")
   Reply { lines, summary: lines.size.with_noun("household", "households") }
+}
+
+// Returns the household that a week's order under this name came from, if it's still enrolled.
+pub fn as_of(state: State, name: Name, week: Week) -> Household? {
+  household = try state.households.get(name)
+  if household.first_week <= week { household } else { none }
 }
 
 fn check_enrolled(state: State, name: Name) {

@@ -1,19 +1,19 @@
-// A proposal is a numbered set of packing lists for the awaited week.
+// A proposal is a numbered set of packing lists for the awaited week. Confirming it makes them
+// final.
+import ./households
 import ./packing { Customer }
-import ./reply { Reply }
+import ./reply { ok, rejection, Reply }
 import ./review
-import ./state { State }
+import ./state { packed_weeks_kept, State }
 import ./truck
 import ./turns { History }
+import ./words { Week }
 
 // The same orders and arrivals keep the same number, so asking again doesn't spoil a review.
 pub fn propose(edit state: State) -> Reply {
   week = truck.check_awaited(state)
   if state.proposal is none {
-    customers = state.closed_orders.all()
-      .under(week)
-      .map(row => Customer { name: row.key().1, order: row.value(), history: History() })
-    for name, list in packing.plan(customers, truck.arrivals(state, week), week) {
+    for name, list in packing.plan(customers(state, week), truck.arrivals(state, week), week) {
       state.lists.put((week, name), list)
     }
 
@@ -22,4 +22,44 @@ pub fn propose(edit state: State) -> Reply {
   }
 
   review.overview(state, week)
+}
+
+fn customers(state: State, week: Week) -> List<Customer> {
+  state.closed_orders.all().under(week).map(row => {
+    name = row.key().1
+    history = households.as_of(state, name, week)?.history else History()
+    Customer { name, order: row.value(), history }
+  })
+}
+
+// The shopkeeper names the proposal, so only one that they've seen can be confirmed.
+pub fn confirm(edit state: State, number: Int) -> Reply {
+  if state.last_confirmed != number {
+    if state.proposal != number {
+      fail rejection(:stale, "proposal {number} isn't the current one, try PROPOSE")
+    }
+
+    remember_shortfalls(edit state, state.unpacked_week)
+    if Week.of(state.unpacked_week - packed_weeks_kept) is some(week) { forget(edit state, week) }
+    state.last_confirmed = state.proposal.take()
+    state.unpacked_week += 1
+  }
+
+  ok("week {state.unpacked_week - 1} is confirmed, and households can read their lists")
+}
+
+// A household that ordered nothing keeps what it was owed from before.
+fn remember_shortfalls(edit state: State, week: Week) {
+  for (key, list) in state.lists.all().under(week).to_list() {
+    if list.allotments.is_empty() { continue }
+    var household = households.as_of(state, key.1, week) else continue
+    household.history = turns.next_history(household.history, list.shares())
+    state.households.put(key.1, household)
+  }
+}
+
+fn forget(edit state: State, week: Week) {
+  for key in state.closed_orders.all().under(week).keys() { state.closed_orders.remove(key) }
+  for key in state.arrivals.all().under(week).keys() { state.arrivals.remove(key) }
+  for key in state.lists.all().under(week).keys() { state.lists.remove(key) }
 }

@@ -52,3 +52,82 @@ test "there's nothing to propose before the cutoff" {
   var shop = new_shop()
   expect shop.send("keeper", "PROPOSE") == "ERR early: week 1 is still taking orders"
 }
+
+// Closes the open week, divides these arrivals, and confirms the result.
+fn deliver(edit shop: TestShop, arrivals: [Str]) {
+  shop.run("keeper", ["CLOSE {shop.state.open_week}"])
+  for arrival in arrivals { shop.run("keeper", ["ARRIVED {arrival}"]) }
+
+  shop.run("keeper", ["PROPOSE"])
+  shop.run("keeper", ["CONFIRM {shop.state.proposals_made}"])
+}
+
+test "a household sees the list that the shopkeeper reviewed, once it's confirmed" {
+  var shop = short_week()
+  shop.run("keeper", ["PROPOSE"])
+  reviewed = shop.send("keeper", "BOX ann")
+  expect shop.send("ann", "PACKING") == "ERR early: week 1 hasn't been packed yet"
+
+  shop.run("keeper", ["CONFIRM 1"])
+  expect shop.send("ann", "PACKING") == reviewed.replace("proposal 1, not confirmed", "confirmed")
+  expect shop.send("keeper", "BOX ann") == shop.send("ann", "PACKING 1")
+  expect shop.send("keeper", "ARRIVED milk 9") == "ERR early: week 2 is still taking orders"
+}
+
+test "only the current proposal can be confirmed, and confirming it again does nothing" {
+  var shop = short_week()
+  shop.run("keeper", ["CLOSE 2", "PROPOSE", "ARRIVED milk 1"])
+  expect shop.send("keeper", "CONFIRM 1").starts_with("ERR stale")
+  shop.run("keeper", ["PROPOSE"])
+  expect shop.send("keeper", "CONFIRM 1").starts_with("ERR stale")
+
+  shop.run("keeper", ["CONFIRM 2", "PROPOSE"])
+  expect shop.send("keeper", "CONFIRM 2").starts_with("OK week 1 is confirmed")
+  expect shop.send("keeper", "REVIEW").ends_with("OK week 2, proposal 3, not confirmed")
+}
+
+test "one unit a week goes to each household in turn, however much they ask for" {
+  var shop = new_shop()
+  shop.run("ann", ["SET milk 999"])
+  shop.run("bob", ["SET milk 1"])
+  shop.run("cy", ["SET milk 2"])
+  for week in 0..7 {
+    deliver(edit shop, ["milk 1"])
+    name: words.Name = ["ann", "bob", "cy"][week % 3]
+    expect shop.send(name, "PACKING").starts_with("  milk: 1")
+  }
+}
+
+test "a household that was shorted goes first next time, even after a week away" {
+  var shop = new_shop()
+  shop.run("ann", ["SET milk 1"])
+  shop.run("bob", ["SET milk 1", "SET tea 1"])
+  deliver(edit shop, ["milk 2"])
+  shop.run("bob", ["SKIP"])
+  deliver(edit shop, ["milk 1"])
+  deliver(edit shop, ["milk 1", "tea 1"])  // It's Ann's week to win a tie.
+  expect shop.send("keeper", "SHARES milk")
+    .starts_with("  bob (short of something else last time): 1\n  ann: 0 of 1\n")
+}
+
+test "a household that takes a removed one's name gets neither its lists nor its turn" {
+  var shop = short_week()
+  shop.run("keeper", ["REMOVE bob", "ENROL bob", "PROPOSE", "CONFIRM 1"])
+  expect shop.send("bob", "PACKING") == "ERR missing: bob had no order in week 1"
+  shop.run("bob", ["SET milk 1"])
+  deliver(edit shop, [])
+  expect shop.send("keeper", "SHARES milk").contains("  bob: 0 of 1\n")
+}
+
+test "the last 13 packed weeks are kept" {
+  var shop = new_shop()
+  shop.run("ann", ["SET milk 1"])
+  for _ in 0..14 { deliver(edit shop, ["milk 1"]) }
+
+  expect shop.send("ann", "PACKING 2") == "  milk: 1\nOK ann, week 2, confirmed"
+  expect shop.send("ann", "PACKING 1") == "ERR missing: week 1 is no longer kept"
+  expect shop.send("keeper", "TOTALS 1") == "ERR missing: week 1 is no longer kept"
+  expect shop.state.lists.size() == 13
+    and shop.state.closed_orders.size() == 13
+    and shop.state.arrivals.size() == 13
+}

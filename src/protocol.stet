@@ -27,7 +27,7 @@ pub type LineChange =
   | substitutes(List<Item>)
   | drop
 
-pub type HouseholdQuery = | order
+pub type HouseholdQuery = order | packing(Week?)
 
 pub type KeeperChange =
   | list_item(item: Item, description: Description)
@@ -38,6 +38,7 @@ pub type KeeperChange =
   | close(Week)
   | arrived(item: Item, count: Count)
   | propose
+  | confirm(proposal: Int)
 
 pub type KeeperQuery =
   | households
@@ -63,6 +64,7 @@ table Verb   | audience: Audience | arguments: Str           | purpose: Str {
   essential  | :household         | " item"                  | "mark an item that you can't do without"
   optional   | :household         | " item"                  | "undo ESSENTIAL"
   subs       | :household         | " item [substitute ...]" | "list what will do instead, best first"
+  packing    | :household         | " [week]"                | "show what was packed for you, and why"
   item       | :keeper            | " item description"      | "add an item, or describe it again"
   enrol      | :keeper            | " household"             | "add a household, and get its code"
   newcode    | :keeper            | " household"             | "replace a lost code"
@@ -76,6 +78,7 @@ table Verb   | audience: Audience | arguments: Str           | purpose: Str {
   review     | :keeper            | " [week]"                | "show a division"
   shares     | :keeper            | " item [week]"           | "show who gets an item"
   box        | :keeper            | " household [week]"      | "show a packing list"
+  confirm    | :keeper            | " proposal"              | "make a division final"
   help       | :anyone            | ""                       | "list the commands"
   quit       | :anyone            | ""                       | "hang up"
 }
@@ -112,6 +115,7 @@ pub fn parse(line: [u8]) -> Request {
     (:essential, [item]) => line_change(item, :essential(true))
     (:optional, [item]) => line_change(item, :essential(false))
     (:subs, [item, ..]) => line_change(item, :substitutes(words[2..].map(parse_item)))
+    (:packing, [] | [_]) => :household_query(:packing(parse_any_week(words.get(1))))
     (:item, [item, _, ..]) =>
       :keeper_change(:list_item(parse_item(item), parse_description(words[2..])))
     (:enrol, [name]) => :keeper_change(:enrol(parse_name(name)))
@@ -128,6 +132,8 @@ pub fn parse(line: [u8]) -> Request {
       :keeper_query(:shares(parse_item(item), parse_any_week(words.get(2))))
     (:box, [name] | [name, _]) =>
       :keeper_query(:box(parse_name(name), parse_any_week(words.get(2))))
+    (:confirm, [number]) =>
+      :keeper_change(:confirm(number.parse_digits(10) else fail rejection(:usage, verb.usage())))
     else => fail rejection(:usage, verb.usage())
   }
 }

@@ -10,6 +10,7 @@ pub type Code =
   | missing  // Something that the command names doesn't exist.
   | exists   // The name is taken.
   | early    // The week hasn't got that far yet.
+  | stale    // The proposal isn't the current one.
   | full     // A quota has been reached.
   | down     // The change couldn't be saved, or it isn't known whether it was.
   | closing  // The server is ending the connection.

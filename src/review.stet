@@ -1,5 +1,6 @@
-// The shopkeeper's views of a division: the whole of it, one item, and one household's box.
+// Views of a division: the whole of it, one item, and one household's box.
 import ./explain
+import ./households
 import ./packing { PackingList, Supply }
 import ./reply { rejection, Reply }
 import ./state { State }
@@ -72,13 +73,28 @@ pub fn box(state: State, name: Name, asked: Week?) -> Reply {
   Reply { lines: explain.packing_list(order, list), summary: "{name}, {stage(state, week)}" }
 }
 
+// A household sees only its own lists, and only once they're confirmed.
+pub fn own_box(state: State, name: Name, asked: Week?) -> Reply {
+  week = asked else latest_confirmed(state)
+  if week >= state.unpacked_week { fail rejection(:early, "week {week} hasn't been packed yet") }
+  if households.as_of(state, name, week) is none {
+    fail rejection(:missing, "{name} had no order in week {week}")
+  }
+
+  box(state, name, week)
+}
+
+// Before there is one, this is week 1, which the caller is then told isn't ready.
+fn latest_confirmed(state: State) -> Week { max(state.unpacked_week - 1, 1) }
+
 // Returns a week whose lists are up to date. By default that's the awaited one, if there is one.
 fn divided_week(state: State, asked: Week?) -> Week {
-  week = asked else truck.awaited_week(state) else max(state.unpacked_week - 1, 1)
+  week = asked else truck.awaited_week(state) else latest_confirmed(state)
   if week > state.unpacked_week or (week == state.unpacked_week and state.proposal is none) {
     fail rejection(:early, "week {week} has no proposal, or it's out of date")
   }
 
+  truck.check_kept(state, week)
   week
 }
 

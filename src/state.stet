@@ -4,11 +4,18 @@ import server/saved_state
 import server/store
 import ./order { Order }
 import ./packing { PackingList }
+import ./turns { History }
 import ./words { Count, Description, Item, Name, Week }
+
+pub const packed_weeks_kept = 13
 
 pub data Listing { description: Description }
 
-pub data Household { code_hash: [u8; 32] }
+pub data Household {
+  code_hash: [u8; 32],
+  first_week: Week,  // Earlier weeks' rows under its name belong to a household that was removed.
+  history: History = Map(),
+}
 
 pub data Cutoff { at: Moment, repeats: zone.Cron }
 
@@ -35,9 +42,12 @@ pub data State {
   // lists for that week are out of date.
   proposal: Size? = none,
   proposals_made: Size = 0,
+  last_confirmed: Size? = none,
 }
 
 pub State is store.Tables
+
+pub fn State.is_forgotten(self, week: Week) -> Bool { week < @unpacked_week - packed_weeks_kept }
 
 pub const database = saved_state.Database<State>.new()
 
@@ -46,8 +56,14 @@ pub State is saved_state.Stored {
   fn rules(before: State, after: State, edit tx: saved_state.Tx) {
     orders_are_frozen = after.closed_orders.all_changes(
       before.closed_orders,
-      (key, _, _) => key.0 >= before.open_week,
+      (key, _, _) => key.0 >= before.open_week or after.is_forgotten(key.0),
     )
     tx.guard_rule("a week's orders don't change after its cutoff", orders_are_frozen)
+
+    lists_are_final = after.lists.all_changes(
+      before.lists,
+      (key, _, _) => key.0 >= after.unpacked_week or after.is_forgotten(key.0),
+    )
+    tx.guard_rule("confirming doesn't change a list, and nothing does afterward", lists_are_final)
   }
 }

@@ -17,3 +17,10 @@ test "a closed week's orders can't be changed, removed or added to" {
   expect not is_allowed(shop.state, state => state.closed_orders.remove((1, "ann")))
   expect not is_allowed(shop.state, state => state.closed_orders.put((1, "bob"), Order()))
 }
+
+test "a confirmed list can't be changed" {
+  var shop = new_shop()
+  shop.run("ann", ["SET milk 2"])
+  shop.run("keeper", ["CLOSE 1", "PROPOSE", "CONFIRM 1"])
+  expect not is_allowed(shop.state, state => state.lists.put((1, "ann"), PackingList {}))
+}

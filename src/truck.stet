@@ -15,6 +15,10 @@ pub fn check_awaited(state: State) -> Week {
   awaited_week(state) else fail rejection(:early, "week {state.open_week} is still taking orders")
 }
 
+pub fn check_kept(state: State, week: Week) {
+  if state.is_forgotten(week) { fail rejection(:missing, "week {week} is no longer kept") }
+}
+
 pub fn arrivals(state: State, week: Week) -> Goods {
   Map.of(state.arrivals.all().under(week).to_list(), ((key, arrival)) => (key.1, arrival.count))
 }
@@ -32,6 +36,7 @@ pub fn record(edit state: State, item: Item, count: Count) -> Reply {
 pub fn show_totals(state: State, asked: Week?) -> Reply {
   week = asked else state.unpacked_week
   if week > state.open_week { fail rejection(:missing, "week {week} hasn't opened") }
+  check_kept(state, week)
 
   ordered = totals(
     if week == state.open_week {
