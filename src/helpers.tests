@@ -39,6 +39,11 @@ pub fn TestShop.run(edit self, who: Name, lines: [Str]) {
   }
 }
 
+// A household's order, without the summary that names the week.
+pub fn TestShop.order_lines(edit self, name: Name) -> List<Text> {
+  @send(name, "ORDER").lines().filter(line => line.starts_with(" ")).map(line => copy line)
+}
+
 fn TestShop.respond(self, edit state: State, who: Name, line: Str) -> Reply {
   request = protocol.parse(line)
   if request is not :keeper_change(_) | :order_change(_) {

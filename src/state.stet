@@ -2,6 +2,7 @@
 import zone
 import server/saved_state
 import server/store
+import ./audit
 import ./order { Order }
 import ./packing { PackingList }
 import ./turns { History }
@@ -65,5 +66,9 @@ pub State is saved_state.Stored {
       (key, _, _) => key.0 >= after.unpacked_week or after.is_forgotten(key.0),
     )
     tx.guard_rule("confirming doesn't change a list, and nothing does afterward", lists_are_final)
+
+    for week in before.unpacked_week..after.unpacked_week {
+      tx.guard_rule("a confirmed week passes the audit", audit.find_fault(after, week) is none)
+    }
   }
 }

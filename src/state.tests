@@ -24,3 +24,12 @@ test "a confirmed list can't be changed" {
   shop.run("keeper", ["CLOSE 1", "PROPOSE", "CONFIRM 1"])
   expect not is_allowed(shop.state, state => state.lists.put((1, "ann"), PackingList {}))
 }
+
+test "a week that fails the audit can't be confirmed" {
+  var shop = new_shop()
+  shop.run("ann", ["SET milk 2"])
+  shop.run("keeper", ["CLOSE 1", "ARRIVED milk 2", "PROPOSE"])
+  expect is_allowed(shop.state, state => { state.unpacked_week = 2 })
+  shop.run("keeper", ["ARRIVED milk 1"])
+  expect not is_allowed(shop.state, state => { state.unpacked_week = 2 })
+}

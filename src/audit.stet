@@ -1,0 +1,42 @@
+// Checks a week's boxes against the households' own orders and the truck, before they're confirmed.
+// The division is proved, but the code that feeds it and files its answer isn't. So this works from
+// the stored rows, and shares no code with either.
+import ./state { State }
+import ./words { Item, Week }
+
+pub type Fault = overpacked | second_unit_too_soon | not_asked_for | no_list
+
+pub fn find_fault(state: State, week: Week) -> Fault? {
+  if state.lists.count_under(week) > state.closed_orders.count_under(week) { return :not_asked_for }
+
+  var packed = Map<Item, Int>(), awaited = Set<Item>(), doubled = Set<Item>()
+  for row in state.closed_orders.all().under(week) {
+    order = row.value()
+    list = state.lists.get(row.key()) else return :no_list
+    var box = Map<Item, Int>()
+    for item, allotment in list.allotments {
+      line = order.line(item)
+      share = allotment.share
+      is_listed = share.instead.all((substitute, _) => line.substitutes.has(substitute))
+      if share.total > line.wanted() or not is_listed { return :not_asked_for }
+
+      box.get_or_insert(item, 0) += share.own
+      for substitute, units in share.instead { box.get_or_insert(substitute, 0) += units }
+    }
+
+    for item, line in order.lines {
+      if line.wanted() > 0 and (box.get(item) else 0) == 0 { _ = awaited.add(item) }
+    }
+
+    for item, units in box {
+      packed.get_or_insert(item, 0) += units
+      if units > 1 { _ = doubled.add(item) }
+    }
+  }
+
+  if packed.any((item, units) => units > (state.arrivals.get((week, item))?.count else 0)) {
+    return :overpacked
+  }
+
+  if awaited.has_any(doubled) { :second_unit_too_soon } else { none }
+}
