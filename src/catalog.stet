@@ -1,4 +1,5 @@
 // The items that can be ordered.
+import ./order { Order }
 import ./reply { ok, rejection, Reply }
 import ./state { Listing, State }
 import ./words { Description, Item }
@@ -12,6 +13,32 @@ pub fn list_item(edit state: State, item: Item, description: Description) -> Rep
 
   state.catalog.put(item, Listing { description })
   ok("{item}: {description}")
+}
+
+// An item that's in use stays, so that no order changes behind a household's back.
+pub fn delist(edit state: State, item: Item) -> Reply {
+  check_listed(state, item)
+  for row in state.orders.all() {
+    if names(row.value(), item) { fail rejection(:in_use, "{item} is on {row.key()}'s order") }
+  }
+
+  for row in state.closed_orders.all().from(state.unpacked_week) {
+    if names(row.value(), item) {
+      fail rejection(:in_use, "{item} is on {row.key().1}'s order for week {row.key().0}")
+    }
+  }
+
+  if (state.arrivals.get((state.unpacked_week, item))?.count else 0) > 0 {
+    fail rejection(:in_use, "{item} is on the truck for week {state.unpacked_week}")
+  }
+
+  state.arrivals.remove((state.unpacked_week, item))
+  state.catalog.remove(item)
+  ok("{item} is delisted")
+}
+
+fn names(order: Order, item: Item) -> Bool {
+  order.lines.any((ordered, line) => ordered == item or line.substitutes.has(item))
 }
 
 pub fn show(state: State, prefix: Str) -> Reply {

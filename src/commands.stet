@@ -42,6 +42,7 @@ pub fn keeper_change(edit state: State, change: KeeperChange, now: Moment, local
   weeks.catch_up(edit state, now, local)
   match change {
     :list_item(item, description) => catalog.list_item(edit state, item, description)
+    :delist(item) => catalog.delist(edit state, item)
     :enrol(name) => households.enrol(edit state, name, households.new_code())
     :new_code(name) => households.replace_code(edit state, name, households.new_code())
     :remove(name) => households.remove(edit state, name)

@@ -31,6 +31,7 @@ pub type HouseholdQuery = order | packing(Week?)
 
 pub type KeeperChange =
   | list_item(item: Item, description: Description)
+  | delist(Item)
   | enrol(Name)
   | new_code(Name)
   | remove(Name)
@@ -66,6 +67,7 @@ table Verb   | audience: Audience | arguments: Str           | purpose: Str {
   subs       | :household         | " item [substitute ...]" | "list what will do instead, best first"
   packing    | :household         | " [week]"                | "show what was packed for you, and why"
   item       | :keeper            | " item description"      | "add an item, or describe it again"
+  delist     | :keeper            | " item"                  | "remove an item that nobody orders"
   enrol      | :keeper            | " household"             | "add a household, and get its code"
   newcode    | :keeper            | " household"             | "replace a lost code"
   remove     | :keeper            | " household"             | "remove a household and its standing order"
@@ -118,6 +120,7 @@ pub fn parse(line: [u8]) -> Request {
     (:packing, [] | [_]) => :household_query(:packing(parse_any_week(words.get(1))))
     (:item, [item, _, ..]) =>
       :keeper_change(:list_item(parse_item(item), parse_description(words[2..])))
+    (:delist, [item]) => :keeper_change(:delist(parse_item(item)))
     (:enrol, [name]) => :keeper_change(:enrol(parse_name(name)))
     (:newcode, [name]) => :keeper_change(:new_code(parse_name(name)))
     (:remove, [name]) => :keeper_change(:remove(parse_name(name)))

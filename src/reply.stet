@@ -9,6 +9,7 @@ pub type Code =
   | denied   // The caller hasn't signed in as someone who may do this.
   | missing  // Something that the command names doesn't exist.
   | exists   // The name is taken.
+  | in_use   // An order or the truck still has the item.
   | early    // The week hasn't got that far yet.
   | stale    // The proposal isn't the current one.
   | full     // A quota has been reached.
