@@ -1,7 +1,8 @@
 // These tests run the real main on a simulated network, disk and clock.
+import tasks
 import tzdata
 import server/scenarios {
-  checkpoint, move_clock, power_loss, send_sigterm, start, wait, write_bytes,
+  checkpoint, move_clock, power_loss, send_sigterm, set_disk_fault, start, wait, write_bytes,
 }
 
 with scenarios
@@ -125,7 +126,8 @@ test "a household can't use the shopkeeper's commands" {
     sign_in_keeper("keeper")
     sign_in("ann", enrol("ann"))
     for line in [
-      "ITEM tea bags", "CLOSE 1", "ENROL bob", "NEWCODE ann", "REMOVE ann", "HOUSEHOLDS",
+      "ITEM tea bags", "CLOSE 1", "BOX bob", "SHARES tea", "CONFIRM 1", "ENROL bob", "NEWCODE ann",
+      "REMOVE ann", "HOUSEHOLDS",
     ] {
       expect send("ann", line) == "ERR denied: that's for the shopkeeper"
     }
@@ -182,5 +184,103 @@ test "a cutoff that passes while the server is down still closes the week, for g
     expect send("after", "WEEK").starts_with("OK week 2 is open until")
     move_clock(-3h)
     expect send("after", "WEEK").starts_with("OK week 2 is open until")
+  })
+}
+
+// ## Races and failures
+
+// Ann has a standing order for 2 milk, and she and the keeper are connected. Returns her LOGIN
+// line.
+fn open_shop() -> Text {
+  sign_in_keeper("keeper")
+  expect send("keeper", "ITEM milk 2 L") == "OK milk: 2 L"
+  login = enrol("ann")
+  sign_in("ann", login)
+  expect send("ann", "SET milk 2") == "OK milk: 2 a week (week 1)"
+  login
+}
+
+fn propose_one_milk() {
+  for line in ["CLOSE 1", "ARRIVED milk 1", "PROPOSE"] {
+    expect not send("keeper", line).starts_with("ERR")
+  }
+}
+
+test "a change that races the cutoff lands in exactly the week that its reply names" {
+  with_server(() => {
+    _ = open_shop()
+    (reply, _) = simulate(
+      only: [],
+      () => tasks.all(() => send("ann", "ONCE milk 5"), () => send("keeper", "CLOSE 1")),
+    )
+    was_in_time = reply.ends_with("(week 1)")
+    expect was_in_time or reply.ends_with("(week 2)")
+    (first, second) = if was_in_time { (5, 2) } else { (2, 5) }
+    expect send("keeper", "TOTALS 1").starts_with("  milk: {first} ordered")
+    expect send("keeper", "TOTALS 2").starts_with("  milk: {second} ordered")
+  })
+}
+
+test "two callers from one household don't undo each other's changes" {
+  with_server(() => {
+    sign_in("ann-too", open_shop())
+    _ = simulate(
+      only: [],
+      () => tasks.all(() => send("ann", "ONCE milk 5"), () => send("ann-too", "ESSENTIAL milk")),
+    )
+    expect send("ann", "ORDER").starts_with("  milk: 2 a week, 5 this week only, essential\n")
+  })
+}
+
+test "of a correction and a confirmation at once, only one goes through" {
+  with_server(() => {
+    _ = open_shop()
+    propose_one_milk()
+    sign_in_keeper("dock")
+    (confirmed, corrected) = simulate(
+      only: [],
+      () => tasks.all(() => send("keeper", "CONFIRM 1"), () => send("dock", "ARRIVED milk 0")),
+    )
+    expect confirmed.starts_with("OK") != corrected.starts_with("OK")
+    expect send("ann", "PACKING").starts_with("  milk: 1 of 2") == confirmed.starts_with("OK")
+  })
+}
+
+test "a change that can't be saved is reported, and orders can still be read" {
+  with_server(() => {
+    _ = open_shop()
+    set_disk_fault(:full)
+    expect send("ann", "SET milk 7") == "ERR down: that wasn't saved, send it again later"
+    expect send("ann", "ORDER").starts_with("  milk: 2 a week\n")
+
+    set_disk_fault(:ok)
+    expect send("ann", "SET milk 7") == "OK milk: 7 a week (week 1)"
+  })
+}
+
+// These run many times, with a crash, a power loss or a disk fault at each write in turn.
+test "whatever fails, a change that got OK is kept" {
+  with_server(() => {
+    login = open_shop()
+    reply = simulate(() => send("ann", "SET milk 7"))
+
+    sign_in("later", login)
+    order = send("later", "ORDER")
+    expect order.starts_with("  milk: 7 a week\n")
+      or (order.starts_with("  milk: 2 a week\n") and not reply.starts_with("OK"))
+  })
+}
+
+test "whatever fails, confirming again gives the reviewed list, and one week is packed" {
+  with_server(() => {
+    login = open_shop()
+    propose_one_milk()
+    reviewed = send("keeper", "BOX ann")
+    _ = simulate(() => send("keeper", "CONFIRM 1"))
+
+    sign_in_keeper("keeper-later")
+    expect send("keeper-later", "CONFIRM 1").starts_with("OK week 1 is confirmed")
+    sign_in("later", login)
+    expect send("later", "PACKING") == reviewed.replace("proposal 1, not confirmed", "confirmed")
   })
 }
