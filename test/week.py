@@ -1,0 +1,146 @@
+#!/usr/bin/env python3
+"""Takes the built server through a short week, with many callers at once and a kill partway.
+
+The packing lists are checked as a household reads them, against the orders that were sent.
+PROGRAM and PORT come from the environment. The arguments are the numbers of households, of items
+and of items on each order, and slow/largest.sh passes the largest that are allowed.
+"""
+import collections
+import concurrent.futures
+import os
+import random
+import re
+import socket
+import subprocess
+import sys
+import time
+
+HOUSEHOLDS, ITEMS, LINES = map(int, sys.argv[1:] or (40, 250, 200))
+PORT = int(os.environ["PORT"])
+TOKEN = os.urandom(16).hex()
+
+Line = collections.namedtuple("Line", "wanted is_essential substitutes")
+
+
+class Call:
+    def __init__(self, sign_in):
+        self.file = socket.create_connection(("127.0.0.1", PORT), timeout=120).makefile("rw")
+        self.reply()
+        self.send(sign_in)
+
+    def reply(self):
+        lines = [self.file.readline()]
+        while lines[-1].startswith(" "):
+            lines.append(self.file.readline())
+        assert lines[-1].startswith("OK "), lines[-1] or "the line went dead"
+        return [line.rstrip() for line in lines]
+
+    def send(self, line):
+        return self.send_all([line])[0]
+
+    def send_all(self, lines):
+        """Sends lines in batches without waiting for each reply, as a slow link would."""
+        replies = []
+        for start in range(0, len(lines), 50):
+            batch = lines[start:start + 50]
+            self.file.write("".join(line + "\n" for line in batch))
+            self.file.flush()
+            replies += [self.reply() for _ in batch]
+        return replies
+
+    def timed(self, line):
+        began = time.monotonic()
+        reply = self.send(line)
+        print(f"{line.split()[0]}: {len(reply)} lines in {time.monotonic() - began:.2f} s")
+        return reply
+
+
+def start_server():
+    server = subprocess.Popen(
+        [os.environ["PROGRAM"], "--listen", f"127.0.0.1:{PORT}"],
+        env={**os.environ, "KEEPER_TOKEN": TOKEN}, stdout=subprocess.PIPE, text=True)
+    assert server.stdout.readline().startswith("listening on")
+    return server
+
+
+def make_order(rng, items):
+    return {
+        item: Line(rng.choice([1, 999, 999, 999]), rng.random() < 0.5,
+                   [other for other in rng.sample(items, 6) if other != item][:5])
+        for item in rng.sample(items, LINES)
+    }
+
+
+def place_order(login, order):
+    lines = []
+    for item, line in order.items():
+        lines += [f"SET {item} {line.wanted}", f"SUBS {item} {' '.join(line.substitutes)}"]
+        if line.is_essential:
+            lines.append(f"ESSENTIAL {item}")
+    Call(login).send_all(lines)
+
+
+def read_box(login, order):
+    """Returns the units of each item in a household's box, and the items it's waiting for."""
+    box, waiting, seen = collections.Counter(), set(), set()
+    for text in Call(login).send("PACKING")[:-1]:
+        if text.startswith("    "):
+            continue
+        item, own, instead = re.fullmatch(
+            r"  (\S+): (\d+)(?: of \d+)?(?:, and instead (.*))?", text).groups()
+        units = {item: int(own)}
+        for part in instead.split(", ") if instead else []:
+            count, substitute = part.split()
+            assert substitute in order[item].substitutes, text
+            units[substitute] = int(count)
+        assert sum(units.values()) <= order[item].wanted, text
+        box.update(units)
+        seen.add(item)
+        if units[item] == 0:
+            waiting.add(item)
+    assert seen == set(order)
+    return box, waiting
+
+
+def main():
+    rng = random.Random(1)
+    items = [f"item-{number:027}" for number in range(ITEMS)]
+    names = [f"home-{number:027}" for number in range(HOUSEHOLDS)]
+    orders = [make_order(rng, items) for _ in names]
+    arrived = {item: rng.choice([0, 0, 7, 100, 5_000, 1_000_000]) for item in items}
+    pool = concurrent.futures.ThreadPoolExecutor(40)
+
+    server = start_server()
+    try:
+        keeper = Call(f"KEEPER {TOKEN}")
+        keeper.send_all([f"ITEM {item} {'x' * 120}" for item in items])
+        logins = [reply[0].split(" with ")[1]
+                  for reply in keeper.send_all([f"ENROL {name}" for name in names])]
+        list(pool.map(place_order, logins, orders))
+        for line in ["ITEMS", "HOUSEHOLDS", "TOTALS", "CLOSE 1"]:
+            keeper.timed(line)
+        keeper.send_all([f"ARRIVED {item} {count}" for item, count in arrived.items()])
+        proposal = keeper.timed("PROPOSE")
+
+        server.kill()
+        server.wait()
+        server = start_server()
+        keeper = Call(f"KEEPER {TOKEN}")
+        assert keeper.timed("REVIEW") == proposal
+        for line in [f"SHARES {items[0]}", f"BOX {names[0]}", "CONFIRM 1"]:
+            keeper.timed(line)
+
+        boxes = list(pool.map(read_box, logins, orders))
+        awaited = set().union(*(waiting for _, waiting in boxes))
+        for item in items:
+            units = [box[item] for box, _ in boxes]
+            assert sum(units) <= arrived[item], f"{item} is overpacked"
+            assert item not in awaited or max(units) <= 1, f"a second {item} came too soon"
+
+        server.terminate()
+        assert server.wait(20) == 0
+    finally:
+        server.kill()
+
+
+main()
