@@ -49,7 +49,6 @@ pub fn keeper_change(edit state: State, change: KeeperChange, now: Moment, local
     :cutoff(wall) => weeks.set_cutoff(edit state, wall, now, local)
     :close(week) => weeks.close_now(edit state, week, now, local)
     :arrived(item, count) => truck.record(edit state, item, count)
-    :propose => proposals.propose(edit state)
     :confirm(number) => proposals.confirm(edit state, number)
   }
 }

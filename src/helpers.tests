@@ -3,6 +3,7 @@ import tzdata
 import zone { Zone }
 import server/saved_state
 import ./commands
+import ./proposals
 import ./protocol
 import ./reply { Reply }
 import ./state { State }
@@ -56,6 +57,10 @@ fn TestShop.respond(self, edit state: State, who: Name, line: Str) -> Reply {
     :keeper_query(query) => commands.keeper_query(state, query)
     :order_change(change) => commands.order_change(edit state, who, change, @now, @local)
     :household_query(query) => commands.household_query(state, who, query)
+    :propose => {
+      job = proposals.next_job(state) else return commands.keeper_query(state, :review(none))
+      proposals.adopt(edit state, job.run())
+    }
     :help | :quit | :sign_in(_, _) | :keeper_sign_in(_) => panic("that needs a connection")
   }
 }

@@ -126,8 +126,8 @@ test "a household can't use the shopkeeper's commands" {
     sign_in_keeper("keeper")
     sign_in("ann", enrol("ann"))
     for line in [
-      "ITEM tea bags", "CLOSE 1", "BOX bob", "SHARES tea", "CONFIRM 1", "ENROL bob", "NEWCODE ann",
-      "REMOVE ann", "HOUSEHOLDS",
+      "ITEM tea bags", "CLOSE 1", "BOX bob", "SHARES tea", "PROPOSE", "CONFIRM 1", "ENROL bob",
+      "NEWCODE ann", "REMOVE ann", "HOUSEHOLDS",
     ] {
       expect send("ann", line) == "ERR denied: that's for the shopkeeper"
     }
@@ -243,6 +243,19 @@ test "of a correction and a confirmation at once, only one goes through" {
     )
     expect confirmed.starts_with("OK") != corrected.starts_with("OK")
     expect send("ann", "PACKING").starts_with("  milk: 1 of 2") == confirmed.starts_with("OK")
+  })
+}
+
+test "two proposals and a correction at once leave a proposal for what really came" {
+  with_server(() => {
+    _ = open_shop()
+    for line in ["CLOSE 1", "ARRIVED milk 2"] { expect send("keeper", line).starts_with("OK") }
+
+    lines = ["PROPOSE", "ARRIVED milk 1", "PROPOSE"]
+    for at in 0..3 { sign_in_keeper("keeper-{at}") }
+
+    _ = simulate(only: [], () => tasks.map_index(3, at => send("keeper-{at}", lines[at])))
+    expect send("keeper", "PROPOSE").contains("  box ann: 1 of 2\n")
   })
 }
 

@@ -1,27 +1,47 @@
 // A proposal is a numbered set of packing lists for the awaited week. Confirming it makes them
 // final.
+import ./division { Goods }
 import ./households
-import ./packing { Customer }
+import ./packing { Customer, PackingList }
 import ./reply { ok, rejection, Reply }
 import ./review
 import ./state { packed_weeks_kept, State }
 import ./truck
 import ./turns { History }
-import ./words { Week }
+import ./words { Name, Week }
 
-// The same orders and arrivals keep the same number, so asking again doesn't spoil a review.
-pub fn propose(edit state: State) -> Reply {
+// All that a division depends on. It's copied out of the store, because the largest division takes
+// many seconds, and other callers shouldn't wait for it.
+pub data Job { week: Week, customers: List<Customer>, arrived: Goods }
+
+pub data Draft { week: Week, arrived: Goods, lists: Map<Name, PackingList> }
+
+// Returns none if the proposal is still current. It then keeps its number, so asking again doesn't
+// spoil a review.
+pub fn next_job(state: State) -> Job? {
   week = truck.check_awaited(state)
+  if state.proposal is not none { return none }
+  Job { week, customers: customers(state, week), arrived: truck.arrivals(state, week) }
+}
+
+pub fn Job.run(self) -> Draft {
+  Draft { week: @week, arrived: @arrived, lists: packing.plan(@customers, @arrived, @week) }
+}
+
+// Makes a draft the proposal, unless another call got there first.
+pub fn adopt(edit state: State, draft: Draft) -> Reply {
+  if draft.week != state.unpacked_week or draft.arrived != truck.arrivals(state, draft.week) {
+    fail rejection(:stale, "the delivery changed while it was being divided, try PROPOSE again")
+  }
+
   if state.proposal is none {
-    for name, list in packing.plan(customers(state, week), truck.arrivals(state, week), week) {
-      state.lists.put((week, name), list)
-    }
+    for name, list in draft.lists { state.lists.put((draft.week, name), list) }
 
     state.proposals_made += 1
     state.proposal = state.proposals_made
   }
 
-  review.overview(state, week)
+  review.overview(state, draft.week)
 }
 
 fn customers(state: State, week: Week) -> List<Customer> {

@@ -41,6 +41,18 @@ test "correcting an arrival withdraws the proposal, but repeating one doesn't" {
   expect shop.send("keeper", "SHARES milk").starts_with("  bob (essential): 1 of 3\n")
 }
 
+test "a draft is refused if its arrivals or its week have gone by" {
+  var shop = short_week()
+  draft = (next_job(shop.state) else panic("there's no proposal yet")).run()
+  if each(true, false) {
+    shop.run("keeper", ["ARRIVED milk 1"])
+  } else {
+    shop.run("keeper", ["PROPOSE", "CONFIRM 1", "CLOSE 2"])
+  }
+
+  expect adopt(edit shop.state, draft) fails reply.Rejection { code: :stale, .. }
+}
+
 test "changes after the cutoff don't reach the division" {
   var shop = short_week(), untouched = short_week()
   shop.run("ann", ["SET milk 9", "ESSENTIAL milk", "SUBS milk powder"])

@@ -14,6 +14,7 @@ pub type Request =
   | household_query(HouseholdQuery)
   | keeper_change(KeeperChange)
   | keeper_query(KeeperQuery)
+  | propose
 
 // For anyone who has signed in.
 pub type PublicQuery = items(prefix: Text) | week
@@ -38,7 +39,6 @@ pub type KeeperChange =
   | cutoff(LocalTime)
   | close(Week)
   | arrived(item: Item, count: Count)
-  | propose
   | confirm(proposal: Int)
 
 pub type KeeperQuery =
@@ -129,7 +129,7 @@ pub fn parse(line: [u8]) -> Request {
     (:close, [week]) => :keeper_change(:close(parse_week(week)))
     (:totals, [] | [_]) => :keeper_query(:totals(parse_any_week(words.get(1))))
     (:arrived, [item, count]) => :keeper_change(:arrived(parse_item(item), parse_count(count)))
-    (:propose, []) => :keeper_change(:propose)
+    (:propose, []) => :propose
     (:review, [] | [_]) => :keeper_query(:review(parse_any_week(words.get(1))))
     (:shares, [item] | [item, _]) =>
       :keeper_query(:shares(parse_item(item), parse_any_week(words.get(2))))

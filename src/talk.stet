@@ -1,4 +1,5 @@
 // Handles one connection: who the caller is, what they may do, and when their changes are saved.
+import cores
 import error
 import net
 import zone { Zone }
@@ -8,6 +9,7 @@ import server/listener
 import server/rules
 import ./commands
 import ./households { Pass }
+import ./proposals
 import ./protocol { Request }
 import ./reply { ok, rejection, Rejection, Reply }
 import ./state { database, State }
@@ -97,7 +99,19 @@ fn respond(edit caller: Caller, request: Request, socket: net.Conn, shop: Shop) 
       caller.check_keeper()
       commands.keeper_query(shop.current_state(), query)
     }
+    :propose => {
+      caller.check_keeper()
+      propose(shop)
+    }
   }
+}
+
+fn propose(shop: Shop) -> Reply {
+  before = shop.current_state()
+  job = proposals.next_job(before) else return commands.keeper_query(before, :review(none))
+  draft = cores.compute(() => Frozen.of(job.run()))
+    else fail rejection(:down, "the division was interrupted, send it again later")
+  database.change(rules.no_caller(), (state, _) => proposals.adopt(edit state, draft))
 }
 
 // Saves a cutoff that has passed, so that nobody is shown a week that's no longer open.

@@ -120,7 +120,10 @@ def main():
         for line in ["ITEMS", "HOUSEHOLDS", "TOTALS", "CLOSE 1"]:
             keeper.timed(line)
         keeper.send_all([f"ARRIVED {item} {count}" for item, count in arrived.items()])
-        proposal = keeper.timed("PROPOSE")
+        dividing = pool.submit(keeper.timed, "PROPOSE")
+        time.sleep(0.5)
+        Call(logins[0]).timed("SKIP")  # This is for week 2, and shouldn't wait for the division.
+        proposal = dividing.result()
 
         server.kill()
         server.wait()
