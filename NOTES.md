@@ -16,3 +16,18 @@ SPEC.md is a brief, so these were decided here. The owner may want them otherwis
 5. If I was shorted last time, I go ahead of those who weren't and need it no more than I do.
 6. What's divided is my order as it stood at the cutoff, and what's packed is the division that the shopkeeper reviewed.
 7. No other household can see or change my order, and a change that was answered with OK isn't lost.
+
+## Other rules
+- A change made at or after the cutoff counts for the next week, even while the truck is still to come.
+- Closing a week early uses up its cutoff. If several cutoffs pass with no command from anyone, only one week closes.
+- Closed weeks queue up, and are packed oldest first. If a truck never comes, the shopkeeper confirms its week with nothing arrived. What's missing is never carried over as a back order.
+- "Last time" is the last confirmed week in which the household wanted anything. It was short if it got fewer of the item itself than it asked for, even if substitutes made up the number.
+- Among those short of an item, the first turn goes to whoever got fewest of it, then to whoever has gone without for longest, and then to whoever got fewest substitutes.
+- A substitute replaces one unit with one unit, whatever their sizes.
+- For an essential's first unit, a spare substitute is used before one that others ordered. A household's second call on the same substitutes waits for everyone else's first.
+- Essential marks and substitutes last from week to week, and need the item to be on the order. `SET item 0` keeps them, and DROP clears them. SET doesn't undo ONCE or SKIP.
+- A new code or a removal takes effect on calls that are already open. A removed household's closed orders are still packed, and a new household with its name can't see them.
+- An item can't be delisted while a standing order, an unpacked week or the truck has it.
+- The last 13 confirmed weeks are kept.
+- Before sign-in, any refused line ends the call. So does a line over 512 bytes at any time, 15 minutes of silence, or a line that takes over 5 minutes. A line that's cut off isn't run.
+- The quotas are 500 households, 2,000 items, 200 items on an order, 5 substitutes for an item, 999 of an item for a household, and 1,000,000 of an item on the truck. Names are up to 32 letters, digits and hyphens.

@@ -1,2 +1,98 @@
 # Outback Grocery Order Line
-A TCP line on which remote households keep standing grocery orders, and a roadhouse shares out a short delivery.
+A TCP line on which remote households keep standing grocery orders. When the truck comes in short, it shares out what arrived in rounds, uses each household's own substitutes, and writes packing lists that explain every change.
+
+## Running it
+    stet build
+    export KEEPER_TOKEN=$(openssl rand -hex 16); echo $KEEPER_TOKEN
+    tmp/main --listen 127.0.0.1:7070 --data data --zone Australia/Darwin
+
+Call it with `nc 127.0.0.1 7070`, or any other line client. `--data` and `--zone` default to the values above. The line isn't encrypted, so put it on a private network or behind a tunnel.
+
+## A week
+The shopkeeper sets up, and gives each household the LOGIN line that ENROL prints:
+
+    KEEPER <token>
+    ITEM milk 2 L full cream
+    ITEM uht 1 L long life
+    ENROL ann
+    ENROL bob
+
+Ann and Bob each call:
+
+    LOGIN ann <code>            LOGIN bob <code>
+    SET milk 2                  SET milk 3
+    ONCE milk 4                 ESSENTIAL milk
+    SUBS milk uht
+
+Orders close at the weekly cutoff, or here by hand. The truck brings 3 of the 7 milk:
+
+    CLOSE 1
+    ARRIVED milk 3
+    ARRIVED uht 2
+    PROPOSE
+    CONFIRM 1
+
+Ann sends `PACKING`, and gets:
+
+      milk: 1 of 4, and instead 2 uht
+        you asked for 4 this week, in place of your usual 2
+        3 arrived, and 7 were ordered in all
+        shared one at a time, and your turn was 2 of 2
+        uht is substitute 1 on your list
+        1 not filled: there was no more uht to spare
+    OK ann, week 1, confirmed
+
+## Commands
+A command is one line, in either case. A reply is any number of indented lines, and then `OK …` or `ERR code: …` (src/reply.stet lists the codes). Lines can be sent without waiting for replies. A change to an order sets a value and never adds to one, so it's safe to send again if the link drops, and its reply names the week that it counts for.
+
+| Anyone | |
+|-|-|
+| `LOGIN household code`, `KEEPER token` | Sign in |
+| `HELP`, `QUIT` | List your commands, or hang up |
+| `ITEMS [prefix]`, `WEEK` | Once signed in, show the catalog, or the open week and its cutoff |
+
+| A household | |
+|-|-|
+| `ORDER` | Show your order |
+| `SET item quantity`, `DROP item` | Change your standing order |
+| `ONCE item quantity`, `SKIP`, `USUAL [item]` | Change one week only, skip it, or undo those |
+| `ESSENTIAL item`, `OPTIONAL item` | Mark or unmark an essential |
+| `SUBS item [substitute ...]` | Replace an item's substitutes, best first |
+| `PACKING [week]` | Show what was packed for you, and why |
+
+| The shopkeeper | |
+|-|-|
+| `ITEM item description`, `DELIST item` | Keep the catalog |
+| `ENROL household`, `NEWCODE household`, `REMOVE household`, `HOUSEHOLDS` | Keep the households |
+| `CUTOFF yyyy-mm-dd hh:mm` | Close orders then, and at that time every week after. Until it's set, only CLOSE does |
+| `CLOSE week` | Close orders now |
+| `TOTALS [week]` | Add up what to order from the supplier, and what came |
+| `ARRIVED item count` | Enter or correct a count. An item that isn't entered counts as 0 |
+| `PROPOSE` | Divide what arrived. A corrected count withdraws the proposal |
+| `REVIEW [week]`, `SHARES item [week]`, `BOX household [week]` | Show a division as a whole, for one item, or as one packing list |
+| `CONFIRM proposal` | Make it final, and let households read their lists |
+
+## How a delivery is shared
+1. Everyone gets one unit of each item that they ordered, while it lasts.
+2. Each essential that got nothing gets one unit of a listed substitute. These are arranged to cover as many as possible.
+3. The rest of each item goes round to those who ordered it, one unit at a time.
+4. What's left over goes round as substitutes, to whoever has least first.
+
+In each round, those who marked the item essential go first. Then come those who were short of that item last time, the worst served first, and then those who were short of something else. Ties rotate from week to week.
+
+## What's proved, and what isn't
+**Proved** of the division (src/division.stet, src/share.stet), for any needs and arrivals that it's given:
+- No more of an item is packed than arrived, counting its use as a substitute.
+- Nobody gets a second unit of an item while someone who ordered it has none.
+- While an essential has nothing at all, no one order line gets two units of any of its substitutes.
+- A substitute is always from that order line's own list, and nobody gets more than they asked for.
+- Someone short of an item gets as many as anyone with a later turn, and at most one fewer than anyone else.
+- Nobody goes short while the item, or one of their substitutes for it, is left over.
+
+It's also proved that turns are sorted with essentials first and then those shorted last time (src/turns.stet), and that making, skipping or ending a one-week change leaves an order's standing quantities, essentials and substitutes as they were (src/order.stet).
+
+**Checked at run time,** with nothing saved if a check fails: a closed week's orders and a confirmed week's lists don't change. And before a week is confirmed, its boxes are checked against the stored orders and arrivals for overpacking, early second units and unlisted substitutes (src/audit.stet).
+
+**Only tested:** that each command calls the right function, recording who was shorted, the tie-breaks, which substitute is chosen, the wording of the lists, the cutoff's timing, sign-in and privacy, callers acting at once, and that a change answered with OK survives a crash.
+
+test/week.py takes the built server through a week, and `slow/largest.sh "$PWD/tmp/main"` does so with 500 households that each order 200 items, most by the 999. PROPOSE then takes about 20 s, during which other callers are served, and every other command takes under half a second.
