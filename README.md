@@ -83,10 +83,10 @@ In each round, those who marked the item essential go first. Then come those who
 ## What's proved, and what isn't
 **Proved** of the division (src/division.stet, src/share.stet), for any needs and arrivals that it's given:
 - No more of an item is packed than arrived, counting its use as a substitute.
-- Nobody gets a second unit of an item while someone who ordered it has none.
+- While someone who ordered an item has none of it, nobody gets a second unit of it, or gets it as a substitute.
 - While an essential has nothing at all, no one order line gets two units of any of its substitutes.
 - A substitute is always from that order line's own list, and nobody gets more than they asked for.
-- Someone short of an item gets as many as anyone with a later turn, and at most one fewer than anyone else.
+- Among those who ordered an item, someone who is short gets at least as many as anyone with a later turn, and at most one fewer than the rest.
 - Nobody goes short while the item, or one of their substitutes for it, is left over.
 
 It's also proved that turns are sorted with essentials first and then those shorted last time (src/turns.stet), and that making, skipping or ending a one-week change leaves an order's standing quantities, essentials and substitutes as they were (src/order.stet).

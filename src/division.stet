@@ -21,7 +21,14 @@ pub fn divide(needs: [Need], arrived: Goods) -> List<Share> {
     if waiting.need.wanted > 0 and waiting.own == 0 { nobody_has_two(result, waiting.need.item) }
   }
 
-  // Nor while someone who would take it has nothing at all for an essential.
+  // Nor can they get one by another line of their order, as a substitute.
+  claim every waiting in result {
+    if waiting.need.wanted > 0 and waiting.own == 0 {
+      every other in result { other.units_instead(waiting.need.item) == 0 }
+    }
+  }
+
+  // No line has two of a substitute while someone who listed it has nothing for an essential.
   claim every waiting in result {
     if waiting.need.is_essential and waiting.need.wanted > 0 and waiting.total == 0 {
       every item in waiting.need.substitutes { nobody_has_two(result, item) }
@@ -40,7 +47,7 @@ pub fn divide(needs: [Need], arrived: Goods) -> List<Share> {
 
   // Nobody goes short while one of their substitutes is left over.
   claim every share in result {
-    if share.is_short() {
+    if share.total < share.need.wanted {
       every item in share.need.substitutes { packed(result, item) == count_of(arrived, item) }
     }
   }
@@ -114,9 +121,11 @@ fn Division.share_ordered_items(edit self, round: Int) {
   proved require every share in @shares { has_had_rounds(share, @left, round - 1) }
   claim builds_on(self, old self) and follows_turns(@shares)
   claim every share in @shares { has_had_rounds(share, @left, round) }
+  claim every i, share in @shares { identical(share.instead, (old @shares)[i].instead) }
 
   for turn in 0..@shares.size {
     invariant builds_on(self, old self) and follows_turns(@shares)
+    invariant every i, share in @shares { identical(share.instead, (old @shares)[i].instead) }
     invariant every i, share in @shares {
       has_had_rounds(share, @left, if i < turn { round } else { round - 1 })
     }
@@ -137,13 +146,7 @@ fn Division.cover_essentials(edit self) {
     if share.need.is_essential { is_topped_up(share, @left, 1) }
   }
 
-  for pick in pairing.pick(@shares, @left) {
-    invariant builds_on(self, old self) and follows_turns(@shares)
-    invariant every share in @shares { has_had_rounds(share, @left, 1) }
-
-    if @shares[pick.turn].total > 0 { panic("a pick is for a share that has nothing") }
-    @give_substitute(pick.turn, pick.choice)
-  }
+  @give_picks(pairing.pick(@shares, @left))
 
   // The pairing should have left nothing to do. It's only tested, so the last claim rests on this.
   for turn in 0..@shares.size {
@@ -154,6 +157,21 @@ fn Division.cover_essentials(edit self) {
     }
 
     if @shares[turn].need.is_essential { @top_up(turn, 1) }
+  }
+}
+
+fn Division.give_picks(edit self, picks: [pairing.Pick]) {
+  proved require follows_turns(@shares)
+  proved require every share in @shares { has_had_rounds(share, @left, 1) }
+  claim builds_on(self, old self) and follows_turns(@shares)
+  claim every share in @shares { has_had_rounds(share, @left, 1) }
+
+  for pick in picks {
+    invariant builds_on(self, old self) and follows_turns(@shares)
+    invariant every share in @shares { has_had_rounds(share, @left, 1) }
+
+    if @shares[pick.turn].total > 0 { panic("a pick is for a share that has nothing") }
+    @give_substitute(pick.turn, pick.choice)
   }
 }
 
@@ -179,6 +197,13 @@ fn Division.share_substitutes(edit self, round: Int) {
 
 // Gives a share that is below `level` a unit of the best of its substitutes that's left.
 fn Division.top_up(edit self, turn: Size, level: Int) {
+  proved require turn < @shares.size
+  claim builds_on(self, old self)
+  claim every i, share in @shares { i == turn or identical(share, (old @shares)[i]) }
+  claim @shares[turn].own == (old @shares)[turn].own
+  claim @shares[turn].total <= max((old @shares)[turn].total, level)
+  claim is_topped_up(@shares[turn], @left, min(level, (old @shares)[turn].total + 1))
+
   share = @shares[turn]
   if share.total >= level or not share.is_short() { return }
   choice = share.need.substitutes.find_where(item => count_of(@left, item) > 0) else return
