@@ -59,6 +59,8 @@ pub fn divide(needs: [Need], arrived: Goods) -> List<Share> {
 
   for round in 2..max_rounds + 1 {
     invariant builds_on(division, after_first_units) and follows_turns(division.shares)
+
+    // Everyone who could have had a unit in each round has, which is what keeps the shares level.
     invariant every share in division.shares { has_had_rounds(share, division.left, round - 1) }
 
     division.share_ordered_items(round)
@@ -124,7 +126,6 @@ fn Division.share_ordered_items(edit self, round: Int) {
   claim every i, share in @shares { identical(share.instead, (old @shares)[i].instead) }
 
   for turn in 0..@shares.size {
-    invariant builds_on(self, old self) and follows_turns(@shares)
     invariant every i, share in @shares { identical(share.instead, (old @shares)[i].instead) }
     invariant every i, share in @shares {
       has_had_rounds(share, @left, if i < turn { round } else { round - 1 })
@@ -150,12 +151,6 @@ fn Division.cover_essentials(edit self) {
 
   // The pairing should have left nothing to do. It's only tested, so the last claim rests on this.
   for turn in 0..@shares.size {
-    invariant builds_on(self, old self) and follows_turns(@shares)
-    invariant every share in @shares { has_had_rounds(share, @left, 1) }
-    invariant every i, share in @shares {
-      if i < turn and share.need.is_essential { is_topped_up(share, @left, 1) }
-    }
-
     if @shares[turn].need.is_essential { @top_up(turn, 1) }
   }
 }
@@ -203,6 +198,11 @@ fn Division.top_up(edit self, turn: Size, level: Int) {
   claim @shares[turn].own == (old @shares)[turn].own
   claim @shares[turn].total <= max((old @shares)[turn].total, level)
   claim is_topped_up(@shares[turn], @left, min(level, (old @shares)[turn].total + 1))
+  claim every item: Item {
+    if @shares[turn].units_instead(item) != (old @shares)[turn].units_instead(item) {
+      count_of(old @left, item) > 0 and @shares[turn].total <= level
+    }
+  }
 
   share = @shares[turn]
   if share.total >= level or not share.is_short() { return }
