@@ -1,28 +1,31 @@
 # Notes
 
 ## Open questions
-SPEC.md is a brief, so these were decided here. The owner may want them otherwise.
+These were decided here. The owner may want them otherwise.
 
-1. **Who counts as "waiting for its first"?** The widest reading is used. A household that ordered an item and has none holds back everyone's second unit, whether or not it marked the item essential. A household with nothing at all for an essential also gets one unit of a listed substitute before anyone gets a second unit of that substitute, even those who ordered it. All other substitutes come from what is left over.
-2. **Does "essential" outrank "shorted last time"?** Yes, within each round. Nothing limits how many items a household marks essential.
-3. **May the shopkeeper change a proposed division by hand?** No, since that could break the rules below. They correct what arrived, and propose again.
-4. **Does the link need encrypting?** The line is plain TCP, so sign-in codes can be read by anyone who can watch it.
+1. **Does "short of something else last time" part two households that were equally short of the item itself?** No. It means a household that was short, but not of this item, as in the grounds on a list. If their misses are equal too, the rotation decides.
 
 ## Rules that must always hold
 1. We never pack more of anything than arrived.
 2. Nobody gets a second unit of a scarce essential while I'm waiting for my first.
 3. I only get substitutes that I listed for that item, and never more in all than I asked for.
 4. A change for one week leaves my standing order as it was.
-5. If I was shorted last time, I go ahead of those who weren't and need it no more than I do.
-6. What's divided is my order as it stood at the cutoff, and what's packed is the division that the shopkeeper reviewed.
-7. No other household can see or change my order, and a change that was answered with OK isn't lost.
+5. If I've missed more this week, I go ahead of anyone who needs the item no more than I do, unless they were shorter of that very item last time.
+6. If I was shorted last time, I go ahead of those who weren't and need it no more than I do, unless I was only short of other items and they've missed more this week.
+7. What's divided is my order as it stood at the cutoff, and what's packed is the division that the shopkeeper reviewed.
+8. No other household can see or change my order, and a change that was answered with OK isn't lost.
 
 ## Other rules
+- "Waiting for its first" is read widely. A household that ordered an item and has none holds back everyone's second unit, whether or not it marked the item essential. A household with nothing at all for an essential also gets one unit of a listed substitute before anyone gets a second unit of that substitute, even those who ordered it. All other substitutes come from what is left over.
+- Within each round, essential outranks shorted last time. Nothing limits how many items a household marks essential.
+- The shopkeeper can't change a proposed division by hand. They correct what arrived, and propose again.
+- The line is plain TCP, so sign-in codes can be read by anyone who can watch it.
 - A change made at or after the cutoff counts for the next week, even while the truck is still to come.
 - Closing a week early uses up its cutoff. If several cutoffs pass with no command from anyone, only one week closes.
 - Closed weeks queue up, and are packed oldest first. If a truck never comes, the shopkeeper confirms its week with nothing arrived. What's missing is never carried over as a back order.
 - "Last time" is the last confirmed week in which the household wanted anything. It was short if it got fewer of the item itself than it asked for, even if substitutes made up the number.
 - Among those short of an item, the first turn goes to whoever got fewest of it, then to whoever has gone without for longest, and then to whoever got fewest substitutes.
+- A miss is a wanted line that gets no unit of the item itself, even if none arrived, and whatever substitutes it gets. Items are settled in the order that ITEMS lists them, and a line counts only its household's misses on earlier items. An essential line counts only missed essentials, and an optional line only missed optional lines.
 - A substitute replaces one unit with one unit, whatever their sizes.
 - For an essential's first unit, a spare substitute is used before one that others ordered. A household's second call on the same substitutes waits for everyone else's first.
 - Essential marks and substitutes last from week to week, and need the item to be on the order. `SET item 0` keeps them, and DROP clears them. SET doesn't undo ONCE or SKIP.
