@@ -143,3 +143,54 @@ test "the last 13 packed weeks are kept" {
     and shop.state.closed_orders.size() == 13
     and shop.state.arrivals.size() == 13
 }
+
+// ## Substitutes in a whole box
+
+// The line about an item in a household's box, without its reasons.
+fn box_line(edit shop: TestShop, name: Str, item: Str) -> Text {
+  box = shop.send("keeper", "BOX {name}")
+  line = box.lines().first_where(line => line.starts_with("  {item}: ")) else panic("no such line")
+  line.trim_prefix("  {item}: ")
+}
+
+// Milk is essential to Ann, who takes uht or powder for it, and to Bob, who only takes powder.
+fn shop_without_milk() -> TestShop {
+  var shop = new_shop()
+  shop.run("ann", ["SET milk 1", "ESSENTIAL milk", "SUBS milk uht powder"])
+  shop.run("bob", ["SET milk 1", "ESSENTIAL milk", "SUBS milk powder"])
+  shop
+}
+
+test "a box with the uht that it ordered gets no more while another household waits for one" {
+  var shop = shop_without_milk()
+  shop.run("ann", ["SET uht 1"])
+  shop.run("cy", ["SET milk 1", "ESSENTIAL milk", "SUBS milk uht"])
+  deliver(edit shop, ["uht 2", "powder 1"])
+  expect box_line(edit shop, "cy", "milk") == "0 of 1, and instead 1 uht"
+  expect box_line(edit shop, "ann", "uht") == "1"
+
+  // Ann's turn is before Bob's.
+  expect box_line(edit shop, "ann", "milk") == "0 of 1, and instead 1 powder"
+  expect box_line(edit shop, "bob", "milk") == "0 of 1"
+}
+
+test "a box doesn't get uht for two of its lines while another household waits for one" {
+  var shop = shop_without_milk()
+  shop.run("keeper", ["ITEM cream x"])
+  shop.run("ann", ["SET cream 1", "ESSENTIAL cream", "SUBS cream uht"])
+  shop.run("cy", ["SET milk 1", "ESSENTIAL milk", "SUBS milk uht"])
+  deliver(edit shop, ["uht 2", "powder 1"])
+  expect box_line(edit shop, "cy", "milk") == "0 of 1, and instead 1 uht"
+
+  expect shop.send("keeper", "SHARES uht").count("  ann: 1 instead of ") == 1
+  expect not shop.send("keeper", "REVIEW").contains("left over")
+}
+
+test "a box may have two of a substitute when nobody is left waiting" {
+  var shop = shop_without_milk()
+  shop.run("ann", ["SET uht 1"])
+  deliver(edit shop, ["uht 2", "powder 1"])
+  expect box_line(edit shop, "ann", "uht") == "1"
+  expect box_line(edit shop, "ann", "milk") == "0 of 1, and instead 1 uht"
+  expect box_line(edit shop, "bob", "milk") == "0 of 1, and instead 1 powder"
+}
