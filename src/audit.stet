@@ -1,15 +1,22 @@
-// Checks a week's boxes against the households' own orders and the truck, before they're confirmed.
-// The division is proved, but the code that feeds it and files its answer isn't. So this works from
-// the stored rows, and shares no code with either.
+// Checks a week's boxes against the households' own orders and the truck, when they're proposed
+// and again when they're confirmed. The division is proved, but the code that feeds it and files
+// its answer isn't. So this works from the stored rows, and shares no code with either.
 import ./state { State }
 import ./words { Item, Week }
 
-pub type Fault = overpacked | second_unit_too_soon | not_asked_for | no_list
+pub type Fault =
+  | overpacked
+  | second_unit_too_soon
+  | not_asked_for
+  | no_list
+  | second_substitute_too_soon
 
+// A second substitute is reported only if there's no other fault.
 pub fn find_fault(state: State, week: Week) -> Fault? {
   if state.lists.count_under(week) > state.closed_orders.count_under(week) { return :not_asked_for }
 
   var packed = Map<Item, Int>(), awaited = Set<Item>(), doubled = Set<Item>()
+  var awaited_instead = Set<Item>()
   for row in state.closed_orders.all().under(week) {
     order = row.value()
     list = state.lists.get(row.key()) else return :no_list
@@ -25,7 +32,11 @@ pub fn find_fault(state: State, week: Week) -> Fault? {
     }
 
     for item, line in order.lines {
-      if line.wanted() > 0 and (box.get(item) else 0) == 0 { _ = awaited.add(item) }
+      if line.wanted() == 0 { continue }
+      if (box.get(item) else 0) == 0 { _ = awaited.add(item) }
+      if line.is_essential and (list.allotments.get(item)?.share.total else 0) == 0 {
+        awaited_instead.extend(line.substitutes.filter(other => (box.get(other) else 0) == 0))
+      }
     }
 
     for item, units in box {
@@ -38,5 +49,6 @@ pub fn find_fault(state: State, week: Week) -> Fault? {
     return :overpacked
   }
 
-  if awaited.has_any(doubled) { :second_unit_too_soon } else { none }
+  if awaited.has_any(doubled) { return :second_unit_too_soon }
+  if awaited_instead.has_any(doubled) { :second_substitute_too_soon } else { none }
 }

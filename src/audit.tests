@@ -38,6 +38,24 @@ test "the audit finds each kind of fault" {
   ) == :not_asked_for
 }
 
+test "the audit finds a second substitute that another household's essential is waiting for" {
+  var shop = new_shop()
+  shop.run("ann", ["SET milk 1", "SUBS milk uht", "SET uht 1"])
+  shop.run("bob", ["SET milk 1", "ESSENTIAL milk"])
+  bob_has_one = each(false, true)
+  if bob_has_one { shop.run("bob", ["SET uht 1"]) }
+  shop.run("keeper", ["CLOSE 1", "ARRIVED uht 3", "PROPOSE"])
+  expect find_fault(shop.state, 1) is none
+
+  expect shop.state.closed_orders.update((1, "bob"), order => order.set_substitutes("milk", [
+    "uht",
+  ]))
+  expect find_fault(shop.state, 1) == if bob_has_one { none } else { :second_substitute_too_soon }
+
+  expect shop.state.closed_orders.update((1, "bob"), order => order.set_essential("milk", false))
+  expect find_fault(shop.state, 1) is none
+}
+
 type Few = Int where 0 <= it <= 4
 
 data Wish { standing: Few, once: Few?, is_essential: Bool, substitutes: [Bool; 3] }

@@ -1,7 +1,7 @@
 // Shares out a delivery in rounds, one unit at a time.
 import ./pairing
 import ./share { Need, Share }
-import ./words { Count, Item }
+import ./words { Count, Item, Name }
 
 const max_rounds = words.max_quantity
 
@@ -34,6 +34,9 @@ pub fn divide(needs: [Need], arrived: Goods) -> List<Share> {
       every item in waiting.need.substitutes { nobody_has_two(result, item) }
     }
   }
+
+  // Nor can a box make up two from different lines, unless the waiting household has one already.
+  claim boxes_wait_for_firsts(result)
 
   claim follows_turns(result)
   claim substitutes_are_even(result)
@@ -83,6 +86,33 @@ spec fn packed(shares: [Share], item: Item) -> Int { shares.sum(share => share.u
 
 spec fn nobody_has_two(shares: [Share], item: Item) -> Bool {
   every share in shares { share.units_of(item) <= 1 }
+}
+
+pub spec fn boxes_wait_for_firsts(shares: [Share]) -> Bool {
+  every waiting in shares {
+    if waiting.need.is_essential and waiting.need.wanted > 0 and waiting.total == 0 {
+      every item in waiting.need.substitutes {
+        if box_has_none(shares, waiting.need.household, item) { no_box_adds_to(shares, item) }
+      }
+    }
+  }
+}
+
+pub spec fn box_has_none(shares: [Share], household: Name, item: Item) -> Bool {
+  every share in shares {
+    share.need.household != household or share.units_of(item) == 0
+  }
+}
+
+// Where a line has the item as a substitute, no other line in the same box has any of it.
+pub spec fn no_box_adds_to(shares: [Share], item: Item) -> Bool {
+  every i, one in shares {
+    every j, other in shares {
+      if i != j and one.need.household == other.need.household and one.units_instead(item) > 0 {
+        other.units_of(item) == 0
+      }
+    }
+  }
 }
 
 // Someone who is short of an item has as many of it as anyone whose turn is later, and at most one

@@ -55,3 +55,65 @@ test "nobody gets two substitutes for an essential while a swap would give anoth
   needs = [essential("milk", 2, ["uht", "powder"]), essential("milk", 2, ["uht"])]
   expect boxes(needs, [("uht", 1), ("powder", 1)]) == ["1 powder", "1 uht"]
 }
+
+// ## Whole boxes
+
+type Few = Int where 0 <= it <= 3
+
+// One of four households wants something that didn't come, and lists up to two of four items.
+data Call { who: Few, wanted: Few, choices: [Few; 2] }
+
+fn units_in_box(shares: [Share], household: Name, item: Item) -> Int {
+  shares.filter(share => share.need.household == household).sum(share => {
+    (share.instead.get(item) else 0) + if share.need.item == item { share.own } else { 0 }
+  })
+}
+
+// Tries every way to give each need one of its substitutes.
+fn most_covered(needs: [Need], stock: Goods) -> Int {
+  first = needs.first() else return 0
+  var most = most_covered(needs[1..], stock)
+  for item in first.substitutes {
+    if stock[item] == 0 { continue }
+    var rest = copy stock
+    rest[item] -= 1
+    most = max(most, 1 + most_covered(needs[1..], rest))
+  }
+
+  most
+}
+
+test "no box has two of a substitute that another waits for, and as many are covered as can be" (
+  calls: [Call; 7],
+  ordered: [[Bool; 4]; 4],
+  spare: [Few; 4],
+) {
+  names = List.filled_by(4, n => Name("h{n}"))
+  items = List.filled_by(4, n => Item("i{n}"))
+  essentials = List.filled_by(calls.size, at => Need {
+    ..essential(Item("gone{at}"), calls[at].wanted + 1),
+    household: names[calls[at].who],
+    substitutes: Set.of(calls[at].choices.map(n => items[n])).keys(),
+  })
+
+  // Everyone who ordered one of the items gets it, and `spare` is what's left after that.
+  stock: Goods = Map.of_pairs(List.filled_by(4, n => (items[n], Count(spare[n]))))
+  var needs = copy essentials, arrived = copy stock
+  for who, household in names {
+    for n, item in items {
+      if not ordered[who][n] { continue }
+      needs.push(Need { ..need(item, 2), household })
+      arrived[item] += 1
+    }
+  }
+
+  shares = divide(needs, arrived)
+  waiting = shares[..essentials.size].filter(share => share.total == 0)
+  expect essentials.size - waiting.size == most_covered(essentials, stock)
+  for share in waiting {
+    for item in share.need.substitutes {
+      if units_in_box(shares, share.need.household, item) > 0 { continue }
+      for household in names { expect units_in_box(shares, household, item) <= 1 }
+    }
+  }
+}

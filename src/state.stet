@@ -67,8 +67,16 @@ pub State is saved_state.Stored {
     )
     tx.guard_rule("confirming doesn't change a list, and nothing does afterward", lists_are_final)
 
+    if after.proposal is not none and after.proposal != before.proposal {
+      fault = audit.find_fault(after, after.unpacked_week)
+      tx.guard_rule("a new proposal passes the audit", fault is none)
+    }
+
+    // Only a proposal saved by a release that didn't audit second substitutes can have one too
+    // soon, and that proposal can still be confirmed.
     for week in before.unpacked_week..after.unpacked_week {
-      tx.guard_rule("a confirmed week passes the audit", audit.find_fault(after, week) is none)
+      passes = audit.find_fault(after, week) is none | some(:second_substitute_too_soon)
+      tx.guard_rule("a confirmed week passes the audit", passes)
     }
   }
 }

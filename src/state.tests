@@ -33,3 +33,18 @@ test "a week that fails the audit can't be confirmed" {
   shop.run("keeper", ["ARRIVED milk 1"])
   expect not is_allowed(shop.state, state => { state.unpacked_week = 2 })
 }
+
+test "a second substitute can't be proposed too soon, but one that's saved can be confirmed" {
+  var shop = new_shop()
+  shop.run("ann", ["SET milk 1", "SUBS milk uht", "SET uht 1"])
+  shop.run("bob", ["SET milk 1", "ESSENTIAL milk"])
+  shop.run("keeper", ["CLOSE 1", "ARRIVED uht 2", "PROPOSE"])
+  expect is_allowed(shop.state, state => { state.proposal = 2 })
+
+  // Ann has both uht, and now Bob is waiting for one.
+  expect shop.state.closed_orders.update((1, "bob"), order => order.set_substitutes("milk", [
+    "uht",
+  ]))
+  expect not is_allowed(shop.state, state => { state.proposal = 2 })
+  shop.run("keeper", ["PROPOSE", "CONFIRM 1"])
+}
