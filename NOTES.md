@@ -4,16 +4,18 @@
 These were decided here. The owner may want them otherwise.
 
 1. **Does "short of something else last time" part two households that were equally short of the item itself?** No. It means a household that was short, but not of this item, as in the grounds on a list. If their misses are equal too, the rotation decides.
+2. **Can a proposal that an earlier release saved be confirmed, if it breaks rule 3?** Yes, as it was reviewed, since a proposal already made has to stay good. To have it divided afresh, the shopkeeper changes a count, changes it back, and proposes again.
 
 ## Rules that must always hold
 1. We never pack more of anything than arrived.
 2. Nobody gets a second unit of a scarce essential while I'm waiting for my first.
-3. I only get substitutes that I listed for that item, and never more in all than I asked for.
-4. A change for one week leaves my standing order as it was.
-5. If I've missed more this week, I go ahead of anyone who needs the item no more than I do, unless they were shorter of that very item last time.
-6. If I was shorted last time, I go ahead of those who weren't and need it no more than I do, unless I was only short of other items and they've missed more this week.
-7. What's divided is my order as it stood at the cutoff, and what's packed is the division that the shopkeeper reviewed.
-8. No other household can see or change my order, and a change that was answered with OK isn't lost.
+3. While I have nothing for an essential and none of a substitute that I listed for it, no other household's box has two of that substitute.
+4. I only get substitutes that I listed for that item, and never more in all than I asked for.
+5. A change for one week leaves my standing order as it was.
+6. If I've missed more this week, I go ahead of anyone who needs the item no more than I do, unless they were shorter of that very item last time.
+7. If I was shorted last time, I go ahead of those who weren't and need it no more than I do, unless I was only short of other items and they've missed more this week.
+8. What's divided is my order as it stood at the cutoff, and what's packed is the division that the shopkeeper reviewed.
+9. No other household can see or change my order, and a change that was answered with OK isn't lost.
 
 ## Other rules
 - "Waiting for its first" is read widely. A household that ordered an item and has none holds back everyone's second unit, whether or not it marked the item essential. A household with nothing at all for an essential also gets one unit of a listed substitute before anyone gets a second unit of that substitute, even those who ordered it. All other substitutes come from what is left over.
@@ -28,6 +30,7 @@ These were decided here. The owner may want them otherwise.
 - A miss is a wanted line that gets no unit of the item itself, even if none arrived, and whatever substitutes it gets. Items are settled in the order that ITEMS lists them, and a line counts only its household's misses on earlier items. An essential line counts only missed essentials, and an optional line only missed optional lines.
 - A substitute replaces one unit with one unit, whatever their sizes.
 - For an essential's first unit, a spare substitute is used before one that others ordered. A household's second call on the same substitutes waits for everyone else's first.
+- Where rule 3 takes back a second unit, it's the last one that was given out. The line that loses it keeps its turn for its other substitutes.
 - Essential marks and substitutes last from week to week, and need the item to be on the order. `SET item 0` keeps them, and DROP clears them. SET doesn't undo ONCE or SKIP.
 - A new code or a removal takes effect on calls that are already open. A removed household's closed orders are still packed, and a new household with its name can't see them.
 - An item can't be delisted while a standing order, an unpacked week or the truck has it.

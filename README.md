@@ -74,25 +74,25 @@ A command is one line, in either case. A reply is any number of indented lines, 
 
 ## How a delivery is shared
 1. Everyone gets one unit of each item that they ordered, while it lasts.
-2. Each essential that got nothing gets one unit of a listed substitute. These are arranged to cover as many as possible.
+2. Each essential that got nothing gets one unit of a listed substitute. These are arranged to cover as many as possible. No box holds two of an item while another household has nothing for an essential, lists that item for it, and has none of it.
 3. The rest of each item goes round to those who ordered it, one unit at a time.
 4. What's left over goes round as substitutes, to whoever has least first.
 
 In each round, those who marked the item essential go first. Then come those who were short of that item last time, the worst served first, and then those who were short of something else. Ties rotate from week to week.
 
 ## What's proved, and what isn't
-**Proved** of the division (src/division.stet, src/share.stet), for any needs and arrivals that it's given:
+**Proved** of the division (src/division.stet, src/handover.stet, src/share.stet), for any needs and arrivals that it's given:
 - No more of an item is packed than arrived, counting its use as a substitute.
 - While someone who ordered an item has none of it, nobody gets a second unit of it, or gets it as a substitute.
-- While an essential has nothing at all, no one order line gets two units of any of its substitutes.
+- While an essential has nothing at all, no one order line gets two units of any of its substitutes. And unless its own box has one of that substitute, no box gets a unit of it as a substitute on top of one from another line. An order has one line for each item, so no box then has two.
 - A substitute is always from that order line's own list, and nobody gets more than they asked for.
 - Among those who ordered an item, someone who is short gets at least as many as anyone with a later turn, and at most one fewer than the rest.
 - Nobody goes short while the item, or one of their substitutes for it, is left over.
 
 It's also proved that turns are sorted with essentials first and then those shorted last time (src/turns.stet), and that making, skipping or ending a one-week change leaves an order's standing quantities, essentials and substitutes as they were (src/order.stet).
 
-**Checked at run time,** with nothing saved if a check fails: a closed week's orders and a confirmed week's lists don't change. And before a week is confirmed, its boxes are checked against the stored orders and arrivals for overpacking, early second units and unlisted substitutes (src/audit.stet).
+**Checked at run time,** with nothing saved if a check fails: a closed week's orders and a confirmed week's lists don't change. And when a week is proposed, its boxes are checked against the stored orders and arrivals for overpacking, early second units, early second substitutes and unlisted substitutes (src/audit.stet). Confirming checks them again, for all but the second substitutes.
 
-**Only tested:** that each command calls the right function, recording who was shorted, the tie-breaks, which substitute is chosen, the wording of the lists, the cutoff's timing, sign-in and privacy, callers acting at once, and that a change answered with OK survives a crash.
+**Only tested:** that each command calls the right function, recording who was shorted, the tie-breaks, which substitute is chosen, that as many essentials are covered as can be, the wording of the lists, the cutoff's timing, sign-in and privacy, callers acting at once, and that a change answered with OK survives a crash.
 
 test/week.py takes the built server through a week, and `slow/largest.sh "$PWD/tmp/main"` does so with 500 households that each order 200 items, most by the 999. PROPOSE then takes about 20 s, during which other callers are served, and every other command takes under half a second.

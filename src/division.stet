@@ -1,4 +1,5 @@
 // Shares out a delivery in rounds, one unit at a time.
+import ./handover
 import ./pairing
 import ./share { Need, Share }
 import ./words { Count, Item, Name }
@@ -89,11 +90,13 @@ spec fn nobody_has_two(shares: [Share], item: Item) -> Bool {
 }
 
 pub spec fn boxes_wait_for_firsts(shares: [Share]) -> Bool {
-  every waiting in shares {
-    if waiting.need.is_essential and waiting.need.wanted > 0 and waiting.total == 0 {
-      every item in waiting.need.substitutes {
-        if box_has_none(shares, waiting.need.household, item) { no_box_adds_to(shares, item) }
-      }
+  every share in shares { waits_fairly(shares, share) }
+}
+
+pub spec fn waits_fairly(shares: [Share], waiting: Share) -> Bool {
+  if waiting.need.is_essential and waiting.need.wanted > 0 and waiting.total == 0 {
+    every item in waiting.need.substitutes {
+      if box_has_none(shares, waiting.need.household, item) { no_box_adds_to(shares, item) }
     }
   }
 }
@@ -171,18 +174,64 @@ fn Division.share_ordered_items(edit self, round: Int) {
 fn Division.cover_essentials(edit self) {
   proved require follows_turns(@shares)
   proved require every share in @shares { has_had_rounds(share, @left, 1) }
+  proved require every share in @shares { share.total == share.own }
   claim builds_on(self, old self) and follows_turns(@shares)
   claim every share in @shares { has_had_rounds(share, @left, 1) }
   claim every share in @shares {
     if share.need.is_essential { is_topped_up(share, @left, 1) }
   }
 
-  @give_picks(pairing.pick(@shares, @left))
+  claim boxes_wait_for_firsts(@shares)
 
-  // The pairing should have left nothing to do. It's only tested, so the last claim rests on this.
-  for turn in 0..@shares.size {
-    if @shares[turn].need.is_essential { @top_up(turn, 1) }
+  queue = pairing.waiting_turns(@shares, @left)
+  @give_picks(pairing.pick(@shares, @left))
+  loop {
+    invariant builds_on(self, old self) and follows_turns(@shares)
+    invariant every share in @shares { has_had_rounds(share, @left, 1) }
+
+    // The pairing should have left nothing to do. It's only tested, so the claim that essentials
+    // are topped up rests on this.
+    for turn in 0..@shares.size {
+      invariant builds_on(self, old self) and follows_turns(@shares)
+      invariant every share in @shares { has_had_rounds(share, @left, 1) }
+      invariant every i, share in @shares {
+        if i < turn and share.need.is_essential { is_topped_up(share, @left, 1) }
+      }
+
+      if @shares[turn].need.is_essential { @top_up(turn, 1) }
+    }
+
+    handovers = handover.due(@shares, queue)
+    if handovers.is_empty() { return }
+    for one in handovers {
+      invariant builds_on(self, old self) and follows_turns(@shares)
+      invariant every share in @shares { has_had_rounds(share, @left, 1) }
+
+      @hand_over(one.from, one.to)
+    }
   }
+}
+
+fn Division.hand_over(edit self, from: Size, to: pairing.Pick) {
+  claim identical(@arrived, old @arrived) and @shares.size == (old @shares).size
+  claim every item: Item { count_of(@left, item) == count_of(old @left, item) }
+  claim every i, share in @shares {
+    share.need == (old @shares)[i].need
+      and share.own == (old @shares)[i].own
+      and (identical(share, (old @shares)[i]) or (share.own == 0 and share.total <= 1))
+  }
+
+  // An item that nobody has as a substitute doesn't move.
+  claim every item: Item {
+    if every share in old @shares { share.units_instead(item) == 0 } {
+      every share in @shares { share.units_instead(item) == 0 }
+    }
+  }
+
+  if @shares[to.turn].total > 0 { panic("a handover is to a share that has nothing") }
+  item = @shares[to.turn].need.substitutes[to.choice]
+  @take_back(from, item)
+  @give_substitute(to.turn, to.choice)
 }
 
 fn Division.give_picks(edit self, picks: [pairing.Pick]) {
@@ -251,6 +300,11 @@ fn Division.give_substitute(edit self, turn: Size, choice: Size) {
   item = @shares[turn].need.substitutes[choice]
   @left[item] = count_of(@left, item) - 1
   @shares[turn].add_substitute(item)
+}
+
+fn Division.take_back(edit self, turn: Size, item: Item) {
+  @shares[turn].take_back(item)
+  @left[item] = count_of(@left, item) + 1
 }
 
 // ## What holds between rounds

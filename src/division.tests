@@ -58,6 +58,39 @@ test "nobody gets two substitutes for an essential while a swap would give anoth
 
 // ## Whole boxes
 
+// An essential that didn't come.
+fn waiting(household: Name, substitutes: List<Item>) -> Need {
+  Need { ..essential("milk", 1, substitutes), household }
+}
+
+fn ordered(household: Name, item: Item) -> Need { Need { ..need(item, 1), household } }
+
+test "the latest turn gives up a second unit, and the earliest that's waiting gets it" {
+  needs = [
+    waiting("ann", ["uht", "soy"]),
+    waiting("bob", ["uht", "soy"]),
+    waiting("cy", ["soy"]),
+    waiting("di", ["uht"]),
+    waiting("ed", ["uht"]),
+    ordered("ann", "uht"),
+    ordered("bob", "uht"),
+  ]
+  expect boxes(needs, [("uht", 4), ("soy", 1)])[..5] == ["1 soy", "", "", "1 uht", "1 uht"]
+  expect boxes(needs, [("uht", 5), ("soy", 1)])[..5] == ["1 uht", "1 soy", "", "1 uht", "1 uht"]
+}
+
+test "a line that gives up a second unit keeps its turn, and so does each that it displaces" {
+  needs = [
+    waiting("ann", ["uht", "soy"]),
+    waiting("bob", ["soy", "powder"]),
+    waiting("cy", ["powder"]),
+    waiting("di", ["uht"]),
+    ordered("ann", "uht"),
+  ]
+  expect boxes(needs, [("uht", 2), ("soy", 1), ("powder", 1)])[..4]
+    == ["1 soy", "1 powder", "", "1 uht"]
+}
+
 type Few = Int where 0 <= it <= 3
 
 // One of four households wants something that didn't come, and lists up to two of four items.
@@ -85,7 +118,7 @@ fn most_covered(needs: [Need], stock: Goods) -> Int {
 
 test "no box has two of a substitute that another waits for, and as many are covered as can be" (
   calls: [Call; 7],
-  ordered: [[Bool; 4]; 4],
+  orders: [[Bool; 4]; 4],
   spare: [Few; 4],
 ) {
   names = List.filled_by(4, n => Name("h{n}"))
@@ -101,16 +134,16 @@ test "no box has two of a substitute that another waits for, and as many are cov
   var needs = copy essentials, arrived = copy stock
   for who, household in names {
     for n, item in items {
-      if not ordered[who][n] { continue }
+      if not orders[who][n] { continue }
       needs.push(Need { ..need(item, 2), household })
       arrived[item] += 1
     }
   }
 
   shares = divide(needs, arrived)
-  waiting = shares[..essentials.size].filter(share => share.total == 0)
-  expect essentials.size - waiting.size == most_covered(essentials, stock)
-  for share in waiting {
+  without = shares[..essentials.size].filter(share => share.total == 0)
+  expect essentials.size - without.size == most_covered(essentials, stock)
+  for share in without {
     for item in share.need.substitutes {
       if units_in_box(shares, share.need.household, item) > 0 { continue }
       for household in names { expect units_in_box(shares, household, item) <= 1 }

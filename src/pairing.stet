@@ -34,7 +34,7 @@ fn unordered(shares: [Share], left: Goods) -> Goods {
 
 // In turn order, except that a household's second call on the same substitutes waits for everyone
 // else's first.
-fn waiting_turns(shares: [Share], left: Goods) -> List<Size> {
+pub fn waiting_turns(shares: [Share], left: Goods) -> List<Size> {
   var calls = Map<(Name, Item), Int>(), queue = List<(Int, Size)>()
   for share in shares {
     if share.own > 0 { calls.increment((share.need.household, share.need.item)) }

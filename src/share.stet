@@ -38,6 +38,13 @@ pub spec fn Share.units_of(self, item: Item) -> Int {
   @units_instead(item) + if @need.item == item { @own } else { 0 }
 }
 
+pub fn Share.only_substitute(self) -> Item? {
+  require @total <= 1
+  claim every item: Item { (@units_instead(item) > 0) == (result == item) }
+
+  @need.substitutes.first_where(item => @instead.get(item) == 1)
+}
+
 pub fn Share.add_own(edit self) {
   require @is_short()
 
@@ -50,4 +57,12 @@ pub fn Share.add_substitute(edit self, item: Item) {
 
   @instead.get_or_insert(item, 0) += 1
   @total += 1
+}
+
+// Takes back a share's only unit, which is a substitute.
+pub fn Share.take_back(edit self, item: Item) {
+  require @total == 1, @instead.get(item) == 1
+
+  @instead.clear()
+  @total = 0
 }

@@ -82,7 +82,7 @@ def place_order(login, order):
 
 def read_box(login, order):
     """Returns the units of each item in a household's box, and the items it's waiting for."""
-    box, waiting, seen = collections.Counter(), set(), set()
+    box, waiting, would_take, seen = collections.Counter(), set(), set(), set()
     for text in Call(login).send("PACKING")[:-1]:
         if text.startswith("    "):
             continue
@@ -98,8 +98,10 @@ def read_box(login, order):
         seen.add(item)
         if units[item] == 0:
             waiting.add(item)
+        if order[item].is_essential and sum(units.values()) == 0:
+            would_take.update(order[item].substitutes)
     assert seen == set(order)
-    return box, waiting
+    return box, waiting | {item for item in would_take if box[item] == 0}
 
 
 def main():
