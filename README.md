@@ -78,7 +78,14 @@ A command is one line, in either case. A reply is any number of indented lines, 
 3. The rest of each item goes round to those who ordered it, one unit at a time.
 4. What's left over goes round as substitutes, to whoever has least first.
 
-In each round, those who marked the item essential go first. Then come those who were short of that item last time, the worst served first, and then those who were short of something else. Ties rotate from week to week.
+The same turns serve every round, substitutes included. Each of these settles only what those above it leave tied:
+1. Those who marked the item essential.
+2. Those who were short of that item last time, the worst served first.
+3. Those with the most misses this week. A miss is a line that gets none of the item itself. A line counts its household's misses on the items that ITEMS lists before it: missed essentials if it's essential, and missed optional lines if it's optional.
+4. Those who were short of something else last time.
+5. A rotation, which moves on each week.
+
+Counting misses evens the boxes out, but can't always make them equal. Households order different things, the first two steps come ahead of it, and a miss on a late item can't be made up on an earlier one.
 
 ## What's proved, and what isn't
 **Proved** of the division (src/division.stet, src/handover.stet, src/share.stet), for any needs and arrivals that it's given:

@@ -26,7 +26,7 @@ pub fn PackingList.shares(self) -> List<Share> {
 
 // Every customer gets a list, even one who skipped the week.
 pub fn plan(customers: [Customer], arrived: Goods, week: Week) -> Map<Name, PackingList> {
-  queue = turns.in_order(turns_of(customers, week))
+  queue = turns.in_order(turns.with_misses(turns_of(customers, week), arrived))
   shares = division.divide(queue.map(turn => turn.need), arrived)
   supplies = supplies_of(shares, arrived)
 

@@ -69,3 +69,69 @@ test "a tie goes to a different household each week" {
     expect lists[names[(week - 1) % 3]].allotments["milk"].share.own == 1
   }
 }
+
+type Few = Int where 0 <= it <= 3
+
+// What a household wants of one item, and how many it got last time if that was too few.
+data Wish { wanted: Few, is_essential: Bool, substitute: Few, last_time: Few? }
+
+// The misses that a line counts, read from the finished list.
+fn misses_before(list: PackingList, line: Need) -> Int {
+  list.shares().count(share => {
+    share.own == 0 and share.need.item < line.item and share.need.is_essential == line.is_essential
+  })
+}
+
+test "whoever has missed more goes ahead, unless the other needs it more or was shorter of it" (
+  wishes: [[Wish; 4]; 4],
+  arrived: [Few; 4],
+  week: Few,
+) {
+  items = List.filled_by(4, n => Item("i{n}"))
+  customers = List.filled_by(4, who => {
+    var one = customer(Name("h{who}"), [])
+    for n, wish in wishes[who] {
+      one.order.set_standing(items[n], wish.wanted)
+      one.order.set_essential(items[n], wish.is_essential)
+      if wish.substitute != n {
+        one.order.set_substitutes(items[n], [items[wish.substitute]])
+      }
+
+      if wish.last_time is some(own) {
+        one.history[items[n]] = turns.Shortfall { own, total: own, deliveries_without: 0 }
+      }
+    }
+
+    one
+  })
+
+  goods: Goods = Map.of_pairs(List.filled_by(4, n => (items[n], Count(arrived[n]))))
+  lists = plan(customers, goods, week + 1).values()
+  for n, item in items {
+    for me, my_list in lists {
+      mine = my_list.allotments.get(item) else continue
+      for them, their_list in lists {
+        theirs = their_list.allotments.get(item) else continue
+        (my_need, their_need) = (mine.share.need, theirs.share.need)
+        if misses_before(my_list, my_need) <= misses_before(their_list, their_need) { continue }
+        if their_need.is_essential and not my_need.is_essential { continue }
+        if (wishes[them][n].last_time else 9) < (wishes[me][n].last_time else 9) { continue }
+        expect mine.turn < theirs.turn
+        expect mine.share.own >= min(theirs.share.own, my_need.wanted)
+      }
+    }
+  }
+}
+
+test "households that order the same get boxes within one line of each other" (
+  arrived: [Few; 12],
+  week: Few,
+) {
+  items = List.filled_by(12, n => Item("i{n}"))
+  customers =
+    List.filled_by(20, who => customer(Name("h{who}"), items.map(item => (item, Quantity(1)))))
+  goods: Goods = Map.of_pairs(List.filled_by(12, n => (items[n], Count(arrived[n] * 7))))
+  filled =
+    plan(customers, goods, week + 1).map((_, list) => list.shares().count(share => share.own > 0))
+  for one in filled { expect filled.all(other => other <= one + 1) }
+}

@@ -1,6 +1,7 @@
 // Who goes first in each round.
+import ./division { count_of, Goods }
 import ./share { Need, Share }
-import ./words { Item, Quantity }
+import ./words { Item, Name, Quantity }
 
 // How a household did for an item that it didn't get all of. Substitutes don't make up for it.
 pub data Shortfall {
@@ -14,8 +15,12 @@ pub type History = Map<Item, Shortfall>
 
 pub type Favour = short_of_it(Shortfall) | short_of_another | not_short
 
-// `seat` settles a tie, and moves round from week to week.
-pub data Turn { need: Need, favour: Favour, seat: Size }
+pub data Turn {
+  need: Need,
+  favour: Favour,
+  misses: Size = 0,  // The household's misses on earlier items, among lines with the same mark.
+  seat: Size,        // This settles a tie, and moves round from week to week.
+}
 
 pub fn favour(history: History, item: Item) -> Favour {
   claim (result is :short_of_it(_)) == history.has(item)
@@ -37,10 +42,42 @@ pub fn next_history(history: History, shares: [Share]) -> History {
   next
 }
 
+// Settles the items in the catalog's order, and returns the turns with their misses filled in. An
+// item's first units go out in turn before any other use of it, so the turns past its count miss.
+pub fn with_misses(turns: [Turn], arrived: Goods) -> List<Turn> {
+  by_item = turns.group_by(turn => turn.need.item)
+  var missed = Map<(Name, Bool), Int>(), settled = List<Turn>()
+  for item in by_item.keys().sorted() {
+    rivals = by_item[item].map(turn => {
+      Turn { ..turn, misses: missed.get((turn.need.household, turn.need.is_essential)) else 0 }
+    })
+
+    for at, turn in in_order(rivals) {
+      if at >= count_of(arrived, item) {
+        missed.increment((turn.need.household, turn.need.is_essential))
+      }
+
+      settled.push(turn)
+    }
+  }
+
+  settled
+}
+
 pub fn in_order(turns: [Turn]) -> List<Turn> {
   claim is_permutation(result, turns)
   claim every later in 0..result.size {
     every earlier in 0..later { not is_owed_more(result[later], result[earlier]) }
+  }
+
+  // Whoever has missed more is never behind someone who needs the item no more than they do,
+  // unless that household was shorter of its item last time.
+  claim every i, mine in result {
+    every theirs in result[..i] {
+      if mine.misses > theirs.misses and (mine.need.is_essential or not theirs.need.is_essential) {
+        was_shorter(theirs.favour, mine.favour)
+      }
+    }
   }
 
   turns.sorted_by(turn => rank(turn))
@@ -48,21 +85,33 @@ pub fn in_order(turns: [Turn]) -> List<Turn> {
 
 spec fn is_owed_more(one: Turn, other: Turn) -> Bool {
   if one.need.is_essential != other.need.is_essential { return one.need.is_essential }
-  match (one.favour, other.favour) {
-    (:short_of_it(mine), :short_of_it(theirs)) => mine.own < theirs.own
-    (:short_of_it(_), _) | (:short_of_another, :not_short) => true
-    else => false
+  if was_shorter(one.favour, other.favour) { return true }
+  if was_shorter(other.favour, one.favour) { return false }
+  if one.misses != other.misses { return one.misses > other.misses }
+  if one.favour is :short_of_another and other.favour is :not_short { return true }
+  if one.favour is :not_short and other.favour is :short_of_another { return false }
+  one.seat < other.seat
+}
+
+// Of the item itself.
+spec fn was_shorter(one: Favour, other: Favour) -> Bool {
+  :short_of_it(mine) = one else return false
+  :short_of_it(theirs) = other else return true
+  if mine.own != theirs.own { return mine.own < theirs.own }
+  if mine.deliveries_without != theirs.deliveries_without {
+    return mine.deliveries_without > theirs.deliveries_without
   }
+
+  mine.total < theirs.total
 }
 
 // A shortfall is ranked by how little came, and not by how much was missing, or a household could
 // get ahead by ordering more than it needs.
-fn rank(turn: Turn) -> (Bool, Int, Int, Int, Int, Int) {
-  is_optional = not turn.need.is_essential
-  match turn.favour {
-    :short_of_it(last) =>
-      (is_optional, 0, last.own, -last.deliveries_without, last.total, turn.seat)
-    :short_of_another => (is_optional, 1, 0, 0, 0, turn.seat)
-    :not_short => (is_optional, 2, 0, 0, 0, turn.seat)
+fn rank(turn: Turn) -> (Bool, (Int, Int, Int, Int), Int, Bool, Int) {
+  last_time: (Int, Int, Int, Int) = match turn.favour {
+    :short_of_it(last) => (0, last.own, -last.deliveries_without, last.total)
+    :short_of_another | :not_short => (1, 0, 0, 0)
   }
+
+  (not turn.need.is_essential, last_time, -turn.misses, turn.favour is :not_short, turn.seat)
 }

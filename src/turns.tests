@@ -1,8 +1,14 @@
 import ./words { Name }
 
-fn turn(household: Name, is_essential: Bool, favour: Favour, seat: Size = 0) -> Turn {
+fn turn(
+  household: Name,
+  is_essential: Bool,
+  favour: Favour,
+  seat: Size = 0,
+  misses: Size = 0,
+) -> Turn {
   need = Need { household, item: "milk", wanted: 5, is_essential, substitutes: [] }
-  Turn { need, favour, seat }
+  Turn { need, favour, misses, seat }
 }
 
 fn short(own: Quantity, total: Quantity, deliveries_without: Size) -> Favour {
@@ -19,6 +25,20 @@ test "essentials go first, and then whoever did worst last time" {
     turn("short-of-tea", false, :short_of_another),
     turn("first-seat", false, :not_short),
     turn("second-seat", false, :not_short, seat: 1),
+  ]
+  expect in_order(turns.reversed()) == turns[..]
+}
+
+test "misses come after being short of the item, and before being short of something else" {
+  turns = [
+    turn("essential", true, :not_short),
+    turn("got-nothing", false, short(0, 0, 1)),
+    turn("got-substitutes-and-missed", false, short(0, 5, 1), seat: 1, misses: 1),
+    turn("got-substitutes", false, short(0, 5, 1)),
+    turn("missed-two", false, :not_short, misses: 2),
+    turn("missed-one-and-short-of-tea", false, :short_of_another, seat: 1, misses: 1),
+    turn("missed-one", false, :not_short, misses: 1),
+    turn("short-of-tea", false, :short_of_another),
   ]
   expect in_order(turns.reversed()) == turns[..]
 }
