@@ -28,6 +28,7 @@ These were decided here. The owner may want them otherwise.
 - "Last time" is the last confirmed week in which the household wanted anything. It was short if it got fewer of the item itself than it asked for, even if substitutes made up the number.
 - Among those short of an item, the first turn goes to whoever got fewest of it, then to whoever has gone without for longest, and then to whoever got fewest substitutes.
 - A miss is a wanted line that gets no unit of the item itself, even if none arrived, and whatever substitutes it gets. Items are settled in the order that ITEMS lists them, and a line counts only its household's misses on earlier items. An essential line counts only missed essentials, and an optional line only missed optional lines.
+- Where a line counts any misses, the grounds for its turn include "missed something else this week", placed as in the order of turns. Lists that an earlier release made count none.
 - A substitute replaces one unit with one unit, whatever their sizes.
 - For an essential's first unit, a spare substitute is used before one that others ordered. A household's second call on the same substitutes waits for everyone else's first.
 - Where rule 3 takes back a second unit, it's the last one that was given out. The line that loses it keeps its turn for its other substitutes.

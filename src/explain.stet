@@ -41,11 +41,9 @@ pub fn contents(share: Share) -> Text {
 pub fn grounds_for_turn(allotment: Allotment) -> Text {
   var grounds = List<Text>()
   if allotment.share.need.is_essential { grounds.push("essential") }
-  match allotment.favour {
-    :short_of_it(_) => grounds.push("short of it last time")
-    :short_of_another => grounds.push("short of something else last time")
-    :not_short => {}
-  }
+  if allotment.favour is :short_of_it(_) { grounds.push("short of it last time") }
+  if allotment.misses > 0 { grounds.push("missed something else this week") }
+  if allotment.favour is :short_of_another { grounds.push("short of something else last time") }
 
   if grounds.is_empty() { "" } else { " ({grounds.join(", ")})" }
 }

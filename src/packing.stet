@@ -15,8 +15,9 @@ pub data Supply {
   used_as_substitute: Int = 0,
 }
 
-// `turn` counts from 1, among the households that ordered the item.
-pub data Allotment { share: Share, favour: Favour, turn: Int, supply: Supply }
+// `turn` counts from 1, among the households that ordered the item. `misses` is how many were
+// counted for that turn.
+pub data Allotment { share: Share, favour: Favour, turn: Int, supply: Supply, misses: Size = 0 }
 
 pub data PackingList { allotments: Map<Item, Allotment> = Map() }
 
@@ -40,6 +41,7 @@ pub fn plan(customers: [Customer], arrived: Goods, week: Week) -> Map<Name, Pack
       favour: queue[at].favour,
       turn: turns_taken[item],
       supply: supplies[item],
+      misses: queue[at].misses,
     }
   }
 

@@ -110,6 +110,7 @@ test "whoever has missed more goes ahead, unless the other needs it more or was 
   for n, item in items {
     for me, my_list in lists {
       mine = my_list.allotments.get(item) else continue
+      expect mine.misses == misses_before(my_list, mine.share.need)
       for them, their_list in lists {
         theirs = their_list.allotments.get(item) else continue
         (my_need, their_need) = (mine.share.need, theirs.share.need)

@@ -21,7 +21,7 @@ test "the shopkeeper reviews a proposal as a whole, by item and by box" {
   ]
   expect shop.send("keeper", "REVIEW") == shop.send("keeper", "PROPOSE")
   expect shop.send("keeper", "SHARES milk").lines() == [
-    "  bob (essential): 2 of 3",
+    "  bob (essential, missed something else this week): 2 of 3",
     "  ann: 1 of 2, and instead 1 uht",
     "OK milk, week 1, proposal 1, not confirmed",
   ]
@@ -38,7 +38,8 @@ test "correcting an arrival withdraws the proposal, but repeating one doesn't" {
   }
 
   expect shop.send("keeper", "PROPOSE").ends_with("OK week 1, proposal 2, not confirmed")
-  expect shop.send("keeper", "SHARES milk").starts_with("  bob (essential): 1 of 3\n")
+  expect shop.send("keeper", "SHARES milk")
+    .starts_with("  bob (essential, missed something else this week): 1 of 3\n")
 }
 
 test "a draft is refused if its arrivals or its week have gone by" {
@@ -226,6 +227,30 @@ test "a short truck's misses are spread over the boxes, whether or not they're e
   expect deliver_six(edit shop, 2) == ["flour tea", "eggs rice", "bread milk"]
   expect shop.send("keeper", "REVIEW").count(": 4 of 6") == 3
   expect deliver_six(edit shop, 2) == ["bread milk", "flour tea", "eggs rice"]
+}
+
+test "misses are among the grounds for a turn, in the order that they count" {
+  var shop = shop_of_six(is_essential: true)
+  _ = deliver_six(edit shop, 2)
+  expect shop.send("keeper", "SHARES eggs").lines() == [
+    "  cy (essential, missed something else this week): 1",
+    "  ann (essential): 1",
+    "  bob (essential): 0 of 1",
+    "OK eggs, week 1, confirmed",
+  ]
+  expect shop.send("ann", "PACKING")
+    .contains("your turn was 3 of 3 (essential, missed something else this week)\n")
+  expect shop.send("keeper", "BOX ann") == shop.send("ann", "PACKING")
+
+  _ = deliver_six(edit shop, 2)
+  expect shop.send("keeper", "SHARES eggs").lines() == [
+    "  bob (essential, short of it last time): 1",
+    "  ann (essential, missed something else this week, short of something else last time): 1",
+    "  cy (essential, short of something else last time): 0 of 1",
+    "OK eggs, week 2, confirmed",
+  ]
+  expect shop.send("keeper", "SHARES tea")
+    .starts_with("  ann (essential, short of it last time, missed something else this week): 1\n")
 }
 
 test "a miss this week outranks being short of something else last time" {
