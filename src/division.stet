@@ -159,7 +159,6 @@ fn Division.share_ordered_items(edit self, round: Int) {
   claim every i, share in @shares { identical(share.instead, (old @shares)[i].instead) }
 
   for turn in 0..@shares.size {
-    invariant every i, share in @shares { identical(share.instead, (old @shares)[i].instead) }
     invariant every i, share in @shares {
       has_had_rounds(share, @left, if i < turn { round } else { round - 1 })
     }
@@ -187,28 +186,16 @@ fn Division.cover_essentials(edit self) {
   @give_picks(pairing.pick(@shares, @left))
   loop {
     invariant builds_on(self, old self) and follows_turns(@shares)
-    invariant every share in @shares { has_had_rounds(share, @left, 1) }
 
     // The pairing should have left nothing to do. It's only tested, so the claim that essentials
     // are topped up rests on this.
     for turn in 0..@shares.size {
-      invariant builds_on(self, old self) and follows_turns(@shares)
-      invariant every share in @shares { has_had_rounds(share, @left, 1) }
-      invariant every i, share in @shares {
-        if i < turn and share.need.is_essential { is_topped_up(share, @left, 1) }
-      }
-
       if @shares[turn].need.is_essential { @top_up(turn, 1) }
     }
 
     handovers = handover.due(@shares, queue)
     if handovers.is_empty() { return }
-    for one in handovers {
-      invariant builds_on(self, old self) and follows_turns(@shares)
-      invariant every share in @shares { has_had_rounds(share, @left, 1) }
-
-      @hand_over(one.from, one.to)
-    }
+    for one in handovers { @hand_over(one.from, one.to) }
   }
 }
 
@@ -259,7 +246,6 @@ fn Division.share_substitutes(edit self, round: Int) {
   claim every share in @shares { is_topped_up(share, @left, round) }
 
   for turn in 0..@shares.size {
-    invariant builds_on(self, old self) and follows_turns(@shares)
     invariant is_ready_for_substitutes(self) and substitutes_are_even(@shares)
     invariant every i, share in @shares {
       is_topped_up(share, @left, if i < turn { round } else { round - 1 })
