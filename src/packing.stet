@@ -27,7 +27,9 @@ pub fn PackingList.shares(self) -> List<Share> {
 
 // Every customer gets a list, even one who skipped the week.
 pub fn plan(customers: [Customer], arrived: Goods, week: Week) -> Map<Name, PackingList> {
-  queue = turns.in_order(turns.with_misses(turns_of(customers, week), arrived))
+  var all = turns_of(customers, week)
+  turns.count_misses(edit all, arrived)
+  queue = turns.in_order(all)
   shares = division.divide(queue.map(turn => turn.need), arrived)
   supplies = supplies_of(shares, arrived)
 

@@ -42,27 +42,25 @@ pub fn next_history(history: History, shares: [Share]) -> History {
   next
 }
 
-// Settles the items in the catalog's order, and returns the turns with their misses filled in. An
-// item's first units go out in turn before any other use of it, so the turns past its count miss.
-pub fn with_misses(turns: [Turn], arrived: Goods) -> List<Turn> {
-  by_item = turns.group_by(turn => turn.need.item)
-  var missed = Map<(Name, Bool), Int>(), settled = List<Turn>()
+// Fills in each turn's misses, by settling the items in the catalog's order. An item's first units
+// go out in turn before any other use of it, so the turns past its count miss.
+pub fn count_misses(edit turns: [Turn], arrived: Goods) {
+  var by_item = Map<Item, List<Size>>(), missed = Map<(Name, Bool), Int>()
+  for at, turn in turns { by_item.get_or_insert(turn.need.item, []).push(at) }
+
   for item in by_item.keys().sorted() {
-    rivals = by_item[item].map(turn => {
-      Turn { ..turn, misses: missed.get((turn.need.household, turn.need.is_essential)) else 0 }
-    })
+    for at in by_item[item] {
+      turns[at].misses = missed.get(tally_of(turns[at].need)) else 0
+    }
 
-    for at, turn in in_order(rivals) {
-      if at >= count_of(arrived, item) {
-        missed.increment((turn.need.household, turn.need.is_essential))
-      }
-
-      settled.push(turn)
+    for place, at in by_item[item].sorted_by(at => rank(turns[at])) {
+      if place >= count_of(arrived, item) { missed.increment(tally_of(turns[at].need)) }
     }
   }
-
-  settled
 }
+
+// A household's missed essentials and its missed optional lines are counted apart.
+fn tally_of(need: Need) -> (Name, Bool) { (need.household, need.is_essential) }
 
 pub fn in_order(turns: [Turn]) -> List<Turn> {
   claim is_permutation(result, turns)
