@@ -8,6 +8,8 @@ A TCP line on which remote households keep standing grocery orders. When the tru
 
 Call it with `nc 127.0.0.1 7070`, or any other line client. `--data` and `--zone` default to the values above. The line isn't encrypted, so put it on a private network or behind a tunnel.
 
+Data from a release that didn't count misses opens as it is. That release can't read the lists that this one makes, so going back to it takes a backup.
+
 ## A week
 The shopkeeper sets up, and gives each household the LOGIN line that ENROL prints:
 
@@ -96,10 +98,10 @@ Counting misses evens the boxes out, but can't always make them equal. Household
 - Among those who ordered an item, someone who is short gets at least as many as anyone with a later turn, and at most one fewer than the rest.
 - Nobody goes short while the item, or one of their substitutes for it, is left over.
 
-It's also proved that turns are sorted with essentials first and then those shorted last time (src/turns.stet), and that making, skipping or ending a one-week change leaves an order's standing quantities, essentials and substitutes as they were (src/order.stet).
+It's also proved that turns are sorted by the five steps above (src/turns.stet). So a line that counts more misses goes ahead of any that needs the item no more, unless that household was shorter of it last time. Counting the misses is only tested. And it's proved that making, skipping or ending a one-week change leaves an order's standing quantities, essentials and substitutes as they were (src/order.stet).
 
 **Checked at run time,** with nothing saved if a check fails: a closed week's orders and a confirmed week's lists don't change. And when a week is proposed, its boxes are checked against the stored orders and arrivals for overpacking, early second units, early second substitutes and unlisted substitutes (src/audit.stet). Confirming checks them again, for all but the second substitutes.
 
-**Only tested:** that each command calls the right function, recording who was shorted, the tie-breaks, which substitute is chosen, that as many essentials are covered as can be, the wording of the lists, the cutoff's timing, sign-in and privacy, callers acting at once, and that a change answered with OK survives a crash.
+**Only tested:** that each command calls the right function, recording who was shorted, counting misses, moving the rotation on, which substitute is chosen and who gets it, that as many essentials are covered as can be, that a division finishes, the wording of the lists, the cutoff's timing, sign-in and privacy, callers acting at once, and that a change answered with OK survives a crash.
 
 test/week.py takes the built server through a week, and `slow/largest.sh "$PWD/tmp/main"` does so with 500 households that each order 200 items, most by the 999. PROPOSE then takes about 20 s, during which other callers are served, and every other command takes under half a second.
