@@ -27,6 +27,21 @@ pub fn order_change(
   now: Moment,
   local: Zone,
 ) -> Reply {
+  // ONCE, SKIP and USUAL leave the standing order, even if they're the first command after a
+  // cutoff.
+  claim if change is :line(_, :this_week(_)) | :skip_week | :usual_week {
+    state.keeps_standing_order(old state, name)
+  }
+
+  claim every other: Name {
+    other == name or state.keeps_standing_order(old state, other)
+  }
+
+  // A change that comes at or after the cutoff doesn't reach the order that will be divided.
+  claim if weeks.is_past_cutoff(old state, now) and (old state).orders.row(name) is some(order) {
+    identical(state.closed_orders.row(((old state).open_week, name)), order)
+  }
+
   weeks.catch_up(edit state, now, local)
   ordering.change(edit state, name, change)
 }
@@ -39,6 +54,11 @@ pub fn household_query(state: State, name: Name, query: HouseholdQuery) -> Reply
 }
 
 pub fn keeper_change(edit state: State, change: KeeperChange, now: Moment, local: Zone) -> Reply {
+  // The shopkeeper can't change a standing order, except by removing its household.
+  claim every name: Name {
+    change == :remove(name) or state.keeps_standing_order(old state, name)
+  }
+
   weeks.catch_up(edit state, now, local)
   match change {
     :list_item(item, description) => catalog.list_item(edit state, item, description)

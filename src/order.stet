@@ -13,7 +13,7 @@ pub data Line {
 pub fn Line.wanted(self) -> Quantity { @this_week else @standing }
 
 // The part of a line that carries on from week to week.
-spec fn lasting(line: Line) -> Line { Line { ..line, this_week: none } }
+pub spec fn lasting(line: Line) -> Line { Line { ..line, this_week: none } }
 
 pub type Order { pub readonly lines: Map<Item, Line> = Map() }
 

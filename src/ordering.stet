@@ -1,7 +1,7 @@
 // What a household can do with its order. Each command sets a value and none adds to one, so a
 // caller whose link dropped can safely send it again.
 import ./catalog
-import ./order { Line, Order }
+import ./order { lasting, Line, Order }
 import ./protocol { OrderChange }
 import ./reply { rejection, Reply }
 import ./state { State }
@@ -11,6 +11,25 @@ const max_lines = 200
 const max_substitutes = 5
 
 pub fn change(edit state: State, name: Name, order_change: OrderChange) -> Reply {
+  claim if succeeds {
+    every item: Item {
+      is_made(order_change, item, state.line(name, item), (old state).line(name, item))
+    }
+  }
+
+  // A quantity is accepted for any listed item, while the order has room.
+  claim if order_change is :line(item, :standing(_) | :this_week(_))
+      and (old state).catalog.row(item) is not none
+      and ((old state).orders.row(name)?.lines.size else 0) < max_lines {
+    succeeds
+  }
+
+  claim if fails { identical(state, old state) }
+  claim identical(state, State { ..old state, orders: state.orders })
+  claim every other: Name {
+    other == name or identical(state.orders.row(other), (old state).orders.row(other))
+  }
+
   var order = order_of(state, name)
   summary = match order_change {
     :line(item, line_change) => {
@@ -30,6 +49,20 @@ pub fn change(edit state: State, name: Name, order_change: OrderChange) -> Reply
   if order.lines.size > max_lines { fail rejection(:full, "an order holds {max_lines} items") }
   state.orders.put(name, order)
   Reply { summary: "{summary} (week {state.open_week})" }
+}
+
+// What a change does to the line for any one item.
+spec fn is_made(order_change: OrderChange, item: Item, after: Line, before: Line) -> Bool {
+  match order_change {
+    :line(named, _) if named != item => after == before
+    :line(_, :standing(quantity)) => after == Line { ..before, standing: quantity }
+    :line(_, :this_week(quantity)) => after == Line { ..before, this_week: quantity }
+    :line(_, :essential(is_essential)) => after == Line { ..before, is_essential }
+    :line(_, :substitutes(substitutes)) => after == Line { ..before, substitutes }
+    :line(_, :drop) => after == Line {}
+    :skip_week => after.wanted() == 0 and lasting(after) == lasting(before)
+    :usual_week => after == lasting(before)
+  }
 }
 
 fn change_line(state: State, edit order: Order, item: Item, line_change: protocol.LineChange) {

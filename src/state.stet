@@ -3,7 +3,7 @@ import zone
 import server/saved_state
 import server/store
 import ./audit
-import ./order { Order }
+import ./order { lasting, Line, Order }
 import ./packing { PackingList }
 import ./turns { History }
 import ./words { Count, Description, Item, Name, Week }
@@ -49,6 +49,19 @@ pub data State {
 pub State is store.Tables
 
 pub fn State.is_forgotten(self, week: Week) -> Bool { week < @unpacked_week - packed_weeks_kept }
+
+// What a household has said about an item, for the open week.
+pub spec fn State.line(self, name: Name, item: Item) -> Line {
+  if @orders.row(name) is some(order) { order.line(item) } else { Line {} }
+}
+
+// The household's quantities, essentials and substitutes are as they were, but for one-week
+// changes.
+pub spec fn State.keeps_standing_order(self, before: State, name: Name) -> Bool {
+  every item: Item {
+    lasting(@line(name, item)) == lasting(before.line(name, item))
+  }
+}
 
 pub const database = saved_state.Database<State>.new()
 

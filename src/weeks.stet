@@ -1,8 +1,9 @@
 // The weekly cutoff. It freezes the open week's orders, and opens the next week.
 import zone { LocalTime, Zone }
+import ./order { lasting }
 import ./reply { ok, rejection, Reply }
 import ./state { Cutoff, State }
-import ./words { Week }
+import ./words { Item, Name, Week }
 
 const max_days_ahead = 366
 
@@ -13,11 +14,38 @@ pub fn is_past_cutoff(state: State, now: Moment) -> Bool {
 // There's no timer. This runs before each command instead, which nobody can tell apart. If several
 // cutoffs pass with no command at all, nobody ordered a truck for them, so just one week closes.
 pub fn catch_up(edit state: State, now: Moment, local: Zone) {
+  claim if is_past_cutoff(old state, now) {
+    is_closing_of(state, old state)
+  } else {
+    identical(state, old state)
+  }
+
   if is_past_cutoff(state, now) { close_open_week(edit state, now, local) }
 }
 
+// Each order is filed just as it stood, and the next week starts from exactly the standing order.
+pub spec fn is_closing_of(after: State, before: State) -> Bool {
+  after.open_week == before.open_week + 1
+    and every name: Name { is_carried_over(after, before, name) }
+}
+
+spec fn is_carried_over(after: State, before: State, name: Name) -> Bool {
+  order = before.orders.row(name) else return after.orders.row(name) is none
+  identical(after.closed_orders.row((before.open_week, name)), order)
+    and every item: Item { after.line(name, item) == lasting(order.line(item)) }
+}
+
 fn close_open_week(edit state: State, now: Moment, local: Zone) {
-  for (name, order) in state.orders.all().to_list() {
+  claim is_closing_of(state, old state)
+
+  orders = state.orders.all().to_list()
+  for at, (name, order) in orders {
+    invariant every done in orders[..at] { is_carried_over(state, old state, done.0) }
+    invariant every other: Name {
+      orders[..at].any(done => done.0 == other)
+        or identical(state.orders.row(other), (old state).orders.row(other))
+    }
+
     state.closed_orders.insert((state.open_week, name), order)
     _ = state.orders.update(name, next => next.forget_week())
   }
@@ -31,6 +59,12 @@ fn close_open_week(edit state: State, now: Moment, local: Zone) {
 
 // The shopkeeper names the week, so that a repeated command doesn't close another.
 pub fn close_now(edit state: State, week: Week, now: Moment, local: Zone) -> Reply {
+  claim if week == (old state).open_week {
+    succeeds and is_closing_of(state, old state)
+  } else {
+    identical(state, old state)
+  }
+
   if week > state.open_week { fail rejection(:missing, "week {week} hasn't opened") }
   if week == state.open_week { close_open_week(edit state, now, local) }
   ok("week {week} is closed, and {status(state, local)}")
