@@ -35,7 +35,13 @@ pub fn adopt(edit state: State, draft: Draft) -> Reply {
   }
 
   if state.proposal is none {
-    for name, list in draft.lists { state.lists.put((draft.week, name), list) }
+    for name, list in draft.lists {
+      invariant every key: (Week, Name) {
+        key.0 == draft.week or identical(state.lists.row(key), (old state).lists.row(key))
+      }
+
+      state.lists.put((draft.week, name), list)
+    }
 
     state.proposals_made += 1
     state.proposal = state.proposals_made
@@ -79,6 +85,12 @@ fn remember_shortfalls(edit state: State, week: Week) {
 }
 
 fn forget(edit state: State, week: Week) {
+  claim every key: (Week, Name) {
+    key.0 == week
+      or (identical(state.closed_orders.row(key), (old state).closed_orders.row(key))
+        and identical(state.lists.row(key), (old state).lists.row(key)))
+  }
+
   for key in state.closed_orders.all().under(week).keys() { state.closed_orders.remove(key) }
   for key in state.arrivals.all().under(week).keys() { state.arrivals.remove(key) }
   for key in state.lists.all().under(week).keys() { state.lists.remove(key) }

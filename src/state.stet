@@ -72,13 +72,27 @@ pub State is saved_state.Stored {
       before.closed_orders,
       (key, _, _) => key.0 >= before.open_week or after.is_forgotten(key.0),
     )
-    tx.guard_rule("a week's orders don't change after its cutoff", orders_are_frozen)
+    kept_orders_are_frozen =
+      tx.keeps_rule("a week's orders don't change after its cutoff", orders_are_frozen)
+    proved require kept_orders_are_frozen
 
     lists_are_final = after.lists.all_changes(
       before.lists,
       (key, _, _) => key.0 >= after.unpacked_week or after.is_forgotten(key.0),
     )
-    tx.guard_rule("confirming doesn't change a list, and nothing does afterward", lists_are_final)
+    kept_lists_are_final =
+      tx.keeps_rule("confirming doesn't change a list, and nothing does afterward", lists_are_final)
+    proved require kept_lists_are_final
+
+    kept_proposal_stands =
+      tx.keeps_rule("a proposal doesn't change under its number", proposal_stands(before, after))
+    proved require kept_proposal_stands
+
+    confirms_the_proposal = after.unpacked_week == before.unpacked_week
+      or (before.proposal is not none and after.unpacked_week == before.unpacked_week + 1)
+    kept_confirms_the_proposal =
+      tx.keeps_rule("a week is only packed by confirming its proposal", confirms_the_proposal)
+    proved require kept_confirms_the_proposal
 
     if after.proposal is not none and after.proposal != before.proposal {
       fault = audit.find_fault(after, after.unpacked_week)
@@ -92,4 +106,22 @@ pub State is saved_state.Stored {
       tx.guard_rule("a confirmed week passes the audit", passes)
     }
   }
+}
+
+// A number that the shopkeeper has reviewed names one division of one delivery, and is never given
+// to another.
+fn proposal_stands(before: State, after: State) -> Bool {
+  if after.proposals_made < before.proposals_made { return false }
+  number = after.proposal else return true
+  if number != before.proposal {
+    return before.proposals_made < number <= after.proposals_made
+  }
+
+  week = before.unpacked_week
+  after.unpacked_week == week
+    and after.lists.all_changes(before.lists, (key, _, _) => key.0 != week)
+    and after.arrivals.all_changes(
+      before.arrivals,
+      (key, was, now) => key.0 != week or (was?.count else 0) == (now?.count else 0),
+    )
 }

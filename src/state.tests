@@ -1,11 +1,33 @@
 // These tests break the store's rules on purpose, which the commands never do.
 import ./helpers { new_shop }
 
-fn is_allowed(before: State, make_edit: fn(edit State)) -> Bool {
+fn broken_rule(before: State, make_edit: fn(edit State)) -> Text? {
   var after = copy before, tx = saved_state.fake_tx("", Moment.epoch())
   make_edit(edit after)
   saved_state.run_rules(before, after, edit tx)
-  tx.broken_rule is none
+  "{try tx.broken_rule}"
+}
+
+fn is_allowed(before: State, make_edit: fn(edit State)) -> Bool {
+  broken_rule(before, make_edit) is none
+}
+
+// Ann's 2 milk have come, and are in proposal 1.
+fn proposed() -> State {
+  var shop = new_shop()
+  shop.run("ann", ["SET milk 2"])
+  shop.run("keeper", ["CLOSE 1", "ARRIVED milk 2", "PROPOSE"])
+  copy shop.state
+}
+
+fn renumber(edit state: State) {
+  state.proposals_made += 1
+  state.proposal = state.proposals_made
+}
+
+fn pack_week(edit state: State) {
+  state.proposal = none
+  state.unpacked_week += 1
 }
 
 test "a closed week's orders can't be changed, removed or added to" {
@@ -25,13 +47,33 @@ test "a confirmed list can't be changed" {
   expect not is_allowed(shop.state, state => state.lists.put((1, "ann"), PackingList {}))
 }
 
+test "a proposal's lists and counts can't change, unless it's withdrawn or has a new number" {
+  refusal = "a proposal doesn't change under its number"
+  before = proposed()
+  expect broken_rule(before, state => state.lists.put((1, "ann"), PackingList {})) == refusal
+  expect broken_rule(before, state => state.arrivals.remove((1, "milk"))) == refusal
+  expect broken_rule(before, state => { state.unpacked_week = 2 }) == refusal
+  expect broken_rule(before, state => { state.proposals_made = 0 }) == refusal
+  expect is_allowed(before, state => {
+    state.arrivals.remove((1, "milk"))
+    state.proposal = none
+  })
+
+  withdrawn = State { ..before, proposal: none }
+  expect broken_rule(withdrawn, state => { state.proposal = 1 }) == refusal
+  expect is_allowed(withdrawn, state => renumber(edit state))
+}
+
+test "a week can't be packed without a proposal" {
+  expect broken_rule(State { ..proposed(), proposal: none }, state => pack_week(edit state))
+    == "a week is only packed by confirming its proposal"
+}
+
 test "a week that fails the audit can't be confirmed" {
-  var shop = new_shop()
-  shop.run("ann", ["SET milk 2"])
-  shop.run("keeper", ["CLOSE 1", "ARRIVED milk 2", "PROPOSE"])
-  expect is_allowed(shop.state, state => { state.unpacked_week = 2 })
-  shop.run("keeper", ["ARRIVED milk 1"])
-  expect not is_allowed(shop.state, state => { state.unpacked_week = 2 })
+  var state = proposed()
+  expect is_allowed(state, after => pack_week(edit after))
+  state.arrivals.put((1, "milk"), Arrival { count: 1 })
+  expect broken_rule(state, after => pack_week(edit after)) == "a confirmed week passes the audit"
 }
 
 test "a second substitute can't be proposed too soon, but one that's saved can be confirmed" {
@@ -39,12 +81,12 @@ test "a second substitute can't be proposed too soon, but one that's saved can b
   shop.run("ann", ["SET milk 1", "SUBS milk uht", "SET uht 1"])
   shop.run("bob", ["SET milk 1", "ESSENTIAL milk"])
   shop.run("keeper", ["CLOSE 1", "ARRIVED uht 2", "PROPOSE"])
-  expect is_allowed(shop.state, state => { state.proposal = 2 })
+  expect is_allowed(shop.state, state => renumber(edit state))
 
   // Ann has both uht, and now Bob is waiting for one.
   expect shop.state.closed_orders.update((1, "bob"), order => order.set_substitutes("milk", [
     "uht",
   ]))
-  expect not is_allowed(shop.state, state => { state.proposal = 2 })
+  expect broken_rule(shop.state, state => renumber(edit state)) == "a new proposal passes the audit"
   shop.run("keeper", ["PROPOSE", "CONFIRM 1"])
 }

@@ -26,7 +26,22 @@ pub fn catch_up(edit state: State, now: Moment, local: Zone) {
 // Each order is filed just as it stood, and the next week starts from exactly the standing order.
 pub spec fn is_closing_of(after: State, before: State) -> Bool {
   after.open_week == before.open_week + 1
-    and every name: Name { is_carried_over(after, before, name) }
+    and (every name: Name { is_carried_over(after, before, name) })
+    and files_only_open_orders(after, before)
+    and identical(after, State {
+      ..before,
+      open_week: after.open_week,
+      cutoff: after.cutoff,
+      orders: after.orders,
+      closed_orders: after.closed_orders,
+    })
+}
+
+spec fn files_only_open_orders(after: State, before: State) -> Bool {
+  every key: (Week, Name) {
+    identical(after.closed_orders.row(key), before.closed_orders.row(key))
+      or (key.0 == before.open_week and before.orders.row(key.1) is not none)
+  }
 }
 
 spec fn is_carried_over(after: State, before: State, name: Name) -> Bool {
@@ -40,6 +55,7 @@ fn close_open_week(edit state: State, now: Moment, local: Zone) {
 
   orders = state.orders.all().to_list()
   for at, (name, order) in orders {
+    invariant files_only_open_orders(state, old state)
     invariant every done in orders[..at] { is_carried_over(state, old state, done.0) }
     invariant every other: Name {
       orders[..at].any(done => done.0 == other)
