@@ -25,6 +25,25 @@ pub fn PackingList.shares(self) -> List<Share> {
   @allotments.map((_, allotment) => allotment.share).sorted_by(share => share.need.item[..])
 }
 
+pub fn PackingList.next_history(self, history: History) -> History {
+  claim @leaves_history(result, history)
+
+  turns.next_history(history, @shares())
+}
+
+// `next` has each line of the list that was short of the item itself, and nothing else.
+pub spec fn PackingList.leaves_history(self, next: History, history: History) -> Bool {
+  opaque
+  (every _, line in @allotments {
+    line.share.own == line.share.need.wanted or next.has(line.share.need.item)
+  })
+    and every item, shortfall in next {
+      any _, line in @allotments {
+        line.share.need.item == item and turns.records(shortfall, line.share, history)
+      }
+    }
+}
+
 // Every customer gets a list, even one who skipped the week.
 pub fn plan(customers: [Customer], arrived: Goods, week: Week) -> Map<Name, PackingList> {
   var all = turns_of(customers, week)

@@ -60,6 +60,17 @@ fn customers(state: State, week: Week) -> List<Customer> {
 
 // The shopkeeper names the proposal, so only one that they've seen can be confirmed.
 pub fn confirm(edit state: State, number: Int) -> Reply {
+  // The current proposal is accepted, and its shortfalls are remembered just once.
+  claim if (old state).last_confirmed == number {
+    succeeds and identical(state, old state)
+  } else if (old state).proposal == number {
+    succeeds and state.unpacked_week == (old state).unpacked_week + 1 and every name: Name {
+      is_remembered(state, old state, (old state).unpacked_week, name)
+    }
+  } else {
+    fails and identical(state, old state)
+  }
+
   if state.last_confirmed != number {
     if state.proposal != number {
       fail rejection(:stale, "proposal {number} isn't the current one, try PROPOSE")
@@ -74,12 +85,38 @@ pub fn confirm(edit state: State, number: Int) -> Reply {
   ok("week {state.unpacked_week - 1} is confirmed, and households can read their lists")
 }
 
-// A household that ordered nothing keeps what it was owed from before.
+// A household's history becomes that of its list for the week. If it ordered nothing, or the list
+// is a removed namesake's, it keeps what it was owed from before.
+spec fn is_remembered(after: State, before: State, week: Week, name: Name) -> Bool {
+  was = before.households.row(name) else return after.households.row(name) is none
+  now = after.households.row(name) else return false
+  if before.lists.row((week, name)) is some(list)
+      and not list.allotments.is_empty()
+      and was.first_week <= week {
+    list.leaves_history(now.history, was.history)
+      and now.code_hash == was.code_hash
+      and now.first_week == was.first_week
+  } else {
+    identical(now, was)
+  }
+}
+
 fn remember_shortfalls(edit state: State, week: Week) {
-  for (key, list) in state.lists.all().under(week).to_list() {
+  claim every name: Name { is_remembered(state, old state, week, name) }
+
+  lists = state.lists.all().under(week).to_list()
+  for at, (key, list) in lists {
+    invariant every done in lists[..at] { is_remembered(state, old state, week, done.0.1) }
+    invariant every name: Name {
+      lists[..at].any(done => done.0.1 == name)
+        or identical(state.households.row(name), (old state).households.row(name))
+    }
+
+    prove key.0 == week and identical(state.lists.row((week, key.1)), list)
+    prove every done in lists[..at] { done.0.1 != key.1 }
     if list.allotments.is_empty() { continue }
     var household = households.as_of(state, key.1, week) else continue
-    household.history = turns.next_history(household.history, list.shares())
+    household.history = list.next_history(household.history)
     state.households.put(key.1, household)
   }
 }

@@ -25,14 +25,19 @@ pub data Turn {
 pub fn favour(history: History, item: Item) -> Favour {
   claim (result is :short_of_it(_)) == history.has(item)
   claim (result is :not_short) == history.is_empty()
+  claim if result is :short_of_it(shortfall) { history.get(item) == shortfall }
 
   if history.get(item) is some(shortfall) { return :short_of_it(shortfall) }
   if history.is_empty() { :not_short } else { :short_of_another }
 }
 
 pub fn next_history(history: History, shares: [Share]) -> History {
+  claim is_history_after(result, history, shares)
+
   var next = History()
-  for share in shares {
+  for at, share in shares {
+    invariant is_history_after(next, history, shares[..at])
+
     if share.own == share.need.wanted { continue }
     before = history.get(share.need.item)?.deliveries_without else 0
     deliveries_without = if share.own == 0 { before + 1 } else { 0 }
@@ -40,6 +45,29 @@ pub fn next_history(history: History, shares: [Share]) -> History {
   }
 
   next
+}
+
+// Each line that was short of the item itself is remembered, as it was packed, and nothing else is.
+pub spec fn is_history_after(next: History, history: History, shares: [Share]) -> Bool {
+  (every share in shares { share.own == share.need.wanted or next.has(share.need.item) })
+    and every item, shortfall in next {
+      any share in shares {
+        share.need.item == item and records(shortfall, share, history)
+      }
+    }
+}
+
+pub spec fn records(shortfall: Shortfall, share: Share, history: History) -> Bool {
+  run = if share.own > 0 {
+    0
+  } else {
+    1 + (history.get(share.need.item)?.deliveries_without else 0)
+  }
+
+  share.own < share.need.wanted
+    and shortfall.own == share.own
+    and shortfall.total == share.total
+    and shortfall.deliveries_without == run
 }
 
 // Fills in each turn's misses, by settling the items in the catalog's order. An item's first units
