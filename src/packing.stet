@@ -69,26 +69,97 @@ pub fn plan(customers: [Customer], arrived: Goods, week: Week) -> Map<Name, Pack
   lists
 }
 
+// A turn for each line that's wanted.
 fn turns_of(customers: [Customer], week: Week) -> List<Turn> {
+  claim turns.has_no_ties(result)
+  claim every turn in result {
+    any customer in customers { customer.has_turn(turn) }
+  }
+
+  claim every customer in customers { customer.is_served_by(result) }
+  claim if customers.all_distinct(customer => customer.name) { has_one_line_each(result) }
+
   var all = List<Turn>()
   for at, customer in customers {
-    seat = (at - (week - 1)).floor_mod(customers.size)
-    for item in customer.order.items() {
-      line = customer.order.line(item)
-      if line.wanted() == 0 { continue }
-      need = Need {
-        household: customer.name,
-        item,
-        wanted: line.wanted(),
-        is_essential: line.is_essential,
-        substitutes: line.substitutes,
+    invariant turns.has_no_ties(all)
+    invariant every turn in all {
+      any i in 0..at {
+        customers[i].has_turn(turn) and turn.seat == seat_of(i, customers.size, week)
       }
-
-      all.push(Turn { need, favour: turns.favour(customer.history, item), seat })
     }
+
+    invariant every done in customers[..at] { done.is_served_by(all) }
+    invariant if customers.all_distinct(one => one.name) { has_one_line_each(all) }
+
+    prove every i in 0..at {
+      seat_of(i, customers.size, week) != seat_of(at, customers.size, week)
+    }
+
+    all += customer.turns(seat_of(at, customers.size, week))
   }
 
   all
+}
+
+fn seat_of(at: Size, seats: Size, week: Week) -> Size { (at - (week - 1)).floor_mod(seats) }
+
+fn Customer.turns(self, seat: Size) -> List<Turn> {
+  claim result.all_distinct(turn => turn.need.item)
+  claim every turn in result { @has_turn(turn) and turn.seat == seat }
+  claim @is_served_by(result)
+
+  items = @order.items()
+  prove items.all_distinct(item => item)
+  var all = List<Turn>()
+  for at, item in items {
+    invariant all.all_distinct(turn => turn.need.item)
+    invariant every turn in all {
+      @has_turn(turn) and turn.seat == seat and items[..at].has(turn.need.item)
+    }
+
+    invariant every done in items[..at] {
+      @order.line(done).wanted() == 0 or any turn in all { turn.need.item == done }
+    }
+
+    line = @order.line(item)
+    if line.wanted() == 0 { continue }
+    need = Need {
+      household: @name,
+      item,
+      wanted: line.wanted(),
+      is_essential: line.is_essential,
+      substitutes: line.substitutes,
+    }
+
+    all.push(Turn { need, favour: turns.favour(@history, item), seat })
+  }
+
+  all
+}
+
+// The need is a line of the customer's order, with any change for this week.
+pub spec fn Customer.asks_for(self, need: Need) -> Bool {
+  line = @order.line(need.item)
+  need.household == @name
+    and need.wanted == (line.this_week else line.standing)
+    and need.wanted > 0
+    and need.is_essential == line.is_essential
+    and need.substitutes == line.substitutes
+}
+
+spec fn Customer.has_turn(self, turn: Turn) -> Bool {
+  @asks_for(turn.need) and turn.favour == turns.favour(@history, turn.need.item)
+}
+
+spec fn Customer.is_served_by(self, all: [Turn]) -> Bool {
+  every item: Item {
+    @order.line(item).wanted() == 0
+      or any turn in all { turn.need.household == @name and turn.need.item == item }
+  }
+}
+
+spec fn has_one_line_each(all: [Turn]) -> Bool {
+  all.all_distinct(turn => (turn.need.household, turn.need.item))
 }
 
 // Covers every item that was ordered or arrived.

@@ -1,4 +1,6 @@
 // Who goes first in each round.
+part proofs/turns
+
 import ./division { count_of, Goods }
 import ./share { Need, Share }
 import ./words { Item, Name, Quantity }
@@ -73,17 +75,118 @@ pub spec fn records(shortfall: Shortfall, share: Share, history: History) -> Boo
 // Fills in each turn's misses, by settling the items in the catalog's order. An item's first units
 // go out in turn before any other use of it, so the turns past its count miss.
 pub fn count_misses(edit turns: [Turn], arrived: Goods) {
-  var by_item = Map<Item, List<Size>>(), missed = Map<(Name, Bool), Int>()
-  for at, turn in turns { by_item.get_or_insert(turn.need.item, []).push(at) }
+  proved require has_no_ties(turns)
+  claim differs_only_in_misses(turns, old turns)
+  claim every turn in turns { turn.misses == misses_before(turns, turn.need, arrived) }
 
-  for item in by_item.keys().sorted() {
-    for at in by_item[item] {
-      turns[at].misses = missed.get(tally_of(turns[at].need)) else 0
+  by_item = positions_by_item(turns)
+  items = by_item.keys().sorted()
+  prove every j in 0..items.size {
+    every i in 0..j { items[i] < items[j] }
+  }
+
+  prove every turn in turns { items.has(turn.need.item) }
+  var missed = Map<(Name, Bool), Int>()
+  for done, item in items {
+    invariant differs_only_in_misses(turns, old turns)
+    invariant every turn in turns {
+      if items[..done].has(turn.need.item) {
+        turn.misses == misses_before(turns, turn.need, arrived)
+      }
     }
 
-    for place, at in by_item[item].sorted_by(at => rank(turns[at])) {
-      if place >= count_of(arrived, item) { missed.increment(tally_of(turns[at].need)) }
+    invariant every tally: (Name, Bool) {
+      (missed.get(tally) else 0) == misses_on(turns, arrived, tally, items[..done])
     }
+
+    spec before = turns
+    prove every turn in turns { items[..done].has(turn.need.item) == (turn.need.item < item) }
+    prove every i, turn in turns { by_item[item].has(i) == (turn.need.item == item) }
+    fill_in(edit turns, by_item[item], missed)
+    proof item_is_settled(turns, before, arrived, item, items[..done])
+    proof positions_stay(turns, old turns, item)
+    add_misses(edit missed, turns, item, by_item[item], arrived)
+    prove items[..done + 1] == items[..done] + [item]
+  }
+}
+
+fn positions_by_item(turns: [Turn]) -> Map<Item, List<Size>> {
+  claim every item, positions in result { positions == positions_of(turns, item, turns.size) }
+  claim every turn in turns { result.has(turn.need.item) }
+
+  var by_item = Map<Item, List<Size>>()
+  for at, turn in turns {
+    invariant every item: Item { (by_item.get(item) else []) == positions_of(turns, item, at) }
+    invariant every done in turns[..at] { by_item.has(done.need.item) }
+
+    by_item.get_or_insert(turn.need.item, []).push(at)
+  }
+
+  by_item
+}
+
+// Gives each of an item's lines the misses that its household has so far.
+fn fill_in(edit turns: [Turn], positions: [Size], missed: Map<(Name, Bool), Int>) {
+  claim differs_only_in_misses(turns, old turns)
+  claim every i, turn in turns {
+    if positions.has(i) {
+      turn.misses == (missed.get(tally_of(turn.need)) else 0)
+    } else {
+      identical(turn, (old turns)[i])
+    }
+  }
+
+  for at in positions {
+    turns[at].misses = missed.get(tally_of(turns[at].need)) else 0
+  }
+}
+
+// Adds an item's misses to the tallies.
+fn add_misses(
+  edit missed: Map<(Name, Bool), Int>,
+  turns: [Turn],
+  item: Item,
+  positions: [Size],
+  arrived: Goods,
+) {
+  proved require has_no_ties(turns) and positions == positions_of(turns, item, turns.size)
+  proved require every tally: (Name, Bool) { (missed.get(tally) else 0) <= turns.size }
+  claim every tally: (Name, Bool) {
+    (missed.get(tally) else 0)
+      == ((old missed).get(tally) else 0) + misses_on(turns, arrived, tally, [item])
+  }
+
+  queue = positions.sorted_by(at => rank(turns[at]))
+  prove is_permutation(queue, positions_of(turns, item, turns.size))
+  prove every at in queue { at < turns.size and turns[at].need.item == item }
+  prove positions.all_distinct(at => at)
+  prove queue.all_distinct(at => at)
+  prove every j in 0..queue.size {
+    every i in 0..j { is_owed_more(turns[queue[i]], turns[queue[j]]) }
+  }
+
+  for place, at in queue {
+    invariant every tally: (Name, Bool) {
+      (missed.get(tally) else 0)
+        == ((old missed).get(tally) else 0) + queue[..place].count(
+          done => tally_of(turns[done].need) == tally and is_miss(turns, turns[done], arrived)
+        )
+    }
+
+    proof place_in_queue(turns, item, queue, place)
+    if place >= count_of(arrived, item) { missed.increment(tally_of(turns[at].need)) }
+  }
+
+  prove every tally: (Name, Bool) {
+    queue.count(at => tally_of(turns[at].need) == tally and is_miss(turns, turns[at], arrived))
+      == misses_on(turns, arrived, tally, [item])
+  } by {
+    count_by_positions(
+      turns,
+      item,
+      queue,
+      turn => tally_of(turn.need) == tally and is_miss(turns, turn, arrived),
+    )
   }
 }
 
@@ -109,7 +212,43 @@ pub fn in_order(turns: [Turn]) -> List<Turn> {
   turns.sorted_by(turn => rank(turn))
 }
 
-spec fn is_owed_more(one: Turn, other: Turn) -> Bool {
+// ## The terms that the claims use
+
+// The seats part any two lines for the same item.
+pub spec fn has_no_ties(turns: [Turn]) -> Bool {
+  turns.all_distinct(turn => (turn.need.item, turn.seat))
+}
+
+pub spec fn differs_only_in_misses(turns: [Turn], before: [Turn]) -> Bool {
+  turns.size == before.size
+    and every i, turn in turns { identical(turn, Turn { ..before[i], misses: turn.misses }) }
+}
+
+pub spec fn misses_before(turns: [Turn], need: Need, arrived: Goods) -> Int {
+  turns.count(other => counts_for(other.need, need) and is_miss(turns, other, arrived))
+}
+
+// A line counts its own household's misses, on earlier items with the same mark.
+pub spec fn counts_for(missed: Need, need: Need) -> Bool {
+  missed.household == need.household
+    and missed.is_essential == need.is_essential
+    and missed.item < need.item
+}
+
+// The item runs out before this turn.
+pub spec fn is_miss(turns: [Turn], turn: Turn, arrived: Goods) -> Bool {
+  place_of(turns, turn) >= count_of(arrived, turn.need.item)
+}
+
+pub spec fn place_of(turns: [Turn], turn: Turn) -> Int {
+  turns.count(other => goes_before(other, turn))
+}
+
+pub spec fn goes_before(one: Turn, other: Turn) -> Bool {
+  one.need.item == other.need.item and is_owed_more(one, other)
+}
+
+pub spec fn is_owed_more(one: Turn, other: Turn) -> Bool {
   if one.need.is_essential != other.need.is_essential { return one.need.is_essential }
   if was_shorter(one.favour, other.favour) { return true }
   if was_shorter(other.favour, one.favour) { return false }
@@ -120,7 +259,7 @@ spec fn is_owed_more(one: Turn, other: Turn) -> Bool {
 }
 
 // Of the item itself.
-spec fn was_shorter(one: Favour, other: Favour) -> Bool {
+pub spec fn was_shorter(one: Favour, other: Favour) -> Bool {
   :short_of_it(mine) = one else return false
   :short_of_it(theirs) = other else return true
   if mine.own != theirs.own { return mine.own < theirs.own }
