@@ -83,9 +83,9 @@ pub fn divide(needs: [Need], arrived: Goods) -> List<Share> {
 
 // ## The terms that the claims use
 
-spec fn packed(shares: [Share], item: Item) -> Int { shares.sum(share => share.units_of(item)) }
+pub spec fn packed(shares: [Share], item: Item) -> Int { shares.sum(share => share.units_of(item)) }
 
-spec fn nobody_has_two(shares: [Share], item: Item) -> Bool {
+pub spec fn nobody_has_two(shares: [Share], item: Item) -> Bool {
   every share in shares { share.units_of(item) <= 1 }
 }
 

@@ -1,5 +1,8 @@
 // Turns a week's orders and arrivals into packing lists, which keep the reasons for each share.
-import ./division { Goods }
+part proofs/packing
+
+import ./division { box_has_none, count_of, Goods, no_box_adds_to, nobody_has_two, packed }
+import ./promises
 import ./order { Order }
 import ./share { Need, Share }
 import ./turns { Favour, History, Turn }
@@ -20,6 +23,8 @@ pub data Supply {
 pub data Allotment { share: Share, favour: Favour, turn: Int, supply: Supply, misses: Size = 0 }
 
 pub data PackingList { allotments: Map<Item, Allotment> = Map() }
+
+pub type Lists = Map<Name, PackingList>
 
 pub fn PackingList.shares(self) -> List<Share> {
   @allotments.map((_, allotment) => allotment.share).sorted_by(share => share.need.item[..])
@@ -45,25 +50,92 @@ pub spec fn PackingList.leaves_history(self, next: History, history: History) ->
 }
 
 // Every customer gets a list, even one who skipped the week.
-pub fn plan(customers: [Customer], arrived: Goods, week: Week) -> Map<Name, PackingList> {
+pub fn plan(customers: [Customer], arrived: Goods, week: Week) -> Lists {
+  proved require customers.all_distinct(customer => customer.name)
+  claim promises.follow_orders(result, customers)
+  claim promises.fit_the_truck(result, arrived)
+  claim promises.waste_nothing(result, arrived)
+  claim promises.hold_back_seconds(result)
+  claim promises.hold_back_second_substitutes(result)
+
+  queue = queue_of(customers, arrived, week)
+  shares = division.divide(queue.map(turn => turn.need), arrived)
+  lines = allotments_of(queue, shares, arrived)
+  prove shares.all_distinct(share => key_of(share.need))
+  prove every share in shares { share.need.wanted > 0 }
+  lists = file(customers, lines, proof_only(shares))
+  proof orders_are_followed(lists, lines, shares, queue, customers)
+  proof seconds_are_held_back(lists, lines, shares, queue)
+  proof second_substitutes_are_held_back(lists, lines, shares, queue)
+  lists
+}
+
+// Each line that's wanted, with its misses, in the order of turns.
+fn queue_of(customers: [Customer], arrived: Goods, week: Week) -> List<Turn> {
+  proved require customers.all_distinct(customer => customer.name)
+  claim every turn in result {
+    any customer in customers { customer.has_turn(turn) }
+  }
+
+  claim every customer in customers { customer.is_served_by(result) }
+  claim has_one_line_each(result)
+
   var all = turns_of(customers, week)
   turns.count_misses(edit all, arrived)
-  queue = turns.in_order(all)
-  shares = division.divide(queue.map(turn => turn.need), arrived)
-  supplies = supplies_of(shares, arrived)
+  prove every turn in all {
+    any customer in customers { customer.has_turn(turn) }
+  }
 
-  var lists = Map.of(customers, customer => (customer.name, PackingList {}))
-  var turns_taken = Map<Item, Int>()
+  prove every customer in customers { customer.is_served_by(all) }
+  prove has_one_line_each(all)
+  turns.in_order(all)
+}
+
+fn allotments_of(queue: [Turn], shares: [Share], arrived: Goods) -> List<Allotment> {
+  proved require queue.size == shares.size
+  claim are_lines_of(result, shares, queue)
+
+  supplies = supplies_of(shares, arrived)
+  var lines = List<Allotment>(), turns_taken = Map<Item, Int>()
   for at, share in shares {
-    Need { household, item, .. } = share.need
+    invariant are_lines_of(lines, shares[..at], queue[..at])
+
+    item = share.need.item
     turns_taken.increment(item)
-    lists[household].allotments[item] = Allotment {
+    lines.push(Allotment {
       share,
       favour: queue[at].favour,
       turn: turns_taken[item],
       supply: supplies[item],
       misses: queue[at].misses,
+    })
+  }
+
+  lines
+}
+
+fn file(customers: [Customer], lines: [Allotment], shares: ProofOnly<List<Share>>) -> Lists {
+  proved require lines.size == shares.size
+    and every at, line in lines { identical(line.share, shares[at]) }
+  proved require shares.all_distinct(share => key_of(share.need))
+  claim every name: Name {
+    result.has(name) == any customer in customers { customer.name == name }
+  }
+
+  claim has_just(result, lines) and adds_up(result, shares)
+
+  var lists = Map.of(customers, customer => (customer.name, PackingList {}))
+  for at, line in lines {
+    invariant every name: Name {
+      lists.has(name) == any customer in customers { customer.name == name }
     }
+
+    invariant has_just(lists, lines[..at])
+    invariant adds_up(lists, shares[..at])
+
+    Need { household, item, .. } = line.share.need
+    prove line_in(lists, (household, item)) is none
+    lists[household].allotments[item] = line
   }
 
   lists

@@ -12,7 +12,8 @@ import ./words { Name, Week }
 
 // All that a division depends on. It's copied out of the store, because the largest division takes
 // many seconds, and other callers shouldn't wait for it.
-pub data Job { week: Week, customers: List<Customer>, arrived: Goods }
+pub type Job { week: Week, customers: List<Customer>, arrived: Goods }
+  claim @customers.all_distinct(customer => customer.name)
 
 pub data Draft { week: Week, arrived: Goods, lists: Map<Name, PackingList> }
 
@@ -51,10 +52,14 @@ pub fn adopt(edit state: State, draft: Draft) -> Reply {
 }
 
 fn customers(state: State, week: Week) -> List<Customer> {
-  state.closed_orders.all().under(week).map(row => {
-    name = row.key().1
-    history = households.as_of(state, name, week)?.history else History()
-    Customer { name, order: row.value(), history }
+  claim result.all_distinct(customer => customer.name)
+
+  orders = state.closed_orders.all().under(week).to_list()
+  prove orders.all_distinct(row => row.0)
+  prove every row in orders { row.0.0 == week }
+  orders.map(((key, order)) => {
+    history = households.as_of(state, key.1, week)?.history else History()
+    Customer { name: key.1, order, history }
   })
 }
 

@@ -1,0 +1,83 @@
+// The rules in NOTES.md that are about a week's boxes, in terms of the lists that households read.
+// `packing.plan` is proved to keep them. None of this is compiled.
+import ./division { count_of, Goods }
+import ./packing { Allotment, Customer, Lists, PackingList }
+import ./turns { Turn }
+import ./words { Item }
+
+// ## What's in a box
+
+// Counts an item's use as a substitute too.
+pub spec fn units_in(list: PackingList, item: Item) -> Int {
+  list.allotments.values().sum(line => line.share.units_of(item))
+}
+
+pub spec fn units_packed(lists: Lists, item: Item) -> Int {
+  lists.values().sum(list => units_in(list, item))
+}
+
+// Each customer has a list, with one line for each item that it wanted, and no others. A Share's
+// own claims then keep to that line's quantity and substitutes, which is rule 4.
+pub spec fn follow_orders(lists: Lists, customers: [Customer]) -> Bool {
+  (every name, _ in lists {
+    any customer in customers { customer.name == name }
+  })
+    and every customer in customers {
+      lists.get(customer.name) is some(list) and follows_order(list, customer)
+    }
+}
+
+pub spec fn follows_order(list: PackingList, customer: Customer) -> Bool {
+  every item: Item {
+    if list.allotments.get(item) is some(line) {
+      line.share.need.item == item
+        and customer.asks_for(line.share.need)
+        and line.favour == turns.favour(customer.history, item)
+    } else {
+      customer.order.line(item).wanted() == 0
+    }
+  }
+}
+
+// Rule 1.
+pub spec fn fit_the_truck(lists: Lists, arrived: Goods) -> Bool {
+  every item: Item { units_packed(lists, item) <= count_of(arrived, item) }
+}
+
+// Nobody goes short while the item, or one of their substitutes for it, is left on the truck.
+pub spec fn waste_nothing(lists: Lists, arrived: Goods) -> Bool {
+  every _, list in lists {
+    every item, line in list.allotments {
+      (line.share.own == line.share.need.wanted
+          or units_packed(lists, item) == count_of(arrived, item))
+        and every other in line.share.need.substitutes {
+          line.share.total == line.share.need.wanted
+            or units_packed(lists, other) == count_of(arrived, other)
+        }
+    }
+  }
+}
+
+// Rule 2, whether or not the item is marked essential.
+pub spec fn hold_back_seconds(lists: Lists) -> Bool {
+  every _, mine in lists {
+    every item, line in mine.allotments { line.share.own > 0 or no_box_has_two(lists, item) }
+  }
+}
+
+// Rule 3.
+pub spec fn hold_back_second_substitutes(lists: Lists) -> Bool {
+  every _, mine in lists {
+    every _, line in mine.allotments {
+      if line.share.need.is_essential and line.share.total == 0 {
+        every item in line.share.need.substitutes {
+          units_in(mine, item) > 0 or no_box_has_two(lists, item)
+        }
+      }
+    }
+  }
+}
+
+pub spec fn no_box_has_two(lists: Lists, item: Item) -> Bool {
+  every _, list in lists { units_in(list, item) <= 1 }
+}

@@ -1,0 +1,173 @@
+// Why what's proved of the division's shares is also true of the lists.
+part of packing
+
+spec fn key_of(need: Need) -> (Name, Item) { (need.household, need.item) }
+
+spec fn line_in(lists: Lists, key: (Name, Item)) -> Allotment? {
+  lists.get(key.0)?.allotments.get(key.1)
+}
+
+// The lists hold just these lines, each under its own household and item.
+spec fn has_just(lists: Lists, lines: [Allotment]) -> Bool {
+  (every line in lines { identical(line_in(lists, key_of(line.share.need)), line) })
+    and every name, list in lists {
+      every item, filed in list.allotments {
+        any line in lines {
+          identical(line, filed)
+            and line.share.need.household == name
+            and line.share.need.item == item
+        }
+      }
+    }
+}
+
+spec fn units_for(shares: [Share], name: Name, item: Item) -> Int {
+  shares.sum(share => if share.need.household == name { share.units_of(item) } else { 0 })
+}
+
+// The lists add up as the shares do.
+spec fn adds_up(lists: Lists, shares: [Share]) -> Bool {
+  (every item: Item { promises.units_packed(lists, item) == packed(shares, item) })
+    and every name, list in lists {
+      every item: Item {
+        promises.units_in(list, item) == units_for(shares, name, item)
+      }
+    }
+}
+
+spec fn are_lines_of(lines: [Allotment], shares: [Share], queue: [Turn]) -> Bool {
+  lines.size == shares.size and lines.size == queue.size and every at, line in lines {
+    identical(line.share, shares[at])
+      and line.favour == queue[at].favour
+      and line.misses == queue[at].misses
+  }
+}
+
+// A box has at most one of an item if each line does, and no two lines both have it.
+proof fn box_has_one(shares: [Share], name: Name, item: Item) {
+  require shares.all_distinct(share => key_of(share.need))
+  require nobody_has_two(shares, item), no_box_adds_to(shares, item)
+  claim units_for(shares, name, item) <= 1
+
+  if shares.find_where(share => share.need.household == name and share.units_of(item) > 0)
+      is some(at) {
+    prove every i, share in shares {
+      i == at or share.need.household != name or share.units_of(item) == 0
+    }
+
+    sum_differs_at(
+      shares,
+      at,
+      share => if share.need.household == name { share.units_of(item) } else { 0 },
+      _ => 0,
+    )
+  }
+}
+
+proof fn no_box_has_two(lists: Lists, shares: [Share], item: Item) {
+  require shares.all_distinct(share => key_of(share.need)), adds_up(lists, shares)
+  claim if nobody_has_two(shares, item) and no_box_adds_to(shares, item) {
+    promises.no_box_has_two(lists, item)
+  }
+
+  if nobody_has_two(shares, item) and no_box_adds_to(shares, item) {
+    prove every name, _ in lists { units_for(shares, name, item) <= 1 } by {
+      box_has_one(shares, name, item)
+    }
+  }
+}
+
+proof fn empty_box_has_none(shares: [Share], name: Name, item: Item) {
+  claim units_for(shares, name, item) > 0 or box_has_none(shares, name, item)
+}
+
+proof fn orders_are_followed(
+  lists: Lists,
+  lines: [Allotment],
+  shares: [Share],
+  queue: [Turn],
+  customers: [Customer],
+) {
+  require has_just(lists, lines), are_lines_of(lines, shares, queue)
+  require every at, turn in queue { shares[at].need == turn.need }
+  require customers.all_distinct(customer => customer.name)
+  require every name: Name {
+    lists.has(name) == any customer in customers { customer.name == name }
+  }
+
+  require every turn in queue {
+    any customer in customers { customer.has_turn(turn) }
+  }
+
+  require every customer in customers { customer.is_served_by(queue) }
+  claim promises.follow_orders(lists, customers)
+
+  prove every customer in customers {
+    every turn in queue {
+      turn.need.household != customer.name or customer.has_turn(turn)
+    }
+  }
+
+  prove every customer in customers {
+    every line in lines {
+      line.share.need.household != customer.name
+        or (customer.asks_for(line.share.need)
+          and line.favour == turns.favour(customer.history, line.share.need.item))
+    }
+  }
+
+  prove every turn in queue { line_in(lists, key_of(turn.need)) is not none }
+}
+
+proof fn seconds_are_held_back(lists: Lists, lines: [Allotment], shares: [Share], queue: [Turn]) {
+  require has_just(lists, lines), are_lines_of(lines, shares, queue), adds_up(lists, shares)
+  require shares.all_distinct(share => key_of(share.need))
+  require every waiting in shares {
+    if waiting.own == 0 {
+      nobody_has_two(shares, waiting.need.item) and no_box_adds_to(shares, waiting.need.item)
+    }
+  }
+
+  claim promises.hold_back_seconds(lists)
+
+  prove every waiting in shares {
+    waiting.own > 0 or promises.no_box_has_two(lists, waiting.need.item)
+  } by {
+    no_box_has_two(lists, shares, waiting.need.item)
+  }
+}
+
+proof fn second_substitutes_are_held_back(
+  lists: Lists,
+  lines: [Allotment],
+  shares: [Share],
+  queue: [Turn],
+) {
+  require has_just(lists, lines), are_lines_of(lines, shares, queue), adds_up(lists, shares)
+  require shares.all_distinct(share => key_of(share.need))
+  require every share in shares { share.need.wanted > 0 }
+  require division.boxes_wait_for_firsts(shares)
+  require every waiting in shares {
+    if waiting.need.is_essential and waiting.total == 0 {
+      every item in waiting.need.substitutes { nobody_has_two(shares, item) }
+    }
+  }
+
+  claim promises.hold_back_second_substitutes(lists)
+
+  prove every item: Item {
+    if nobody_has_two(shares, item) and no_box_adds_to(shares, item) {
+      promises.no_box_has_two(lists, item)
+    }
+  } by {
+    no_box_has_two(lists, shares, item)
+  }
+
+  prove every name: Name {
+    every item: Item {
+      units_for(shares, name, item) > 0 or box_has_none(shares, name, item)
+    }
+  } by {
+    empty_box_has_none(shares, name, item)
+  }
+}
