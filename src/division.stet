@@ -120,7 +120,7 @@ pub spec fn no_box_adds_to(shares: [Share], item: Item) -> Bool {
 
 // Someone who is short of an item has as many of it as anyone whose turn is later, and at most one
 // fewer than anyone whose turn is earlier.
-spec fn follows_turns(shares: [Share]) -> Bool {
+pub spec fn follows_turns(shares: [Share]) -> Bool {
   every i, short in shares {
     every j, other in shares {
       if short.own < short.need.wanted and other.need.item == short.need.item {

@@ -57,6 +57,10 @@ pub fn plan(customers: [Customer], arrived: Goods, week: Week) -> Lists {
   claim promises.waste_nothing(result, arrived)
   claim promises.hold_back_seconds(result)
   claim promises.hold_back_second_substitutes(result)
+  claim promises.count_real_misses(result)
+  claim promises.for_rivals(result, promises.takes_its_turn)
+  claim promises.for_rivals(result, promises.heeds_misses)
+  claim promises.for_rivals(result, promises.heeds_last_time)
 
   queue = queue_of(customers, arrived, week)
   shares = division.divide(queue.map(turn => turn.need), arrived)
@@ -67,6 +71,8 @@ pub fn plan(customers: [Customer], arrived: Goods, week: Week) -> Lists {
   proof orders_are_followed(lists, lines, shares, queue, customers)
   proof seconds_are_held_back(lists, lines, shares, queue)
   proof second_substitutes_are_held_back(lists, lines, shares, queue)
+  proof misses_are_real(lists, lines, shares, queue, arrived)
+  proof turns_are_taken(lists, lines, shares, queue)
   lists
 }
 
@@ -79,6 +85,10 @@ fn queue_of(customers: [Customer], arrived: Goods, week: Week) -> List<Turn> {
 
   claim every customer in customers { customer.is_served_by(result) }
   claim has_one_line_each(result)
+  claim turns.has_no_ties(result) and turns.is_in_order(result)
+  claim every turn in result {
+    turn.misses == turns.misses_before(result, turn.need, arrived)
+  }
 
   var all = turns_of(customers, week)
   turns.count_misses(edit all, arrived)
@@ -88,17 +98,23 @@ fn queue_of(customers: [Customer], arrived: Goods, week: Week) -> List<Turn> {
 
   prove every customer in customers { customer.is_served_by(all) }
   prove has_one_line_each(all)
-  turns.in_order(all)
+  prove turns.has_no_ties(all)
+  queue = turns.in_order(all)
+  proof turns.sorting_keeps_misses(queue, all, arrived)
+  queue
 }
 
 fn allotments_of(queue: [Turn], shares: [Share], arrived: Goods) -> List<Allotment> {
   proved require queue.size == shares.size
-  claim are_lines_of(result, shares, queue)
+  claim are_lines_of(result, shares, queue) and are_numbered(result, shares)
 
   supplies = supplies_of(shares, arrived)
   var lines = List<Allotment>(), turns_taken = Map<Item, Int>()
   for at, share in shares {
-    invariant are_lines_of(lines, shares[..at], queue[..at])
+    invariant are_lines_of(lines, shares[..at], queue[..at]) and are_numbered(lines, shares)
+    invariant every item: Item {
+      (turns_taken.get(item) else 0) == shares[..at].count(done => done.need.item == item)
+    }
 
     item = share.need.item
     turns_taken.increment(item)
@@ -122,7 +138,7 @@ fn file(customers: [Customer], lines: [Allotment], shares: ProofOnly<List<Share>
     result.has(name) == any customer in customers { customer.name == name }
   }
 
-  claim has_just(result, lines) and adds_up(result, shares)
+  claim has_just(result, lines) and adds_up(result, shares) and has_misses_of(result, shares)
 
   var lists = Map.of(customers, customer => (customer.name, PackingList {}))
   for at, line in lines {
@@ -132,6 +148,7 @@ fn file(customers: [Customer], lines: [Allotment], shares: ProofOnly<List<Share>
 
     invariant has_just(lists, lines[..at])
     invariant adds_up(lists, shares[..at])
+    invariant has_misses_of(lists, shares[..at])
 
     Need { household, item, .. } = line.share.need
     prove line_in(lists, (household, item)) is none

@@ -2,6 +2,7 @@
 // `packing.plan` is proved to keep them. None of this is compiled.
 import ./division { count_of, Goods }
 import ./packing { Allotment, Customer, Lists, PackingList }
+import ./share { Need }
 import ./turns { Turn }
 import ./words { Item }
 
@@ -80,4 +81,70 @@ pub spec fn hold_back_second_substitutes(lists: Lists) -> Bool {
 
 pub spec fn no_box_has_two(lists: Lists, item: Item) -> Bool {
   every _, list in lists { units_in(list, item) <= 1 }
+}
+
+// ## Turns
+
+// A line's misses are the earlier lines of the same list, with the same mark, that got none of
+// their item.
+pub spec fn count_real_misses(lists: Lists) -> Bool {
+  every _, list in lists {
+    every _, line in list.allotments { line.misses == misses_in(list, line.share.need) }
+  }
+}
+
+pub spec fn misses_in(list: PackingList, need: Need) -> Int {
+  list.allotments.values()
+    .count(line => line.share.own == 0 and turns.counts_for(line.share.need, need))
+}
+
+// Whether `rule` holds for every two households' lines for the same item.
+pub spec fn for_rivals(lists: Lists, rule: fn(Allotment, Allotment) -> Bool) -> Bool {
+  every me, my_list in lists {
+    every them, their_list in lists {
+      every item, mine in my_list.allotments {
+        if me != them and their_list.allotments.get(item) is some(theirs) { rule(mine, theirs) }
+      }
+    }
+  }
+}
+
+// No two lines have the same turn, and the turns that the lists give are the ones that the item was
+// shared by. A tie in the first four steps is left to the rotation, which this doesn't cover.
+pub spec fn takes_its_turn(mine: Allotment, theirs: Allotment) -> Bool {
+  mine.turn != theirs.turn
+    and (mine.turn < theirs.turn or not turns.is_owed_more(grounds_of(mine), grounds_of(theirs)))
+    and (mine.share.own == mine.share.need.wanted
+      or theirs.share.own <= mine.share.own + if theirs.turn < mine.turn { 1 } else { 0 })
+}
+
+pub spec fn grounds_of(line: Allotment) -> Turn {
+  Turn { need: line.share.need, favour: line.favour, misses: line.misses, seat: 0 }
+}
+
+// Rule 6.
+pub spec fn heeds_misses(mine: Allotment, theirs: Allotment) -> Bool {
+  if mine.misses > theirs.misses
+      and needs_it_as_much(mine, theirs)
+      and not turns.was_shorter(theirs.favour, mine.favour) {
+    goes_ahead(mine, theirs)
+  }
+}
+
+// Rule 7.
+pub spec fn heeds_last_time(mine: Allotment, theirs: Allotment) -> Bool {
+  if mine.favour is not :not_short
+      and theirs.favour is :not_short
+      and needs_it_as_much(mine, theirs) {
+    goes_ahead(mine, theirs) or (mine.favour is :short_of_another and theirs.misses > mine.misses)
+  }
+}
+
+spec fn needs_it_as_much(mine: Allotment, theirs: Allotment) -> Bool {
+  mine.share.need.is_essential or not theirs.share.need.is_essential
+}
+
+// It has the earlier turn, and gets all that it asked for or at least as many.
+spec fn goes_ahead(mine: Allotment, theirs: Allotment) -> Bool {
+  mine.turn < theirs.turn and mine.share.own >= min(mine.share.need.wanted, theirs.share.own)
 }

@@ -195,9 +195,7 @@ fn tally_of(need: Need) -> (Name, Bool) { (need.household, need.is_essential) }
 
 pub fn in_order(turns: [Turn]) -> List<Turn> {
   claim is_permutation(result, turns)
-  claim every later in 0..result.size {
-    every earlier in 0..later { not is_owed_more(result[later], result[earlier]) }
-  }
+  claim is_in_order(result)
 
   // Whoever has missed more is never behind someone who needs the item no more than they do,
   // unless that household was shorter of its item last time.
@@ -213,6 +211,12 @@ pub fn in_order(turns: [Turn]) -> List<Turn> {
 }
 
 // ## The terms that the claims use
+
+pub spec fn is_in_order(turns: [Turn]) -> Bool {
+  every later in 0..turns.size {
+    every earlier in 0..later { not is_owed_more(turns[later], turns[earlier]) }
+  }
+}
 
 // The seats part any two lines for the same item.
 pub spec fn has_no_ties(turns: [Turn]) -> Bool {

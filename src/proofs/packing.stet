@@ -35,6 +35,26 @@ spec fn adds_up(lists: Lists, shares: [Share]) -> Bool {
     }
 }
 
+spec fn has_misses_of(lists: Lists, shares: [Share]) -> Bool {
+  every need: Need {
+    if lists.get(need.household) is some(list) {
+      promises.misses_in(list, need)
+        == shares.count(share => share.own == 0 and turns.counts_for(share.need, need))
+    }
+  }
+}
+
+// How many lines for the same item come before this one.
+spec fn place_at(shares: [Share], at: Int) -> Int {
+  require 0 <= at < shares.size
+
+  shares[..at].count(share => share.need.item == shares[at].need.item)
+}
+
+spec fn are_numbered(lines: [Allotment], shares: [Share]) -> Bool {
+  lines.size <= shares.size and every at, line in lines { line.turn == place_at(shares, at) + 1 }
+}
+
 spec fn are_lines_of(lines: [Allotment], shares: [Share], queue: [Turn]) -> Bool {
   lines.size == shares.size and lines.size == queue.size and every at, line in lines {
     identical(line.share, shares[at])
@@ -169,5 +189,117 @@ proof fn second_substitutes_are_held_back(
     }
   } by {
     empty_box_has_none(shares, name, item)
+  }
+}
+
+// What `divide` claims about an item's first units.
+spec fn gives_firsts_in_turn(shares: [Share], arrived: Goods) -> Bool {
+  division.follows_turns(shares)
+    and (every item: Item { packed(shares, item) <= count_of(arrived, item) })
+    and every share in shares {
+      share.need.wanted > 0
+        and if share.own == 0 {
+          packed(shares, share.need.item) == count_of(arrived, share.need.item)
+            and nobody_has_two(shares, share.need.item)
+            and every other in shares { other.units_instead(share.need.item) == 0 }
+        }
+    }
+}
+
+// The lines that `divide` leaves with none are just those past the item's count.
+proof fn has_none_past_the_count(shares: [Share], arrived: Goods, at: Int) {
+  require gives_firsts_in_turn(shares, arrived), 0 <= at < shares.size
+  claim (shares[at].own == 0) == (place_at(shares, at) >= count_of(arrived, shares[at].need.item))
+
+  item = shares[at].need.item
+  prove packed(shares, item) == packed(shares[..at], item) + packed(shares[at..], item)
+  if shares[at].own == 0 {
+    prove every share in shares[at..] { share.units_of(item) == 0 }
+    prove every share in shares[..at] { share.units_of(item) <= Int(share.need.item == item) }
+    prove packed(shares[..at], item) <= place_at(shares, at)
+  } else {
+    prove every share in shares[..at] { share.units_of(item) >= Int(share.need.item == item) }
+    prove packed(shares[..at], item) >= place_at(shares, at)
+    prove packed(shares[at..], item) >= 1
+  }
+}
+
+proof fn misses_are_real(
+  lists: Lists,
+  lines: [Allotment],
+  shares: [Share],
+  queue: [Turn],
+  arrived: Goods,
+) {
+  require has_just(lists, lines), are_lines_of(lines, shares, queue), has_misses_of(lists, shares)
+  require every at, turn in queue { shares[at].need == turn.need }
+  require gives_firsts_in_turn(shares, arrived), turns.has_no_ties(queue), turns.is_in_order(queue)
+  require every turn in queue {
+    turn.misses == turns.misses_before(queue, turn.need, arrived)
+  }
+
+  claim promises.count_real_misses(lists)
+
+  prove every at, turn in queue {
+    (shares[at].own == 0) == turns.is_miss(queue, turn, arrived)
+  } by {
+    has_none_past_the_count(shares, arrived, at)
+    turns.place_in_order(queue, at)
+    turns.counts_agree(
+      queue[..at],
+      shares[..at],
+      other => other.need.item == turn.need.item,
+      share => share.need.item == turn.need.item,
+    )
+  }
+
+  prove every line in lines {
+    turns.misses_before(queue, line.share.need, arrived)
+      == shares.count(share => share.own == 0 and turns.counts_for(share.need, line.share.need))
+  } by {
+    turns.counts_agree(
+      queue,
+      shares,
+      other => turns.counts_for(other.need, line.share.need)
+        and turns.is_miss(queue, other, arrived),
+      share => share.own == 0 and turns.counts_for(share.need, line.share.need),
+    )
+  }
+}
+
+proof fn places_rise(shares: [Share], i: Int, j: Int) {
+  require 0 <= i < j < shares.size
+  claim shares[i].need.item != shares[j].need.item or place_at(shares, i) < place_at(shares, j)
+
+  item = shares[i].need.item
+  if item == shares[j].need.item {
+    prove shares[..j] == shares[..i] + shares[i..j]
+    prove shares[i..j].count(share => share.need.item == item) >= 1
+    count_join(shares[..i], shares[i..j], share => share.need.item == item)
+  }
+}
+
+proof fn turns_are_taken(lists: Lists, lines: [Allotment], shares: [Share], queue: [Turn]) {
+  require has_just(lists, lines), are_lines_of(lines, shares, queue), are_numbered(lines, shares)
+  require every at, turn in queue { shares[at].need == turn.need }
+  require turns.is_in_order(queue), division.follows_turns(shares)
+  claim promises.for_rivals(lists, promises.takes_its_turn)
+  claim promises.for_rivals(lists, promises.heeds_misses)
+  claim promises.for_rivals(lists, promises.heeds_last_time)
+
+  prove every j in 0..shares.size {
+    every i in 0..j {
+      shares[i].need.item != shares[j].need.item or place_at(shares, i) < place_at(shares, j)
+    }
+  } by {
+    places_rise(shares, i, j)
+  }
+
+  prove every i, mine in lines {
+    every j, theirs in lines {
+      i == j
+        or mine.share.need.item != theirs.share.need.item
+        or promises.takes_its_turn(mine, theirs)
+    }
   }
 }

@@ -144,3 +144,32 @@ proof fn item_is_settled(now: [Turn], before: [Turn], arrived: Goods, item: Item
     }
   }
 }
+
+pub proof fn sorting_keeps_misses(queue: [Turn], turns: [Turn], arrived: Goods) {
+  require is_permutation(queue, turns)
+  claim every need: Need {
+    misses_before(queue, need, arrived) == misses_before(turns, need, arrived)
+  } by {
+    prove every turn in turns { place_of(queue, turn) == place_of(turns, turn) }
+    count_same(
+      turns,
+      other => counts_for(other.need, need) and is_miss(queue, other, arrived),
+      other => counts_for(other.need, need) and is_miss(turns, other, arrived),
+    )
+  }
+}
+
+// Once they're in order, the lines that go before one are the earlier ones for its item.
+pub proof fn place_in_order(queue: [Turn], at: Int) {
+  require has_no_ties(queue), is_in_order(queue), 0 <= at < queue.size
+  claim place_of(queue, queue[at])
+    == queue[..at].count(other => other.need.item == queue[at].need.item)
+
+  mine = queue[at]
+  prove queue[at..].count(other => goes_before(other, mine)) == 0
+  count_same(
+    queue[..at],
+    other => goes_before(other, mine),
+    other => other.need.item == mine.need.item,
+  )
+}
