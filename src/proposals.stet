@@ -20,6 +20,14 @@ pub data Draft { week: Week, arrived: Goods, lists: Map<Name, PackingList> }
 // Returns none if the proposal is still current. It then keeps its number, so asking again doesn't
 // spoil a review.
 pub fn next_job(state: State) -> Job? {
+  claim fails == (state.unpacked_week >= state.open_week)
+  claim if succeeds and state.proposal is none {
+    result is some(job)
+      and job.week == state.unpacked_week
+      and has_orders_of(state, job.week, job.customers)
+      and truck.has_counts_of(state, job.week, job.arrived)
+  }
+
   week = truck.check_awaited(state)
   if state.proposal is not none { return none }
   Job { week, customers: customers(state, week), arrived: truck.arrivals(state, week) }
@@ -31,6 +39,14 @@ pub fn Job.run(self) -> Draft {
 
 // Makes a draft the proposal, unless another call got there first.
 pub fn adopt(edit state: State, draft: Draft) -> Reply {
+  // A new proposal has the draft's lists, and they were made for the counts that are stored now.
+  claim if succeeds and (old state).proposal is none {
+    state.proposal is not none
+      and draft.week == state.unpacked_week
+      and truck.has_counts_of(state, draft.week, draft.arrived)
+      and every name, list in draft.lists { identical(state.lists.row((draft.week, name)), list) }
+  }
+
   if draft.week != state.unpacked_week or draft.arrived != truck.arrivals(state, draft.week) {
     fail rejection(:stale, "the delivery changed while it was being divided, try PROPOSE again")
   }
@@ -39,6 +55,10 @@ pub fn adopt(edit state: State, draft: Draft) -> Reply {
     for name, list in draft.lists {
       invariant every key: (Week, Name) {
         key.0 == draft.week or identical(state.lists.row(key), (old state).lists.row(key))
+      }
+
+      invariant every done, filed in draft.lists {
+        _rest.has(done) or identical(state.lists.row((draft.week, done)), filed)
       }
 
       state.lists.put((draft.week, name), list)
@@ -51,7 +71,25 @@ pub fn adopt(edit state: State, draft: Draft) -> Reply {
   review.overview(state, draft.week)
 }
 
+// The customers are just the week's closed orders. Each has its own household's history, unless
+// that household has been removed.
+spec fn has_orders_of(state: State, week: Week, all: [Customer]) -> Bool {
+  (every name: Name {
+    state.closed_orders.row((week, name)) is none or any customer in all { customer.name == name }
+  })
+    and every customer in all {
+      identical(state.closed_orders.row((week, customer.name)), customer.order)
+        and if state.households.row(customer.name) is some(household)
+            and household.first_week <= week {
+              identical(customer.history, household.history)
+            } else {
+              customer.history.is_empty()
+            }
+    }
+}
+
 fn customers(state: State, week: Week) -> List<Customer> {
+  claim has_orders_of(state, week, result)
   claim result.all_distinct(customer => customer.name)
 
   orders = state.closed_orders.all().under(week).to_list()

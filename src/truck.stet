@@ -20,7 +20,24 @@ pub fn check_kept(state: State, week: Week) {
 }
 
 pub fn arrivals(state: State, week: Week) -> Goods {
-  Map.of(state.arrivals.all().under(week).to_list(), ((key, arrival)) => (key.1, arrival.count))
+  claim has_counts_of(state, week, result)
+
+  rows = state.arrivals.all().under(week).to_list()
+  goods = Map.of(rows, ((key, arrival)) => (key.1, arrival.count))
+  prove every row in rows {
+    row.0 == (week, row.0.1) and state.arrivals.row(row.0) == row.1
+  }
+
+  prove every item, count in goods { state.arrivals.row((week, item))?.count == count }
+  prove every item: Item {
+    state.arrivals.row((week, item)) is none or any row in rows { row.0.1 == item }
+  }
+
+  goods
+}
+
+pub spec fn has_counts_of(state: State, week: Week, goods: Goods) -> Bool {
+  every item: Item { goods.get(item) == state.arrivals.row((week, item))?.count }
 }
 
 // The count replaces any earlier one, so this also corrects a mistake. An item that's never
