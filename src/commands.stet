@@ -8,7 +8,9 @@ import ./proposals
 import ./protocol { HouseholdQuery, KeeperChange, KeeperQuery, OrderChange, PublicQuery }
 import ./reply { ok, Reply }
 import ./review
-import ./state { State }
+import ./state {
+  lists_are_final, orders_are_frozen, packs_only_the_proposal, proposal_stands, State,
+}
 import ./truck
 import ./weeks
 import ./words { Name }
@@ -58,6 +60,12 @@ pub fn keeper_change(edit state: State, change: KeeperChange, now: Moment, local
   claim every name: Name {
     change == :remove(name) or state.keeps_standing_order(old state, name)
   }
+
+  // The store's rules, whose proofs don't look inside a function of this size.
+  claim if succeeds { orders_are_frozen(old state, state) }
+  claim if succeeds { lists_are_final(old state, state) }
+  claim if succeeds { proposal_stands(old state, state) }
+  claim if succeeds { packs_only_the_proposal(old state, state) }
 
   weeks.catch_up(edit state, now, local)
   match change {

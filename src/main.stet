@@ -7,6 +7,7 @@ import tzdata
 import server/config
 import server/listener
 import server/saved_state
+import ./privacy
 import ./state { database }
 import ./talk
 

@@ -70,6 +70,12 @@ pub fn Order.skip_week(edit self) {
   for _, edit line in @lines { line.this_week = 0 }
 }
 
+pub fn Order.for_next_week(self) -> Order {
+  var next = copy self
+  next.forget_week()
+  next
+}
+
 // Leaves exactly the standing order.
 pub fn Order.forget_week(edit self) {
   claim every item: Item { @line(item) == lasting((old self).line(item)) }

@@ -68,31 +68,27 @@ pub const database = saved_state.Database<State>.new()
 pub State is saved_state.Stored {
   // This runs after every change, and nothing is saved if a rule is broken.
   fn rules(before: State, after: State, edit tx: saved_state.Tx) {
-    orders_are_frozen = after.closed_orders.all_changes(
-      before.closed_orders,
-      (key, _, _) => key.0 >= before.open_week or after.is_forgotten(key.0),
+    kept_orders = tx.keeps_rule(
+      "a week's orders don't change after its cutoff",
+      orders_are_frozen(before, after),
     )
-    kept_orders_are_frozen =
-      tx.keeps_rule("a week's orders don't change after its cutoff", orders_are_frozen)
-    proved require kept_orders_are_frozen
+    proved require kept_orders
 
-    lists_are_final = after.lists.all_changes(
-      before.lists,
-      (key, _, _) => key.0 >= after.unpacked_week or after.is_forgotten(key.0),
+    kept_lists = tx.keeps_rule(
+      "confirming doesn't change a list, and nothing does afterward",
+      lists_are_final(before, after),
     )
-    kept_lists_are_final =
-      tx.keeps_rule("confirming doesn't change a list, and nothing does afterward", lists_are_final)
-    proved require kept_lists_are_final
+    proved require kept_lists
 
-    kept_proposal_stands =
+    kept_proposal =
       tx.keeps_rule("a proposal doesn't change under its number", proposal_stands(before, after))
-    proved require kept_proposal_stands
+    proved require kept_proposal
 
-    confirms_the_proposal = after.unpacked_week == before.unpacked_week
-      or (before.proposal is not none and after.unpacked_week == before.unpacked_week + 1)
-    kept_confirms_the_proposal =
-      tx.keeps_rule("a week is only packed by confirming its proposal", confirms_the_proposal)
-    proved require kept_confirms_the_proposal
+    kept_weeks = tx.keeps_rule(
+      "a week is only packed by confirming its proposal",
+      packs_only_the_proposal(before, after),
+    )
+    proved require kept_weeks
 
     if after.proposal is not none and after.proposal != before.proposal {
       fault = audit.find_fault(after, after.unpacked_week)
@@ -101,16 +97,36 @@ pub State is saved_state.Stored {
 
     // Only a proposal saved by a release that didn't audit second substitutes can have one too
     // soon, and that proposal can still be confirmed.
-    for week in before.unpacked_week..after.unpacked_week {
-      passes = audit.find_fault(after, week) is none | some(:second_substitute_too_soon)
+    if after.unpacked_week != before.unpacked_week {
+      passes =
+        audit.find_fault(after, before.unpacked_week) is none | some(:second_substitute_too_soon)
       tx.guard_rule("a confirmed week passes the audit", passes)
     }
   }
 }
 
+pub fn orders_are_frozen(before: State, after: State) -> Bool {
+  after.closed_orders.all_changes(
+    before.closed_orders,
+    (key, _, _) => key.0 >= before.open_week or after.is_forgotten(key.0),
+  )
+}
+
+pub fn lists_are_final(before: State, after: State) -> Bool {
+  after.lists.all_changes(
+    before.lists,
+    (key, _, _) => key.0 >= after.unpacked_week or after.is_forgotten(key.0),
+  )
+}
+
+pub fn packs_only_the_proposal(before: State, after: State) -> Bool {
+  after.unpacked_week == before.unpacked_week
+    or (before.proposal is not none and after.unpacked_week == before.unpacked_week + 1)
+}
+
 // A number that the shopkeeper has reviewed names one division of one delivery, and is never given
 // to another.
-fn proposal_stands(before: State, after: State) -> Bool {
+pub fn proposal_stands(before: State, after: State) -> Bool {
   if after.proposals_made < before.proposals_made { return false }
   number = after.proposal else return true
   if number != before.proposal {

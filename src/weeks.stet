@@ -16,6 +16,7 @@ pub fn is_past_cutoff(state: State, now: Moment) -> Bool {
 pub fn catch_up(edit state: State, now: Moment, local: Zone) {
   claim if is_past_cutoff(old state, now) {
     is_closing_of(state, old state)
+      and identical(state.cutoff, next_cutoff((old state).cutoff, now, local))
   } else {
     identical(state, old state)
   }
@@ -47,11 +48,13 @@ spec fn files_only_open_orders(after: State, before: State) -> Bool {
 spec fn is_carried_over(after: State, before: State, name: Name) -> Bool {
   order = before.orders.row(name) else return after.orders.row(name) is none
   identical(after.closed_orders.row((before.open_week, name)), order)
+    and identical(after.orders.row(name), order.for_next_week())
     and every item: Item { after.line(name, item) == lasting(order.line(item)) }
 }
 
 fn close_open_week(edit state: State, now: Moment, local: Zone) {
   claim is_closing_of(state, old state)
+  claim identical(state.cutoff, next_cutoff((old state).cutoff, now, local))
 
   orders = state.orders.all().to_list()
   for at, (name, order) in orders {
@@ -63,14 +66,18 @@ fn close_open_week(edit state: State, now: Moment, local: Zone) {
     }
 
     state.closed_orders.insert((state.open_week, name), order)
-    _ = state.orders.update(name, next => next.forget_week())
+    state.orders.put(name, order.for_next_week())
   }
 
   state.open_week += 1
-  if edit state.cutoff is some(cutoff) {
-    // Closing early uses up this week's cutoff.
-    cutoff.at = cutoff.repeats.next(local, max(now, cutoff.at)) else panic("it's due every week")
-  }
+  state.cutoff = next_cutoff(state.cutoff, now, local)
+}
+
+// Closing early uses up this week's cutoff.
+pub fn next_cutoff(current: Cutoff?, now: Moment, local: Zone) -> Cutoff? {
+  cutoff = try current
+  at = cutoff.repeats.next(local, max(now, cutoff.at)) else panic("it's due every week")
+  Cutoff { ..cutoff, at }
 }
 
 // The shopkeeper names the week, so that a repeated command doesn't close another.
