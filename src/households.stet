@@ -17,11 +17,24 @@ pub fn new_code() -> Text { codec.base32(Random.bytes(16)).trim_chars("=").lower
 fn hash(code: Str) -> [u8; 32] { sha256.sha256(code) }
 
 pub fn sign_in(state: State, name: Name, code: Str) -> Pass? {
+  claim (result is not none) == (state.households.row(name)?.code_hash == hash(code))
+  claim if result is some(pass) { pass.is_for(name, code) }
+
   pass = Pass { name, code_hash: hash(code) }
   if pass.is_valid(state) { pass } else { none }
 }
 
+pub spec fn Pass.is_for(self, name: Name, code: Str) -> Bool {
+  @name == name and @code_hash == hash(code)
+}
+
+pub spec fn Pass.has_code_of(self, state: State) -> Bool {
+  state.households.row(@name)?.code_hash == @code_hash
+}
+
 pub fn Pass.is_valid(self, state: State) -> Bool {
+  claim result == @has_code_of(state)
+
   state.households.get(@name) is some(household)
     and sha256.constant_time_eq(household.code_hash, @code_hash)
 }

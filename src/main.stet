@@ -7,9 +7,16 @@ import tzdata
 import server/config
 import server/listener
 import server/saved_state
+import ./commands
 import ./privacy
 import ./state { database }
 import ./talk
+
+// `respond` is where a caller's rights are proved, so nothing else may run a command.
+claim never uses commands.household_query except [talk.respond]
+claim never uses commands.order_change except [talk.respond]
+claim never uses commands.keeper_query except [talk.respond]
+claim never uses commands.keeper_change except [talk.respond]
 
 data Options is cli.Cli {
   listen: net.Address,              // where callers connect

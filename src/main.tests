@@ -134,6 +134,34 @@ test "a household can't use the shopkeeper's commands" {
   })
 }
 
+// Each of these is a different secret of Bob's, and Ann is sent the same bytes for all of them.
+test "a household can't tell what another has ordered, or whether it's enrolled" {
+  with_server(() => {
+    _ = open_shop()
+    expect send("keeper", "ITEM tea bags") == "OK tea: bags"
+    secret = each("", "SKIP", "SET milk 3", "SET tea 9;ESSENTIAL tea;SUBS tea milk", "ONCE tea 1")
+    if not secret.is_empty() {
+      sign_in("bob", enrol("bob"))
+      for line in secret.split(';') { expect send("bob", line).starts_with("OK") }
+    }
+
+    expect send("ann", "ORDER") == "  milk: 2 a week\nOK 1 item (week 1)"
+    expect send("ann", "ESSENTIAL tea") == "ERR missing: tea isn't on your order, so SET it first"
+    for line in ["CLOSE 1", "ARRIVED milk 20", "PROPOSE"] {
+      expect not send("keeper", line).starts_with("ERR")
+    }
+
+    expect send("ann", "PACKING") == "ERR early: week 1 hasn't been packed yet"
+    for line in ["TOTALS", "REVIEW", "DELIST tea"] {
+      expect send("ann", line) == "ERR denied: that's for the shopkeeper"
+    }
+
+    expect send("keeper", "CONFIRM 1").starts_with("OK")
+    expect send("ann", "PACKING") == "  milk: 2\nOK ann, week 1, confirmed"
+    expect send("ann", "LOGIN bob guess") == "ERR denied: that sign-in is wrong"
+  })
+}
+
 test "a new code or a removal shuts out a call that's already open" {
   with_server(() => {
     sign_in_keeper("keeper")

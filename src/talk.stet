@@ -60,6 +60,22 @@ pub fn handle_connection(edit connection: listener.Connection, shop: Shop) {
 }
 
 fn respond(edit caller: Caller, request: Request, socket: net.Conn, shop: Shop) -> Reply {
+  // An order is only read or changed for the household that signed in, while its code is good.
+  claim before commands.household_query(state, name, _) { (old caller).speaks_for(name, state) }
+  claim before commands.order_change(state, name, _, _, _) { (old caller).speaks_for(name, state) }
+
+  claim before commands.keeper_query(_, _) { old caller is :keeper }
+  claim before commands.keeper_change(_, _, _, _) { old caller is :keeper }
+  claim before propose(_) { old caller is :keeper }
+
+  // Only a sign-in that's accepted makes a caller someone else.
+  claim match caller {
+    _ if identical(caller, old caller) => true
+    :stranger => true
+    :household(pass) => request is :sign_in(name, code) and pass.is_for(name, code)
+    :keeper => request is :keeper_sign_in(_) and auth_throttle.verify_token_text returned :valid(_)
+  }
+
   match request {
     :help => Reply { lines: protocol.help(caller.audiences()), summary: "one command to a line" }
     :quit => ok("goodbye")
@@ -138,6 +154,10 @@ fn Caller.household_name(self, state: State) -> Name {
     :household(pass) if pass.is_valid(state) => pass.name
     :household(_) => fail rejection(:denied, "your code no longer works, ask the shopkeeper")
   }
+}
+
+spec fn Caller.speaks_for(self, name: Name, state: State) -> Bool {
+  self is :household(pass) and pass.name == name and pass.has_code_of(state)
 }
 
 fn Caller.check_keeper(self) {
