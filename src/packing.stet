@@ -107,6 +107,9 @@ fn queue_of(customers: [Customer], arrived: Goods, week: Week) -> List<Turn> {
 fn allotments_of(queue: [Turn], shares: [Share], arrived: Goods) -> List<Allotment> {
   proved require queue.size == shares.size
   claim are_lines_of(result, shares, queue) and are_numbered(result, shares)
+  claim every line in result {
+    is_supply_of(line.supply, line.share.need.item, shares, arrived)
+  }
 
   supplies = supplies_of(shares, arrived)
   var lines = List<Allotment>(), turns_taken = Map<Item, Int>()
@@ -253,15 +256,54 @@ spec fn has_one_line_each(all: [Turn]) -> Bool {
 
 // Covers every item that was ordered or arrived.
 pub fn supplies_of(shares: [Share], arrived: Goods) -> Map<Item, Supply> {
-  var supplies = Map<Item, Supply>()
-  for item, count in arrived { supplies[item] = Supply { arrived: count } }
+  claim are_supplies_of(result, shares, arrived)
 
-  for share in shares {
+  var supplies = Map<Item, Supply>()
+  for item, count in arrived {
+    invariant every other: Item {
+      (supplies.get(other) else Supply { arrived: 0 })
+        == Supply { arrived: if _rest.has(other) { 0 } else { count_of(arrived, other) } }
+    }
+
+    supplies[item] = Supply { arrived: count }
+  }
+
+  for at, share in shares {
+    invariant are_supplies_of(supplies, shares[..at], arrived)
+
     edit supply = supplies.get_or_insert(share.need.item, Supply { arrived: 0 })
     supply.ordered += share.need.wanted
     supply.households += 1
-    for item, units in share.instead { supplies[item].used_as_substitute += units }
+    spec counted = supplies
+    for item, units in share.instead {
+      invariant every other: Item {
+        (now, was) = (
+          supplies.get(other) else Supply { arrived: 0 },
+          counted.get(other) else Supply { arrived: 0 },
+        )
+        added = if _rest.has(other) { 0 } else { share.units_instead(other) }
+        now == Supply { ..was, used_as_substitute: now.used_as_substitute }
+          and now.used_as_substitute == was.used_as_substitute + added
+      }
+
+      supplies[item].used_as_substitute += units
+    }
   }
 
   supplies
+}
+
+spec fn are_supplies_of(supplies: Map<Item, Supply>, shares: [Share], arrived: Goods) -> Bool {
+  every item: Item {
+    is_supply_of(supplies.get(item) else Supply { arrived: 0 }, item, shares, arrived)
+  }
+}
+
+// A Supply is shown to households, so it holds totals and nothing of any one order.
+spec fn is_supply_of(supply: Supply, item: Item, shares: [Share], arrived: Goods) -> Bool {
+  supply.arrived == count_of(arrived, item)
+    and supply.ordered
+      == shares.sum(share => if share.need.item == item { share.need.wanted } else { 0 })
+    and supply.households == shares.count(share => share.need.item == item)
+    and supply.used_as_substitute == shares.sum(share => share.units_instead(item))
 }
