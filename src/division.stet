@@ -1,5 +1,7 @@
 // Shares out a delivery in rounds, one unit at a time.
-import ./handover
+part proofs/division
+
+import ./handover { units_of }
 import ./pairing
 import ./share { Need, Share }
 import ./words { Count, Item, Name }
@@ -12,6 +14,8 @@ pub fn count_of(goods: Goods, item: Item) -> Count { goods.get(item) else 0 }
 
 // `needs` are in turn order. Returns a share for each.
 pub fn divide(needs: [Need], arrived: Goods) -> List<Share> {
+  claim terminates
+  claim never panics
   claim result.size == needs.size and every i, need in needs { result[i].need == need }
 
   // No more is packed than arrived.
@@ -154,6 +158,7 @@ type Division { arrived: Goods, left: Goods, shares: List<Share> }
 fn Division.share_ordered_items(edit self, round: Int) {
   proved require round >= 1 and follows_turns(@shares)
   proved require every share in @shares { has_had_rounds(share, @left, round - 1) }
+  claim never panics
   claim builds_on(self, old self) and follows_turns(@shares)
   claim every share in @shares { has_had_rounds(share, @left, round) }
   claim every i, share in @shares { identical(share.instead, (old @shares)[i].instead) }
@@ -174,6 +179,8 @@ fn Division.cover_essentials(edit self) {
   proved require follows_turns(@shares)
   proved require every share in @shares { has_had_rounds(share, @left, 1) }
   proved require every share in @shares { share.total == share.own }
+  claim terminates
+  claim never panics
   claim builds_on(self, old self) and follows_turns(@shares)
   claim every share in @shares { has_had_rounds(share, @left, 1) }
   claim every share in @shares {
@@ -182,56 +189,128 @@ fn Division.cover_essentials(edit self) {
 
   claim boxes_wait_for_firsts(@shares)
 
-  queue = pairing.waiting_turns(@shares, @left)
+  queue = handover.Queue(pairing.waiting_turns(@shares, @left))
   @give_picks(pairing.pick(@shares, @left))
   loop {
     invariant builds_on(self, old self) and follows_turns(@shares)
+    invariant has_only_firsts(@shares)
+    decreases (
+      lines_without(@shares),
+      handover.seconds(units_of(@shares)),
+      handover.places_held(units_of(@shares), queue),
+    )
 
-    // The pairing should have left nothing to do. It's only tested, so the claim that essentials
+    // The pairing should have left nothing to do. That's only tested, so the claim that essentials
     // are topped up rests on this.
-    for turn in 0..@shares.size {
-      if @shares[turn].need.is_essential { @top_up(turn, 1) }
-    }
+    @top_up_essentials()
 
+    proof queue_has_every_call(queue, self, old self)
     handovers = handover.due(@shares, queue)
     if handovers.is_empty() { return }
-    for one in handovers { @hand_over(one.from, one.to) }
+    @hand_over_all(handovers)
   }
 }
 
-fn Division.hand_over(edit self, from: Size, to: pairing.Pick) {
-  claim identical(@arrived, old @arrived) and @shares.size == (old @shares).size
-  claim every item: Item { count_of(@left, item) == count_of(old @left, item) }
-  claim every i, share in @shares {
-    share.need == (old @shares)[i].need
-      and share.own == (old @shares)[i].own
-      and (identical(share, (old @shares)[i]) or (share.own == 0 and share.total <= 1))
+fn Division.top_up_essentials(edit self) {
+  proved require has_only_firsts(@shares)
+  claim never panics
+  claim builds_on(self, old self) and has_only_firsts(@shares)
+  claim every i, share in @shares { share.own == (old @shares)[i].own }
+  claim every share in @shares {
+    if share.need.is_essential { is_topped_up(share, @left, 1) }
   }
 
-  // An item that nobody has as a substitute doesn't move.
-  claim every item: Item {
-    if every share in old @shares { share.units_instead(item) == 0 } {
-      every share in @shares { share.units_instead(item) == 0 }
+  claim identical(@shares, old @shares) or lines_without(@shares) < lines_without(old @shares)
+
+  for turn in 0..@shares.size {
+    invariant builds_on(self, old self) and has_only_firsts(@shares)
+    invariant identical(@shares, old @shares) or lines_without(@shares) < lines_without(old @shares)
+
+    spec before = @shares
+    if @shares[turn].need.is_essential { @top_up(turn, 1) }
+    prove @shares == before.with_item_at(turn, @shares[turn])
+    prove lines_without(@shares)
+      == lines_without(before) - Int(before[turn].total == 0) + Int(@shares[turn].total == 0)
+  }
+}
+
+fn Division.hand_over_all(edit self, handovers: [handover.Handover]) {
+  proved require has_only_firsts(@shares) and handover.can_be_made(handovers, @shares)
+  claim never panics
+  claim only_moves_substitutes(self, old self) and has_only_firsts(@shares)
+  claim lines_without(@shares) == lines_without(old @shares)
+  claim units_of(@shares) == handover.after(units_of(old @shares), handovers, old @shares)
+
+  for at, one in handovers {
+    invariant only_moves_substitutes(self, old self) and has_only_firsts(@shares)
+    invariant lines_without(@shares) == lines_without(old @shares)
+    invariant units_of(@shares)
+      == handover.after(units_of(old @shares), handovers[..at], old @shares)
+    invariant every i, share in @shares {
+      identical(share, (old @shares)[i])
+        or any done in handovers[..at] { done.from == i or done.to.turn == i }
     }
+
+    spec before = @shares
+    prove every done in handovers[..at] {
+      done.from != one.from
+        and done.to.turn != one.from
+        and done.from != one.to.turn
+        and done.to.turn != one.to.turn
+    }
+
+    prove identical(@shares[one.from], (old @shares)[one.from])
+      and identical(@shares[one.to.turn], (old @shares)[one.to.turn])
+    @hand_over(one)
+    prove handovers[..at + 1][..at] == handovers[..at]
+    prove handover.moved(units_of(before), one, before)
+      == handover.moved(units_of(before), one, old @shares)
+  }
+}
+
+fn Division.hand_over(edit self, one: handover.Handover) {
+  proved require has_only_firsts(@shares) and handover.can_be_made([one], @shares)
+  claim never panics
+  claim only_moves_substitutes(self, old self) and has_only_firsts(@shares)
+  claim every i, share in @shares {
+    i == one.from or i == one.to.turn or identical(share, (old @shares)[i])
   }
 
-  if @shares[to.turn].total > 0 { panic("a handover is to a share that has nothing") }
-  item = @shares[to.turn].need.substitutes[to.choice]
-  @take_back(from, item)
-  @give_substitute(to.turn, to.choice)
+  claim lines_without(@shares) == lines_without(old @shares)
+  claim units_of(@shares) == handover.moved(units_of(old @shares), one, old @shares)
+
+  item = @shares[one.to.turn].need.substitutes[one.to.choice]
+  prove @shares[one.from].units_of(item) == 1 and packed(@shares, item) >= 1
+  @take_back(one.from, item)
+  @give_substitute(one.to.turn, one.to.choice)
+  proof handover.unit_is_held(@shares[one.from])
+  proof handover.unit_is_held(@shares[one.to.turn])
 }
 
 fn Division.give_picks(edit self, picks: [pairing.Pick]) {
-  proved require follows_turns(@shares)
-  proved require every share in @shares { has_had_rounds(share, @left, 1) }
-  claim builds_on(self, old self) and follows_turns(@shares)
-  claim every share in @shares { has_had_rounds(share, @left, 1) }
+  proved require has_only_firsts(@shares) and pairing.can_be_given(picks, @shares, @left)
+  claim never panics
+  claim builds_on(self, old self) and has_only_firsts(@shares)
+  claim every i, share in @shares { share.own == (old @shares)[i].own }
 
-  for pick in picks {
-    invariant builds_on(self, old self) and follows_turns(@shares)
-    invariant every share in @shares { has_had_rounds(share, @left, 1) }
+  for at, pick in picks {
+    invariant builds_on(self, old self) and has_only_firsts(@shares)
+    invariant every i, share in @shares { share.own == (old @shares)[i].own }
+    invariant every later in picks[at..] { @shares[later.turn].total == 0 }
+    invariant every item: Item {
+      picks[at..].count(later => pairing.item_of(old @shares, later.turn, later.choice) == item)
+        <= count_of(@left, item)
+    }
 
-    if @shares[pick.turn].total > 0 { panic("a pick is for a share that has nothing") }
+    prove every item: Item {
+      picks[at..].count(later => pairing.item_of(old @shares, later.turn, later.choice) == item)
+        == Int(pairing.item_of(old @shares, pick.turn, pick.choice) == item)
+          + picks[at + 1..].count(
+            later => pairing.item_of(old @shares, later.turn, later.choice) == item
+          )
+    }
+
+    prove count_of(@left, @shares[pick.turn].need.substitutes[pick.choice]) > 0
     @give_substitute(pick.turn, pick.choice)
   }
 }
@@ -241,6 +320,7 @@ fn Division.share_substitutes(edit self, round: Int) {
   proved require round >= 1 and follows_turns(@shares)
   proved require is_ready_for_substitutes(self) and substitutes_are_even(@shares)
   proved require every share in @shares { is_topped_up(share, @left, round - 1) }
+  claim never panics
   claim builds_on(self, old self) and follows_turns(@shares)
   claim is_ready_for_substitutes(self) and substitutes_are_even(@shares)
   claim every share in @shares { is_topped_up(share, @left, round) }
@@ -258,7 +338,10 @@ fn Division.share_substitutes(edit self, round: Int) {
 // Gives a share that is below `level` a unit of the best of its substitutes that's left.
 fn Division.top_up(edit self, turn: Size, level: Int) {
   proved require turn < @shares.size
+  claim never panics
   claim builds_on(self, old self)
+  claim identical(@shares[turn], (old @shares)[turn])
+    or @shares[turn].total > (old @shares)[turn].total
   claim every i, share in @shares { i == turn or identical(share, (old @shares)[i]) }
   claim @shares[turn].own == (old @shares)[turn].own
   claim @shares[turn].total <= max((old @shares)[turn].total, level)
@@ -291,41 +374,4 @@ fn Division.give_substitute(edit self, turn: Size, choice: Size) {
 fn Division.take_back(edit self, turn: Size, item: Item) {
   @shares[turn].take_back(item)
   @left[item] = count_of(@left, item) + 1
-}
-
-// ## What holds between rounds
-
-// Nothing is taken back, so once an item has run out, who has it is settled.
-spec fn builds_on(now: Division, before: Division) -> Bool {
-  identical(now.arrived, before.arrived)
-    and now.shares.size == before.shares.size
-    and (every item: Item { count_of(now.left, item) <= count_of(before.left, item) })
-    and every i, share in now.shares {
-      share.need == before.shares[i].need
-        and share.own >= before.shares[i].own
-        and share.total >= before.shares[i].total
-        and every item: Item {
-          count_of(before.left, item) > 0 or share.units_of(item) == before.shares[i].units_of(item)
-        }
-    }
-}
-
-// A share has had a unit in each round, unless it was full or its item had run out. So far, a
-// substitute can only be its first unit.
-spec fn has_had_rounds(share: Share, left: Goods, rounds: Int) -> Bool {
-  share.total <= rounds
-    and (share.total == share.own or share.total == 1)
-    and (count_of(left, share.need.item) == 0 or share.own == min(share.need.wanted, rounds))
-}
-
-spec fn is_ready_for_substitutes(division: Division) -> Bool {
-  every share in division.shares {
-    share.own == share.need.wanted or count_of(division.left, share.need.item) == 0
-  }
-}
-
-// A share has reached a level, unless it's full or its substitutes have run out.
-spec fn is_topped_up(share: Share, left: Goods, level: Int) -> Bool {
-  share.total >= min(share.need.wanted, level)
-    or every item in share.need.substitutes { count_of(left, item) == 0 }
 }

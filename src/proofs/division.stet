@@ -1,0 +1,88 @@
+// What the proofs of the division's rounds rest on.
+part of division
+
+// ## What holds between rounds
+
+// Nothing is taken back, so once an item has run out, who has it is settled.
+spec fn builds_on(now: Division, before: Division) -> Bool {
+  identical(now.arrived, before.arrived)
+    and now.shares.size == before.shares.size
+    and (every item: Item { count_of(now.left, item) <= count_of(before.left, item) })
+    and every i, share in now.shares {
+      share.need == before.shares[i].need
+        and share.own >= before.shares[i].own
+        and share.total >= before.shares[i].total
+        and every item: Item {
+          count_of(before.left, item) > 0 or share.units_of(item) == before.shares[i].units_of(item)
+        }
+    }
+}
+
+// A share has had a unit in each round, unless it was full or its item had run out. So far, a
+// substitute can only be its first unit.
+spec fn has_had_rounds(share: Share, left: Goods, rounds: Int) -> Bool {
+  share.total <= rounds
+    and (share.total == share.own or share.total == 1)
+    and (count_of(left, share.need.item) == 0 or share.own == min(share.need.wanted, rounds))
+}
+
+spec fn is_ready_for_substitutes(division: Division) -> Bool {
+  every share in division.shares {
+    share.own == share.need.wanted or count_of(division.left, share.need.item) == 0
+  }
+}
+
+// A share has reached a level, unless it's full or its substitutes have run out.
+spec fn is_topped_up(share: Share, left: Goods, level: Int) -> Bool {
+  share.total >= min(share.need.wanted, level)
+    or every item in share.need.substitutes { count_of(left, item) == 0 }
+}
+
+// ## What holds while essentials are covered
+
+// No line has more than one unit, and only an essential's is a substitute.
+spec fn has_only_firsts(shares: [Share]) -> Bool {
+  every share in shares {
+    share.total <= 1 and (share.total == share.own or share.need.is_essential)
+  }
+}
+
+spec fn lines_without(shares: [Share]) -> Int { shares.count(share => share.total == 0) }
+
+spec fn only_moves_substitutes(now: Division, before: Division) -> Bool {
+  identical(now.arrived, before.arrived)
+    and now.shares.size == before.shares.size
+    and (every item: Item { count_of(now.left, item) == count_of(before.left, item) })
+    and (every i, share in now.shares {
+      share.need == before.shares[i].need and share.own == before.shares[i].own
+    })
+    and every item: Item {
+      if every share in before.shares { share.units_instead(item) == 0 } {
+        every share in now.shares { share.units_instead(item) == 0 }
+      }
+    }
+}
+
+// A substitute that's held was left after the first round, so each line that lists it is queued.
+proof fn queue_has_every_call(queue: handover.Queue, now: Division, before: Division) {
+  require builds_on(now, before), has_only_firsts(now.shares)
+  require every share in before.shares { share.total == share.own }
+  require every turn, share in before.shares {
+    if pairing.is_waiting(share)
+        and share.need.substitutes.any(item => count_of(before.left, item) > 0) {
+      queue.turns.has(turn)
+    }
+  }
+
+  claim handover.has_every_call(queue, now.shares)
+
+  prove every item: Item {
+    every i, holder in now.shares {
+      if holder.units_instead(item) > 0 {
+        count_of(before.left, item) > 0
+          and pairing.is_waiting(before.shares[i])
+          and before.shares[i].need.substitutes.has(item)
+      }
+    }
+  }
+}
