@@ -52,6 +52,8 @@ pub spec fn PackingList.leaves_history(self, next: History, history: History) ->
 // Every customer gets a list, even one who skipped the week.
 pub fn plan(customers: [Customer], arrived: Goods, week: Week) -> Lists {
   proved require customers.all_distinct(customer => customer.name)
+  claim terminates
+  claim never panics
   claim promises.follow_orders(result, customers)
   claim promises.fit_the_truck(result, arrived)
   claim promises.waste_nothing(result, arrived)
@@ -106,6 +108,7 @@ fn queue_of(customers: [Customer], arrived: Goods, week: Week) -> List<Turn> {
 
 fn allotments_of(queue: [Turn], shares: [Share], arrived: Goods) -> List<Allotment> {
   proved require queue.size == shares.size
+  claim never panics
   claim are_lines_of(result, shares, queue) and are_numbered(result, shares)
   claim every line in result {
     is_supply_of(line.supply, line.share.need.item, shares, arrived)
@@ -137,6 +140,11 @@ fn file(customers: [Customer], lines: [Allotment], shares: ProofOnly<List<Share>
   proved require lines.size == shares.size
     and every at, line in lines { identical(line.share, shares[at]) }
   proved require shares.all_distinct(share => key_of(share.need))
+  proved require every share in shares {
+    any customer in customers { customer.name == share.need.household }
+  }
+
+  claim never panics
   claim every name: Name {
     result.has(name) == any customer in customers { customer.name == name }
   }
@@ -256,7 +264,9 @@ spec fn has_one_line_each(all: [Turn]) -> Bool {
 
 // Covers every item that was ordered or arrived.
 pub fn supplies_of(shares: [Share], arrived: Goods) -> Map<Item, Supply> {
+  claim never panics
   claim are_supplies_of(result, shares, arrived)
+  claim every share in shares { result.has(share.need.item) }
 
   var supplies = Map<Item, Supply>()
   for item, count in arrived {
@@ -286,7 +296,7 @@ pub fn supplies_of(shares: [Share], arrived: Goods) -> Map<Item, Supply> {
           and now.used_as_substitute == was.used_as_substitute + added
       }
 
-      supplies[item].used_as_substitute += units
+      supplies.get_or_insert(item, Supply { arrived: 0 }).used_as_substitute += units
     }
   }
 

@@ -76,6 +76,7 @@ pub spec fn records(shortfall: Shortfall, share: Share, history: History) -> Boo
 // go out in turn before any other use of it, so the turns past its count miss.
 pub fn count_misses(edit turns: [Turn], arrived: Goods) {
   proved require has_no_ties(turns)
+  claim never panics
   claim differs_only_in_misses(turns, old turns)
   claim every turn in turns { turn.misses == misses_before(turns, turn.need, arrived) }
 
@@ -127,6 +128,9 @@ fn positions_by_item(turns: [Turn]) -> Map<Item, List<Size>> {
 
 // Gives each of an item's lines the misses that its household has so far.
 fn fill_in(edit turns: [Turn], positions: [Size], missed: Map<(Name, Bool), Int>) {
+  proved require every at in positions { at < turns.size }
+  proved require every tally: (Name, Bool) { 0 <= (missed.get(tally) else 0) <= turns.size }
+  claim never panics
   claim differs_only_in_misses(turns, old turns)
   claim every i, turn in turns {
     if positions.has(i) {
