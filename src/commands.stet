@@ -61,6 +61,15 @@ pub fn keeper_change(edit state: State, change: KeeperChange, now: Moment, local
     change == :remove(name) or state.keeps_standing_order(old state, name)
   }
 
+  // Only confirming changes what a household is owed, and nothing changes which lists are its own.
+  claim every name: Name {
+    if (old state).households.row(name) is some(was) and change != :remove(name) {
+      state.households.row(name) is some(household)
+        and household.first_week == was.first_week
+        and (change is :confirm(_) or identical(household.history, was.history))
+    }
+  }
+
   // The store's rules, whose proofs don't look inside a function of this size.
   claim if succeeds { orders_are_frozen(old state, state) }
   claim if succeeds { lists_are_final(old state, state) }
