@@ -14,3 +14,13 @@ test "an item can be delisted only when no order or truck has it" {
   expect shop.send("ann", "ITEMS") == "  bread: x\n  powder: x\nOK 2 items"
   expect shop.send("ann", "PACKING").starts_with("  milk: 0 of 1\n")
 }
+
+test "a full catalog can't grow, but an item can still be described again" {
+  var shop = new_shop()
+  for number in shop.state.catalog.size()..2_000 {
+    _ = list_item(edit shop.state, Item("item-{number}"), "x")
+  }
+
+  expect shop.send("keeper", "ITEM jam x") == "ERR full: the catalog holds 2000 items"
+  shop.run("keeper", ["ITEM milk 2 L", "DELIST tea", "ITEM jam x"])
+}

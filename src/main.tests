@@ -121,6 +121,15 @@ test "a code signs in its own household alone, and isn't stored" {
   })
 }
 
+test "a wrong sign-in ends a call that had signed in" {
+  with_server(() => {
+    _ = open_shop()
+    caller = each("ann", "keeper")
+    reply = write_bytes(caller, "{each("LOGIN ann guess", "KEEPER guess")}\nITEMS\n", 5s)
+    expect reply.bytes() == "ERR denied: that sign-in is wrong\r\n" and reply.is_closed()
+  })
+}
+
 test "a household can't use the shopkeeper's commands" {
   with_server(() => {
     sign_in_keeper("keeper")
@@ -212,6 +221,30 @@ test "a cutoff that passes while the server is down still closes the week, for g
     expect send("after", "WEEK").starts_with("OK week 2 is open until")
     move_clock(-3h)
     expect send("after", "WEEK").starts_with("OK week 2 is open until")
+  })
+}
+
+test "whichever command is the first after a cutoff finds the week closed" {
+  with_server(() => {
+    _ = open_shop()
+    darwin = tzdata.load("Australia/Darwin") else panic("no such zone")
+    expect send("keeper", "CUTOFF {darwin.format("%F %H:%M", Clock.now() + 5m)}").starts_with("OK")
+    expect send("ann", "ONCE milk 5").ends_with("(week 1)")
+
+    wait(6m)
+    (caller, line, reply) = each(
+      ("ann", "ORDER", "  milk: 2 a week\nOK 1 item (week 2)"),
+      ("ann", "SKIP", "OK nothing this week, and your standing order is kept (week 2)"),
+      ("keeper", "TOTALS", "  milk: 5 ordered\nOK 1 item (week 1, closed)"),
+      ("keeper", "ARRIVED milk 1", "OK milk: 1 arrived (week 1)"),
+      (
+        "keeper",
+        "PROPOSE",
+        "  item milk: 5 ordered, 0 arrived\n  box ann: 0 of 5\nOK week 1, proposal 1, not confirmed",
+      ),
+    )
+    expect send(caller, line) == reply
+    expect send("keeper", "TOTALS 1").starts_with("  milk: 5 ordered")
   })
 }
 

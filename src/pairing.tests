@@ -40,6 +40,14 @@ test "one household doesn't take a substitute twice while another has none" {
   expect picked(shares, [("uht", 2)]) == ["uht", "-", "uht"]
 }
 
+test "a household that got an item by ordering it waits for others' first call on it" {
+  var uht =
+    Share(Need { household: "ann", item: "uht", wanted: 1, is_essential: false, substitutes: [] })
+  uht.add_own()
+  expect picked([waiting("ann", ["uht"]), waiting("bob", ["uht"]), uht], [("uht", 1)])
+    == ["-", "uht", "-"]
+}
+
 type Few = Int where 0 <= it <= 3
 
 // Tries every way to give each list one of its items.
