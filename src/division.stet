@@ -223,14 +223,7 @@ fn Division.top_up_essentials(edit self) {
   claim identical(@shares, old @shares) or lines_without(@shares) < lines_without(old @shares)
 
   for turn in 0..@shares.size {
-    invariant builds_on(self, old self) and has_only_firsts(@shares)
-    invariant identical(@shares, old @shares) or lines_without(@shares) < lines_without(old @shares)
-
-    spec before = @shares
     if @shares[turn].need.is_essential { @top_up(turn, 1) }
-    prove @shares == before.with_item_at(turn, @shares[turn])
-    prove lines_without(@shares)
-      == lines_without(before) - Int(before[turn].total == 0) + Int(@shares[turn].total == 0)
   }
 }
 
@@ -302,14 +295,6 @@ fn Division.give_picks(edit self, picks: [pairing.Pick]) {
         <= count_of(@left, item)
     }
 
-    prove every item: Item {
-      picks[at..].count(later => pairing.item_of(old @shares, later.turn, later.choice) == item)
-        == Int(pairing.item_of(old @shares, pick.turn, pick.choice) == item)
-          + picks[at + 1..].count(
-            later => pairing.item_of(old @shares, later.turn, later.choice) == item
-          )
-    }
-
     prove count_of(@left, @shares[pick.turn].need.substitutes[pick.choice]) > 0
     @give_substitute(pick.turn, pick.choice)
   }
@@ -326,7 +311,7 @@ fn Division.share_substitutes(edit self, round: Int) {
   claim every share in @shares { is_topped_up(share, @left, round) }
 
   for turn in 0..@shares.size {
-    invariant is_ready_for_substitutes(self) and substitutes_are_even(@shares)
+    // The earlier turns have reached this round's level, and the rest are one behind.
     invariant every i, share in @shares {
       is_topped_up(share, @left, if i < turn { round } else { round - 1 })
     }

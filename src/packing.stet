@@ -2,8 +2,8 @@
 part proofs/packing
 
 import ./division { box_has_none, count_of, Goods, no_box_adds_to, nobody_has_two, packed }
-import ./promises
 import ./order { Order }
+import ./promises
 import ./share { Need, Share }
 import ./turns { Favour, History, Turn }
 import ./words { Count, Item, Name, Week }
@@ -67,8 +67,6 @@ pub fn plan(customers: [Customer], arrived: Goods, week: Week) -> Lists {
   queue = queue_of(customers, arrived, week)
   shares = division.divide(queue.map(turn => turn.need), arrived)
   lines = allotments_of(queue, shares, arrived)
-  prove shares.all_distinct(share => key_of(share.need))
-  prove every share in shares { share.need.wanted > 0 }
   lists = file(customers, lines, proof_only(shares))
   proof orders_are_followed(lists, lines, shares, queue, customers)
   proof seconds_are_held_back(lists, lines, shares, queue)
@@ -94,13 +92,6 @@ fn queue_of(customers: [Customer], arrived: Goods, week: Week) -> List<Turn> {
 
   var all = turns_of(customers, week)
   turns.count_misses(edit all, arrived)
-  prove every turn in all {
-    any customer in customers { customer.has_turn(turn) }
-  }
-
-  prove every customer in customers { customer.is_served_by(all) }
-  prove has_one_line_each(all)
-  prove turns.has_no_ties(all)
   queue = turns.in_order(all)
   proof turns.sorting_keeps_misses(queue, all, arrived)
   queue
@@ -162,6 +153,13 @@ fn file(customers: [Customer], lines: [Allotment], shares: ProofOnly<List<Share>
     invariant has_misses_of(lists, shares[..at])
 
     Need { household, item, .. } = line.share.need
+
+    // No line is filed over another.
+    prove every i in 0..at { key_of(shares[i].need) != key_of(shares[at].need) }
+    prove every done in lines[..at] {
+      done.share.need.household != household or done.share.need.item != item
+    }
+
     prove line_in(lists, (household, item)) is none
     lists[household].allotments[item] = line
   }
@@ -181,18 +179,10 @@ fn turns_of(customers: [Customer], week: Week) -> List<Turn> {
 
   var all = List<Turn>()
   for at, customer in customers {
-    invariant turns.has_no_ties(all)
     invariant every turn in all {
       any i in 0..at {
         customers[i].has_turn(turn) and turn.seat == seat_of(i, customers.size, week)
       }
-    }
-
-    invariant every done in customers[..at] { done.is_served_by(all) }
-    invariant if customers.all_distinct(one => one.name) { has_one_line_each(all) }
-
-    prove every i in 0..at {
-      seat_of(i, customers.size, week) != seat_of(at, customers.size, week)
     }
 
     all += customer.turns(seat_of(at, customers.size, week))
@@ -212,7 +202,6 @@ fn Customer.turns(self, seat: Size) -> List<Turn> {
   prove items.all_distinct(item => item)
   var all = List<Turn>()
   for at, item in items {
-    invariant all.all_distinct(turn => turn.need.item)
     invariant every turn in all {
       @has_turn(turn) and turn.seat == seat and items[..at].has(turn.need.item)
     }

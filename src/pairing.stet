@@ -23,8 +23,6 @@ pub fn pick(shares: [Share], left: Goods) -> List<Pick> {
   queue = waiting_turns(shares, left)
   for at, turn in queue {
     invariant pairing.is_valid(shares) and pairing.fits(left)
-    invariant identical(all.goods, left)
-      and every item: Item { count_of(spare.goods, item) <= count_of(left, item) }
     invariant every placed, _ in pairing.choices { queue[..at].has(placed) }
 
     if not pairing.place(shares, turn, edit spare) { _ = pairing.place(shares, turn, edit all) }

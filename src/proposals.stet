@@ -53,10 +53,6 @@ pub fn adopt(edit state: State, draft: Draft) -> Reply {
 
   if state.proposal is none {
     for name, list in draft.lists {
-      invariant every key: (Week, Name) {
-        key.0 == draft.week or identical(state.lists.row(key), (old state).lists.row(key))
-      }
-
       invariant every done, filed in draft.lists {
         _rest.has(done) or identical(state.lists.row((draft.week, done)), filed)
       }

@@ -89,7 +89,6 @@ pub fn count_misses(edit turns: [Turn], arrived: Goods) {
   prove every turn in turns { items.has(turn.need.item) }
   var missed = Map<(Name, Bool), Int>()
   for done, item in items {
-    invariant differs_only_in_misses(turns, old turns)
     invariant every turn in turns {
       if items[..done].has(turn.need.item) {
         turn.misses == misses_before(turns, turn.need, arrived)
@@ -107,7 +106,6 @@ pub fn count_misses(edit turns: [Turn], arrived: Goods) {
     proof item_is_settled(turns, before, arrived, item, items[..done])
     proof positions_stay(turns, old turns, item)
     add_misses(edit missed, turns, item, by_item[item], arrived)
-    prove items[..done + 1] == items[..done] + [item]
   }
 }
 

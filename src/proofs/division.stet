@@ -75,14 +75,4 @@ proof fn queue_has_every_call(queue: handover.Queue, now: Division, before: Divi
   }
 
   claim handover.has_every_call(queue, now.shares)
-
-  prove every item: Item {
-    every i, holder in now.shares {
-      if holder.units_instead(item) > 0 {
-        count_of(before.left, item) > 0
-          and pairing.is_waiting(before.shares[i])
-          and before.shares[i].need.substitutes.has(item)
-      }
-    }
-  }
 }

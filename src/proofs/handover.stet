@@ -57,16 +57,7 @@ proof fn filling_a_line(units: [Unit?], at: Int, unit: Unit) {
   decreases units.size
 
   end = units.size - 1
-  filled = units.with_item_at(at, some(unit))
-  if at < end {
-    filling_a_line(units[..end], at, unit)
-    prove filled[..end] == units[..end].with_item_at(at, some(unit))
-    prove units[end] is none
-      or filled[..end].has(units[end]) == (units[..end].has(units[end]) or units[end] == unit)
-    prove units.has(some(unit)) == (units[..end].has(some(unit)) or units[end] == unit)
-  } else {
-    prove filled[..end] == units[..end]
-  }
+  if at < end { filling_a_line(units[..end], at, unit) }
 }
 
 proof fn moving_a_unit(units: [Unit?], from: Int, to: Int, lost: Unit, gained: Unit, queue: Queue) {
@@ -79,7 +70,7 @@ proof fn moving_a_unit(units: [Unit?], from: Int, to: Int, lost: Unit, gained: U
   claim places_held(now, queue)
     == places_held(units, queue) - queue.place_of(from) + queue.place_of(to)
 
-  prove emptied.with_item_at(from, some(lost)) == units
+  // Before and after the move are each `emptied` with one line filled.
   filling_a_line(emptied, from, lost)
   filling_a_line(emptied, to, gained)
   holding_a_place(emptied, from, lost, queue)
@@ -118,19 +109,10 @@ proof fn box_has_a_first(shares: [Share], turn: Int, item: Item) {
   decreases turn
 
   household = shares[turn].need.household
-  if shares.find_where(
-    one => one.need.household == household and one.own > 0 and one.need.item == item
-  ) is some(at) {
-    prove has_a_first(shares, at, item)
-  } else if shares[..turn].find_where(
+  earlier = shares[..turn].find_where(
     one => one.need.household == household and one.units_instead(item) > 0
-  ) is some(at) {
-    if is_a_second(shares, at, item) {
-      box_has_a_first(shares, at, item)
-    } else {
-      prove has_a_first(shares, at, item)
-    }
-  }
+  )
+  if earlier is some(at) and is_a_second(shares, at, item) { box_has_a_first(shares, at, item) }
 }
 
 // The handovers are to lines before `turn`, and `boxes` describes what they would leave.

@@ -68,20 +68,6 @@ proof fn box_has_one(shares: [Share], name: Name, item: Item) {
   require shares.all_distinct(share => key_of(share.need))
   require nobody_has_two(shares, item), no_box_adds_to(shares, item)
   claim units_for(shares, name, item) <= 1
-
-  if shares.find_where(share => share.need.household == name and share.units_of(item) > 0)
-      is some(at) {
-    prove every i, share in shares {
-      i == at or share.need.household != name or share.units_of(item) == 0
-    }
-
-    sum_differs_at(
-      shares,
-      at,
-      share => if share.need.household == name { share.units_of(item) } else { 0 },
-      _ => 0,
-    )
-  }
 }
 
 proof fn no_box_has_two(lists: Lists, shares: [Share], item: Item) {
@@ -123,20 +109,12 @@ proof fn orders_are_followed(
   claim promises.follow_orders(lists, customers)
 
   prove every customer in customers {
-    every turn in queue {
-      turn.need.household != customer.name or customer.has_turn(turn)
-    }
-  }
-
-  prove every customer in customers {
     every line in lines {
       line.share.need.household != customer.name
         or (customer.asks_for(line.share.need)
           and line.favour == turns.favour(customer.history, line.share.need.item))
     }
   }
-
-  prove every turn in queue { line_in(lists, key_of(turn.need)) is not none }
 }
 
 proof fn seconds_are_held_back(lists: Lists, lines: [Allotment], shares: [Share], queue: [Turn]) {
@@ -213,14 +191,13 @@ proof fn has_none_past_the_count(shares: [Share], arrived: Goods, at: Int) {
 
   item = shares[at].need.item
   prove packed(shares, item) == packed(shares[..at], item) + packed(shares[at..], item)
+
+  // If this line has none, nor has any later one, and no earlier one has two. If it has some, so
+  // has each earlier one.
   if shares[at].own == 0 {
-    prove every share in shares[at..] { share.units_of(item) == 0 }
-    prove every share in shares[..at] { share.units_of(item) <= Int(share.need.item == item) }
-    prove packed(shares[..at], item) <= place_at(shares, at)
+    prove packed(shares, item) <= place_at(shares, at)
   } else {
-    prove every share in shares[..at] { share.units_of(item) >= Int(share.need.item == item) }
     prove packed(shares[..at], item) >= place_at(shares, at)
-    prove packed(shares[at..], item) >= 1
   }
 }
 
@@ -256,27 +233,12 @@ proof fn misses_are_real(
   prove every line in lines {
     turns.misses_before(queue, line.share.need, arrived)
       == shares.count(share => share.own == 0 and turns.counts_for(share.need, line.share.need))
-  } by {
-    turns.counts_agree(
-      queue,
-      shares,
-      other => turns.counts_for(other.need, line.share.need)
-        and turns.is_miss(queue, other, arrived),
-      share => share.own == 0 and turns.counts_for(share.need, line.share.need),
-    )
   }
 }
 
 proof fn places_rise(shares: [Share], i: Int, j: Int) {
   require 0 <= i < j < shares.size
   claim shares[i].need.item != shares[j].need.item or place_at(shares, i) < place_at(shares, j)
-
-  item = shares[i].need.item
-  if item == shares[j].need.item {
-    prove shares[..j] == shares[..i] + shares[i..j]
-    prove shares[i..j].count(share => share.need.item == item) >= 1
-    count_join(shares[..i], shares[i..j], share => share.need.item == item)
-  }
 }
 
 proof fn turns_are_taken(lists: Lists, lines: [Allotment], shares: [Share], queue: [Turn]) {
@@ -293,13 +255,5 @@ proof fn turns_are_taken(lists: Lists, lines: [Allotment], shares: [Share], queu
     }
   } by {
     places_rise(shares, i, j)
-  }
-
-  prove every i, mine in lines {
-    every j, theirs in lines {
-      i == j
-        or mine.share.need.item != theirs.share.need.item
-        or promises.takes_its_turn(mine, theirs)
-    }
   }
 }

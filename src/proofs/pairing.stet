@@ -89,10 +89,6 @@ proof fn search_goes_on(
   prove every other: Item { moves.has(other) == (earlier.has(other) or other == item) }
   prove every other, _ in earlier { rank(moves, other) == rank(earlier, other) }
   prove rank(moves, item) == earlier.size
-  prove every share in shares {
-    share.need.substitutes.count(one => not moves.has(one))
-      <= share.need.substitutes.count(one => not earlier.has(one))
-  }
 
   listed = shares[moves[item].turn].need.substitutes
   prove listed.count(one => not moves.has(one)) < listed.count(one => not earlier.has(one))

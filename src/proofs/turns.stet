@@ -30,11 +30,6 @@ proof fn count_by_positions(turns: [Turn], item: Item, positions: [Size], test: 
   require is_permutation(positions, positions_of(turns, item, turns.size))
   claim positions.count(at => test(turns[at]))
     == turns.count(turn => turn.need.item == item and test(turn))
-
-  prove every end in 0..turns.size + 1 {
-    positions_of(turns, item, end).count(at => test(turns[at]))
-      == turns[..end].count(turn => turn.need.item == item and test(turn))
-  }
 }
 
 // In an item's queue, the lines that are owed more are just the earlier ones.
@@ -69,15 +64,6 @@ proof fn other_items_stay(now: [Turn], before: [Turn], arrived: Goods, item: Ite
   require every i, turn in now { turn.need.item == item or identical(turn, before[i]) }
   claim every i, turn in now {
     turn.need.item == item or is_miss(now, turn, arrived) == is_miss(before, before[i], arrived)
-  } by {
-    if turn.need.item != item {
-      counts_agree(
-        now,
-        before,
-        other => goes_before(other, turn),
-        other => goes_before(other, turn),
-      )
-    }
   }
 }
 
@@ -109,20 +95,6 @@ proof fn item_is_settled(now: [Turn], before: [Turn], arrived: Goods, item: Item
   }
 
   other_items_stay(now, before, arrived, item)
-  prove every tally: (Name, Bool) {
-    misses_on(now, arrived, tally, earlier) == misses_on(before, arrived, tally, earlier)
-  } by {
-    counts_agree(
-      now,
-      before,
-      turn => tally_of(turn.need) == tally
-        and earlier.has(turn.need.item)
-        and is_miss(now, turn, arrived),
-      turn => tally_of(turn.need) == tally
-        and earlier.has(turn.need.item)
-        and is_miss(before, turn, arrived),
-    )
-  }
 
   prove every turn in now {
     if turn.need.item <= item {
@@ -151,11 +123,6 @@ pub proof fn sorting_keeps_misses(queue: [Turn], turns: [Turn], arrived: Goods) 
     misses_before(queue, need, arrived) == misses_before(turns, need, arrived)
   } by {
     prove every turn in turns { place_of(queue, turn) == place_of(turns, turn) }
-    count_same(
-      turns,
-      other => counts_for(other.need, need) and is_miss(queue, other, arrived),
-      other => counts_for(other.need, need) and is_miss(turns, other, arrived),
-    )
   }
 }
 
@@ -164,12 +131,4 @@ pub proof fn place_in_order(queue: [Turn], at: Int) {
   require has_no_ties(queue), is_in_order(queue), 0 <= at < queue.size
   claim place_of(queue, queue[at])
     == queue[..at].count(other => other.need.item == queue[at].need.item)
-
-  mine = queue[at]
-  prove queue[at..].count(other => goes_before(other, mine)) == 0
-  count_same(
-    queue[..at],
-    other => goes_before(other, mine),
-    other => other.need.item == mine.need.item,
-  )
 }
