@@ -6,6 +6,7 @@ These were decided here. The owner may want them otherwise.
 1. **Does "short of something else last time" part two households that were equally short of the item itself?** No. It means a household that was short, but not of this item, as in the grounds on a list. If their misses are equal too, the rotation decides.
 2. **Can a proposal that an earlier release saved be confirmed, if it breaks rule 3?** Yes, as it was reviewed, since a proposal already made has to stay good. To have it divided afresh, the shopkeeper changes a count, changes it back, and proposes again.
 3. **Do more misses let a household's second call on the same substitutes go ahead of another's first?** No. Misses set the turns, and that second call still waits.
+4. **May a list give totals from which another household's order can be worked out?** Yes, as it does today, since a list has to explain a shortage. But where only two households ordered an item, "7 were ordered in all" and "your turn was 2 of 2" tell each what the other asked for, though not who it is. Rule 9 is read as allowing that.
 
 ## Rules that must always hold
 1. We never pack more of anything than arrived.

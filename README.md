@@ -90,18 +90,30 @@ The same turns serve every round, substitutes included. Each of these settles on
 Counting misses evens the boxes out, but can't always make them equal. Households order different things, the first two steps come ahead of it, and a miss on a late item can't be made up on an earlier one.
 
 ## What's proved, and what isn't
-**Proved** of the division (src/division.stet, src/handover.stet, src/share.stet), for any needs and arrivals that it's given:
-- No more of an item is packed than arrived, counting its use as a substitute.
-- While someone who ordered an item has none of it, nobody gets a second unit of it, or gets it as a substitute.
-- While an essential has nothing at all, no one order line gets two units of any of its substitutes. And unless its own box has one of that substitute, no box gets a unit of it as a substitute on top of one from another line. An order has one line for each item, so no box then has two.
-- A substitute is always from that order line's own list, and nobody gets more than they asked for.
-- Among those who ordered an item, someone who is short gets at least as many as anyone with a later turn, and at most one fewer than the rest.
-- Nobody goes short while the item, or one of their substitutes for it, is left over.
+The numbers are those of the rules in NOTES.md. The proofs assume that the store keeps rows as its authors say, and that memory doesn't run out.
 
-It's also proved that turns are sorted by the five steps above (src/turns.stet). So a line that counts more misses goes ahead of any that needs the item no more, unless that household was shorter of it last time. Counting the misses is only tested. And it's proved that making, skipping or ending a one-week change leaves an order's standing quantities, essentials and substitutes as they were (src/order.stet).
+**Proved of the packing lists,** for any orders, histories and truck (`plan` in src/packing.stet, in the terms of src/promises.stet):
+- Making them always ends, and never panics. How long it takes is only measured.
+- A list has one line for each item that the household wanted, and no others. A line never gets more than it asked for, or a substitute that it didn't list (4).
+- No more of an item is packed than arrived, counting its use as a substitute (1). Nobody goes short while the item, or one of their substitutes for it, is left over.
+- While someone who ordered an item has none of it, no box has two (2). Nor has any box two of a substitute while another household has nothing for an essential, lists that substitute for it, and has none of it (3).
+- A line's misses are just the earlier lines of its own list, with the same mark, that got none of their item.
+- The turns on the lists follow the first four steps above, and so rules 6 and 7. Someone who is short of an item gets at least as many as anyone with a later turn, and at most one fewer than the rest. The rotation is only tested.
 
-**Checked at run time,** with nothing saved if a check fails: a closed week's orders and a confirmed week's lists don't change. And when a week is proposed, its boxes are checked against the stored orders and arrivals for overpacking, early second units, early second substitutes and unlisted substitutes (src/audit.stet). Confirming checks them again, for all but the second substitutes.
+**Proved of the commands:**
+- A change to an order does just what it says to that order. ONCE, SKIP, USUAL, the cutoff, other households' changes and every keeper's change but REMOVE leave a standing order as it was (5). SET and ONCE are accepted for any listed item while the order has room.
+- The cutoff files each order as it stood, and the next week starts from the standing order. PROPOSE reads just that week's closed orders, their households' histories and the week's counts, and stores the lists that it's handed only if those counts still hold (8). The few lines that join its reading, dividing and storing are only tested.
+- Confirming the current proposal is accepted, and records in each household's history just the lines that were short. No other change by the keeper alters the history of a household that stays enrolled (7).
+- For every change to the store, including any that's added later (8): a closed week's orders and a confirmed week's lists don't change until they're forgotten, a proposal's lists and counts don't change under its number, and a week is only packed while it has a proposal. These are also checked at run time.
 
-**Only tested:** that each command calls the right function, recording who was shorted, counting misses, moving the rotation on, which substitute is chosen and who gets it, that as many essentials are covered as can be, that a division finishes, the wording of the lists, the cutoff's timing, sign-in and privacy, callers acting at once, and that a change answered with OK survives a crash.
+**Proved of privacy** (9, src/privacy.stet and `respond` in src/talk.stet):
+- An order is only read or changed for the household that signed in, while its code is still good. The keeper's commands only run for a caller whose token the library accepted.
+- Whether a household's code is accepted, and the replies and refusals to its commands, depend only on the catalog, the weeks, the cutoff and its own rows. No household's change alters those for another, beyond saving a cutoff that had already passed.
+- Its own rows include its confirmed lists, which do depend on others' orders: they give its share, its turn, and totals for the item. Where only two households ordered an item, those show what the other asked for.
+- This doesn't cover how long a reply takes, the limit on wrong sign-ins, a failure to save, or anyone who can watch the line.
+
+**Checked at run time,** with nothing saved if a check fails: when a week is proposed, its boxes are checked against the stored orders and arrivals for overpacking, early second units, early second substitutes and unlisted substitutes (src/audit.stet). Confirming checks them again, for all but the second substitutes. That the audit accepts every proposal is only tested.
+
+**Only tested:** reading a line into the right command, moving the rotation on, which substitute is chosen and who gets it, that as many essentials are covered as can be, the wording of the replies and lists, the cutoff's timing, the quotas, callers acting at once, and that a change answered with OK survives a crash.
 
 test/week.py takes the built server through a week, and `slow/largest.sh "$PWD/tmp/main"` does so with 500 households that each order 200 items, most by the 999. PROPOSE then takes about 20 s, during which other callers are served, and every other command takes under half a second.

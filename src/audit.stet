@@ -1,6 +1,6 @@
 // Checks a week's boxes against the households' own orders and the truck, when they're proposed
-// and again when they're confirmed. The division is proved, but the code that feeds it and files
-// its answer isn't. So this works from the stored rows, and shares no code with either.
+// and again when they're confirmed. Making the lists is proved, but not the lines that join it to
+// the store, nor lists that an earlier release saved. So this works from the stored rows alone.
 import ./state { State }
 import ./words { Item, Week }
 
