@@ -56,8 +56,9 @@ fn close_open_week(edit state: State, now: Moment, local: Zone) {
   claim is_closing_of(state, old state)
   claim identical(state.cutoff, next_cutoff((old state).cutoff, now, local))
 
-  orders = state.orders.all().to_list()
-  for at, (name, order) in orders {
+  rows = state.orders.all().to_list()
+  spec orders = rows
+  for at, (name, order) in take rows {
     invariant files_only_open_orders(state, old state)
     invariant every done in orders[..at] { is_carried_over(state, old state, done.0) }
     invariant every other: Name {
@@ -65,8 +66,8 @@ fn close_open_week(edit state: State, now: Moment, local: Zone) {
         or identical(state.orders.row(other), (old state).orders.row(other))
     }
 
-    state.closed_orders.insert((state.open_week, name), order)
     state.orders.put(name, order.for_next_week())
+    state.closed_orders.insert((state.open_week, name), order)
   }
 
   state.open_week += 1
