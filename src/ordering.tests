@@ -25,6 +25,20 @@ test "one-week changes can be undone, one at a time or all together" {
   expect shop.send("ann", "ORDER") == standing
 }
 
+test "a skipped week stays empty when the standing order grows" {
+  var shop = new_shop()
+  shop.run("ann", ["SET milk 2", "SKIP", "SET tea 4", "DROP milk", "SET milk 3"])
+  shop.run("bob", ["SKIP", "SET bread 1"])
+  shop.run("keeper", ["CLOSE 1"])
+  expect shop.send("keeper", "TOTALS 1") == "OK 0 items (week 1, closed)"
+  expect shop.send("keeper", "TOTALS 2").lines() == [
+    "  bread: 1 ordered",
+    "  milk: 3 ordered",
+    "  tea: 4 ordered",
+    "OK 3 items (week 2, still open)",
+  ]
+}
+
 test "sending a change twice is the same as sending it once" {
   var shop = new_shop()
   shop.run("ann", ["SET milk 2"])
