@@ -17,6 +17,12 @@ pub fn change(edit state: State, name: Name, order_change: OrderChange) -> Reply
     }
   }
 
+  // Only ONCE and USUAL can put anything in a week that has been skipped.
+  claim if (old state).is_skipping(name)
+      and order_change is not :line(_, :this_week(_)) | :usual_week {
+    state.is_skipping(name)
+  }
+
   // A quantity is accepted for any listed item, while the order has room.
   claim if order_change is :line(item, :standing(_) | :this_week(_))
       and (old state).catalog.row(item) is not none
@@ -60,7 +66,7 @@ spec fn is_made(order_change: OrderChange, item: Item, after: Line, before: Line
     :line(_, :essential(is_essential)) => after == Line { ..before, is_essential }
     :line(_, :substitutes(substitutes)) => after == Line { ..before, substitutes }
     :line(_, :drop) => after == Line {}
-    :skip_week => after.wanted() == 0 and lasting(after) == lasting(before)
+    :skip_week => after == Line { ..before, this_week: 0 }
     :usual_week => after == lasting(before)
   }
 }

@@ -55,6 +55,11 @@ pub spec fn State.line(self, name: Name, item: Item) -> Line {
   if @orders.row(name) is some(order) { order.line(item) } else { Line {} }
 }
 
+// The household gets nothing this week, whatever its standing order is or becomes.
+pub spec fn State.is_skipping(self, name: Name) -> Bool {
+  every item: Item { @line(name, item).this_week == 0 }
+}
+
 // The household's quantities, essentials and substitutes are as they were, but for one-week
 // changes.
 pub spec fn State.keeps_standing_order(self, before: State, name: Name) -> Bool {
