@@ -34,7 +34,8 @@ These were decided here. The owner may want them otherwise.
 - A substitute replaces one unit with one unit, whatever their sizes.
 - For an essential's first unit, a spare substitute is used before one that others ordered. A household's second call on the same substitutes waits for everyone else's first.
 - Where rule 3 takes back a second unit, it's the last one that was given out. The line that loses it keeps its turn for its other substitutes.
-- Essential marks and substitutes last from week to week, and need the item to be on the order. `SET item 0` keeps them, and DROP clears them. SET doesn't undo ONCE or SKIP.
+- Essential marks and substitutes last from week to week, and need the item to be on the order. `SET item 0` keeps them, and DROP clears them.
+- SET doesn't undo ONCE or SKIP. SKIP lasts until the cutoff, and also covers items that are added to the standing order after it. DROP clears an item's ONCE, but not a SKIP.
 - A new code or a removal takes effect on calls that are already open. A removed household's closed orders are still packed, and a new household with its name can't see them.
 - An item can't be delisted while a standing order, an unpacked week or the truck has it.
 - The last 13 confirmed weeks are kept.

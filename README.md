@@ -8,7 +8,7 @@ A TCP line on which remote households keep standing grocery orders. When the tru
 
 Call it with `nc 127.0.0.1 7070`, or any other line client. `--data` and `--zone` default to the values above. The line isn't encrypted, so put it on a private network or behind a tunnel.
 
-Data from a release that didn't count misses opens as it is. That release can't read the lists that this one makes, so going back to it takes a backup.
+Data from an earlier release opens as it is. An earlier release can't read the orders and lists that this one saves, so going back takes a backup.
 
 ## A week
 The shopkeeper sets up, and gives each household the LOGIN line that ENROL prints:
@@ -101,7 +101,7 @@ The numbers are those of the rules in NOTES.md. The proofs assume that the store
 - The turns on the lists follow the first four steps above, and so rules 6 and 7. Someone who is short of an item gets at least as many as anyone with a later turn, and at most one fewer than the rest. The rotation is only tested.
 
 **Proved of the commands:**
-- A change to an order does just what it says to that order. ONCE, SKIP, USUAL, the cutoff, other households' changes and every keeper's change but REMOVE leave a standing order as it was (5). SET and ONCE are accepted for any listed item while the order has room.
+- A change to an order does just what it says to that order. ONCE, SKIP, USUAL, the cutoff, other households' changes and every keeper's change but REMOVE leave a standing order as it was (5). SET and ONCE are accepted for any listed item while the order has room. After SKIP, only ONCE and USUAL can put anything in that week.
 - The cutoff files each order as it stood, and the next week starts from the standing order. PROPOSE reads just that week's closed orders, their households' histories and the week's counts, and stores the lists that it's handed only if those counts still hold (8). The few lines that join its reading, dividing and storing are only tested.
 - Confirming the current proposal is accepted, and records in each household's history just the lines that were short. No other change by the keeper alters the history of a household that stays enrolled (7).
 - For every change to the store, including any that's added later (8): a closed week's orders and a confirmed week's lists don't change until they're forgotten, a proposal's lists and counts don't change under its number, and a week is only packed while it has a proposal. These are also checked at run time.

@@ -15,14 +15,21 @@ pub fn Line.wanted(self) -> Quantity { @this_week else @standing }
 // The part of a line that carries on from week to week.
 pub spec fn lasting(line: Line) -> Line { Line { ..line, this_week: none } }
 
-pub type Order { pub readonly lines: Map<Item, Line> = Map() }
+pub type Order {
+  pub readonly lines: Map<Item, Line> = Map(),
+  pub readonly is_skipped: Bool = false,  // Until the next cutoff.
+}
 
 pub Order is Bytes, Equal
 
 pub fn Order.new() -> Order { Order {} }
 
-// An item that isn't on the order has a blank line.
-pub fn Order.line(self, item: Item) -> Line { @lines.get(item) else Line {} }
+// The line for an item that isn't on the order. SKIP covers it too, in case it's added later.
+pub fn Order.blank_line(self) -> Line {
+  if @is_skipped { Line { this_week: 0 } } else { Line {} }
+}
+
+pub fn Order.line(self, item: Item) -> Line { @lines.get(item) else @blank_line() }
 
 pub fn Order.items(self) -> List<Item> { @lines.keys().sorted() }
 
@@ -30,7 +37,7 @@ fn Order.put(edit self, item: Item, line: Line) {
   claim @line(item) == line
   claim every other: Item { other == item or @line(other) == (old self).line(other) }
 
-  if line == Line {} { _ = @lines.swap_remove(item) } else { @lines[item] = line }
+  if line == @blank_line() { _ = @lines.swap_remove(item) } else { @lines[item] = line }
 }
 
 // ## The standing order
@@ -47,7 +54,7 @@ pub fn Order.set_substitutes(edit self, item: Item, substitutes: List<Item>) {
   @put(item, Line { ..@line(item), substitutes })
 }
 
-pub fn Order.drop(edit self, item: Item) { @put(item, Line {}) }
+pub fn Order.drop(edit self, item: Item) { @put(item, @blank_line()) }
 
 // ## Changes for one week
 
@@ -64,9 +71,13 @@ pub fn Order.change_week(edit self, item: Item, quantity: Quantity?) {
 }
 
 pub fn Order.skip_week(edit self) {
-  claim every item: Item { lasting(@line(item)) == lasting((old self).line(item)) }
-  claim every item: Item { @line(item).wanted() == 0 }
+  claim every item: Item {
+    @line(item) == Line { ..(old self).line(item), this_week: 0 }
+  }
 
+  claim @is_skipped
+
+  @is_skipped = true
   for _, edit line in @lines { line.this_week = 0 }
 }
 
@@ -80,6 +91,7 @@ pub fn Order.for_next_week(self) -> Order {
 pub fn Order.forget_week(edit self) {
   claim every item: Item { @line(item) == lasting((old self).line(item)) }
 
+  @is_skipped = false
   for _, edit line in @lines { line.this_week = none }
   @lines.retain((_, line) => line != Line {})
 }

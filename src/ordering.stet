@@ -13,11 +13,12 @@ const max_substitutes = 5
 pub fn change(edit state: State, name: Name, order_change: OrderChange) -> Reply {
   claim if succeeds {
     every item: Item {
-      is_made(order_change, item, state.line(name, item), (old state).line(name, item))
+      is_made(order_change, item, state.line(name, item), order_of(old state, name))
     }
   }
 
   // Only ONCE and USUAL can put anything in a week that has been skipped.
+  claim if succeeds and order_change is :skip_week { state.is_skipping(name) }
   claim if (old state).is_skipping(name)
       and order_change is not :line(_, :this_week(_)) | :usual_week {
     state.is_skipping(name)
@@ -57,15 +58,16 @@ pub fn change(edit state: State, name: Name, order_change: OrderChange) -> Reply
   Reply { summary: "{summary} (week {state.open_week})" }
 }
 
-// What a change does to the line for any one item.
-spec fn is_made(order_change: OrderChange, item: Item, after: Line, before: Line) -> Bool {
+// What a change to `order` does to its line for any one item.
+spec fn is_made(order_change: OrderChange, item: Item, after: Line, order: Order) -> Bool {
+  before = order.line(item)
   match order_change {
     :line(named, _) if named != item => after == before
     :line(_, :standing(quantity)) => after == Line { ..before, standing: quantity }
     :line(_, :this_week(quantity)) => after == Line { ..before, this_week: quantity }
     :line(_, :essential(is_essential)) => after == Line { ..before, is_essential }
     :line(_, :substitutes(substitutes)) => after == Line { ..before, substitutes }
-    :line(_, :drop) => after == Line {}
+    :line(_, :drop) => after == order.blank_line()
     :skip_week => after == Line { ..before, this_week: 0 }
     :usual_week => after == lasting(before)
   }

@@ -39,6 +39,22 @@ test "a skipped week stays empty when the standing order grows" {
   ]
 }
 
+test "ONCE and USUAL still reach an item that was added after SKIP" {
+  var shop = new_shop()
+  shop.run("ann", ["SKIP"])
+  expect shop.send("ann", "SET tea 4") == "OK tea: 4 a week, 0 this week only (week 1)"
+  (line, wanted) = each(("ONCE tea 1", 1), ("USUAL tea", 4), ("USUAL", 4))
+  shop.run("ann", [line])
+  expect shop.send("keeper", "TOTALS").starts_with("  tea: {wanted} ordered\n")
+}
+
+test "SKIP ends at the cutoff, or with USUAL" {
+  var shop = new_shop()
+  shop.run("ann", ["SKIP"])
+  if each(true, false) { shop.run("keeper", ["CLOSE 1"]) } else { shop.run("ann", ["USUAL"]) }
+  expect shop.send("ann", "SET tea 4").starts_with("OK tea: 4 a week (week ")
+}
+
 test "sending a change twice is the same as sending it once" {
   var shop = new_shop()
   shop.run("ann", ["SET milk 2"])

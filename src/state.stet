@@ -57,7 +57,7 @@ pub spec fn State.line(self, name: Name, item: Item) -> Line {
 
 // The household gets nothing this week, whatever its standing order is or becomes.
 pub spec fn State.is_skipping(self, name: Name) -> Bool {
-  every item: Item { @line(name, item).this_week == 0 }
+  @orders.row(name)?.is_skipped == true and every item: Item { @line(name, item).this_week == 0 }
 }
 
 // The household's quantities, essentials and substitutes are as they were, but for one-week
