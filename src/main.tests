@@ -224,6 +224,22 @@ test "a cutoff that passes while the server is down still closes the week, for g
   })
 }
 
+test "a restart in another time zone doesn't close two weeks in one day" {
+  with_server(() => {
+    sign_in_keeper("keeper")
+    darwin = tzdata.load("Australia/Darwin") else panic("no such zone")
+    expect send("keeper", "CUTOFF {darwin.format("%F %H:%M", Clock.now() + 2h)}").starts_with("OK")
+
+    send_sigterm()
+    start(["--listen", "127.0.0.1:8090", "--zone", "Australia/Perth"])
+    sign_in_keeper("after")
+    for _ in 0..2 {
+      move_clock(3h)
+      expect send("after", "WEEK").starts_with("OK week 2 is open until")
+    }
+  })
+}
+
 test "whichever command is the first after a cutoff finds the week closed" {
   with_server(() => {
     _ = open_shop()
