@@ -51,3 +51,31 @@ test "a cutoff has to be a real time, soon to come" {
   time = each("2027-01-04 10:00", "9999-12-31 23:59", "2027-02-30 10:00", "2027-01-07 24:00")
   expect shop.send("keeper", "CUTOFF {time}").starts_with("ERR usage")
 }
+
+type Pick = Int where 0 <= it < 1_000
+type MinuteOfYear = Int where 60 <= it < 365 * 24 * 60
+type HoursLate = Int where -48 <= it <= 5 * 24
+
+fn any_zone(pick: Pick) -> Zone {
+  names = tzdata.names()
+  tzdata.load(names[pick % names.size]) else panic("no such zone")
+}
+
+test "a week lasts about a week, whenever the last one was closed and whatever the zone becomes" (
+  zones: [Pick; 2],
+  minute: MinuteOfYear,
+  late: HoursLate,
+) {
+  var shop = new_shop()
+  shop.local = any_zone(zones[0])
+  shop.run("keeper", ["CUTOFF {shop.local.format("%F %H:%M", shop.now + 2h + 1m * minute)}"])
+  first = shop.state.cutoff?.at else panic("it was set")
+
+  shop.local = any_zone(zones[1])
+  shop.now = first + 1h * late
+  shop.run("keeper", ["CLOSE 1"])
+  second = shop.state.cutoff?.at else panic("it repeats")
+
+  // No two zones are more than 26 hours apart.
+  expect shop.state.open_week == 2 and 24h * 7 - 26h <= second - first <= 24h * 7 + 26h
+}
