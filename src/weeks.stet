@@ -6,6 +6,7 @@ import ./state { Cutoff, State }
 import ./words { Item, Name, Week }
 
 const max_days_ahead = 366
+const half_a_week = 84h
 
 pub fn is_past_cutoff(state: State, now: Moment) -> Bool {
   state.cutoff is some(cutoff) and cutoff.at <= now
@@ -74,10 +75,12 @@ fn close_open_week(edit state: State, now: Moment, local: Zone) {
   state.cutoff = next_cutoff(state.cutoff, now, local)
 }
 
-// Closing early uses up this week's cutoff.
+// Closing early uses up this week's cutoff. The search starts half a week on, because if the zone
+// has changed since it was set, the same time of day may come again within hours.
 pub fn next_cutoff(current: Cutoff?, now: Moment, local: Zone) -> Cutoff? {
   cutoff = try current
-  at = cutoff.repeats.next(local, max(now, cutoff.at)) else panic("it's due every week")
+  at = cutoff.repeats.next(local, max(now, cutoff.at + half_a_week))
+    else panic("it's due every week")
   Cutoff { ..cutoff, at }
 }
 
