@@ -41,4 +41,5 @@ These were decided here. The owner may want them otherwise.
 - An item can't be delisted while a standing order, an unpacked week or the truck has it.
 - The last 13 confirmed weeks are kept.
 - Before sign-in, any refused line ends the call. So does a line over 512 bytes at any time, 15 minutes of silence, or a line that takes over 5 minutes. A line that's cut off isn't run.
+- When the line is full, a new call takes the place of one that hasn't signed in and has been quiet for 5 seconds.
 - The quotas are 500 households, 2,000 items, 200 items on an order, 5 substitutes for an item, 999 of an item for a household, and 1,000,000 of an item on the truck. Names are up to 32 letters, digits and hyphens.

@@ -34,6 +34,8 @@ pub fn handle_connection(edit connection: listener.Connection, shop: Shop) {
   var caller = Caller.stranger
   connection.send(ok("Outback order line. Sign in, or try HELP").wire())
   loop {
+    // When the line is full, a quiet caller who hasn't signed in gives way to a new one.
+    connection.evict_when_full = if caller is :stranger { :any_idle } else { :unused }
     connection.mark_idle()  // A shutdown doesn't wait for a connection that is between requests.
     line = connection.read_line(max_line_size)
     if line.trim().is_empty() { continue }
