@@ -348,6 +348,21 @@ test "a change that can't be saved is reported, and orders can still be read" {
   })
 }
 
+test "a sign-in that's refused because the cutoff can't be saved doesn't sign the caller in" {
+  with_server(() => {
+    login = open_shop()
+    darwin = tzdata.load("Australia/Darwin") else panic("no such zone")
+    expect send("keeper", "CUTOFF {darwin.format("%F %H:%M", Clock.now() + 5m)}").starts_with("OK")
+    set_disk_fault(:full)
+    wait(6m)
+
+    dial("late")
+    reply = write_bytes("late", "{each(login, "KEEPER {keeper_token}")}\nHELP\n", 5s)
+    expect reply.bytes() == "ERR down: that wasn't saved, send it again later\r\n"
+    expect reply.is_closed()
+  })
+}
+
 // These run many times, with a crash, a power loss or a disk fault at each write in turn.
 test "whatever fails, a change that got OK is kept" {
   with_server(() => {
