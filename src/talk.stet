@@ -78,6 +78,9 @@ fn respond(edit caller: Caller, request: Request, socket: net.Conn, shop: Shop) 
     :keeper => request is :keeper_sign_in(_) and auth_throttle.verify_token_text returned :valid(_)
   }
 
+  // A caller who is refused never gains by it.
+  claim if fails { caller is :stranger or identical(caller, old caller) }
+
   match request {
     :help => Reply { lines: protocol.help(caller.audiences()), summary: "one command to a line" }
     :quit => ok("goodbye")
