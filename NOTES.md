@@ -26,6 +26,7 @@ These were decided here. The owner may want them otherwise.
 - The line is plain TCP, so sign-in codes can be read by anyone who can watch it.
 - A change made at or after the cutoff counts for the next week, even while the truck is still to come.
 - Closing a week early uses up its cutoff. If several cutoffs pass with no command from anyone, only one week closes.
+- While a cutoff that has passed can't be saved, as on a full disk, everything but HELP and QUIT is refused, even signing in.
 - If `--zone` changes, the coming cutoff stays at the same moment, which WEEK shows in the new zone. From the week after, it's at the time of day that was set, in the new zone.
 - Closed weeks queue up, and are packed oldest first. If a truck never comes, the shopkeeper confirms its week with nothing arrived. What's missing is never carried over as a back order.
 - "Last time" is the last confirmed week in which the household wanted anything. It was short if it got fewer of the item itself than it asked for, even if substitutes made up the number.

@@ -107,7 +107,7 @@ The numbers are those of the rules in NOTES.md. The proofs assume that the store
 - For every change to the store, including any that's added later (8): a closed week's orders and a confirmed week's lists don't change until they're forgotten, a proposal's lists and counts don't change under its number, and a week is only packed while it has a proposal. These are also checked at run time.
 
 **Proved of privacy** (9, src/privacy.stet and `respond` in src/talk.stet):
-- An order is only read or changed for the household that signed in, while its code is still good. The keeper's commands only run for a caller whose token the library accepted.
+- An order is only read or changed for the household that signed in, while its code is still good. The keeper's commands only run for a caller whose token the library accepted. A request that's refused never signs anyone in.
 - Whether a household's code is accepted, and the replies and refusals to its commands, depend only on the catalog, the weeks, the cutoff and its own rows. No household's change alters those for another, beyond saving a cutoff that had already passed.
 - Its own rows include its confirmed lists, which do depend on others' orders: they give its share, its turn, and totals for the item. Where only two households ordered an item, those show what the other asked for.
 - This doesn't cover how long a reply takes, the limit on wrong sign-ins, a failure to save, or anyone who can watch the line.

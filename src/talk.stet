@@ -89,14 +89,17 @@ fn respond(edit caller: Caller, request: Request, socket: net.Conn, shop: Shop) 
       source = auth_throttle.from_conn(socket).unless_long_token_text(code)
       outcome =
         auth_throttle.attempt(source, () => households.sign_in(database.state(), name, code))
-      caller = :household(verified(outcome))
-      ok("hello, {name}: {weeks.status(shop.current_state(), shop.local)}")
+      pass = verified(outcome)
+      status = weeks.status(shop.current_state(), shop.local)
+      caller = :household(pass)
+      ok("hello, {name}: {status}")
     }
     :keeper_sign_in(token) => {
       caller = :stranger
       _ = verified(auth_throttle.verify_token_text(socket, token, shop.keeper_tokens))
+      status = weeks.status(shop.current_state(), shop.local)
       caller = :keeper
-      ok("hello, shopkeeper: {weeks.status(shop.current_state(), shop.local)}")
+      ok("hello, shopkeeper: {status}")
     }
     :public_query(query) => {
       state = shop.current_state()
