@@ -311,3 +311,55 @@ test "misses are counted in the order that ITEMS lists" {
   deliver(edit shop, ["b 1", "b-z 1", "b10 1", "b9 1", "ba 1"])
   for at, item in listed { expect box_line(edit shop, everyone[at % 2], item) == "1" }
 }
+
+// ## The draw
+
+test "two neighbours in the alphabet go without about as often, whoever else is on the line" {
+  var shop = new_shop()
+  for name in everyone[..2] { shop.run(name, ["SET milk 1", "ESSENTIAL milk"]) }
+
+  others = each(19, 0)
+  for n in 0..others {
+    shop.run("keeper", ["ENROL h{n}"])
+    shop.run(Name("h{n}"), ["SET tea 1"])
+  }
+
+  var anns = List<Int>(), bobs = List<Int>()
+  for week in 1..=42 {
+    deliver(edit shop, ["milk {2 - week % 2}", "tea {others}"])
+    if box_line(edit shop, "bob", "milk") != "1" { anns.push(week) }
+    if box_line(edit shop, "ann", "milk") != "1" { bobs.push(week) }
+  }
+
+  expect anns == [1, 5, 9, 11, 13, 19, 21, 29, 33, 35, 41]
+  expect bobs == [3, 7, 15, 17, 23, 25, 27, 31, 37, 39]
+}
+
+test "tied households take their turns in the order of that week's lots" {
+  var shop = new_shop()
+  shop.run("keeper", ["ENROL di"])
+  for name in everyone + ["di"] { shop.run(name, ["SET milk 1"]) }
+  for count in [4, 4, 4, 2] { deliver(edit shop, ["milk {count}"]) }
+
+  for at, shares in [
+    "  ann: 1\n  bob: 1\n  cy: 1\n  di: 1\n",
+    "  bob: 1\n  cy: 1\n  di: 1\n  ann: 1\n",
+    "  di: 1\n  bob: 1\n  cy: 1\n  ann: 1\n",
+    "  bob: 1\n  ann: 1\n  cy: 0 of 1\n  di: 0 of 1\n",
+  ] {
+    week = at + 1
+    expect shop.send("keeper", "SHARES milk {week}") == "{shares}OK milk, week {week}, confirmed"
+  }
+}
+
+test "the draw settles a tie for a substitute, even between lines for different items" {
+  var shop = new_shop()
+  mark = each("ESSENTIAL", "OPTIONAL")
+  shop.run("keeper", ["ITEM cream x"])
+  shop.run("ann", ["SET milk 1", "{mark} milk", "SUBS milk uht"])
+  shop.run("bob", ["SET cream 1", "{mark} cream", "SUBS cream uht"])
+  for _ in 0..2 { deliver(edit shop, ["milk 1", "cream 1"]) }
+
+  deliver(edit shop, ["uht 1"])
+  expect shop.send("keeper", "SHARES uht") == "  bob: 1 instead of cream\nOK uht, week 3, confirmed"
+}
