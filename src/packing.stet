@@ -63,6 +63,7 @@ pub fn plan(customers: [Customer], arrived: Goods, week: Week) -> Lists {
   claim promises.for_rivals(result, promises.takes_its_turn)
   claim promises.for_rivals(result, promises.heeds_misses)
   claim promises.for_rivals(result, promises.heeds_last_time)
+  claim promises.for_rivals(result, (mine, theirs) => promises.heeds_the_draw(mine, theirs, week))
 
   queue = queue_of(customers, arrived, week)
   shares = division.divide(queue.map(turn => turn.need), arrived)

@@ -72,6 +72,32 @@ test "a tie goes to a different household each week" {
 
 type Few = Int where 0 <= it <= 3
 
+// Nothing that was ordered comes, and the households that list uht are tied for it.
+test "a scarce substitute goes to the lowest lots, whatever was ordered and whoever else orders" (
+  orders: [(Few, Bool); 8],
+  is_essential: Bool,
+  uht: Few,
+  week: Week,
+) {
+  var customers = List<Customer>(), tied = List<Name>()
+  for who, (which, takes_uht) in orders {
+    item = Item("i{which}")
+    var one = customer(Name("h{who}"), [(item, 1)])
+    one.order.set_essential(item, is_essential)
+    if takes_uht {
+      one.order.set_substitutes(item, ["uht"])
+      tied.push(one.name)
+    }
+
+    customers.push(one)
+  }
+
+  lists = plan(customers, Map.of_pairs([("uht", uht)]), week)
+  for place, name in tied.sorted_by(name => turns.lot(name, week)) {
+    expect lists[name].shares()[0].total == Int(place < uht)
+  }
+}
+
 // What a household wants of one item, and how many it got last time if that was too few.
 data Wish { wanted: Few, is_essential: Bool, substitute: Few, last_time: Few? }
 

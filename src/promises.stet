@@ -4,7 +4,7 @@ import ./division { count_of, Goods }
 import ./packing { Allotment, Customer, Lists, PackingList }
 import ./share { Need }
 import ./turns { Turn }
-import ./words { Item }
+import ./words { Item, Week }
 
 // ## What's in a box
 
@@ -110,7 +110,7 @@ pub spec fn for_rivals(lists: Lists, rule: fn(Allotment, Allotment) -> Bool) -> 
 }
 
 // No two lines have the same turn, and the turns that the lists give are the ones that the item was
-// shared by. A tie in the first four steps is left to the rotation, which this doesn't cover.
+// shared by. A tie in the first four steps is left to `heeds_the_draw`.
 pub spec fn takes_its_turn(mine: Allotment, theirs: Allotment) -> Bool {
   mine.turn != theirs.turn
     and (mine.turn < theirs.turn or not turns.is_owed_more(grounds_of(mine), grounds_of(theirs)))
@@ -137,6 +137,14 @@ pub spec fn heeds_last_time(mine: Allotment, theirs: Allotment) -> Bool {
       and theirs.favour is :not_short
       and needs_it_as_much(mine, theirs) {
     goes_ahead(mine, theirs) or (mine.favour is :short_of_another and theirs.misses > mine.misses)
+  }
+}
+
+// Rule 10.
+pub spec fn heeds_the_draw(mine: Allotment, theirs: Allotment, week: Week) -> Bool {
+  if turns.lot(mine.share.need.household, week) < turns.lot(theirs.share.need.household, week)
+      and not turns.is_owed_more(grounds_of(theirs), grounds_of(mine)) {
+    goes_ahead(mine, theirs)
   }
 }
 

@@ -1,9 +1,11 @@
 // Who goes first in each round.
 part proofs/turns
 
+import codec
+import sha256
 import ./division { count_of, Goods }
 import ./share { Need, Share }
-import ./words { Item, Name, Quantity }
+import ./words { Item, Name, Quantity, Week }
 
 // How a household did for an item that it didn't get all of. Substitutes don't make up for it.
 pub data Shortfall {
@@ -23,6 +25,9 @@ pub data Turn {
   misses: Size = 0,  // The household's misses on earlier items, among lines with the same mark.
   seat: Size,        // This settles a tie, and moves round from week to week.
 }
+
+// The lowest lot wins a tie. Anyone can work one out, as README.md shows.
+pub fn lot(name: Name, week: Week) -> Text { codec.hex(sha256.sha256("{name},{week}")) }
 
 pub fn favour(history: History, item: Item) -> Favour {
   claim (result is :short_of_it(_)) == history.has(item)
