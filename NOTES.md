@@ -3,11 +3,10 @@
 ## Open questions
 These were decided here. The owner may want them otherwise.
 
-1. **Does "short of something else last time" part two households that were equally short of the item itself?** No. It means a household that was short, but not of this item, as in the grounds on a list. If their misses are equal too, the rotation decides.
+1. **Does "short of something else last time" part two households that were equally short of the item itself?** No. It means a household that was short, but not of this item, as in the grounds on a list. If their misses are equal too, the draw decides.
 2. **Can a proposal that an earlier release saved be confirmed, if it breaks rule 3?** Yes, as it was reviewed, since a proposal already made has to stay good. To have it divided afresh, the shopkeeper changes a count, changes it back, and proposes again.
 3. **Do more misses, or being short last time, let a household's second call on the same substitutes go ahead of another's first?** No, which is an exception to rules 6 and 7. It waits even if the first call took a different substitute. Say Ann takes powder or uht for milk, and only uht for cream, and was short of both last time. Bob takes uht for cream. If just 1 powder and 1 uht come, she gets the powder and he gets the uht, though her turn for cream is first. Going strictly by turns, she would get both and he nothing.
 4. **May a list give totals from which another household's order can be worked out?** Yes, as it does today, since a list has to explain a shortage. But where only two households ordered an item, "7 were ordered in all" and "your turn was 2 of 2" tell each what the other asked for, though not who it is. A turn can also show that the other marked it essential. Rule 9 is read as allowing that.
-5. **Should the rotation be even between the households that want an item?** Today it goes round all the households by name, so it favours the earlier of two neighbours in the alphabet. With 21 households, and only Ann and Bob ordering milk, Ann wins 20 ties out of 21. It matters only when neither was short last time. It could go round just those who ordered the item.
 6. **Should substitutes be rearranged for optional lines too?** Today that's done only for an essential's first unit. If Ann takes uht or powder, Bob takes only uht, and 1 of each comes, Ann gets the uht, Bob gets nothing, and the powder is left over. Rearranging would fill both, but give Ann her second choice.
 7. **Should an item that didn't come at all count as a miss?** It does, as the owner asked. But a household can then win ties every week by ordering things that never come and that ITEMS lists early. The shopkeeper can see that in REVIEW, but can't edit the order.
 8. **Should ARRIVED name its week, as CLOSE does?** Today it's for the oldest unpacked week, which its reply names. If a later week is already closed, a count that's sent again after CONFIRM goes to that week, and is packed unless it's corrected.

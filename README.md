@@ -85,7 +85,9 @@ The same turns serve every round, substitutes included, except that in round 2 a
 2. Those who were short of that item last time, the worst served first.
 3. Those with the most misses this week. A miss is a line that gets none of the item itself. A line counts its household's misses on the items that ITEMS lists before it: missed essentials if it's essential, and missed optional lines if it's optional.
 4. Those who were short of something else last time.
-5. A rotation, which moves on each week.
+5. The week's draw, lowest lot first.
+
+A household's lot is the SHA-256, in hex, of its lower-case name, a comma and the number of the week being packed. Anyone can check one: `printf ann,1 | sha256sum` gives Ann's for week 1, which begins 34b0. A draw is even in the long run only, so a household can lose several ties in a row.
 
 Counting misses evens the boxes out, but can't always make them equal. Households order different things, the first two steps come ahead of it, and a miss on a late item can't be made up on an earlier one.
 
@@ -98,7 +100,7 @@ The numbers are those of the rules in NOTES.md. The proofs assume that the store
 - No more of an item is packed than arrived, counting its use as a substitute (1). Nobody goes short while the item, or one of their substitutes for it, is left over.
 - While someone who ordered an item has none of it, no box has two (2). Nor has any box two of a substitute while another household has nothing for an essential, lists that substitute for it, and has none of it (3).
 - A line's misses are just the earlier lines of its own list, with the same mark, that got none of their item.
-- The turns on the lists follow the first four steps above, and so rules 6 and 7 hold for the item that was ordered. Someone who is short of an item gets at least as many as anyone with a later turn, and at most one fewer than the rest. The rotation is only tested, and so is who gets a substitute first.
+- The turns on the lists follow the five steps above, and so rules 6, 7 and 10 hold for the item that was ordered. Someone who is short of an item gets at least as many as anyone with a later turn, and at most one fewer than the rest. That a lot is the right hash is only tested, and so is who gets a substitute first.
 
 **Proved of the commands:**
 - A change to an order does just what it says to that order. ONCE, SKIP, USUAL, the cutoff, other households' changes and every keeper's change but REMOVE leave a standing order as it was (5). SET and ONCE are accepted for any listed item while the order has room. After SKIP, only ONCE and USUAL can put anything in that week.
@@ -114,6 +116,6 @@ The numbers are those of the rules in NOTES.md. The proofs assume that the store
 
 **Checked at run time,** with nothing saved if a check fails: when a week is proposed, its boxes are checked against the stored orders and arrivals for overpacking, early second units, early second substitutes and unlisted substitutes (src/audit.stet). Confirming checks them again, for all but the second substitutes. That the audit accepts every proposal is only tested.
 
-**Only tested:** reading a line into the right command, moving the rotation on, which substitute is chosen and who gets it, that as many essentials are covered as can be, the wording of the replies and lists, the cutoff's timing, the quotas, who gives way when the line is full, callers acting at once, and that a change answered with OK survives a crash.
+**Only tested:** reading a line into the right command, working out a lot, which substitute is chosen and who gets it, that as many essentials are covered as can be, the wording of the replies and lists, the cutoff's timing, the quotas, who gives way when the line is full, callers acting at once, and that a change answered with OK survives a crash.
 
 test/week.py takes the built server through a week, and `slow/largest.sh "$PWD/tmp/main"` does so with 500 households that each order 200 items, most by the 999. PROPOSE then takes about 20 s, during which other callers are served, and every other command takes under half a second. With 13 such weeks kept, the server needs up to 2.6 GB of memory and 2 GB of disk, and starts in about 6 s.

@@ -73,7 +73,7 @@ pub fn plan(customers: [Customer], arrived: Goods, week: Week) -> Lists {
   proof seconds_are_held_back(lists, lines, shares, queue)
   proof second_substitutes_are_held_back(lists, lines, shares, queue)
   proof misses_are_real(lists, lines, shares, queue, arrived)
-  proof turns_are_taken(lists, lines, shares, queue)
+  proof turns_are_taken(lists, lines, shares, queue, week)
   lists
 }
 
@@ -87,6 +87,7 @@ fn queue_of(customers: [Customer], arrived: Goods, week: Week) -> List<Turn> {
   claim every customer in customers { customer.is_served_by(result) }
   claim has_one_line_each(result)
   claim turns.has_no_ties(result) and turns.is_in_order(result)
+  claim turns.are_seated_by_lot(result, week)
   claim every turn in result {
     turn.misses == turns.misses_before(result, turn.need, arrived)
   }
@@ -171,6 +172,7 @@ fn file(customers: [Customer], lines: [Allotment], shares: ProofOnly<List<Share>
 // A turn for each line that's wanted.
 fn turns_of(customers: [Customer], week: Week) -> List<Turn> {
   claim turns.has_no_ties(result)
+  claim turns.are_seated_by_lot(result, week)
   claim every turn in result {
     any customer in customers { customer.has_turn(turn) }
   }
@@ -178,21 +180,17 @@ fn turns_of(customers: [Customer], week: Week) -> List<Turn> {
   claim every customer in customers { customer.is_served_by(result) }
   claim if customers.all_distinct(customer => customer.name) { has_one_line_each(result) }
 
+  drawn = customers.sorted_by(customer => turns.lot(customer.name, week))
   var all = List<Turn>()
-  for at, customer in customers {
-    invariant every turn in all {
-      any i in 0..at {
-        customers[i].has_turn(turn) and turn.seat == seat_of(i, customers.size, week)
-      }
-    }
+  for seat, customer in drawn {
+    invariant every turn in all { turn.seat < seat and drawn[turn.seat].has_turn(turn) }
+    invariant every done in drawn[..seat] { done.is_served_by(all) }
 
-    all += customer.turns(seat_of(at, customers.size, week))
+    all += customer.turns(seat)
   }
 
   all
 }
-
-fn seat_of(at: Size, seats: Size, week: Week) -> Size { (at - (week - 1)).floor_mod(seats) }
 
 fn Customer.turns(self, seat: Size) -> List<Turn> {
   claim result.all_distinct(turn => turn.need.item)

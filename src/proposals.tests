@@ -111,14 +111,17 @@ test "one unit a week goes to each household in turn, however much they ask for"
   }
 }
 
-test "a household that was shorted goes first next time, even after a week away" {
+test "a household that was shorted goes first next time, even after weeks away" {
   var shop = new_shop()
   shop.run("ann", ["SET milk 1"])
   shop.run("bob", ["SET milk 1", "SET tea 1"])
   deliver(edit shop, ["milk 2"])
-  shop.run("bob", ["SKIP"])
-  deliver(edit shop, ["milk 1"])
-  deliver(edit shop, ["milk 1", "tea 1"])  // It's Ann's week to win a tie.
+  for _ in 2..=4 {
+    shop.run("bob", ["SKIP"])
+    deliver(edit shop, ["milk 1"])
+  }
+
+  deliver(edit shop, ["milk 1", "tea 1"])  // Ann would win a tie in week 5.
   expect shop.send("keeper", "SHARES milk")
     .starts_with("  bob (short of something else last time): 1\n  ann: 0 of 1\n")
 }

@@ -23,7 +23,7 @@ pub data Turn {
   need: Need,
   favour: Favour,
   misses: Size = 0,  // The household's misses on earlier items, among lines with the same mark.
-  seat: Size,        // This settles a tie, and moves round from week to week.
+  seat: Size,        // The household's place in the week's draw, which settles a tie.
 }
 
 // The lowest lot wins a tie. Anyone can work one out, as README.md shows.
@@ -228,6 +228,14 @@ pub spec fn is_in_order(turns: [Turn]) -> Bool {
 // The seats part any two lines for the same item.
 pub spec fn has_no_ties(turns: [Turn]) -> Bool {
   turns.all_distinct(turn => (turn.need.item, turn.seat))
+}
+
+pub spec fn are_seated_by_lot(turns: [Turn], week: Week) -> Bool {
+  every one in turns {
+    every other in turns {
+      if lot(one.need.household, week) < lot(other.need.household, week) { one.seat < other.seat }
+    }
+  }
 }
 
 pub spec fn differs_only_in_misses(turns: [Turn], before: [Turn]) -> Bool {

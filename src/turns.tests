@@ -15,6 +15,12 @@ fn short(own: Quantity, total: Quantity, deliveries_without: Size) -> Favour {
   :short_of_it(Shortfall { own, total, deliveries_without })
 }
 
+test "a lot is what sha256sum gives for the name, a comma and the week" {
+  expect lot("ann", 1) == "34b06851b5b501d6aa7249e84ef3b174e344dfce30c0de7d7cc779c6b6f2f104"
+  expect lot("mt-ebenezer", 1040)
+    == "58fbbef4764cc946035b7d775ab95cb0c592fb6589eb39ce26c7d2a2afde725d"
+}
+
 test "essentials go first, and then whoever did worst last time" {
   turns = [
     turn("essential", true, :not_short),

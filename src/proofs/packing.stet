@@ -241,13 +241,22 @@ proof fn places_rise(shares: [Share], i: Int, j: Int) {
   claim shares[i].need.item != shares[j].need.item or place_at(shares, i) < place_at(shares, j)
 }
 
-proof fn turns_are_taken(lists: Lists, lines: [Allotment], shares: [Share], queue: [Turn]) {
+proof fn turns_are_taken(
+  lists: Lists,
+  lines: [Allotment],
+  shares: [Share],
+  queue: [Turn],
+  week: Week,
+) {
   require has_just(lists, lines), are_lines_of(lines, shares, queue), are_numbered(lines, shares)
   require every at, turn in queue { shares[at].need == turn.need }
-  require turns.is_in_order(queue), division.follows_turns(shares)
+  require turns.is_in_order(queue),
+    turns.are_seated_by_lot(queue, week),
+    division.follows_turns(shares)
   claim promises.for_rivals(lists, promises.takes_its_turn)
   claim promises.for_rivals(lists, promises.heeds_misses)
   claim promises.for_rivals(lists, promises.heeds_last_time)
+  claim promises.for_rivals(lists, (mine, theirs) => promises.heeds_the_draw(mine, theirs, week))
 
   prove every j in 0..shares.size {
     every i in 0..j {
