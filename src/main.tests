@@ -23,6 +23,11 @@ fn send(connection: Str, line: Str) -> Text {
   write_bytes(connection, "{line}\r\n", 10s).bytes().utf8_lossy().replace("\r\n", "\n").trim_end()
 }
 
+// Each line that came back, up to its colon, such as "ERR usage".
+fn codes(replies: [u8]) -> List<Text> {
+  replies.utf8_lossy().lines().map(line => copy line.cut(':').0)
+}
+
 fn dial(connection: Str) {
   expect send(connection, "").starts_with("OK Outback order line")
 }
@@ -127,6 +132,41 @@ test "a wrong sign-in ends a call that had signed in" {
     caller = each("ann", "keeper")
     reply = write_bytes(caller, "{each("LOGIN ann guess", "KEEPER guess")}\nITEMS\n", 5s)
     expect reply.bytes() == "ERR denied: that sign-in is wrong\r\n" and reply.is_closed()
+  })
+}
+
+test "the lines after a sign-in that can't be read don't change the last household's order" {
+  with_server(() => {
+    login = open_shop()
+    line = each("LOGIN bob", "login bob x y", "LOGIN b@b x", "KEEPER")
+    reply = write_bytes("ann", "{line}\nSET milk 9\n", 5s)
+    expect codes(reply.bytes()) == ["ERR usage"] and reply.is_closed()
+
+    sign_in("later", login)
+    expect send("later", "ORDER") == "  milk: 2 a week\nOK 1 item (week 1)"
+  })
+}
+
+test "a sign-in that can't be read doesn't leave the shopkeeper's commands open" {
+  with_server(() => {
+    _ = open_shop()
+    reply = write_bytes("keeper", "LOGIN ann\nREMOVE ann\n", 5s)
+    expect codes(reply.bytes()) == ["ERR usage"] and reply.is_closed()
+
+    sign_in_keeper("later")
+    expect send("later", "HOUSEHOLDS") == "  ann\nOK 1 household"
+  })
+}
+
+test "a household's other mistakes leave its call open, even a misspelt LOGIN" {
+  with_server(() => {
+    _ = open_shop()
+    expect send("ann", "SET milk") == "ERR usage: SET item quantity"
+    for line in ["LOGN bob x", "LOGINS bob x", "x LOGIN"] {
+      expect send("ann", line) == "ERR unknown: no such command, try HELP"
+    }
+
+    expect send("ann", "SET milk 3") == "OK milk: 3 a week (week 1)"
   })
 }
 
