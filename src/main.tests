@@ -158,6 +158,31 @@ test "a sign-in that can't be read doesn't leave the shopkeeper's commands open"
   })
 }
 
+type Gap = u8 where it is ' ' | '\t' | '\r' | 12
+
+test "any refused line that begins with LOGIN or KEEPER ends the call" (
+  is_keepers_call: Bool,
+  is_login: Bool,
+  capitals: [Bool; 6],
+  indent: Gap?,
+  gap: Gap,
+  rest: List<u8>,
+) {
+  var line = List<u8>()
+  if indent is some(space) { line.push(space) }
+  verb = if is_login { "login" } else { "keeper" }
+  for at, letter in verb.bytes {
+    line.push(if capitals[at] { letter.upper_ascii() } else { letter })
+  }
+
+  with_server(() => {
+    _ = open_shop()
+    caller = if is_keepers_call { "keeper" } else { "ann" }
+    reply = write_bytes(caller, concat([line, [gap], rest, "\nWEEK\n"]), 5s)
+    expect codes(reply.bytes()) is [code] and code.starts_with("ERR ") and reply.is_closed()
+  })
+}
+
 test "a household's other mistakes leave its call open, even a misspelt LOGIN" {
   with_server(() => {
     _ = open_shop()

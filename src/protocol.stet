@@ -93,6 +93,12 @@ pub fn help(audiences: [Audience]) -> List<Text> {
     .map(verb => "{verb.usage()}: {verb.purpose}")
 }
 
+// Goes by the first word alone, since the rest may not even be text.
+pub fn is_sign_in(line: [u8]) -> Bool {
+  word = line.words().first() else return false
+  word.equals_no_case_ascii(Verb.login.name) or word.equals_no_case_ascii(Verb.keeper.name)
+}
+
 pub fn parse(line: [u8]) -> Request {
   text = line.utf8() else fail rejection(:unknown, "that isn't text")
   words = text.words().list()

@@ -31,6 +31,10 @@ pub data Shop { keeper_tokens: config.Tokens, local: Zone }
 type Caller = stranger | household(Pass) | keeper
 
 pub fn handle_connection(edit connection: listener.Connection, shop: Shop) {
+  // Once a sign-in has been refused, for any reason, no other line is read or run.
+  claim before listener.Connection.read_line(_, _) { no_sign_in_was_refused() }
+  claim before respond(_, _, _, _) { no_sign_in_was_refused() }
+
   var caller = Caller.stranger
   connection.send(ok("Outback order line. Sign in, or try HELP").wire())
   loop {
@@ -59,6 +63,11 @@ pub fn handle_connection(edit connection: listener.Connection, shop: Shop) {
     connection.send(answer.wire())
     if request is :quit { return }
   }
+}
+
+spec fn no_sign_in_was_refused() -> Bool {
+  (every protocol.parse(line) failed _ { not protocol.is_sign_in(line) })
+    and every respond(_, request, _, _) failed _ { request is not :sign_in(_, _) | :keeper_sign_in(_) }
 }
 
 fn respond(edit caller: Caller, request: Request, socket: net.Conn, shop: Shop) -> Reply {
