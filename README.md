@@ -47,6 +47,8 @@ Ann sends `PACKING`, and gets:
 ## Commands
 A command is one line, in either case. A reply is any number of indented lines, and then `OK …` or `ERR code: …` (src/reply.stet lists the codes). Lines can be sent without waiting for replies. A change to an order sets a value and never adds to one, so it's safe to send again if the link drops, and its reply names the week that it counts for.
 
+A refused line whose first word is LOGIN or KEEPER ends the call, and nothing sent after it runs. Other refusals leave a signed-in call open, even a misspelt `LOGN`, whose next lines would still be run for whoever had signed in. So **make one call for each household.**
+
 | Anyone | |
 |-|-|
 | `LOGIN household code`, `KEEPER token` | Sign in |
@@ -110,6 +112,7 @@ The numbers are those of the rules in NOTES.md. The proofs assume that the store
 
 **Proved of privacy** (9, src/privacy.stet and `respond` in src/talk.stet):
 - An order is only read or changed for the household that signed in, while its code is still good. The keeper's commands only run for a caller whose token the library accepted. A request that's refused never signs anyone in.
+- Once a sign-in has been refused, no other line on that call is read or run (11). Telling that a line begins with LOGIN or KEEPER is only tested.
 - Whether a household's code is accepted, and the replies and refusals to its commands, depend only on the catalog, the weeks, the cutoff and its own rows. No household's change alters those for another, beyond saving a cutoff that had already passed.
 - Its own rows include its confirmed lists, which do depend on others' orders: they give its share, its turn, and totals for the item. Where only two households ordered an item, those show what the other asked for.
 - This doesn't cover how long a reply takes, the limit on wrong sign-ins, a failure to save, or anyone who can watch the line.

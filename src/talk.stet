@@ -46,7 +46,10 @@ pub fn handle_connection(edit connection: listener.Connection, shop: Shop) {
 
     request = protocol.parse(line) catch refusal {
       connection.send(refusal.wire())
-      if caller is :stranger { return }  // It may be speaking some other protocol.
+
+      // A stranger may be speaking some other protocol, and what follows a sign-in isn't meant for
+      // the last caller.
+      if caller is :stranger or protocol.is_sign_in(line) { return }
       continue
     }
 
@@ -67,7 +70,9 @@ pub fn handle_connection(edit connection: listener.Connection, shop: Shop) {
 
 spec fn no_sign_in_was_refused() -> Bool {
   (every protocol.parse(line) failed _ { not protocol.is_sign_in(line) })
-    and every respond(_, request, _, _) failed _ { request is not :sign_in(_, _) | :keeper_sign_in(_) }
+    and every respond(_, request, _, _) failed _ {
+      request is not :sign_in(_, _) | :keeper_sign_in(_)
+    }
 }
 
 fn respond(edit caller: Caller, request: Request, socket: net.Conn, shop: Shop) -> Reply {
@@ -89,6 +94,7 @@ fn respond(edit caller: Caller, request: Request, socket: net.Conn, shop: Shop) 
 
   // A caller who is refused never gains by it.
   claim if fails { caller is :stranger or identical(caller, old caller) }
+  claim if fails and request is :sign_in(_, _) | :keeper_sign_in(_) { caller is :stranger }
 
   match request {
     :help => Reply { lines: protocol.help(caller.audiences()), summary: "one command to a line" }
