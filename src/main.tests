@@ -388,6 +388,27 @@ test "of a correction and a confirmation at once, only one goes through" {
   })
 }
 
+test "a count that races a confirmation never reaches the next week, even after a power failure" {
+  with_server(() => {
+    _ = open_shop()
+    propose_one_milk()
+    expect send("keeper", "CLOSE 2").starts_with("OK")
+    sign_in_keeper("dock")
+    count = each("ARRIVED milk 1", "ARRIVED milk 1 1")
+    _ = simulate(
+      only: [],
+      () => tasks.all(() => send("keeper", "CONFIRM 1"), () => send("dock", count)),
+    )
+    expect send("dock", count).starts_with("ERR stale")
+
+    power_loss()
+    start([])
+    sign_in_keeper("after")
+    expect send("after", count).starts_with("ERR stale")
+    expect send("after", "TOTALS 2") == "  milk: 2 ordered\nOK 1 item (week 2, closed)"
+  })
+}
+
 test "two proposals and a correction at once leave a proposal for what really came" {
   with_server(() => {
     _ = open_shop()

@@ -1,4 +1,4 @@
-import ./helpers { new_shop }
+import ./helpers { new_shop, TestShop }
 
 test "the totals follow the open week, and then stay as they were at the cutoff" {
   var shop = new_shop()
@@ -24,4 +24,75 @@ test "what arrived is entered after the cutoff, and can be corrected" {
   expect shop.send("keeper", "ARRIVED milk 1000001").starts_with("ERR usage")
   expect shop.send("keeper", "TOTALS")
     == "  milk: 2 ordered, 1 arrived\n  uht: 0 ordered, 3 arrived\nOK 2 items (week 1, closed)"
+}
+
+// Weeks 1 and 2 closed, and then Ann's 2 milk came for week 1, which is confirmed.
+fn second_week_queued() -> TestShop {
+  var shop = new_shop()
+  shop.run("ann", ["SET milk 2"])
+  shop.run("keeper", ["CLOSE 1", "CLOSE 2", "ARRIVED milk 2", "PROPOSE", "CONFIRM 1"])
+  shop
+}
+
+test "a count that's sent again after CONFIRM isn't taken for the next week" {
+  var shop = second_week_queued()
+  expect shop.send("keeper", "ARRIVED milk 2")
+    == "ERR stale: week 1 is confirmed, so if this is for week 2, send ARRIVED item count 2"
+  expect shop.send("keeper", "ARRIVED milk 2 1") == "ERR stale: week 1 is already confirmed"
+  expect shop.send("keeper", "TOTALS 2") == "  milk: 2 ordered\nOK 1 item (week 2, closed)"
+}
+
+test "a count can't name a week that's open, or queued behind another" {
+  var shop = new_shop()
+  shop.run("ann", ["SET milk 2"])
+  expect shop.send("keeper", "ARRIVED milk 2 1") == "ERR early: week 1 is still taking orders"
+
+  shop.run("keeper", ["CLOSE 1", "CLOSE 2"])
+  for week in [2, 3, 9] {
+    expect shop.send("keeper", "ARRIVED milk 2 {week}")
+      == "ERR early: week 1 has to be packed first"
+  }
+
+  for week in ["0", "-1", "one", "1 1"] {
+    expect shop.send("keeper", "ARRIVED milk 2 {week}").starts_with("ERR usage")
+  }
+
+  expect shop.send("keeper", "ARRIVED milk") == "ERR usage: ARRIVED item count [week]"
+  expect shop.send("keeper", "ARRIVED milk 2") == "OK milk: 2 arrived (week 1)"
+}
+
+test "counts need their week until one that names it is accepted, and only if it was queued" {
+  var shop = second_week_queued()
+  expect shop.send("keeper", "ARRIVED nosuch 1 2").starts_with("ERR missing")
+  expect shop.send("keeper", "ARRIVED milk 2").starts_with("ERR stale")
+  expect shop.send("keeper", "ARRIVED milk 0 2") == "OK milk: 0 arrived (week 2)"
+  shop.run("keeper", ["CONFIRM 1"])
+  expect shop.send("keeper", "ARRIVED milk 1") == "OK milk: 1 arrived (week 2)"
+  shop.run("keeper", ["PROPOSE"])
+  expect shop.send("keeper", "ARRIVED milk 5 1").starts_with("ERR stale")
+  shop.run("keeper", ["CONFIRM 2"])
+  expect shop.send("ann", "PACKING 2").starts_with("  milk: 1 of 2\n")
+
+  expect shop.send("keeper", "ARRIVED milk 1 2").starts_with("ERR stale")
+  expect shop.send("keeper", "ARRIVED milk 1").starts_with("ERR early")
+  shop.run("keeper", ["CLOSE 3"])
+  expect shop.send("keeper", "ARRIVED milk 2") == "OK milk: 2 arrived (week 3)"
+}
+
+test "a week whose cutoff passed just before CONFIRM has to be named too" {
+  var shop = new_shop()
+  shop.run("keeper", ["CLOSE 1", "CUTOFF 2027-01-04 11:00", "ARRIVED milk 2", "PROPOSE"])
+  shop.now += 1h
+  shop.run("keeper", ["CONFIRM 1"])
+  expect shop.send("keeper", "ARRIVED milk 2").starts_with("ERR stale")
+}
+
+test "a count for a week that's no longer kept is stale" {
+  var shop = new_shop()
+  for week in 1..=14 {
+    shop.run("keeper", ["CLOSE {week}", "PROPOSE", "CONFIRM {week}"])
+  }
+
+  expect shop.state.is_forgotten(1)
+  expect shop.send("keeper", "ARRIVED milk 2 1") == "ERR stale: week 1 is already confirmed"
 }
