@@ -24,6 +24,7 @@ These were decided here. The owner may want them otherwise.
 9. No other household can see or change my order, and a change that was answered with OK isn't lost.
 10. Which of two tied households goes first depends only on their two lots for that week.
 11. After a refused sign-in, nothing more is done on that call.
+12. A count that names a week is never recorded for another.
 
 ## Other rules
 - "Waiting for its first" is read widely. A household that ordered an item and has none holds back everyone's second unit, whether or not it marked the item essential. A household with nothing at all for an essential also gets one unit of a listed substitute before anyone gets a second unit of that substitute, even those who ordered it. All other substitutes come from what is left over.

@@ -96,3 +96,53 @@ test "a count for a week that's no longer kept is stale" {
   expect shop.state.is_forgotten(1)
   expect shop.send("keeper", "ARRIVED milk 2 1") == "ERR stale: week 1 is already confirmed"
 }
+
+type Few = Int where 1 <= it <= 4
+
+type Step = close | propose | confirm | confirm_again | count(milk: Few, week: Few?)
+
+test "whatever the shopkeeper sends, a count reaches just the week that it's for, or nothing" (
+  steps: [Step; 24],
+) {
+  var shop = new_shop()
+  var closed = 0, confirmed = 0, to_be_named = Set<Int>(), counts = Map<Int, Int>()
+  for step in steps {
+    match step {
+      :close => {
+        closed += 1
+        shop.run("keeper", ["CLOSE {closed}"])
+      }
+      :propose => if confirmed < closed { shop.run("keeper", ["PROPOSE"]) }
+      :confirm => if confirmed < closed {
+        shop.run("keeper", ["PROPOSE"])
+        shop.run("keeper", ["CONFIRM {shop.state.proposals_made}"])
+        confirmed += 1
+        if confirmed < closed { to_be_named.add(confirmed + 1) }
+      }
+      :confirm_again => if shop.state.last_confirmed is some(number) {
+        shop.run("keeper", ["CONFIRM {number}"])
+      }
+      :count(milk, named) => {
+        week: Int = named else confirmed + 1
+        proposal = shop.state.proposal
+        reply = shop.send(
+          "keeper",
+          if named is none { "ARRIVED milk {milk}" } else { "ARRIVED milk {milk} {week}" },
+        )
+        if week <= confirmed or (named is none and to_be_named.has(week)) {
+          expect reply.starts_with("ERR stale") and shop.state.proposal == proposal
+        } else if week > closed or week > confirmed + 1 {
+          expect reply.starts_with("ERR early") and shop.state.proposal == proposal
+        } else {
+          expect reply == "OK milk: {milk} arrived (week {week})"
+          counts[week] = milk
+          to_be_named.swap_remove(week)
+        }
+      }
+    }
+
+    for week in 1..=closed + 4 {
+      expect arrivals(shop.state, week).get("milk") == counts.get(week)
+    }
+  }
+}
