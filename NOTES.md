@@ -9,7 +9,6 @@ These were decided here. The owner may want them otherwise.
 4. **May a list give totals from which another household's order can be worked out?** Yes, as it does today, since a list has to explain a shortage. But where only two households ordered an item, "7 were ordered in all" and "your turn was 2 of 2" tell each what the other asked for, though not who it is. A turn can also show that the other marked it essential. Rule 9 is read as allowing that.
 6. **Should substitutes be rearranged for optional lines too?** Today that's done only for an essential's first unit. If Ann takes uht or powder, Bob takes only uht, and 1 of each comes, Ann gets the uht, Bob gets nothing, and the powder is left over. Rearranging would fill both, but give Ann her second choice.
 7. **Should an item that didn't come at all count as a miss?** It does, as the owner asked. But a household can then win ties every week by ordering things that never come and that ITEMS lists early. The shopkeeper can see that in REVIEW, but can't edit the order.
-8. **Should ARRIVED name its week, as CLOSE does?** Today it's for the oldest unpacked week, which its reply names. If a later week is already closed, a count that's sent again after CONFIRM goes to that week, and is packed unless it's corrected.
 10. **Should there be a limit on one caller's open calls?** There's none on a private network. A stranger who keeps sending, or a household, can fill the line, and then others are told that it's busy.
 
 ## Rules that must always hold

@@ -26,11 +26,11 @@ Ann and Bob each call:
     ONCE milk 4                 ESSENTIAL milk
     SUBS milk uht
 
-Orders close at the weekly cutoff, or here by hand. The truck brings 3 of the 7 milk:
+Orders close at the weekly cutoff, or here by hand. Week 1's truck brings 3 of the 7 milk:
 
     CLOSE 1
-    ARRIVED milk 3
-    ARRIVED uht 2
+    ARRIVED milk 3 1
+    ARRIVED uht 2 1
     PROPOSE
     CONFIRM 1
 
@@ -71,10 +71,12 @@ A refused line whose first word is LOGIN or KEEPER ends the call, and nothing se
 | `CUTOFF yyyy-mm-dd hh:mm` | Close orders then, and at that time every week after. Until it's set, only CLOSE does |
 | `CLOSE week` | Close orders now |
 | `TOTALS [week]` | Add up what to order from the supplier, and what came |
-| `ARRIVED item count` | Enter or correct a count. An item that isn't entered counts as 0 |
+| `ARRIVED item count [week]` | Enter or correct a count. An item that isn't entered counts as 0 |
 | `PROPOSE` | Divide what arrived. A corrected count withdraws the proposal |
 | `REVIEW [week]`, `SHARES item [week]`, `BOX household [week]` | Show a division as a whole, for one item, or as one packing list |
 | `CONFIRM proposal` | Make it final, and let households read their lists |
+
+A count is for the oldest closed week that hasn't been packed. Naming a confirmed week gets `ERR stale`, and naming a later one gets `ERR early`. The week may be left out, with one exception: if it was already closed when the week before it was confirmed, counts with no week get `ERR stale` until one that names it is accepted. Only a count that names its week is sure never to reach another.
 
 ## How a delivery is shared
 1. Everyone gets one unit of each item that they ordered, while it lasts.
@@ -107,6 +109,7 @@ The numbers are those of the rules in NOTES.md. The proofs assume that the store
 **Proved of the commands:**
 - A change to an order does just what it says to that order. ONCE, SKIP, USUAL, the cutoff, other households' changes and every keeper's change but REMOVE leave a standing order as it was (5). SET and ONCE are accepted for any listed item while the order has room. After SKIP, only ONCE and USUAL can put anything in that week.
 - The cutoff files each order as it stood, and the next week starts from the standing order. PROPOSE reads just that week's closed orders, their households' histories and the week's counts, and stores the lists that it's handed only if those counts still hold (8). The few lines that join its reading, dividing and storing are only tested.
+- A count that names a week is never recorded for another (12). One for a listed item that names the awaited week is accepted, and one that's refused changes nothing. Straight after a week is confirmed, a count with no week is refused. That it stays refused for as long as it should, and which ERR a count gets, are only tested.
 - Confirming the current proposal is accepted, and records in each household's history just the lines that were short. No other change by the keeper alters the history of a household that stays enrolled (7).
 - For every change to the store, including any that's added later (8): a closed week's orders and a confirmed week's lists don't change until they're forgotten, a proposal's lists and counts don't change under its number, and a week is only packed while it has a proposal. These are also checked at run time.
 

@@ -13,7 +13,7 @@ import ./state {
 }
 import ./truck
 import ./weeks
-import ./words { Name }
+import ./words { Item, Name, Week }
 
 pub fn public_query(state: State, query: PublicQuery, local: Zone) -> Reply {
   match query {
@@ -70,6 +70,13 @@ pub fn keeper_change(edit state: State, change: KeeperChange, now: Moment, local
     }
   }
 
+  // A count that names a week is never recorded for another, even if a cutoff has just passed.
+  claim if change is :arrived(_, _, some(week)) {
+    every key: (Week, Item) {
+      key.0 == week or state.arrivals.row(key) == (old state).arrivals.row(key)
+    }
+  }
+
   // The store's rules, whose proofs don't look inside a function of this size.
   claim if succeeds { orders_are_frozen(old state, state) }
   claim if succeeds { lists_are_final(old state, state) }
@@ -85,7 +92,7 @@ pub fn keeper_change(edit state: State, change: KeeperChange, now: Moment, local
     :remove(name) => households.remove(edit state, name)
     :cutoff(wall) => weeks.set_cutoff(edit state, wall, now, local)
     :close(week) => weeks.close_now(edit state, week, now, local)
-    :arrived(item, count) => truck.record(edit state, item, count)
+    :arrived(item, count, week) => truck.record(edit state, item, count, week)
     :confirm(number) => proposals.confirm(edit state, number)
   }
 }

@@ -110,6 +110,9 @@ pub fn confirm(edit state: State, number: Int) -> Reply {
     fails and identical(state, old state)
   }
 
+  // A count that's sent again just afterward isn't taken for the next week.
+  claim state.unpacked_week == (old state).unpacked_week or not truck.takes_count(state, none)
+
   if state.last_confirmed != number {
     if state.proposal != number {
       fail rejection(:stale, "proposal {number} isn't the current one, try PROPOSE")
@@ -119,6 +122,7 @@ pub fn confirm(edit state: State, number: Int) -> Reply {
     if Week.of(state.unpacked_week - packed_weeks_kept) is some(week) { forget(edit state, week) }
     state.last_confirmed = state.proposal.take()
     state.unpacked_week += 1
+    state.count_needs_week = truck.awaited_week(state) is not none
   }
 
   ok("week {state.unpacked_week - 1} is confirmed, and households can read their lists")

@@ -11,7 +11,7 @@ pub type Code =
   | exists   // The name is taken.
   | in_use   // An order or the truck still has the item.
   | early    // The week hasn't got that far yet.
-  | stale    // The proposal isn't the current one.
+  | stale    // The proposal isn't the current one, or the count may be for a confirmed week.
   | full     // A quota has been reached.
   | down     // The change couldn't be saved, or it isn't known whether it was.
   | closing  // The server is ending the connection.

@@ -44,6 +44,10 @@ pub data State {
   proposal: Size? = none,
   proposals_made: Size = 0,
   last_confirmed: Size? = none,
+
+  // The unpacked week was already closed when the one before it was confirmed, and no count has
+  // named it yet. So a count with no week may be a repeat from the last truck.
+  count_needs_week: Bool = false,
 }
 
 pub State is store.Tables

@@ -42,12 +42,42 @@ pub spec fn has_counts_of(state: State, week: Week, goods: Goods) -> Bool {
 
 // The count replaces any earlier one, so this also corrects a mistake. An item that's never
 // entered counts as 0.
-pub fn record(edit state: State, item: Item, count: Count) -> Reply {
-  week = check_awaited(state)
+pub fn record(edit state: State, item: Item, count: Count, named: Week?) -> Reply {
+  claim succeeds == (takes_count(old state, named) and (old state).catalog.has(item))
+  claim if succeeds {
+    state.arrivals.row((state.unpacked_week, item))?.count == count and takes_count(state, none)
+  } else {
+    identical(state, old state)
+  }
+
+  week = counted_week(state, named)
   catalog.check_listed(state, item)
   if count != (state.arrivals.get((week, item))?.count else 0) { state.proposal = none }
   state.arrivals.put((week, item), Arrival { count })
+  state.count_needs_week = false
   ok("{item}: {count} arrived (week {week})")
+}
+
+pub spec fn takes_count(state: State, named: Week?) -> Bool {
+  state.unpacked_week < state.open_week
+    and if named is some(week) { week == state.unpacked_week } else { not state.count_needs_week }
+}
+
+fn counted_week(state: State, named: Week?) -> Week {
+  week = named else state.unpacked_week
+  if week < state.unpacked_week { fail rejection(:stale, "week {week} is already confirmed") }
+
+  awaited = check_awaited(state)
+  if week != awaited {
+    fail rejection(:early, "week {awaited} has to be packed first")
+  }
+
+  if named is none and state.count_needs_week {
+    advice = "if this is for week {week}, send ARRIVED item count {week}"
+    fail rejection(:stale, "week {week - 1} is confirmed, so {advice}")
+  }
+
+  week
 }
 
 pub fn show_totals(state: State, asked: Week?) -> Reply {
