@@ -117,7 +117,7 @@ The numbers are those of the rules in NOTES.md. The proofs assume that the store
 - An order is only read or changed for the household that signed in, while its code is still good. The keeper's commands only run for a caller whose token the library accepted. A request that's refused never signs anyone in.
 - Once a sign-in has been refused, no other line on that call is read or run (11). Telling that a line begins with LOGIN or KEEPER is only tested.
 - Whether a household's code is accepted, and the replies and refusals to its commands, depend only on the catalog, the weeks, the cutoff and its own rows. No household's change alters those for another, beyond saving a cutoff that had already passed.
-- Its own rows include its confirmed lists, which do depend on others' orders: they give its share, its turn, and totals for the item. Where only two households ordered an item, those show what the other asked for.
+- Its own rows include its confirmed lists, which do depend on others' orders: they give its share, its turn, and totals for the item. Where only two households ordered an item, those show what the other asked for, and rule 9 says what else they can reveal.
 - This doesn't cover how long a reply takes, the limit on wrong sign-ins, a failure to save, or anyone who can watch the line.
 
 **Checked at run time,** with nothing saved if a check fails: when a week is proposed, its boxes are checked against the stored orders and arrivals for overpacking, early second units, early second substitutes and unlisted substitutes (src/audit.stet). Confirming checks them again, for all but the second substitutes. That the audit accepts every proposal is only tested.
