@@ -8,7 +8,21 @@ A TCP line on which remote households keep standing grocery orders. When the tru
 
 Call it with `nc 127.0.0.1 7070`, or any other line client. `--data` and `--zone` default to the values above. The line isn't encrypted, so put it on a private network or behind a tunnel.
 
-Data from an earlier release opens as it is. An earlier release can't read the orders and lists that this one saves, so going back takes a backup.
+Data from an earlier release opens as it is. An earlier release can't read what this one saves, so going back takes a backup from before the upgrade.
+
+### Backing up and restoring
+Stop the server (Ctrl-C or SIGTERM), wait for it to exit, copy its whole data folder, and start it again:
+
+    cp -a data backup-2027-01-07
+
+The copy holds everyone's orders, so keep it private, and on another machine too. The server doesn't know about it, and still warns at startup that it has no backup. `BACKUP_SENT=none` quiets that.
+
+To restore, stop the server, move the data folder aside, put a copy of the backup in its place, and start it again. Don't copy over the files that are there:
+
+    mv data data-before-restore
+    cp -a backup-2027-01-07 data
+
+Everything since the backup is undone, including NEWCODE and REMOVE, so send those again. `KEEPER_TOKEN` and `--zone` aren't in the folder.
 
 ## A week
 The shopkeeper sets up, and gives each household the LOGIN line that ENROL prints:
@@ -122,6 +136,6 @@ The numbers are those of the rules in NOTES.md. The proofs assume that the store
 
 **Checked at run time,** with nothing saved if a check fails: when a week is proposed, its boxes are checked against the stored orders and arrivals for overpacking, early second units, early second substitutes and unlisted substitutes (src/audit.stet). Confirming checks them again, for all but the second substitutes. That the audit accepts every proposal is only tested.
 
-**Only tested:** reading a line into the right command, working out a lot, which substitute is chosen and who gets it, that as many essentials are covered as can be, the wording of the replies and lists, the cutoff's timing, the quotas, who gives way when the line is full, callers acting at once, and that a change answered with OK survives a crash.
+**Only tested:** reading a line into the right command, working out a lot, which substitute is chosen and who gets it, that as many essentials are covered as can be, the wording of the replies and lists, the cutoff's timing, the quotas, who gives way when the line is full, callers acting at once, restoring a backup, and that a change answered with OK survives a crash.
 
 test/week.py takes the built server through a week, and `slow/largest.sh "$PWD/tmp/main"` does so with 500 households that each order 200 items, most by the 999. PROPOSE then takes about 20 s, during which other callers are served, and every other command takes under half a second. With 13 such weeks kept, the server needs up to 2.6 GB of memory and 2 GB of disk, and starts in about 6 s.

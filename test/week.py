@@ -1,7 +1,8 @@
 #!/usr/bin/env python3
 """Takes the built server through a short week, with many callers at once and a kill partway.
 
-The packing lists are checked as a household reads them, against the orders that were sent.
+The packing lists are checked as a household reads them from a restored backup, against the orders
+that were sent.
 PROGRAM and PORT come from the environment. The arguments are the numbers of households, of items
 and of items on each order, and slow/largest.sh passes the largest that are allowed.
 """
@@ -121,7 +122,7 @@ def main():
         list(pool.map(place_order, logins, orders))
         for line in ["ITEMS", "HOUSEHOLDS", "TOTALS", "CLOSE 1"]:
             keeper.timed(line)
-        keeper.send_all([f"ARRIVED {item} {count}" for item, count in arrived.items()])
+        keeper.send_all([f"ARRIVED {item} {count} 1" for item, count in arrived.items()])
         dividing = pool.submit(keeper.timed, "PROPOSE")
         time.sleep(0.5)
         Call(logins[0]).timed("SKIP")  # This is for week 2, and shouldn't wait for the division.
@@ -134,6 +135,12 @@ def main():
         assert keeper.timed("REVIEW") == proposal
         for line in [f"SHARES {items[0]}", f"BOX {names[0]}", "CONFIRM 1"]:
             keeper.timed(line)
+
+        server.terminate()
+        assert server.wait(20) == 0
+        subprocess.run("cp -a data backup && mv data lost && cp -a backup data",
+                       shell=True, check=True)
+        server = start_server()
 
         boxes = list(pool.map(read_box, logins, orders))
         awaited = set().union(*(waiting for _, waiting in boxes))
