@@ -1,9 +1,10 @@
 # Notes
 
 ## Open questions
-This was decided here. The owner may want it otherwise.
+These were decided here. The owner may want them otherwise.
 
-1. **May a household's turns show who the other household is?** Yes, and rule 9 says so. Anyone can work out the lots, so a household that ties with the same one over several weeks can match its turns against its neighbours' names. Where only those two order the item, it then knows whose quantity the total gives. Only a secret draw would hide that, and households couldn't check one.
+1. **Should the shopkeeper still be able to read an account once its name has been reused?** Its entries stay in the data for good, but STATEMENT shows only the newcomer's. For the same reason, a PAID or CHARGE that's sent again after the ENROL is entered in the newcomer's account.
+2. **Who pays for the box of a household that an earlier release removed?** An account under its name, as if it had been removed today. That release kept no record of removals, so if it removed two households of one name, and both have boxes still to be packed, that account is charged for both.
 
 ## Rules that must always hold
 1. We never pack more of anything than arrived.
@@ -18,10 +19,16 @@ This was decided here. The owner may want it otherwise.
 10. Which of two tied households goes first depends only on their two lots for that week.
 11. After a refused sign-in, nothing more is done on that call.
 12. A count that names a week is never recorded for another.
+13. I'm charged just the total that the shopkeeper reviewed, only for what's in my box, and never more per unit than my ordered item's cutoff price, if it had one.
+14. My balance is my charges less my payments, to the cent, each counted once.
+15. No other household can see, change or inherit my account.
+16. A confirmed bill never changes, and an entry is never edited or forgotten.
+17. Prices and debts never affect who gets what.
 
 ## Other rules
 - "Waiting for its first" is read widely. A household that ordered an item and has none holds back everyone's second unit, whether or not it marked the item essential. A household with nothing at all for an essential also gets one unit of a listed substitute before anyone gets a second unit of that substitute, even those who ordered it. All other substitutes come from what is left over.
 - Within each round, essential outranks shorted last time. Nothing limits how many items a household marks essential.
+- The draw is public, so a household that ties with the same one over several weeks can work out who it is, as rule 9 says.
 - The shopkeeper can't change a proposed division by hand. They correct what arrived, and propose again.
 - The line is plain TCP, so sign-in codes can be read by anyone who can watch it.
 - A change made at or after the cutoff counts for the next week, even while the truck is still to come.
@@ -43,11 +50,18 @@ This was decided here. The owner may want it otherwise.
 - Where rule 3 takes back a second unit, it's the last one that was given out. The line that loses it keeps its turn for its other substitutes.
 - Essential marks and substitutes last from week to week, and need the item to be on the order. `SET item 0` keeps them, and DROP clears them.
 - SET doesn't undo ONCE or SKIP. SKIP lasts until the cutoff, and also covers items that are added to the standing order after it. DROP clears an item's ONCE, but not a SKIP.
-- A new code or a removal takes effect on calls that are already open. A removed household's closed orders are still packed, and a new household with its name can't see them.
+- A new code or a removal takes effect on calls that are already open. A removed household's closed orders are still packed and charged to its account. A new household with its name can't see them, and is never charged for them.
 - An item can't be delisted while a standing order, an unpacked week or the truck has it.
 - SHARES doesn't check the item's name, so a misspelt one lists nobody.
-- The last 13 confirmed weeks are kept.
+- The last 13 confirmed weeks are kept, with their bills.
+- An amount has digits before its point, and no sign, `$` or commas. Leading zeros are allowed, as in quantities. A price of 0.00 is a price, and a payment or charge of 0.00 is an entry.
+- A PRICE that changes an item's price for the awaited week withdraws the proposal even if nobody wants that item. DELIST never withdraws one.
+- An item that's delisted and listed again has no price for any unpacked week until it's given one.
+- A price that's set while PROPOSE is still dividing counts for that proposal.
+- A week that an earlier release closed had no prices at its cutoff.
+- Entries are listed in the order that they were made, even if the clock was set back. If `--zone` changes, their dates are shown in the new zone.
+- A household that an earlier release removed has an account only if it wants something in an unpacked week, or has an entry.
 - Before sign-in, any refused line ends the call. So does a line over 512 bytes at any time, 15 minutes of silence, or a line that takes over 5 minutes. A line that's cut off isn't run.
 - When the line is full, a new call takes the place of one that hasn't signed in and has been quiet for 5 seconds.
 - Nothing limits one caller's open calls. A household, or a stranger who keeps sending, can fill the line, and others are then told that it's busy.
-- The quotas are 500 households, 2,000 items, 200 items on an order, 5 substitutes for an item, 999 of an item for a household, and 1,000,000 of an item on the truck. Names are up to 32 letters, digits and hyphens.
+- The quotas are 500 households, 2,000 items, 200 items on an order, 5 substitutes for an item, 999 of an item for a household, and 1,000,000 of an item on the truck. Names are up to 32 letters, digits and hyphens. Nothing limits an account's entries or its balance.
