@@ -1,4 +1,5 @@
 // The items that can be ordered.
+import ./money
 import ./order { Order }
 import ./reply { ok, rejection, Reply }
 import ./state { Listing, State }
@@ -11,7 +12,7 @@ pub fn list_item(edit state: State, item: Item, description: Description) -> Rep
     fail rejection(:full, "the catalog holds {max_items} items")
   }
 
-  state.catalog.put(item, Listing { description })
+  state.catalog.put(item, Listing { description, price: state.catalog.get(item)?.price })
   ok("{item}: {description}")
 }
 
@@ -42,9 +43,13 @@ fn names(order: Order, item: Item) -> Bool {
 }
 
 pub fn show(state: State, prefix: Str) -> Reply {
-  lines =
-    state.catalog.all().with_prefix(prefix).map(row => "{row.key()}: {row.value().description}")
+  lines = state.catalog.all().with_prefix(prefix).map(row => describe(row.key(), row.value()))
   Reply { lines, summary: lines.size.with_noun("item", "items") }
+}
+
+fn describe(item: Item, listing: Listing) -> Text {
+  price = listing.price else return "{item}: {listing.description}"
+  "{item}: {listing.description} ({money.show(price)})"
 }
 
 pub fn check_listed(state: State, item: Item) {

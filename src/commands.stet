@@ -4,6 +4,7 @@ import zone { Zone }
 import ./catalog
 import ./households
 import ./ordering
+import ./prices
 import ./proposals
 import ./protocol { HouseholdQuery, KeeperChange, KeeperQuery, OrderChange, PublicQuery }
 import ./reply { ok, Reply }
@@ -86,6 +87,7 @@ pub fn keeper_change(edit state: State, change: KeeperChange, now: Moment, local
   weeks.catch_up(edit state, now, local)
   match change {
     :list_item(item, description) => catalog.list_item(edit state, item, description)
+    :price(item, price) => prices.set(edit state, item, price)
     :delist(item) => catalog.delist(edit state, item)
     :enrol(name) => households.enrol(edit state, name, households.new_code())
     :new_code(name) => households.replace_code(edit state, name, households.new_code())

@@ -201,7 +201,7 @@ test "a household can't use the shopkeeper's commands" {
     sign_in("ann", enrol("ann"))
     for line in [
       "ITEM tea bags", "CLOSE 1", "BOX bob", "SHARES tea", "PROPOSE", "CONFIRM 1", "ENROL bob",
-      "NEWCODE ann", "REMOVE ann", "HOUSEHOLDS",
+      "NEWCODE ann", "REMOVE ann", "HOUSEHOLDS", "PRICE milk 0.00",
     ] {
       expect send("ann", line) == "ERR denied: that's for the shopkeeper"
     }

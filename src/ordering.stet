@@ -1,7 +1,9 @@
 // What a household can do with its order. Each command sets a value and none adds to one, so a
 // caller whose link dropped can safely send it again.
 import ./catalog
+import ./money
 import ./order { lasting, Line, Order }
+import ./prices
 import ./protocol { OrderChange }
 import ./reply { rejection, Reply }
 import ./state { State }
@@ -113,8 +115,13 @@ fn check_substitutes(state: State, item: Item, substitutes: [Item]) {
 
 pub fn show(state: State, name: Name) -> Reply {
   order = order_of(state, name)
-  lines = order.items().map(item => describe(item, order.line(item)))
-  Reply { lines, summary: "{lines.size.with_noun("item", "items")} (week {state.open_week})" }
+  var lines = order.items().map(item => describe(item, order.line(item)))
+  summary = "{lines.size.with_noun("item", "items")} (week {state.open_week})"
+  if prices.estimate(state, order) is some(cost) {
+    lines.push("about {money.show(cost)} this week")
+  }
+
+  Reply { lines, summary }
 }
 
 fn order_of(state: State, name: Name) -> Order { state.orders.get(name) else Order() }

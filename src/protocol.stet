@@ -1,6 +1,7 @@
 // Parses a line into a request. Commands and names may be typed in either case.
 import time
 import zone { LocalTime }
+import ./money { Amount }
 import ./reply { rejection }
 import ./words { max_count, max_quantity, Count, Description, Item, Name, Quantity, Week }
 
@@ -32,6 +33,7 @@ pub type HouseholdQuery = order | packing(Week?)
 
 pub type KeeperChange =
   | list_item(item: Item, description: Description)
+  | price(item: Item, price: Amount)
   | delist(Item)
   | enrol(Name)
   | new_code(Name)
@@ -67,6 +69,7 @@ table Verb   | audience: Audience | arguments: Str           | purpose: Str {
   subs       | :household         | " item [substitute ...]" | "list what will do instead, best first"
   packing    | :household         | " [week]"                | "show what was packed for you, and why"
   item       | :keeper            | " item description"      | "add an item, or describe it again"
+  price      | :keeper            | " item amount"           | "set an item's price, such as 4.50"
   delist     | :keeper            | " item"                  | "remove an item that nobody orders"
   enrol      | :keeper            | " household"             | "add a household, and get its code"
   newcode    | :keeper            | " household"             | "replace a lost code"
@@ -126,6 +129,7 @@ pub fn parse(line: [u8]) -> Request {
     (:packing, [] | [_]) => :household_query(:packing(parse_any_week(words.get(1))))
     (:item, [item, _, ..]) =>
       :keeper_change(:list_item(parse_item(item), parse_description(words[2..])))
+    (:price, [item, amount]) => :keeper_change(:price(parse_item(item), parse_amount(amount)))
     (:delist, [item]) => :keeper_change(:delist(parse_item(item)))
     (:enrol, [name]) => :keeper_change(:enrol(parse_name(name)))
     (:newcode, [name]) => :keeper_change(:new_code(parse_name(name)))
@@ -163,6 +167,10 @@ fn parse_quantity(word: Str) -> Quantity {
 fn parse_count(word: Str) -> Count {
   if word.parse_digits(10) is some(number) and Count.of(number) is some(count) { return count }
   fail rejection(:usage, "a count is a whole number from 0 to {max_count}")
+}
+
+fn parse_amount(word: Str) -> Amount {
+  money.parse(word) else fail rejection(:usage, "an amount has two decimals, from 0.00 to 99999.99")
 }
 
 fn parse_any_week(word: Str?) -> Week? { parse_week(try word) }

@@ -3,6 +3,7 @@ import zone
 import server/saved_state
 import server/store
 import ./audit
+import ./money { Amount }
 import ./order { lasting, Line, Order }
 import ./packing { PackingList }
 import ./turns { History }
@@ -10,7 +11,7 @@ import ./words { Count, Description, Item, Name, Week }
 
 pub const packed_weeks_kept = 13
 
-pub data Listing { description: Description }
+pub data Listing { description: Description, price: Amount? = none }
 
 pub data Household {
   code_hash: [u8; 32],
