@@ -1,4 +1,5 @@
-import ./helpers { new_shop }
+import ./helpers { new_shop, TestShop }
+import ./proposals
 
 test "ITEMS shows a price, which ITEM keeps and DELIST clears" {
   var shop = new_shop()
@@ -37,4 +38,70 @@ test "ORDER ends with this week's cost, if something is wanted and all of it has
   shop.run("ann", ["USUAL", "SET bread 3"])
   shop.run("keeper", ["PRICE bread 0.10"])
   expect shop.order_lines("ann").last() == "  about $9.30 this week"
+}
+
+// ## A week's prices
+
+fn billed_price(shop: TestShop, week: Week, item: Item) -> Amount? {
+  shop.state.billed_prices.get(week)?.get(item)
+}
+
+test "a week's price is the lower of those at its cutoff and its proposal" {
+  var shop = new_shop()
+  shop.run("keeper", ["PRICE milk 4.00", "PRICE uht 2.00", "CLOSE 1"])
+  shop.run("keeper", ["PRICE milk 0.10", "PRICE milk 5.00", "PRICE uht 1.00", "PRICE tea 3.00"])
+  shop.run("keeper", ["CLOSE 2", "PROPOSE", "CONFIRM 1", "PRICE tea 9.00", "PROPOSE"])
+  expect shop.state.billed_prices.get(1) == Map.of_pairs([("milk", 4), ("uht", 1), ("tea", 3)])
+  expect shop.state.billed_prices.get(2) == Map.of_pairs([("milk", 5), ("uht", 1), ("tea", 3)])
+}
+
+test "only a PRICE that changes a price for the awaited week withdraws the proposal" {
+  var shop = new_shop()
+  shop.run("keeper", ["PRICE milk 4.00", "PRICE uht 2.00", "CLOSE 1"])
+  shop.run("keeper", ["PRICE uht 1.00", "PRICE tea 3.00", "PROPOSE"])
+  (line, withdraws) = each(
+    ("PRICE milk 4.00", false),
+    ("PRICE milk 4.01", false),
+    ("PRICE milk 3.99", true),
+    ("PRICE uht 1.00", false),
+    ("PRICE uht 9.00", true),
+    ("PRICE tea 3.01", true),
+    ("PRICE bread 0.00", true),
+    ("DELIST tea", false),
+  )
+  shop.run("keeper", [line])
+  expect shop.send("keeper", "CONFIRM 1").starts_with(if withdraws { "ERR stale" } else { "OK" })
+}
+
+test "a billed week needs a price for all that's wanted or arrived, and PROPOSE names the first" {
+  var shop = new_shop()
+  shop.run("ann", ["SET uht 1", "SUBS uht powder", "SET bread 1", "ONCE bread 0"])
+  shop.run("keeper", ["CLOSE 1", "ARRIVED tea 1", "ARRIVED powder 0", "PRICE milk 1.00"])
+  for item in ["tea", "uht"] {
+    expect shop.send("keeper", "PROPOSE") == "ERR missing: {item} has no price, try PRICE"
+    shop.run("keeper", ["PRICE {item} 0.00"])
+  }
+
+  expect shop.send("keeper", "PROPOSE").ends_with("OK week 1, proposal 1, not confirmed")
+}
+
+test "a week isn't billed if no item has a price when it's proposed" {
+  var shop = new_shop()
+  shop.run("keeper", ["PRICE tea 1.00", "CLOSE 1", "PROPOSE", "DELIST tea"])
+  expect billed_price(shop, 1, "tea") == 1
+  shop.run("keeper", ["ARRIVED milk 1", "PROPOSE"])
+  expect not shop.state.billed_prices.has(1)
+}
+
+test "a price that's set during the division counts for that proposal" {
+  var shop = new_shop()
+  shop.run("ann", ["SET milk 1"])
+  shop.run("keeper", ["CLOSE 1"])
+  draft = (proposals.next_job(shop.state) else panic("there's no proposal yet")).run()
+  shop.run("keeper", ["PRICE tea 1.00"])
+  expect proposals.adopt(edit shop.state, draft) fails reply.Rejection { code: :missing, .. }
+
+  shop.run("keeper", ["PRICE milk 2.00"])
+  _ = proposals.adopt(edit shop.state, draft)
+  expect billed_price(shop, 1, "milk") == 2
 }

@@ -3,6 +3,7 @@
 import ./division { Goods }
 import ./households
 import ./packing { Customer, PackingList }
+import ./prices
 import ./reply { ok, rejection, Reply }
 import ./review
 import ./state { packed_weeks_kept, State }
@@ -30,6 +31,7 @@ pub fn next_job(state: State) -> Job? {
 
   week = truck.check_awaited(state)
   if state.proposal is not none { return none }
+  _ = prices.for_week(state, week)  // A missing price is reported before the long division.
   Job { week, customers: customers(state, week), arrived: truck.arrivals(state, week) }
 }
 
@@ -52,6 +54,12 @@ pub fn adopt(edit state: State, draft: Draft) -> Reply {
   }
 
   if state.proposal is none {
+    // Prices are read here and not in the job, so they can't affect the division or go out of date.
+    match prices.for_week(state, draft.week) {
+      some(billed) => state.billed_prices.put(draft.week, billed)
+      none => state.billed_prices.remove(draft.week)
+    }
+
     for name, list in draft.lists {
       invariant every done, filed in draft.lists {
         _rest.has(done) or identical(state.lists.row((draft.week, done)), filed)
@@ -174,4 +182,6 @@ fn forget(edit state: State, week: Week) {
   for key in state.closed_orders.all().under(week).keys() { state.closed_orders.remove(key) }
   for key in state.arrivals.all().under(week).keys() { state.arrivals.remove(key) }
   for key in state.lists.all().under(week).keys() { state.lists.remove(key) }
+  state.cutoff_prices.remove(week)
+  state.billed_prices.remove(week)
 }

@@ -146,6 +146,7 @@ test "the last 13 packed weeks are kept" {
   expect shop.state.lists.size() == 13
     and shop.state.closed_orders.size() == 13
     and shop.state.arrivals.size() == 13
+    and shop.state.cutoff_prices.size() == 13
 }
 
 // ## Substitutes in a whole box

@@ -3,7 +3,7 @@ import zone
 import server/saved_state
 import server/store
 import ./audit
-import ./money { Amount }
+import ./money { Amount, Prices }
 import ./order { lasting, Line, Order }
 import ./packing { PackingList }
 import ./turns { History }
@@ -34,14 +34,18 @@ pub data State {
 
   // Each order as it stood at a week's cutoff.
   closed_orders: store.Table<(Week, Name), Order> = store.Table(),
+  cutoff_prices: store.Table<Week, Prices> = store.Table(),
 
   // The oldest week that hasn't been packed.
   unpacked_week: Week = 1,
   arrivals: store.Table<(Week, Item), Arrival> = store.Table(),
   lists: store.Table<(Week, Name), PackingList> = store.Table(),
 
+  // The prices that a week's lists are billed at. A week that isn't billed has no row.
+  billed_prices: store.Table<Week, Prices> = store.Table(),
+
   // The number of the proposal that the unpacked week's lists belong to. While it's none, any
-  // lists for that week are out of date.
+  // lists and billed prices for that week are out of date.
   proposal: Size? = none,
   proposals_made: Size = 0,
   last_confirmed: Size? = none,
@@ -79,13 +83,13 @@ pub State is saved_state.Stored {
   // This runs after every change, and nothing is saved if a rule is broken.
   fn rules(before: State, after: State, edit tx: saved_state.Tx) {
     kept_orders = tx.keeps_rule(
-      "a week's orders don't change after its cutoff",
+      "a week's orders and prices don't change after its cutoff",
       orders_are_frozen(before, after),
     )
     proved require kept_orders
 
     kept_lists = tx.keeps_rule(
-      "confirming doesn't change a list, and nothing does afterward",
+      "confirming doesn't change a list or a bill, and nothing does afterward",
       lists_are_final(before, after),
     )
     proved require kept_lists
@@ -120,6 +124,10 @@ pub fn orders_are_frozen(before: State, after: State) -> Bool {
     before.closed_orders,
     (key, _, _) => key.0 >= before.open_week or after.is_forgotten(key.0),
   )
+    and after.cutoff_prices.all_changes(
+      before.cutoff_prices,
+      (week, _, _) => week >= before.open_week or after.is_forgotten(week),
+    )
 }
 
 pub fn lists_are_final(before: State, after: State) -> Bool {
@@ -127,6 +135,10 @@ pub fn lists_are_final(before: State, after: State) -> Bool {
     before.lists,
     (key, _, _) => key.0 >= after.unpacked_week or after.is_forgotten(key.0),
   )
+    and after.billed_prices.all_changes(
+      before.billed_prices,
+      (week, _, _) => week >= after.unpacked_week or after.is_forgotten(week),
+    )
 }
 
 pub fn packs_only_the_proposal(before: State, after: State) -> Bool {
@@ -134,8 +146,8 @@ pub fn packs_only_the_proposal(before: State, after: State) -> Bool {
     or (before.proposal is not none and after.unpacked_week == before.unpacked_week + 1)
 }
 
-// A number that the shopkeeper has reviewed names one division of one delivery, and is never given
-// to another.
+// A number that the shopkeeper has reviewed names one division of one delivery at one set of
+// prices, and is never given to another.
 pub fn proposal_stands(before: State, after: State) -> Bool {
   if after.proposals_made < before.proposals_made { return false }
   number = after.proposal else return true
@@ -146,6 +158,7 @@ pub fn proposal_stands(before: State, after: State) -> Bool {
   week = before.unpacked_week
   after.unpacked_week == week
     and after.lists.all_changes(before.lists, (key, _, _) => key.0 != week)
+    and after.billed_prices.all_changes(before.billed_prices, (other, _, _) => other != week)
     and after.arrivals.all_changes(
       before.arrivals,
       (key, was, now) => key.0 != week or (was?.count else 0) == (now?.count else 0),

@@ -64,6 +64,14 @@ test "a proposal's lists and counts can't change, unless it's withdrawn or has a
   expect is_allowed(withdrawn, state => renumber(edit state))
 }
 
+test "a closed week's prices can't change, nor those of a proposal or a confirmed week" {
+  var shop = new_shop()
+  shop.run("keeper", ["PRICE milk 1.00", "CLOSE 1", "PROPOSE"])
+  if each(false, true) { shop.run("keeper", ["CONFIRM 1"]) }
+  expect not is_allowed(shop.state, state => state.cutoff_prices.remove(1))
+  expect not is_allowed(shop.state, state => state.billed_prices.put(1, Prices()))
+}
+
 test "a week can't be packed without a proposal" {
   expect broken_rule(State { ..proposed(), proposal: none }, state => pack_week(edit state))
     == "a week is only packed by confirming its proposal"

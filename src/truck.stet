@@ -103,6 +103,12 @@ pub fn show_totals(state: State, asked: Week?) -> Reply {
   Reply { lines, summary: "{lines.size.with_noun("item", "items")} (week {week}, {stage})" }
 }
 
+// Each item that's wanted in a closed week, or of which some arrived for it.
+pub fn items_of(state: State, week: Week) -> List<Item> {
+  wanted = totals(state.closed_orders.all().under(week).values()).keys()
+  wanted + arrivals(state, week).filter((_, count) => count > 0).keys()
+}
+
 fn totals(orders: [Order]) -> Map<Item, Int> {
   var ordered = Map<Item, Int>()
   for order in orders {

@@ -1,6 +1,7 @@
-// The weekly cutoff. It freezes the open week's orders, and opens the next week.
+// The weekly cutoff. It freezes the open week's orders and prices, and opens the next week.
 import zone { LocalTime, Zone }
 import ./order { lasting }
+import ./prices
 import ./reply { ok, rejection, Reply }
 import ./state { Cutoff, State }
 import ./words { Item, Name, Week }
@@ -36,6 +37,7 @@ pub spec fn is_closing_of(after: State, before: State) -> Bool {
       cutoff: after.cutoff,
       orders: after.orders,
       closed_orders: after.closed_orders,
+      cutoff_prices: after.cutoff_prices,
     })
 }
 
@@ -71,6 +73,7 @@ fn close_open_week(edit state: State, now: Moment, local: Zone) {
     state.closed_orders.insert((state.open_week, name), order)
   }
 
+  state.cutoff_prices.put(state.open_week, prices.all_today(state))
   state.open_week += 1
   state.cutoff = next_cutoff(state.cutoff, now, local)
 }
