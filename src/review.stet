@@ -1,6 +1,8 @@
 // Views of a division: the whole of it, one item, and one household's box.
+import ./bill
 import ./explain
 import ./households
+import ./money { Prices }
 import ./packing { PackingList, Supply }
 import ./reply { rejection, Reply }
 import ./state { State }
@@ -15,7 +17,8 @@ pub fn overview(state: State, asked: Week?) -> Reply {
   supplies = packing.supplies_of(shares, truck.arrivals(state, week))
 
   var lines = supplies.keys().sorted().filter_map(item => item_line(item, supplies[item]))
-  for (key, list) in lists { lines.push(household_line(key.1, list)) }
+  prices = state.billed_prices.get(week)
+  for (key, list) in lists { lines.push(household_line(key.1, list, prices)) }
 
   Reply { lines, summary: stage(state, week) }
 }
@@ -29,7 +32,7 @@ fn item_line(item: Item, supply: Supply) -> Text? {
   line
 }
 
-fn household_line(name: Name, list: PackingList) -> Text {
+fn household_line(name: Name, list: PackingList, billed_at: Prices?) -> Text {
   shares = list.shares()
   wanted = shares.sum(share => Int(share.need.wanted))
   var line = "box {name}: {shares.sum(share => Int(share.total))} of {wanted}"
@@ -42,6 +45,7 @@ fn household_line(name: Name, list: PackingList) -> Text {
     line.add(", nothing for essential {without.map(share => share.need.item).join(", ")}")
   }
 
+  if billed_at is some(prices) { line.add(", {money.show(bill.total(list, prices))}") }
   line
 }
 
@@ -70,7 +74,9 @@ pub fn box(state: State, name: Name, asked: Week?) -> Reply {
   order = state.closed_orders.get((week, name))
     else fail rejection(:missing, "{name} had no order in week {week}")
   list = state.lists.get((week, name)) else panic("a divided week has a list for each order")
-  Reply { lines: explain.packing_list(order, list), summary: "{name}, {stage(state, week)}" }
+  var lines = explain.packing_list(order, list)
+  if state.billed_prices.get(week) is some(prices) { lines += bill.show(list, prices) }
+  Reply { lines, summary: "{name}, {stage(state, week)}" }
 }
 
 // A household sees only its own lists, and only once they're confirmed.

@@ -1,0 +1,65 @@
+import ./helpers { new_shop, TestShop }
+
+// Ann is to get 1 milk, with 2 uht and 1 powder instead, no bread and 2 tea. Bob is to get nothing.
+fn short_week() -> TestShop {
+  var shop = new_shop()
+  shop.run("ann", ["SET tea 2", "SET milk 5", "SUBS milk uht bread powder", "SET bread 1"])
+  shop.run("bob", ["SET bread 1", "ESSENTIAL bread"])
+  shop.run("keeper", ["CLOSE 1"])
+  for count in ["milk 1", "uht 2", "powder 1", "tea 9"] { shop.run("keeper", ["ARRIVED {count}"]) }
+
+  shop
+}
+
+fn set_prices(edit shop: TestShop) {
+  for price in ["milk 4.50", "uht 2.00", "powder 9.99", "bread 3.00", "tea 0.00"] {
+    shop.run("keeper", ["PRICE {price}"])
+  }
+}
+
+test "a list ends with a bill for what was packed, and no substitute costs more than its item" {
+  var unbilled = short_week(), shop = short_week()
+  set_prices(edit shop)
+  unbilled.run("keeper", ["PROPOSE"])
+  shop.run("keeper", ["PROPOSE"])
+  bill = """
+      1 milk at $4.50: $4.50
+      2 uht for milk at $2.00: $4.00
+      1 powder for milk at $4.50: $4.50
+      2 tea at $0.00: $0.00
+      total $13.00
+    OK ann
+    """
+  expect shop.send("keeper", "BOX ann")
+    == unbilled.send("keeper", "BOX ann").replace("OK ann", bill)
+  expect shop.send("keeper", "BOX bob").contains("you list no substitutes\n  total $0.00\nOK")
+}
+
+test "each box line of a proposal ends with its total" {
+  var shop = short_week()
+  set_prices(edit shop)
+  proposal = shop.send("keeper", "PROPOSE")
+  expect proposal.lines().filter(line => line.starts_with("  box ")) == [
+    "  box ann: 6 of 8, 3 substituted, $13.00",
+    "  box bob: 0 of 1, nothing for essential bread, $0.00",
+  ]
+  expect shop.send("keeper", "REVIEW") == proposal
+}
+
+test "a confirmed bill stays as it was, whatever happens to the catalog" {
+  var shop = short_week()
+  set_prices(edit shop)
+  shop.run("keeper", ["PROPOSE"])
+  reviewed = shop.send("keeper", "BOX ann")
+  shop.run("keeper", ["CONFIRM 1", "PRICE milk 0.01"])
+  shop.run("ann", ["DROP milk"])
+  shop.run("keeper", ["DELIST uht"])
+  expect shop.send("ann", "PACKING") == reviewed.replace("proposal 1, not confirmed", "confirmed")
+}
+
+test "a week that was confirmed with no prices never gets a bill" {
+  var shop = short_week()
+  shop.run("keeper", ["PROPOSE", "CONFIRM 1"])
+  set_prices(edit shop)
+  expect not (shop.send("ann", "PACKING") + shop.send("keeper", "REVIEW")).contains("$")
+}
