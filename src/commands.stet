@@ -1,6 +1,7 @@
 // Passes each command to the module that carries it out. Nothing from here down waits, and a
 // rejected command's edits are discarded, so it doesn't have to undo them.
 import zone { Zone }
+import ./accounts
 import ./catalog
 import ./households
 import ./ordering
@@ -49,10 +50,11 @@ pub fn order_change(
   ordering.change(edit state, name, change)
 }
 
-pub fn household_query(state: State, name: Name, query: HouseholdQuery) -> Reply {
+pub fn household_query(state: State, name: Name, query: HouseholdQuery, local: Zone) -> Reply {
   match query {
     :order => ordering.show(state, name)
     :packing(week) => review.own_box(state, name, week)
+    :account(extent) => accounts.statement(state, name, extent, local)
   }
 }
 
@@ -96,15 +98,22 @@ pub fn keeper_change(edit state: State, change: KeeperChange, now: Moment, local
     :close(week) => weeks.close_now(edit state, week, now, local)
     :arrived(item, count, week) => truck.record(edit state, item, count, week)
     :confirm(number) => proposals.confirm(edit state, number)
+    :paid(name, amount, reference) => accounts.pay(edit state, name, amount, reference, now)
+    :charge(name, amount, reference) => accounts.charge(edit state, name, amount, reference, now)
   }
 }
 
-pub fn keeper_query(state: State, query: KeeperQuery) -> Reply {
+pub fn keeper_query(state: State, query: KeeperQuery, local: Zone) -> Reply {
   match query {
     :households => households.show(state)
     :totals(week) => truck.show_totals(state, week)
     :review(week) => review.overview(state, week)
     :shares(item, week) => review.item_shares(state, item, week)
     :box(name, week) => review.box(state, name, week)
+    :statement(name, extent) => {
+      accounts.check_exists(state, name)
+      accounts.statement(state, name, extent, local)
+    }
+    :balances => accounts.balances(state)
   }
 }

@@ -54,11 +54,12 @@ fn TestShop.respond(self, edit state: State, who: Name, line: Str) -> Reply {
   match request {
     :public_query(query) => commands.public_query(state, query, @local)
     :keeper_change(change) => commands.keeper_change(edit state, change, @now, @local)
-    :keeper_query(query) => commands.keeper_query(state, query)
+    :keeper_query(query) => commands.keeper_query(state, query, @local)
     :order_change(change) => commands.order_change(edit state, who, change, @now, @local)
-    :household_query(query) => commands.household_query(state, who, query)
+    :household_query(query) => commands.household_query(state, who, query, @local)
     :propose => {
-      job = proposals.next_job(state) else return commands.keeper_query(state, :review(none))
+      job = proposals.next_job(state)
+        else return commands.keeper_query(state, :review(none), @local)
       proposals.adopt(edit state, job.run())
     }
     :help | :quit | :sign_in(_, _) | :keeper_sign_in(_) => panic("that needs a connection")

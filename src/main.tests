@@ -70,6 +70,7 @@ test "a stranger's first mistake ends the call, and the lines after it aren't ru
       ("KEEPER guess", "ERR denied: that sign-in is wrong"),
       ("ORDER", "ERR denied: sign in first"),
       ("SKIP", "ERR denied: sign in first"),
+      ("ACCOUNT", "ERR denied: sign in first"),
       ("ITEMS", "ERR denied: sign in first"),
       ("ITEM tea bags", "ERR denied: that's for the shopkeeper"),
       ("x".repeat(600)[..], "ERR closing: a line is up to 512 bytes"),
@@ -201,7 +202,8 @@ test "a household can't use the shopkeeper's commands" {
     sign_in("ann", enrol("ann"))
     for line in [
       "ITEM tea bags", "CLOSE 1", "BOX bob", "SHARES tea", "PROPOSE", "CONFIRM 1", "ENROL bob",
-      "NEWCODE ann", "REMOVE ann", "HOUSEHOLDS", "PRICE milk 0.00",
+      "NEWCODE ann", "REMOVE ann", "HOUSEHOLDS", "PRICE milk 0.00", "PAID ann 5.00 x",
+      "CHARGE bob 1.00 x", "STATEMENT bob", "STATEMENT ann", "BALANCES",
     ] {
       expect send("ann", line) == "ERR denied: that's for the shopkeeper"
     }
@@ -250,7 +252,7 @@ test "a new code or a removal shuts out a call that's already open" {
       sign_in("new", enrol("ann"))
     }
 
-    for line in ["ITEMS", "ORDER", "SKIP"] {
+    for line in ["ITEMS", "ORDER", "SKIP", "ACCOUNT"] {
       expect send("old", line) == "ERR denied: your code no longer works, ask the shopkeeper"
     }
 

@@ -59,11 +59,12 @@ pub fn own_query_tells_nothing(
   other: State,
   name: Name,
   query: HouseholdQuery,
+  local: Zone,
 ) -> ProofOnly<Bool> fails nothing {
   claim result
 
-  first = outcome(() => commands.household_query(one, name, query))
-  second = outcome(() => commands.household_query(other, name, query))
+  first = outcome(() => commands.household_query(one, name, query, local))
+  second = outcome(() => commands.household_query(other, name, query, local))
   proof_only(if look_alike(one, other, name) { identical(first, second) })
 }
 

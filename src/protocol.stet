@@ -1,9 +1,12 @@
 // Parses a line into a request. Commands and names may be typed in either case.
 import time
 import zone { LocalTime }
+import ./accounts { Extent }
 import ./money { Amount }
 import ./reply { rejection }
-import ./words { max_count, max_quantity, Count, Description, Item, Name, Quantity, Week }
+import ./words {
+  max_count, max_quantity, Count, Description, Item, Name, Quantity, Reference, Week,
+}
 
 pub type Request =
   | help
@@ -29,7 +32,7 @@ pub type LineChange =
   | substitutes(List<Item>)
   | drop
 
-pub type HouseholdQuery = order | packing(Week?)
+pub type HouseholdQuery = order | packing(Week?) | account(Extent)
 
 pub type KeeperChange =
   | list_item(item: Item, description: Description)
@@ -42,6 +45,8 @@ pub type KeeperChange =
   | close(Week)
   | arrived(item: Item, count: Count, week: Week?)
   | confirm(proposal: Int)
+  | paid(name: Name, amount: Amount, reference: Reference)
+  | charge(name: Name, amount: Amount, reference: Reference)
 
 pub type KeeperQuery =
   | households
@@ -49,43 +54,50 @@ pub type KeeperQuery =
   | review(Week?)
   | shares(item: Item, week: Week?)
   | box(name: Name, week: Week?)
+  | statement(name: Name, extent: Extent)
+  | balances
 
 // Who a command is offered to by HELP.
 pub type Audience = anyone | stranger | signed_in | household | keeper
 
-table Verb   | audience: Audience | arguments: Str           | purpose: Str {
-  login      | :stranger          | " household code"        | "sign in"
-  keeper     | :stranger          | " token"                 | "sign in as the shopkeeper"
-  items      | :signed_in         | " [prefix]"              | "list what can be ordered"
-  week       | :signed_in         | ""                       | "show the week and its cutoff"
-  order      | :household         | ""                       | "show your order"
-  set        | :household         | " item quantity"         | "get this many every week"
-  drop       | :household         | " item"                  | "take an item off your order"
-  once       | :household         | " item quantity"         | "get this many for one week only"
-  skip       | :household         | ""                       | "get nothing for one week"
-  usual      | :household         | " [item]"                | "undo ONCE and SKIP"
-  essential  | :household         | " item"                  | "mark an item that you can't do without"
-  optional   | :household         | " item"                  | "undo ESSENTIAL"
-  subs       | :household         | " item [substitute ...]" | "list what will do instead, best first"
-  packing    | :household         | " [week]"                | "show what was packed for you, and why"
-  item       | :keeper            | " item description"      | "add an item, or describe it again"
-  price      | :keeper            | " item amount"           | "set an item's price, such as 4.50"
-  delist     | :keeper            | " item"                  | "remove an item that nobody orders"
-  enrol      | :keeper            | " household"             | "add a household, and get its code"
-  newcode    | :keeper            | " household"             | "replace a lost code"
-  remove     | :keeper            | " household"             | "remove a household and its standing order"
-  households | :keeper            | ""                       | "list the households"
-  cutoff     | :keeper            | " yyyy-mm-dd hh:mm"      | "close orders then, and weekly after that"
-  close      | :keeper            | " week"                  | "close orders now"
-  totals     | :keeper            | " [week]"                | "add up what was ordered and what came"
-  arrived    | :keeper            | " item count [week]"     | "enter or correct what the truck brought"
-  propose    | :keeper            | ""                       | "divide what arrived"
-  review     | :keeper            | " [week]"                | "show a division"
-  shares     | :keeper            | " item [week]"           | "show who gets an item"
-  box        | :keeper            | " household [week]"      | "show a packing list"
-  confirm    | :keeper            | " proposal"              | "make a division final"
-  help       | :anyone            | ""                       | "list the commands"
-  quit       | :anyone            | ""                       | "hang up"
+table Verb   | audience: Audience | arguments: Str                | purpose: Str {
+  login      | :stranger          | " household code"             | "sign in"
+  keeper     | :stranger          | " token"                      | "sign in as the shopkeeper"
+  items      | :signed_in         | " [prefix]"                   | "list what can be ordered"
+  week       | :signed_in         | ""                            | "show the week and its cutoff"
+  order      | :household         | ""                            | "show your order"
+  set        | :household         | " item quantity"              | "get this many every week"
+  drop       | :household         | " item"                       | "take an item off your order"
+  once       | :household         | " item quantity"              | "get this many for one week only"
+  skip       | :household         | ""                            | "get nothing for one week"
+  usual      | :household         | " [item]"                     | "undo ONCE and SKIP"
+  essential  | :household         | " item"                       | "mark an item that you can't do without"
+  optional   | :household         | " item"                       | "undo ESSENTIAL"
+  subs       | :household         | " item [substitute ...]"      | "list what will do instead, best first"
+  packing    | :household         | " [week]"                     | "show what was packed for you, and why"
+  account    | :household         | " [ALL]"                      | "show your charges and payments"
+  item       | :keeper            | " item description"           | "add an item, or describe it again"
+  price      | :keeper            | " item amount"                | "set an item's price, such as 4.50"
+  delist     | :keeper            | " item"                       | "remove an item that nobody orders"
+  enrol      | :keeper            | " household"                  | "add a household, and get its code"
+  newcode    | :keeper            | " household"                  | "replace a lost code"
+  remove     | :keeper            | " household"                  | "remove a household and its standing order"
+  households | :keeper            | ""                            | "list the households"
+  cutoff     | :keeper            | " yyyy-mm-dd hh:mm"           | "close orders then, and weekly after that"
+  close      | :keeper            | " week"                       | "close orders now"
+  totals     | :keeper            | " [week]"                     | "add up what was ordered and what came"
+  arrived    | :keeper            | " item count [week]"          | "enter or correct what the truck brought"
+  propose    | :keeper            | ""                            | "divide what arrived"
+  review     | :keeper            | " [week]"                     | "show a division"
+  shares     | :keeper            | " item [week]"                | "show who gets an item"
+  box        | :keeper            | " household [week]"           | "show a packing list"
+  confirm    | :keeper            | " proposal"                   | "make a division final"
+  paid       | :keeper            | " household amount reference" | "enter a payment"
+  charge     | :keeper            | " household amount reference" | "enter a charge, such as freight"
+  statement  | :keeper            | " household [ALL]"            | "show an account"
+  balances   | :keeper            | ""                            | "list what's owed"
+  help       | :anyone            | ""                            | "list the commands"
+  quit       | :anyone            | ""                            | "hang up"
 }
 
 fn Verb.usage(self) -> Text { "{@name.upper_ascii()}{@arguments}" }
@@ -127,6 +139,7 @@ pub fn parse(line: [u8]) -> Request {
     (:optional, [item]) => line_change(item, :essential(false))
     (:subs, [item, ..]) => line_change(item, :substitutes(words[2..].map(parse_item)))
     (:packing, [] | [_]) => :household_query(:packing(parse_any_week(words.get(1))))
+    (:account, [] | [_]) => :household_query(:account(parse_extent(words.get(1), verb)))
     (:item, [item, _, ..]) =>
       :keeper_change(:list_item(parse_item(item), parse_description(words[2..])))
     (:price, [item, amount]) => :keeper_change(:price(parse_item(item), parse_amount(amount)))
@@ -148,6 +161,13 @@ pub fn parse(line: [u8]) -> Request {
       :keeper_query(:box(parse_name(name), parse_any_week(words.get(2))))
     (:confirm, [number]) =>
       :keeper_change(:confirm(number.parse_digits(10) else fail rejection(:usage, verb.usage())))
+    (:paid, [name, amount, reference]) =>
+      :keeper_change(:paid(parse_name(name), parse_amount(amount), parse_reference(reference)))
+    (:charge, [name, amount, reference]) =>
+      :keeper_change(:charge(parse_name(name), parse_amount(amount), parse_reference(reference)))
+    (:statement, [name] | [name, _]) =>
+      :keeper_query(:statement(parse_name(name), parse_extent(words.get(2), verb)))
+    (:balances, []) => :keeper_query(:balances)
     else => fail rejection(:usage, verb.usage())
   }
 }
@@ -173,6 +193,11 @@ fn parse_amount(word: Str) -> Amount {
   money.parse(word) else fail rejection(:usage, "an amount has two decimals, from 0.00 to 99999.99")
 }
 
+fn parse_extent(word: Str?, verb: Verb) -> Extent {
+  given = word else return :recent
+  if given.equals_no_case_ascii("all") { :all } else { fail rejection(:usage, verb.usage()) }
+}
+
 fn parse_any_week(word: Str?) -> Week? { parse_week(try word) }
 
 fn parse_week(word: Str) -> Week {
@@ -195,6 +220,11 @@ fn parse_name(word: Str) -> Name {
 fn parse_item(word: Str) -> Item {
   Item.of(word.lower_ascii())
     else fail rejection(:usage, "an item is up to 32 letters, digits and hyphens")
+}
+
+fn parse_reference(word: Str) -> Reference {
+  Reference.of(word.lower_ascii())
+    else fail rejection(:usage, "a reference is up to 32 letters, digits and hyphens")
 }
 
 fn parse_description(words: [Str]) -> Description {

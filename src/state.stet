@@ -3,11 +3,11 @@ import zone
 import server/saved_state
 import server/store
 import ./audit
-import ./money { Amount, Prices }
+import ./money { Amount, Dollars, Prices }
 import ./order { lasting, Line, Order }
 import ./packing { PackingList }
 import ./turns { History }
-import ./words { Count, Description, Item, Name, Week }
+import ./words { Count, Description, Item, Name, Reference, Week }
 
 pub const packed_weeks_kept = 13
 
@@ -22,6 +22,30 @@ pub data Household {
 pub data Cutoff { at: Moment, repeats: zone.Cron }
 
 pub data Arrival { count: Count }
+
+pub data Account {
+  holder: Size = 0,  // Tells apart the households that have had this name.
+  entry_count: Size = 0,
+  balance: Dollars = 0,  // Credit is negative.
+}
+
+pub type Reason = paid(Reference) | charged(Reference)
+
+// A payment's amount is negative.
+pub data Entry { at: Moment, reason: Reason, amount: Dollars }
+
+// An account's name and holder, and the entry's place in it, from 0.
+pub type EntryKey = (Name, Size, Size)
+
+pub data EntryIndexes { reference: store.Index<(Name, Size, Reference)> }
+
+pub EntryIndexes is store.Indexes<EntryKey, Entry> {
+  fn add_keys(edit self, key: EntryKey, entry: Entry) {
+    match entry.reason {
+      :paid(reference) | :charged(reference) => @reference.add_unique((key.0, key.1, reference))
+    }
+  }
+}
 
 pub data State {
   catalog: store.Table<Item, Listing> = store.Table(),
@@ -53,11 +77,17 @@ pub data State {
   // The unpacked week was already closed when the one before it was confirmed, and no count has
   // named it yet. So a count with no week may be a repeat from the last truck.
   count_needs_week: Bool = false,
+
+  // An account needs no row until it has an entry.
+  accounts: store.Table<Name, Account> = store.Table(),
+  entries: store.Table<EntryKey, Entry, store.InMemory, EntryIndexes> = store.Table(),
 }
 
 pub State is store.Tables
 
 pub fn State.is_forgotten(self, week: Week) -> Bool { week < @unpacked_week - packed_weeks_kept }
+
+pub fn State.account(self, name: Name) -> Account { @accounts.get(name) else Account {} }
 
 // What a household has said about an item, for the open week.
 pub spec fn State.line(self, name: Name, item: Item) -> Line {
@@ -103,6 +133,18 @@ pub State is saved_state.Stored {
       packs_only_the_proposal(before, after),
     )
     proved require kept_weeks
+
+    kept_entries = tx.keeps_rule(
+      "an entry is only added, at the end of its account",
+      entries_are_appended(before, after),
+    )
+    proved require kept_entries
+
+    kept_balances = tx.keeps_rule(
+      "a balance moves by just the entry that's added",
+      balances_follow_entries(before, after),
+    )
+    proved require kept_balances
 
     if after.proposal is not none and after.proposal != before.proposal {
       fault = audit.find_fault(after, after.unpacked_week)
@@ -163,4 +205,23 @@ pub fn proposal_stands(before: State, after: State) -> Bool {
       before.arrivals,
       (key, was, now) => key.0 != week or (was?.count else 0) == (now?.count else 0),
     )
+}
+
+pub fn entries_are_appended(before: State, after: State) -> Bool {
+  after.entries.all_changes(before.entries, (key, was, _) => {
+    account = before.account(key.0)
+    was is none
+      and key == (key.0, account.holder, account.entry_count)
+      and after.account(key.0).entry_count > account.entry_count
+  })
+}
+
+pub fn balances_follow_entries(before: State, after: State) -> Bool {
+  after.accounts.all_changes(before.accounts, (name, _, _) => {
+    (was, now) = (before.account(name), after.account(name))
+    entry = after.entries.get((name, was.holder, was.entry_count)) else return false
+    now.holder == was.holder
+      and now.entry_count - 1 == was.entry_count
+      and i128(now.balance.units) == i128(was.balance.units) + entry.amount.units
+  })
 }

@@ -98,3 +98,21 @@ test "a second substitute can't be proposed too soon, but one that's saved can b
   expect broken_rule(shop.state, state => renumber(edit state)) == "a new proposal passes the audit"
   shop.run("keeper", ["PROPOSE", "CONFIRM 1"])
 }
+
+test "an entry can't be edited, removed or left uncounted, and a balance can't move without one" {
+  var shop = new_shop()
+  shop.run("keeper", ["CHARGE ann 2.00 a"])
+  entry = Entry { at: shop.now, reason: :charged("b"), amount: 1 }
+  appended = "an entry is only added, at the end of its account"
+  expect broken_rule(shop.state, state => state.entries.put(("ann", 0, 0), entry)) == appended
+  expect broken_rule(shop.state, state => state.entries.remove(("ann", 0, 0))) == appended
+  expect broken_rule(shop.state, state => state.entries.put(("ann", 0, 1), entry)) == appended
+
+  expect not is_allowed(shop.state, state => state.accounts.remove("ann"))
+  expect not is_allowed(shop.state, state => state.accounts.put("ann", Account { entry_count: 1 }))
+  balance = each(Dollars(2), Dollars(3), Dollars(4))
+  expect (balance == 3) == is_allowed(shop.state, state => {
+    state.entries.put(("ann", 0, 1), entry)
+    state.accounts.put("ann", Account { entry_count: 2, balance })
+  })
+}

@@ -77,10 +77,10 @@ spec fn no_sign_in_was_refused() -> Bool {
 
 fn respond(edit caller: Caller, request: Request, socket: net.Conn, shop: Shop) -> Reply {
   // An order is only read or changed for the household that signed in, while its code is good.
-  claim before commands.household_query(state, name, _) { (old caller).speaks_for(name, state) }
+  claim before commands.household_query(state, name, _, _) { (old caller).speaks_for(name, state) }
   claim before commands.order_change(state, name, _, _, _) { (old caller).speaks_for(name, state) }
 
-  claim before commands.keeper_query(_, _) { old caller is :keeper }
+  claim before commands.keeper_query(_, _, _) { old caller is :keeper }
   claim before commands.keeper_change(_, _, _, _) { old caller is :keeper }
   claim before propose(_) { old caller is :keeper }
 
@@ -126,7 +126,7 @@ fn respond(edit caller: Caller, request: Request, socket: net.Conn, shop: Shop) 
     })
     :household_query(query) => {
       state = shop.current_state()
-      commands.household_query(state, caller.household_name(state), query)
+      commands.household_query(state, caller.household_name(state), query, shop.local)
     }
     :keeper_change(change) => {
       caller.check_keeper()
@@ -136,7 +136,7 @@ fn respond(edit caller: Caller, request: Request, socket: net.Conn, shop: Shop) 
     }
     :keeper_query(query) => {
       caller.check_keeper()
-      commands.keeper_query(shop.current_state(), query)
+      commands.keeper_query(shop.current_state(), query, shop.local)
     }
     :propose => {
       caller.check_keeper()
@@ -147,7 +147,8 @@ fn respond(edit caller: Caller, request: Request, socket: net.Conn, shop: Shop) 
 
 fn propose(shop: Shop) -> Reply {
   before = shop.current_state()
-  job = proposals.next_job(before) else return commands.keeper_query(before, :review(none))
+  job = proposals.next_job(before)
+    else return commands.keeper_query(before, :review(none), shop.local)
   draft = cores.compute(() => Frozen.of(job.run()))
     else fail rejection(:down, "the division was interrupted, send it again later")
   database.change(rules.no_caller(), (state, _) => proposals.adopt(edit state, draft))

@@ -9,6 +9,7 @@ pub type Count = Int where 0 <= it <= max_count  // Of one item, on the truck.
 pub type Week = Int where it >= 1  // Weeks are numbered from the day that the line began.
 pub type Name = Text where is_name(it)  // A household's.
 pub type Item = Text where is_name(it)
+pub type Reference = Text where is_name(it)  // A payment's or a charge's.
 pub type Description = Text where is_description(it)
 
 fn is_name(text: Str) -> Bool {

@@ -1,0 +1,83 @@
+import ./helpers { new_shop }
+
+test "a reference is used once in each account, and sending it again changes nothing" {
+  var shop = new_shop()
+  expect shop.send("keeper", "PAID ann 20.00 r1") == "OK ann: balance -$20.00"
+  expect shop.send("keeper", "CHARGE ann 0.00 r2") == "OK ann: balance -$20.00"
+  expect shop.send("keeper", "CHARGE bob 1.00 r1") == "OK bob: balance $1.00"
+
+  shop.now += 48h
+  before = shop.send("ann", "ACCOUNT")
+  for line in ["paid Ann 20.00 R1", "CHARGE ann 0.00 r2"] {
+    expect shop.send("keeper", line) == "OK ann: balance -$20.00, already entered"
+  }
+
+  expect shop.send("keeper", "PAID ann 20.01 r1") == "ERR exists: ann already has paid r1: -$20.00"
+  for line in ["CHARGE ann 20.00 r1", "PAID ann 0.00 r2"] {
+    expect shop.send("keeper", line).starts_with("ERR exists")
+  }
+
+  expect shop.send("ann", "ACCOUNT") == before
+}
+
+test "an account's commands need a household, an amount and a reference that are well formed" {
+  var shop = new_shop()
+  for line in ["PAID zed 1.00 r1", "CHARGE zed 1.00 r1", "STATEMENT zed", "STATEMENT all"] {
+    expect shop.send("keeper", line).starts_with("ERR missing")
+  }
+
+  for line in [
+    "PAID ann 1.00",
+    "PAID ann 1 r1",
+    "CHARGE ann -1.00 r1",
+    "PAID ann 1.00 r#1",
+    "PAID ann 1.00 {"r".repeat(33)}",
+    "STATEMENT",
+    "STATEMENT ann 5",
+    "BALANCES ann",
+  ] {
+    expect shop.send("keeper", line).starts_with("ERR usage")
+  }
+
+  expect shop.send("ann", "ACCOUNT bob") == "ERR usage: ACCOUNT [ALL]"
+}
+
+test "entries have their dates in the shop's zone, and keep their order if the clock goes back" {
+  var shop = new_shop()
+  shop.now += 14h  // It's midnight in Darwin, and still the 4th in UTC.
+  shop.run("keeper", ["CHARGE ann 2.00 freight"])
+  shop.now -= 1s
+  shop.run("keeper", ["PAID ann 0.00 a"])
+  expect shop.send("ann", "ACCOUNT").lines() == [
+    "  2027-01-05 charged freight: $2.00",
+    "  2027-01-04 paid a: $0.00",
+    "OK ann: balance $2.00",
+  ]
+  expect shop.send("keeper", "STATEMENT ann") == shop.send("ann", "ACCOUNT")
+  expect shop.send("bob", "ACCOUNT") == "OK bob: balance $0.00"
+}
+
+test "the entries before the last 20 are brought forward, even if they come to nothing" {
+  var shop = new_shop()
+  shop.run("keeper", ["PAID ann 1.00 a", "CHARGE ann 1.00 b"])
+  for n in 3..=20 { shop.run("keeper", ["CHARGE ann 0.10 c{n}"]) }
+
+  expect shop.send("ann", "ACCOUNT") == shop.send("ann", "account all")
+  for (n, sum, first) in [(21, "-$1.00", "b: $1.00"), (22, "$0.00", "c3: $0.10")] {
+    shop.run("keeper", ["CHARGE ann 0.10 c{n}"])
+    lines = shop.send("ann", "ACCOUNT")
+    expect lines.starts_with("  brought forward: {sum}\n  2027-01-04 charged {first}\n")
+    expect lines.lines().size == 22
+  }
+
+  all = shop.send("keeper", "STATEMENT ann ALL")
+  expect all.starts_with("  2027-01-04 paid a: -$1.00\n") and all.lines().size == 23
+}
+
+test "BALANCES lists the accounts that aren't at zero, by name" {
+  var shop = new_shop()
+  expect shop.send("keeper", "BALANCES") == "OK $0.00 in all"
+  shop.run("keeper", ["CHARGE cy 99999.99 a", "CHARGE cy 0.01 b", "PAID ann 0.50 a"])
+  shop.run("keeper", ["CHARGE bob 1.00 a", "PAID bob 1.00 b"])
+  expect shop.send("keeper", "BALANCES") == "  ann: -$0.50\n  cy: $100000.00\nOK $99999.50 in all"
+}
