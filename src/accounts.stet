@@ -1,9 +1,10 @@
 // What each household owes. Entries are only ever added, and a mistake is put right by another.
 import zone { Zone }
 import ./money { Amount, Dollars }
+import ./prices
 import ./reply { ok, rejection, Reply }
-import ./state { Account, Entry, Reason, State }
-import ./words { Name, Reference }
+import ./state { Account, Entry, State }
+import ./words { Name, Reference, Week }
 
 const recent_entries = 20
 
@@ -60,7 +61,47 @@ fn enter(edit state: State, name: Name, entry: Entry) {
 }
 
 pub fn check_exists(state: State, name: Name) {
-  if not state.households.has(name) { fail rejection(:missing, "no household is called {name}") }
+  if state.households.has(name) or state.removed.has(name) { return }
+
+  // An earlier release may have removed it.
+  if not state.accounts.has(name) and awaited_box(state, name) is none {
+    fail rejection(:missing, "no household is called {name}")
+  }
+}
+
+// Boxes from before this week were for an earlier household of the same name.
+pub fn first_week(state: State, name: Name) -> Week {
+  state.households.get(name)?.first_week else state.removed.get(name)?.first_week else 1
+}
+
+// The first unpacked week in which the account's holder wants something.
+fn awaited_box(state: State, name: Name) -> Week? {
+  for week in max(state.unpacked_week, first_week(state, name))..state.open_week {
+    order = state.closed_orders.get((Week(week), name)) else continue
+    if order.lines.any((_, line) => line.wanted() > 0) { return Week(week) }
+  }
+
+  none
+}
+
+// Gives a newcomer an empty account, once any removed household of that name has settled its own.
+// The old entries stay, under the old holder.
+pub fn start_afresh(edit state: State, name: Name) {
+  account = state.account(name)
+  if account.balance != 0 {
+    fail rejection(
+      :in_use,
+      "{name} was removed, but has a balance of {money.show(account.balance)}",
+    )
+  }
+
+  if awaited_box(state, name) is some(week) and not prices.all_today(state).is_empty() {
+    fail rejection(:in_use, "{name} was removed, but has still to be billed for week {week}")
+  }
+
+  if state.accounts.has(name) {
+    state.accounts.put(name, Account { holder: account.holder + 1 })
+  }
 }
 
 pub fn statement(state: State, name: Name, extent: Extent, local: Zone) -> Reply {
@@ -83,7 +124,8 @@ pub fn balances(state: State) -> Reply {
   var lines = List<Text>(), total = Dollars(0)
   for (name, account) in state.accounts.all().to_list() {
     if account.balance == 0 { continue }
-    lines.push("{name}: {money.show(account.balance)}")
+    mark = if state.households.has(name) { "" } else { " (removed)" }
+    lines.push("{name}{mark}: {money.show(account.balance)}")
     total += account.balance
   }
 

@@ -81,3 +81,36 @@ test "BALANCES lists the accounts that aren't at zero, by name" {
   shop.run("keeper", ["CHARGE bob 1.00 a", "PAID bob 1.00 b"])
   expect shop.send("keeper", "BALANCES") == "  ann: -$0.50\n  cy: $100000.00\nOK $99999.50 in all"
 }
+
+// ## Removed households
+
+test "a removed household's account stays, and its name is in use until that's at zero" {
+  var shop = new_shop()
+  shop.run("keeper", ["REMOVE bob"])
+  expect shop.send("keeper", "STATEMENT bob") == "OK bob: balance $0.00"
+
+  (first, second, balance) = each(("CHARGE", "PAID", "$0.01"), ("PAID", "CHARGE", "-$0.01"))
+  shop.run("keeper", ["{first} bob 0.01 a"])
+  expect shop.send("keeper", "BALANCES") == "  bob (removed): {balance}\nOK {balance} in all"
+  expect shop.send("keeper", "ENROL bob")
+    == "ERR in_use: bob was removed, but has a balance of {balance}"
+
+  shop.run("keeper", ["{second} bob 0.01 b", "ENROL bob"])
+  expect shop.send("bob", "ACCOUNT ALL") == "OK bob: balance $0.00"
+  expect shop.send("keeper", "PAID bob 5.00 a") == "OK bob: balance -$5.00"
+  expect shop.send("keeper", "BALANCES") == "  bob: -$5.00\nOK -$5.00 in all"
+  expect shop.state.entries.size() == 3
+}
+
+test "a name is in use while there are prices, and its household awaits a box" {
+  var shop = new_shop()
+  shop.run("bob", ["SET milk 1", "SKIP"])
+  shop.run("cy", ["SET milk 0", "SET tea 1", "SKIP"])
+  shop.run("keeper", ["PRICE bread 1.00", "CLOSE 1", "REMOVE cy", "CLOSE 2", "REMOVE bob"])
+  expect shop.send("keeper", "ENROL bob")
+    == "ERR in_use: bob was removed, but has still to be billed for week 2"
+  shop.run("keeper", ["ENROL cy", "DELIST bread", "ENROL bob"])
+
+  // The box isn't this Bob's.
+  shop.run("keeper", ["PRICE milk 1.00", "REMOVE bob", "ENROL bob"])
+}

@@ -1,8 +1,9 @@
 // The households, and the codes that they sign in with. Only a code's hash is stored.
 import codec
 import sha256
+import ./accounts
 import ./reply { ok, rejection, Reply }
-import ./state { Household, State }
+import ./state { Household, Removed, State }
 import ./words { Name, Week }
 
 const max_households = 500
@@ -44,10 +45,12 @@ pub fn enrol(edit state: State, name: Name, code: Str) -> Reply {
     fail rejection(:exists, "{name} is enrolled already, and NEWCODE gives it another code")
   }
 
+  accounts.start_afresh(edit state, name)
   if state.households.size() >= max_households {
     fail rejection(:full, "the line holds {max_households} households")
   }
 
+  state.removed.remove(name)
   state.households.insert(name, Household { code_hash: hash(code), first_week: state.open_week })
   ok("{name} signs in with LOGIN {name} {code}")
 }
@@ -60,6 +63,7 @@ pub fn replace_code(edit state: State, name: Name, code: Str) -> Reply {
 
 pub fn remove(edit state: State, name: Name) -> Reply {
   check_enrolled(state, name)
+  state.removed.put(name, Removed { first_week: accounts.first_week(state, name) })
   state.households.remove(name)
   state.orders.remove(name)
   ok("{name} is removed")

@@ -19,6 +19,8 @@ pub data Household {
   history: History = Map(),
 }
 
+pub data Removed { first_week: Week }
+
 pub data Cutoff { at: Moment, repeats: zone.Cron }
 
 pub data Arrival { count: Count }
@@ -50,6 +52,9 @@ pub EntryIndexes is store.Indexes<EntryKey, Entry> {
 pub data State {
   catalog: store.Table<Item, Listing> = store.Table(),
   households: store.Table<Name, Household> = store.Table(),
+
+  // Kept until the name is reused. An earlier release's removals have no row.
+  removed: store.Table<Name, Removed> = store.Table(),
 
   // The week that callers are ordering for.
   open_week: Week = 1,
@@ -219,7 +224,10 @@ pub fn entries_are_appended(before: State, after: State) -> Bool {
 pub fn balances_follow_entries(before: State, after: State) -> Bool {
   after.accounts.all_changes(before.accounts, (name, _, _) => {
     (was, now) = (before.account(name), after.account(name))
-    entry = after.entries.get((name, was.holder, was.entry_count)) else return false
+    entry = after.entries.get((name, was.holder, was.entry_count))
+      else return was.balance == 0
+        and now.holder > was.holder
+        and now == Account { holder: now.holder }
     now.holder == was.holder
       and now.entry_count - 1 == was.entry_count
       and i128(now.balance.units) == i128(was.balance.units) + entry.amount.units

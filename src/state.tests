@@ -116,3 +116,20 @@ test "an entry can't be edited, removed or left uncounted, and a balance can't m
     state.accounts.put("ann", Account { entry_count: 2, balance })
   })
 }
+
+test "an account can only pass to a newcomer at zero, and then it's empty" {
+  var shop = new_shop()
+  shop.run("keeper", ["CHARGE ann 2.00 a"])
+  newcomers = Account { holder: 1 }
+  expect not is_allowed(shop.state, state => state.accounts.put("ann", newcomers))
+
+  shop.run("keeper", ["PAID ann 2.00 b"])
+  expect is_allowed(shop.state, state => state.accounts.put("ann", newcomers))
+  for wrong in [
+    Account {},
+    Account { holder: 1, entry_count: 2 },
+    Account { holder: 1, balance: 1 },
+  ] {
+    expect not is_allowed(shop.state, state => state.accounts.put("ann", wrong))
+  }
+}
