@@ -1,5 +1,6 @@
 // What each household owes. Entries are only ever added, and a mistake is put right by another.
 import zone { Zone }
+import ./bill
 import ./money { Amount, Dollars }
 import ./prices
 import ./reply { ok, rejection, Reply }
@@ -48,6 +49,17 @@ fn enter_once(edit state: State, name: Name, reference: Reference, entry: Entry)
 
   enter(edit state, name, entry)
   ok(summary(state, name))
+}
+
+// Charges each box of a week that's being confirmed, unless its name has passed to a newcomer.
+pub fn charge_bills(edit state: State, week: Week, now: Moment) {
+  billed = state.billed_prices.get(week) else return
+  for (key, list) in state.lists.all().under(week).to_list() {
+    total = bill.total(list, billed)
+    if total > 0 and first_week(state, key.1) <= week {
+      enter(edit state, key.1, Entry { at: now, reason: :week(week), amount: total })
+    }
+  }
 }
 
 fn enter(edit state: State, name: Name, entry: Entry) {
@@ -134,6 +146,7 @@ pub fn balances(state: State) -> Reply {
 
 fn describe(entry: Entry) -> Text {
   reason = match entry.reason {
+    :week(week) => "week {week}"
     :paid(reference) => "paid {reference}"
     :charged(reference) => "charged {reference}"
   }

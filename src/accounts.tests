@@ -1,4 +1,4 @@
-import ./helpers { new_shop }
+import ./helpers { new_shop, TestShop }
 
 test "a reference is used once in each account, and sending it again changes nothing" {
   var shop = new_shop()
@@ -113,4 +113,62 @@ test "a name is in use while there are prices, and its household awaits a box" {
 
   // The box isn't this Bob's.
   shop.run("keeper", ["PRICE milk 1.00", "REMOVE bob", "ENROL bob"])
+}
+
+// ## Bills
+
+// Week 1 is closed with no prices, and the 3 milk that Bob wants have come.
+fn bobs_milk() -> TestShop {
+  var shop = new_shop()
+  shop.run("bob", ["SET milk 3"])
+  shop.run("keeper", ["CLOSE 1", "ARRIVED milk 3"])
+  shop
+}
+
+test "CONFIRM charges a total above zero, once, with that day's date" {
+  var shop = bobs_milk()
+  shop.run("keeper", ["PRICE milk 1.10", "PROPOSE"])
+  expect shop.send("keeper", "BALANCES") == "OK $0.00 in all"
+
+  shop.now += 24h
+  shop.run("keeper", ["CONFIRM 1", "CONFIRM 1"])
+  shop.run("keeper", ["CLOSE 2", "ARRIVED milk 3", "PRICE milk 0.00", "PROPOSE", "CONFIRM 2"])
+  expect shop.send("bob", "ACCOUNT") == "  2027-01-05 week 1: $3.30\nOK bob: balance $3.30"
+}
+
+test "a box whose name was reused before there were prices is charged to nobody" {
+  var shop = bobs_milk()
+  shop.run("keeper", ["REMOVE bob", "ENROL bob", "PRICE milk 1.00"])
+  if each(false, true) { shop.run("keeper", ["REMOVE bob"]) }
+  expect shop.send("keeper", "PROPOSE").contains("  box bob: 3 of 3, $3.00\n")
+  shop.run("keeper", ["CONFIRM 1"])
+  expect shop.send("keeper", "STATEMENT bob") == "OK bob: balance $0.00"
+}
+
+test "a household that an earlier release removed is still charged for its box" {
+  var shop = bobs_milk()
+  shop.run("keeper", ["REMOVE bob", "REMOVE cy", "PRICE milk 1.00"])
+  shop.state.removed.clear()
+  expect shop.send("keeper", "STATEMENT cy").starts_with("ERR missing")
+  expect shop.send("keeper", "STATEMENT bob") == "OK bob: balance $0.00"
+  expect shop.send("keeper", "ENROL bob").starts_with("ERR in_use")
+
+  shop.run("keeper", ["PROPOSE", "CONFIRM 1"])
+  expect shop.send("keeper", "BALANCES") == "  bob (removed): $3.00\nOK $3.00 in all"
+  shop.run("keeper", ["PAID bob 3.00 r1", "ENROL bob"])
+}
+
+test "the largest box is billed to the cent" {
+  var shop = new_shop()
+  for n in 0..200 {
+    shop.run("keeper", ["ITEM i{n} x", "PRICE i{n} 99999.99"])
+    shop.run("ann", ["SET i{n} 999"])
+  }
+
+  expect shop.order_lines("ann").last() == "  about $19979998002.00 this week"
+  shop.run("keeper", ["CLOSE 1"])
+  for n in 0..200 { shop.run("keeper", ["ARRIVED i{n} 999"]) }
+
+  shop.run("keeper", ["PROPOSE", "CONFIRM 1"])
+  expect shop.send("keeper", "PAID ann 0.01 r1") == "OK ann: balance $19979998001.99"
 }

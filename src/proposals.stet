@@ -1,5 +1,6 @@
 // A proposal is a numbered set of packing lists for the awaited week. Confirming it makes them
-// final.
+// final, and charges their bills.
+import ./accounts
 import ./division { Goods }
 import ./households
 import ./packing { Customer, PackingList }
@@ -106,7 +107,7 @@ fn customers(state: State, week: Week) -> List<Customer> {
 }
 
 // The shopkeeper names the proposal, so only one that they've seen can be confirmed.
-pub fn confirm(edit state: State, number: Int) -> Reply {
+pub fn confirm(edit state: State, number: Int, now: Moment) -> Reply {
   // The current proposal is accepted, and its shortfalls are remembered just once.
   claim if (old state).last_confirmed == number {
     succeeds and identical(state, old state)
@@ -127,6 +128,7 @@ pub fn confirm(edit state: State, number: Int) -> Reply {
     }
 
     remember_shortfalls(edit state, state.unpacked_week)
+    accounts.charge_bills(edit state, state.unpacked_week, now)
     if Week.of(state.unpacked_week - packed_weeks_kept) is some(week) { forget(edit state, week) }
     state.last_confirmed = state.proposal.take()
     state.unpacked_week += 1

@@ -91,7 +91,7 @@ table Verb   | audience: Audience | arguments: Str                | purpose: Str
   review     | :keeper            | " [week]"                     | "show a division"
   shares     | :keeper            | " item [week]"                | "show who gets an item"
   box        | :keeper            | " household [week]"           | "show a packing list"
-  confirm    | :keeper            | " proposal"                   | "make a division final"
+  confirm    | :keeper            | " proposal"                   | "make a division final, and charge its bills"
   paid       | :keeper            | " household amount reference" | "enter a payment"
   charge     | :keeper            | " household amount reference" | "enter a charge, such as freight"
   statement  | :keeper            | " household [ALL]"            | "show an account"

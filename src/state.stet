@@ -31,7 +31,7 @@ pub data Account {
   balance: Dollars = 0,  // Credit is negative.
 }
 
-pub type Reason = paid(Reference) | charged(Reference)
+pub type Reason = week(Week) | paid(Reference) | charged(Reference)
 
 // A payment's amount is negative.
 pub data Entry { at: Moment, reason: Reason, amount: Dollars }
@@ -44,6 +44,7 @@ pub data EntryIndexes { reference: store.Index<(Name, Size, Reference)> }
 pub EntryIndexes is store.Indexes<EntryKey, Entry> {
   fn add_keys(edit self, key: EntryKey, entry: Entry) {
     match entry.reason {
+      :week(_) => {}
       :paid(reference) | :charged(reference) => @reference.add_unique((key.0, key.1, reference))
     }
   }
