@@ -172,3 +172,46 @@ test "the largest box is billed to the cent" {
   shop.run("keeper", ["PROPOSE", "CONFIRM 1"])
   expect shop.send("keeper", "PAID ann 0.01 r1") == "OK ann: balance $19979998001.99"
 }
+
+test "entries outlast their weeks, and a PRICE that's first after a cutoff waits for the next" {
+  var shop = new_shop()
+  shop.run("ann", ["SET milk 1"])
+  shop.run("keeper", ["PRICE milk 1.00"])
+  for week in 1..=22 {
+    shop.run("keeper", ["CLOSE {week}", "ARRIVED milk 1 {week}", "PROPOSE", "CONFIRM {week}"])
+  }
+
+  entries = List.filled_by(22, at => "  2027-01-04 week {at + 1}: $1.00\n")
+  expect shop.send("ann", "ACCOUNT")
+    == "  brought forward: $2.00\n{entries[2..].join("")}OK ann: balance $22.00"
+  expect shop.send("ann", "ACCOUNT ALL") == "{entries.join("")}OK ann: balance $22.00"
+  expect shop.send("ann", "PACKING 1").starts_with("ERR missing")
+  expect shop.state.billed_prices.size() == 13
+
+  shop.run("keeper", ["CUTOFF 2027-01-04 11:00"])
+  shop.now += 1h
+  shop.run("keeper", ["PRICE milk 9.00", "CLOSE 24"])
+  for (week, total) in [(23, "$1.00"), (24, "$9.00")] {
+    shop.run("keeper", ["ARRIVED milk 1 {week}", "PROPOSE", "CONFIRM {week}"])
+    expect shop.send("ann", "PACKING").contains("\n  total {total}\n")
+  }
+}
+
+test "an earlier release's proposal charges nothing, unless a price withdraws it" {
+  var shop = new_shop()
+  shop.run("ann", ["SET milk 2", "ONCE milk 4", "SUBS milk uht"])
+  shop.run("bob", ["SET milk 3", "ESSENTIAL milk"])
+  shop.run("keeper", ["CLOSE 1", "ARRIVED milk 3 1", "ARRIVED uht 2 1", "PROPOSE"])
+  shop.state.cutoff_prices.clear()  // That release had no such table.
+  expect not shop.send("keeper", "BOX ann").contains("$")
+
+  if each(true, false) {
+    shop.run("keeper", ["CONFIRM 1"])
+    expect shop.send("keeper", "BALANCES") == "OK $0.00 in all"
+  } else {
+    shop.run("keeper", ["PRICE milk 4.50", "PRICE uht 2.00"])
+    expect shop.send("keeper", "CONFIRM 1").starts_with("ERR stale")
+    expect shop.send("keeper", "PROPOSE")
+      .ends_with(", $8.50\n  box bob: 2 of 3, $9.00\nOK week 1, proposal 2, not confirmed")
+  }
+}
