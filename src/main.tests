@@ -605,3 +605,74 @@ test "whatever fails, confirming again gives the reviewed list, and one week is 
     expect send("later", "PACKING") == reviewed.replace("proposal 1, not confirmed", "confirmed")
   })
 }
+
+// Proposal 1 bills Ann $4.50 for her one milk.
+fn propose_a_bill() {
+  run("keeper", ["PRICE milk 4.50"])
+  propose_one_milk()
+}
+
+test "of a price cut and a confirmation at once, only what was reviewed is ever charged" {
+  with_server(() => {
+    _ = open_shop()
+    propose_a_bill()
+    sign_in_keeper("till")
+    (confirmed, _) = simulate(
+      only: [],
+      () => tasks.all(() => send("keeper", "CONFIRM 1"), () => send("till", "PRICE milk 4.00")),
+    )
+    if confirmed.starts_with("OK") {
+      expect send("ann", "PACKING").contains("  total $4.50\n")
+      expect send("ann", "ACCOUNT").ends_with("OK ann: balance $4.50")
+    } else {
+      expect confirmed.starts_with("ERR stale")
+      expect send("ann", "ACCOUNT") == "OK ann: balance $0.00"
+    }
+  })
+}
+
+test "a proposal and a price cut at once never leave a proposal at the old price" {
+  with_server(() => {
+    _ = open_shop()
+    run("keeper", ["PRICE milk 4.50", "CLOSE 1", "ARRIVED milk 1"])
+    sign_in_keeper("till")
+    _ = simulate(
+      only: [],
+      () => tasks.all(() => send("keeper", "PROPOSE"), () => send("till", "PRICE milk 4.00")),
+    )
+    expect send("keeper", "PROPOSE").contains("  box ann: 1 of 2, $4.00\n")
+  })
+}
+
+test "a payment and a confirmation that are each sent twice at once are each counted once" {
+  with_server(() => {
+    _ = open_shop()
+    propose_a_bill()
+    lines = ["PAID ann 1.00 r1", "CONFIRM 1", "PAID ann 1.00 r1", "CONFIRM 1"]
+    for at in 0..4 { sign_in_keeper("keeper-{at}") }
+
+    replies = simulate(only: [], () => tasks.map_index(4, at => send("keeper-{at}", lines[at])))
+    expect replies.all(reply => reply.starts_with("OK"))
+    expect replies.count(reply => reply.ends_with("already entered")) == 1
+    expect send("ann", "ACCOUNT").lines() is [_, _, "OK ann: balance $3.50"]
+  })
+}
+
+test "whatever fails, a bill or a payment that got OK is kept, and is counted once if it's repeated" {
+  with_server(() => {
+    _ = open_shop()
+    propose_a_bill()
+    (line, entry, balance) =
+      each(("CONFIRM 1", "week 1", "$4.50"), ("PAID ann 1.00 r1", "paid r1", "-$1.00"))
+    reply = simulate(() => send("keeper", line))
+
+    sign_in_keeper("later")
+    kept = send("later", "STATEMENT ann")
+    run("later", [line])
+    statement = send("later", "STATEMENT ann")
+    expect statement.cut_text(" {entry}: ") is (date, some(rest))
+      and date.trim().size == 10
+      and rest == "{balance}\nOK ann: balance {balance}"
+    expect kept == statement or (kept == "OK ann: balance $0.00" and not reply.starts_with("OK"))
+  })
+}
