@@ -55,7 +55,7 @@ These were decided here. The owner may want them otherwise.
 - SHARES doesn't check the item's name, so a misspelt one lists nobody.
 - The last 13 confirmed weeks are kept, with their bills.
 - An amount has digits before its point, and no sign, `$` or commas. Leading zeros are allowed, as in quantities. A price of 0.00 is a price, and a payment or charge of 0.00 is an entry.
-- A PRICE that changes an item's price for the awaited week withdraws the proposal even if nobody wants that item. DELIST never withdraws one.
+- A PRICE that changes an item's price for the awaited week withdraws the proposal even if nobody wants that item. DELIST never withdraws one. As after a corrected count, the next PROPOSE divides afresh, so a household that has been removed meanwhile no longer counts as short last time.
 - An item that's delisted and listed again has no price for any unpacked week until it's given one.
 - A price that's set while PROPOSE is still dividing counts for that proposal.
 - A week that an earlier release closed had no prices at its cutoff.

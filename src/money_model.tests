@@ -94,6 +94,9 @@ fn Model.propose(edit self, counts: [Few; 3]) {
     @both("keeper", "ARRIVED {item} {counts[at] * at + counts[0]} {number}")
   }
 
+  // The twin divides afresh whenever the shop has to, since a REMOVE since its last proposal takes
+  // away a history.
+  if @reviewed is none { @twin.state.proposal = none }
   @twin.run("keeper", ["PROPOSE"])
   reply = @shop.send("keeper", "PROPOSE")
   @reviewed = none
