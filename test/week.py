@@ -1,8 +1,8 @@
 #!/usr/bin/env python3
 """Takes the built server through a short week, with many callers at once and a kill partway.
 
-The packing lists are checked as a household reads them from a restored backup, against the orders
-that were sent.
+The packing lists, bills and accounts are checked as a household reads them from a restored backup,
+against the orders and prices that were sent.
 PROGRAM and PORT come from the environment. The arguments are the numbers of households, of items
 and of items on each order, and slow/largest.sh passes the largest that are allowed.
 """
@@ -81,11 +81,17 @@ def place_order(login, order):
     Call(login).send_all(lines)
 
 
-def read_box(login, order):
-    """Returns the units of each item in a household's box, and the items it's waiting for."""
+def dollars(cents):
+    return f"{cents // 100}.{cents % 100:02}"
+
+
+def read_box(login, order, prices):
+    """Returns the units of each item in a household's box, the items it's waiting for, and its cost."""
     box, waiting, would_take, seen = collections.Counter(), set(), set(), set()
-    for text in Call(login).send("PACKING")[:-1]:
-        if text.startswith("    "):
+    call, bill, total = Call(login), [], 0
+    packing = call.send("PACKING")[:-1]
+    for text in packing:
+        if text.startswith("    ") or "$" in text:
             continue
         item, own, instead = re.fullmatch(
             r"  (\S+): (\d+)(?: of \d+)?(?:, and instead (.*))?", text).groups()
@@ -95,6 +101,12 @@ def read_box(login, order):
             assert substitute in order[item].substitutes, text
             units[substitute] = int(count)
         assert sum(units.values()) <= order[item].wanted, text
+        for packed, count in units.items():
+            price = min(prices[packed], prices[item])
+            what = item if packed == item else f"{packed} for {item}"
+            if count:
+                bill.append(f"  {count} {what} at ${dollars(price)}: ${dollars(count * price)}")
+            total += count * price
         box.update(units)
         seen.add(item)
         if units[item] == 0:
@@ -102,7 +114,19 @@ def read_box(login, order):
         if order[item].is_essential and sum(units.values()) == 0:
             would_take.update(order[item].substitutes)
     assert seen == set(order)
-    return box, waiting | {item for item in would_take if box[item] == 0}
+    assert [text for text in packing if "$" in text] == bill + [f"  total ${dollars(total)}"]
+    assert call.send("ACCOUNT")[-1].endswith(f": balance ${dollars(total)}")
+    return box, waiting | {item for item in would_take if box[item] == 0}, total
+
+
+def fill_account(keeper, name):
+    """Enters 50 charges and payments for each household on the line, all in one account."""
+    entries = HOUSEHOLDS * 50
+    keeper.send_all([f"{('CHARGE', 'PAID')[number % 2]} {name} 99999.99 {number:032}"
+                     for number in range(entries)])
+    assert keeper.timed(f"PAID {name} 99999.99 {1:032}")[0].endswith("$0.00, already entered")
+    assert len(keeper.timed(f"STATEMENT {name}")) == 22
+    assert len(keeper.timed(f"STATEMENT {name} ALL")) == entries + 1
 
 
 def main():
@@ -111,6 +135,8 @@ def main():
     names = [f"home-{number:027}" for number in range(HOUSEHOLDS)]
     orders = [make_order(rng, items) for _ in names]
     arrived = {item: rng.choice([0, 0, 7, 100, 5_000, 1_000_000]) for item in items}
+    at_cutoff, later = ({item: rng.randrange(10_000_000) for item in items} for _ in range(2))
+    prices = {item: min(at_cutoff[item], later[item]) for item in items}
     pool = concurrent.futures.ThreadPoolExecutor(40)
 
     server = start_server()
@@ -120,8 +146,12 @@ def main():
         logins = [reply[0].split(" with ")[1]
                   for reply in keeper.send_all([f"ENROL {name}" for name in names])]
         list(pool.map(place_order, logins, orders))
-        for line in ["ITEMS", "HOUSEHOLDS", "TOTALS", "CLOSE 1"]:
+        keeper.send_all([f"PRICE {item} {dollars(cents)}" for item, cents in at_cutoff.items()])
+        assert Call(logins[0]).timed("ORDER")[-2].startswith("  about $")
+        fill_account(keeper, names[0])
+        for line in ["ITEMS", "HOUSEHOLDS", "TOTALS", "CLOSE 1", f"PRICE {items[0]} 0.00"]:
             keeper.timed(line)
+        keeper.send_all([f"PRICE {item} {dollars(cents)}" for item, cents in later.items()])
         keeper.send_all([f"ARRIVED {item} {count} 1" for item, count in arrived.items()])
         dividing = pool.submit(keeper.timed, "PROPOSE")
         time.sleep(0.5)
@@ -142,12 +172,16 @@ def main():
                        shell=True, check=True)
         server = start_server()
 
-        boxes = list(pool.map(read_box, logins, orders))
-        awaited = set().union(*(waiting for _, waiting in boxes))
+        boxes = list(pool.map(read_box, logins, orders, [prices] * HOUSEHOLDS))
+        awaited = set().union(*(waiting for _, waiting, _ in boxes))
         for item in items:
-            units = [box[item] for box, _ in boxes]
+            units = [box[item] for box, _, _ in boxes]
             assert sum(units) <= arrived[item], f"{item} is overpacked"
             assert item not in awaited or max(units) <= 1, f"a second {item} came too soon"
+
+        keeper = Call(f"KEEPER {TOKEN}")
+        owed = sum(total for _, _, total in boxes)
+        assert keeper.timed("BALANCES")[-1] == f"OK ${dollars(owed)} in all"
 
         server.terminate()
         assert server.wait(20) == 0
