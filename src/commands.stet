@@ -11,7 +11,8 @@ import ./protocol { HouseholdQuery, KeeperChange, KeeperQuery, OrderChange, Publ
 import ./reply { ok, Reply }
 import ./review
 import ./state {
-  lists_are_final, orders_are_frozen, packs_only_the_proposal, proposal_stands, State,
+  balances_follow_entries, entries_are_appended, lists_are_final, orders_are_frozen,
+  packs_only_the_proposal, proposal_stands, State,
 }
 import ./truck
 import ./weeks
@@ -85,6 +86,8 @@ pub fn keeper_change(edit state: State, change: KeeperChange, now: Moment, local
   claim if succeeds { lists_are_final(old state, state) }
   claim if succeeds { proposal_stands(old state, state) }
   claim if succeeds { packs_only_the_proposal(old state, state) }
+  claim if succeeds { entries_are_appended(old state, state) }
+  claim if succeeds { balances_follow_entries(old state, state) }
 
   weeks.catch_up(edit state, now, local)
   match change {

@@ -8,6 +8,14 @@ import ./truck
 import ./words { Item, Week }
 
 pub fn set(edit state: State, item: Item, price: Amount) -> Reply {
+  claim succeeds == (old state).catalog.has(item)
+  claim if succeeds {
+    week = state.unpacked_week
+    is_changed = week_price(state, week, item) != week_price(old state, week, item)
+    state.catalog.row(item)?.price == price
+      and state.proposal == if is_changed { none } else { (old state).proposal }
+  }
+
   catalog.check_listed(state, item)
   at_cutoff = state.cutoff_prices.get(state.unpacked_week)?.get(item)
   if today(state, item).map(was => capped(was, at_cutoff)) != capped(price, at_cutoff) {
@@ -21,6 +29,8 @@ pub fn set(edit state: State, item: Item, price: Amount) -> Reply {
 pub fn today(state: State, item: Item) -> Amount? { state.catalog.get(item)?.price }
 
 pub fn all_today(state: State) -> Prices {
+  claim are_todays(result, state)
+
   var all = Prices()
   for (item, listing) in state.catalog.all().to_list() {
     if listing.price is some(price) { all[item] = price }
@@ -29,12 +39,26 @@ pub fn all_today(state: State) -> Prices {
   all
 }
 
+pub spec fn are_todays(prices: Prices, state: State) -> Bool {
+  every item: Item { prices.get(item) == state.catalog.row(item)?.price }
+}
+
 // A price can fall after the cutoff, but a rise waits for the next week.
 fn capped(price: Amount, at_cutoff: Amount?) -> Amount { min(price, at_cutoff else price) }
 
 // The prices that a closed week would be billed at if it were proposed now, or none if it wouldn't
 // be billed.
 pub fn for_week(state: State, week: Week) -> Prices? {
+  claim fails == lacks_a_price(state, week)
+  claim if succeeds { are_for_week(result, state, week) }
+
+  // Nothing costs more than it did at the cutoff.
+  claim if succeeds
+      and result is some(billed)
+      and state.cutoff_prices.row(week) is some(at_cutoff) {
+    every item, price in billed { at_cutoff.get(item) is none or price <= at_cutoff[item] }
+  }
+
   var all = all_today(state)
   if all.is_empty() { return none }
 
@@ -46,6 +70,26 @@ pub fn for_week(state: State, week: Week) -> Prices? {
   for item, edit price in all { price = capped(price, at_cutoff.get(item)) }
 
   all
+}
+
+pub spec fn has_any_price(state: State) -> Bool {
+  any item: Item { state.catalog.row(item)?.price is not none }
+}
+
+pub spec fn lacks_a_price(state: State, week: Week) -> Bool {
+  has_any_price(state) and any item: Item {
+    truck.has_item(state, week, item) and state.catalog.row(item)?.price is none
+  }
+}
+
+pub spec fn are_for_week(prices: Prices?, state: State, week: Week) -> Bool {
+  billed = prices else return not has_any_price(state)
+  has_any_price(state) and every item: Item { billed.get(item) == week_price(state, week, item) }
+}
+
+spec fn week_price(state: State, week: Week, item: Item) -> Amount? {
+  now = try state.catalog.row(item)?.price
+  if state.cutoff_prices.row(week)?.get(item) is some(then) and then < now { then } else { now }
 }
 
 // What an order would cost at today's prices, if it wants something and all of that has a price.

@@ -10,7 +10,7 @@ import ./weeks
 import ./words { Name, Week }
 
 // All that a household may learn. The two states may differ in anything else: who else is enrolled,
-// their codes, orders and histories, the truck, and any proposal.
+// their codes, orders and histories and accounts, the truck, and any proposal.
 pub spec fn look_alike(one: State, other: State, name: Name) -> Bool {
   identical(one.catalog, other.catalog)
     and one.open_week == other.open_week
@@ -18,10 +18,16 @@ pub spec fn look_alike(one: State, other: State, name: Name) -> Bool {
     and identical(one.cutoff, other.cutoff)
     and identical(one.households.row(name), other.households.row(name))
     and identical(one.orders.row(name), other.orders.row(name))
+    and one.accounts.row(name) == other.accounts.row(name)
+    and (every number: Size {
+      key = (name, one.account(name).holder, number)
+      identical(one.entries.row(key), other.entries.row(key))
+    })
     and every week: Week {
       identical(one.closed_orders.row((week, name)), other.closed_orders.row((week, name)))
         and (week >= one.unpacked_week
-          or identical(one.lists.row((week, name)), other.lists.row((week, name))))
+          or (identical(one.lists.row((week, name)), other.lists.row((week, name)))
+            and identical(one.billed_prices.row(week), other.billed_prices.row(week))))
     }
 }
 

@@ -22,7 +22,9 @@ pub data Draft { week: Week, arrived: Goods, lists: Map<Name, PackingList> }
 // Returns none if the proposal is still current. It then keeps its number, so asking again doesn't
 // spoil a review.
 pub fn next_job(state: State) -> Job? {
-  claim fails == (state.unpacked_week >= state.open_week)
+  claim fails
+    == (state.unpacked_week >= state.open_week
+      or (state.proposal is none and prices.lacks_a_price(state, state.unpacked_week)))
   claim if succeeds and state.proposal is none {
     result is some(job)
       and job.week == state.unpacked_week
@@ -48,6 +50,12 @@ pub fn adopt(edit state: State, draft: Draft) -> Reply {
       and draft.week == state.unpacked_week
       and truck.has_counts_of(state, draft.week, draft.arrived)
       and every name, list in draft.lists { identical(state.lists.row((draft.week, name)), list) }
+  }
+
+  // It's billed at the week's prices as they are now, and none that it needs is missing.
+  claim if succeeds and (old state).proposal is none {
+    prices.are_for_week(state.billed_prices.row(draft.week), old state, draft.week)
+      and not prices.lacks_a_price(old state, draft.week)
   }
 
   if draft.week != state.unpacked_week or draft.arrived != truck.arrivals(state, draft.week) {
@@ -180,6 +188,9 @@ fn forget(edit state: State, week: Week) {
       or (identical(state.closed_orders.row(key), (old state).closed_orders.row(key))
         and identical(state.lists.row(key), (old state).lists.row(key)))
   }
+
+  claim state.cutoff_prices.differs_only_at((old state).cutoff_prices, week)
+  claim state.billed_prices.differs_only_at((old state).billed_prices, week)
 
   for key in state.closed_orders.all().under(week).keys() { state.closed_orders.remove(key) }
   for key in state.arrivals.all().under(week).keys() { state.arrivals.remove(key) }

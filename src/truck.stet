@@ -4,7 +4,7 @@ import ./division { Goods }
 import ./order { Order }
 import ./reply { ok, rejection, Reply }
 import ./state { Arrival, State }
-import ./words { Count, Item, Week }
+import ./words { Count, Item, Name, Week }
 
 // Weeks are packed oldest first, so this is the one that the next truck is for.
 pub fn awaited_week(state: State) -> Week? {
@@ -105,11 +105,25 @@ pub fn show_totals(state: State, asked: Week?) -> Reply {
 
 // Each item that's wanted in a closed week, or of which some arrived for it.
 pub fn items_of(state: State, week: Week) -> List<Item> {
-  wanted = totals(state.closed_orders.all().under(week).values()).keys()
-  wanted + arrivals(state, week).filter((_, count) => count > 0).keys()
+  claim every item: Item { result.has(item) == has_item(state, week, item) }
+
+  rows = state.closed_orders.all().under(week).to_list()
+  prove every row in rows { identical(state.closed_orders.row((week, row.0.1)), row.1) }
+  orders = rows.map(row => row.1)
+  totals(orders).keys() + arrivals(state, week).filter((_, count) => count > 0).keys()
+}
+
+pub spec fn has_item(state: State, week: Week, item: Item) -> Bool {
+  (state.arrivals.row((week, item))?.count else 0) > 0 or any name: Name {
+    state.closed_orders.row((week, name)) is some(order) and order.line(item).wanted() > 0
+  }
 }
 
 fn totals(orders: [Order]) -> Map<Item, Int> {
+  claim every item: Item {
+    result.has(item) == orders.any(order => order.line(item).wanted() > 0)
+  }
+
   var ordered = Map<Item, Int>()
   for order in orders {
     for item, line in order.lines {

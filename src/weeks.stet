@@ -26,11 +26,15 @@ pub fn catch_up(edit state: State, now: Moment, local: Zone) {
   if is_past_cutoff(state, now) { close_open_week(edit state, now, local) }
 }
 
-// Each order is filed just as it stood, and the next week starts from exactly the standing order.
+// Each order and price is filed just as it stood, and the next week starts from exactly the
+// standing order.
 pub spec fn is_closing_of(after: State, before: State) -> Bool {
   after.open_week == before.open_week + 1
     and (every name: Name { is_carried_over(after, before, name) })
     and files_only_open_orders(after, before)
+    and after.cutoff_prices.row(before.open_week) is some(filed)
+    and prices.are_todays(filed, before)
+    and after.cutoff_prices.differs_only_at(before.cutoff_prices, before.open_week)
     and identical(after, State {
       ..before,
       open_week: after.open_week,
