@@ -4,7 +4,7 @@ import ./bill
 import ./money { Amount, Dollars }
 import ./prices
 import ./reply { ok, rejection, Reply }
-import ./state { Account, Entry, State }
+import ./state { Account, balances_follow_entries, entries_are_appended, Entry, EntryKey, State }
 import ./words { Name, Reference, Week }
 
 const recent_entries = 20
@@ -18,6 +18,9 @@ pub fn pay(
   reference: Reference,
   now: Moment,
 ) -> Reply {
+  spec entry = Entry { at: now, reason: :paid(reference), amount: -amount }
+  claim enters_once(state, old state, name, reference, entry, succeeds)
+
   enter_once(edit state, name, reference, Entry {
     at: now,
     reason: :paid(reference),
@@ -32,7 +35,41 @@ pub fn charge(
   reference: Reference,
   now: Moment,
 ) -> Reply {
+  spec entry = Entry { at: now, reason: :charged(reference), amount }
+  claim enters_once(state, old state, name, reference, entry, succeeds)
+
   enter_once(edit state, name, reference, Entry { at: now, reason: :charged(reference), amount })
+}
+
+// A new reference adds the entry, for any enrolled household. One that has been used changes
+// nothing, and is only accepted for the same entry.
+spec fn enters_once(
+  after: State,
+  before: State,
+  name: Name,
+  reference: Reference,
+  entry: Entry,
+  is_accepted: Bool,
+) -> Bool {
+  holder = before.account(name).holder
+  is_used = any number: Size {
+    before.entries.row((name, holder, number))?.reason is some(:paid(used) | :charged(used))
+      and used == reference
+  }
+
+  is_repeat = any number: Size {
+    before.entries.row((name, holder, number)) is some(earlier)
+      and earlier.reason == entry.reason
+      and earlier.amount == entry.amount
+  }
+
+  if not is_accepted {
+    return identical(after, before) and (is_used or not before.households.has(name))
+  }
+
+  if is_used { return identical(after, before) and is_repeat }
+  is_entered(after, before, name, entry)
+    and every other: Name { other == name or is_untouched(after, before, other) }
 }
 
 // The reference makes it safe to send a command again if the link drops.
@@ -53,8 +90,19 @@ fn enter_once(edit state: State, name: Name, reference: Reference, entry: Entry)
 
 // Charges each box of a week that's being confirmed, unless its name has passed to a newcomer.
 pub fn charge_bills(edit state: State, week: Week, now: Moment) {
+  claim every name: Name { is_charged(state, old state, week, name, now) }
+  claim entries_are_appended(old state, state) and balances_follow_entries(old state, state)
+
   billed = state.billed_prices.get(week) else return
-  for (key, list) in state.lists.all().under(week).to_list() {
+  lists = state.lists.all().under(week).to_list()
+  for at, (key, list) in lists {
+    invariant every done in lists[..at] { is_charged(state, old state, week, done.0.1, now) }
+    invariant every name: Name {
+      lists[..at].any(done => done.0.1 == name) or is_untouched(state, old state, name)
+    }
+
+    prove key.0 == week and identical(state.lists.row((week, key.1)), list)
+    prove every done in lists[..at] { done.0.1 != key.1 }
     total = bill.total(list, billed)
     if total > 0 and first_week(state, key.1) <= week {
       enter(edit state, key.1, Entry { at: now, reason: :week(week), amount: total })
@@ -62,7 +110,51 @@ pub fn charge_bills(edit state: State, week: Week, now: Moment) {
   }
 }
 
+// The account gets one entry, for just what its own box costs, or else nothing.
+pub spec fn is_charged(after: State, before: State, week: Week, name: Name, now: Moment) -> Bool {
+  if before.lists.row((week, name)) is some(list)
+      and before.billed_prices.row(week) is some(billed)
+      and bill.cents_for_box(list, billed) > 0
+      and is_own_box(before, name, week) {
+    account = before.account(name)
+    after.entries.row((name, account.holder, account.entry_count)) is some(entry)
+      and entry.at == now
+      and entry.reason == :week(week)
+      and entry.amount.units == bill.cents_for_box(list, billed)
+      and is_entered(after, before, name, entry)
+  } else {
+    is_untouched(after, before, name)
+  }
+}
+
+pub spec fn is_own_box(state: State, name: Name, week: Week) -> Bool {
+  if state.households.row(name) is some(household) { return household.first_week <= week }
+  if state.removed.row(name) is some(removed) { removed.first_week <= week } else { true }
+}
+
+spec fn is_entered(after: State, before: State, name: Name, entry: Entry) -> Bool {
+  (was, now) = (before.account(name), after.account(name))
+  key = (name, was.holder, was.entry_count)
+  before.entries.row(key) is none
+    and after.entries.row(key) == entry
+    and now.holder == was.holder
+    and now.entry_count == was.entry_count + 1
+    and now.balance.units == was.balance.units + entry.amount.units
+    and every other: EntryKey {
+      other.0 != name or other == key or after.entries.row(other) == before.entries.row(other)
+    }
+}
+
+pub spec fn is_untouched(after: State, before: State, name: Name) -> Bool {
+  after.accounts.row(name) == before.accounts.row(name) and every key: EntryKey {
+    key.0 != name or after.entries.row(key) == before.entries.row(key)
+  }
+}
+
 fn enter(edit state: State, name: Name, entry: Entry) {
+  claim is_entered(state, old state, name, entry)
+  claim every other: Name { other == name or is_untouched(state, old state, other) }
+
   account = state.account(name)
   state.entries.insert((name, account.holder, account.entry_count), entry)
   state.accounts.put(name, Account {

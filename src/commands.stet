@@ -42,6 +42,8 @@ pub fn order_change(
     other == name or state.keeps_standing_order(old state, other)
   }
 
+  claim every anyone: Name { accounts.is_untouched(state, old state, anyone) }
+
   // A change that comes at or after the cutoff doesn't reach the order that will be divided.
   claim if weeks.is_past_cutoff(old state, now) and (old state).orders.row(name) is some(order) {
     identical(state.closed_orders.row(((old state).open_week, name)), order)
@@ -78,6 +80,15 @@ pub fn keeper_change(edit state: State, change: KeeperChange, now: Moment, local
   claim if change is :arrived(_, _, some(week)) {
     every key: (Week, Item) {
       key.0 == week or state.arrivals.row(key) == (old state).arrivals.row(key)
+    }
+  }
+
+  // An account is only changed by confirming a week, or by a command that names it.
+  claim every name: Name {
+    match change {
+      :confirm(_) => true
+      :paid(named, _, _) | :charge(named, _, _) | :enrol(named) if named == name => true
+      else => accounts.is_untouched(state, old state, name)
     }
   }
 

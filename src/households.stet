@@ -3,7 +3,7 @@ import codec
 import sha256
 import ./accounts
 import ./reply { ok, rejection, Reply }
-import ./state { Household, Removed, State }
+import ./state { balances_follow_entries, Household, Removed, State }
 import ./words { Name, Week }
 
 const max_households = 500
@@ -41,6 +41,16 @@ pub fn Pass.is_valid(self, state: State) -> Bool {
 }
 
 pub fn enrol(edit state: State, name: Name, code: Str) -> Reply {
+  // A newcomer inherits no entry, no debt and no closed week's box, and wipes out no balance.
+  claim if succeeds {
+    state.account(name).entry_count == 0
+      and state.account(name).balance == 0
+      and (old state).account(name).balance == 0
+      and state.households.row(name)?.first_week == state.open_week
+  }
+
+  claim if succeeds { balances_follow_entries(old state, state) }
+
   if state.households.has(name) {
     fail rejection(:exists, "{name} is enrolled already, and NEWCODE gives it another code")
   }
@@ -62,6 +72,11 @@ pub fn replace_code(edit state: State, name: Name, code: Str) -> Reply {
 }
 
 pub fn remove(edit state: State, name: Name) -> Reply {
+  // The account goes on being charged for just the same boxes.
+  claim every week: Week {
+    accounts.is_own_box(state, name, week) == accounts.is_own_box(old state, name, week)
+  }
+
   check_enrolled(state, name)
   state.removed.put(name, Removed { first_week: accounts.first_week(state, name) })
   state.households.remove(name)

@@ -7,7 +7,7 @@ import ./packing { Customer, PackingList }
 import ./prices
 import ./reply { ok, rejection, Reply }
 import ./review
-import ./state { packed_weeks_kept, State }
+import ./state { balances_follow_entries, entries_are_appended, packed_weeks_kept, State }
 import ./truck
 import ./turns { History }
 import ./words { Name, Week }
@@ -126,6 +126,17 @@ pub fn confirm(edit state: State, number: Int, now: Moment) -> Reply {
   } else {
     fails and identical(state, old state)
   }
+
+  // Each account is charged what its box costs at the proposal's prices, also just once.
+  claim every name: Name {
+    if state.unpacked_week == (old state).unpacked_week {
+      accounts.is_untouched(state, old state, name)
+    } else {
+      accounts.is_charged(state, old state, (old state).unpacked_week, name, now)
+    }
+  }
+
+  claim entries_are_appended(old state, state) and balances_follow_entries(old state, state)
 
   // A count that's sent again just afterward isn't taken for the next week.
   claim state.unpacked_week == (old state).unpacked_week or not truck.takes_count(state, none)

@@ -222,15 +222,16 @@ pub fn entries_are_appended(before: State, after: State) -> Bool {
   })
 }
 
+// An account either gains one entry, or is at zero and gives way to a newcomer's empty one.
 pub fn balances_follow_entries(before: State, after: State) -> Bool {
   after.accounts.all_changes(before.accounts, (name, _, _) => {
     (was, now) = (before.account(name), after.account(name))
-    entry = after.entries.get((name, was.holder, was.entry_count))
-      else return was.balance == 0
-        and now.holder > was.holder
-        and now == Account { holder: now.holder }
-    now.holder == was.holder
-      and now.entry_count - 1 == was.entry_count
+    if now.holder != was.holder {
+      return was.balance == 0 and now.holder > was.holder and now == Account { holder: now.holder }
+    }
+
+    entry = after.entries.get((name, was.holder, was.entry_count)) else return false
+    now.entry_count - 1 == was.entry_count
       and i128(now.balance.units) == i128(was.balance.units) + entry.amount.units
   })
 }
