@@ -4,7 +4,7 @@
 These were decided here. The owner may want them otherwise.
 
 1. **Should the shopkeeper still be able to read an account once its name has been reused?** Its entries stay in the data for good, but STATEMENT shows only the newcomer's. For the same reason, a PAID or CHARGE that's sent again after the ENROL is entered in the newcomer's account.
-2. **Who pays for the box of a household that an earlier release removed?** An account under its name, as if it had been removed today. That release kept no record of removals, so if it removed two households of one name, and both have boxes still to be packed, that account is charged for both.
+2. **Who pays for the box of a household that an earlier release removed?** An account under its name, as if it had been removed today. That release kept no record of removals, so if it removed two households of one name, that account is charged for any box of either that's still to be packed.
 
 ## Rules that must always hold
 1. We never pack more of anything than arrived.

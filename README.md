@@ -1,5 +1,5 @@
 # Outback Grocery Order Line
-A TCP line on which remote households keep standing grocery orders. When the truck comes in short, it shares out what arrived in rounds, uses each household's own substitutes, and writes packing lists that explain every change.
+A TCP line on which remote households keep standing grocery orders. When the truck comes in short, it shares out what arrived in rounds, uses each household's own substitutes, and writes packing lists that explain every change. It also bills each box, and keeps an account for each household.
 
 ## Running it
     stet build
@@ -15,14 +15,14 @@ Stop the server (Ctrl-C or SIGTERM), wait for it to exit, copy its whole data fo
 
     cp -a data backup-2027-01-07
 
-The copy holds everyone's orders, so keep it private, and on another machine too. The server doesn't know about it, and still warns at startup that it has no backup. `BACKUP_SENT=none` quiets that.
+The copy holds everyone's orders and accounts, so keep it private, and on another machine too. The server doesn't know about it, and still warns at startup that it has no backup. `BACKUP_SENT=none` quiets that.
 
 To restore, stop the server, move the data folder aside, put a copy of the backup in its place, and start it again. Don't copy over the files that are there:
 
     mv data data-before-restore
     cp -a backup-2027-01-07 data
 
-Everything since the backup is undone, including NEWCODE and REMOVE, so send those again. `KEEPER_TOKEN` and `--zone` aren't in the folder.
+Everything since the backup is undone, including NEWCODE, REMOVE, PRICE, PAID and CHARGE, so send those again. `KEEPER_TOKEN` and `--zone` aren't in the folder.
 
 ## A week
 The shopkeeper sets up, and gives each household the LOGIN line that ENROL prints:
@@ -67,30 +67,55 @@ A refused line whose first word is LOGIN or KEEPER ends the call, and nothing se
 |-|-|
 | `LOGIN household code`, `KEEPER token` | Sign in |
 | `HELP`, `QUIT` | List your commands, or hang up |
-| `ITEMS [prefix]`, `WEEK` | Once signed in, show the catalog, or the open week and its cutoff |
+| `ITEMS [prefix]`, `WEEK` | Once signed in, show the catalog and its prices, or the open week and its cutoff |
 
 | A household | |
 |-|-|
-| `ORDER` | Show your order |
+| `ORDER` | Show your order, and about what it costs this week if all of it has a price |
 | `SET item quantity`, `DROP item` | Change your standing order |
 | `ONCE item quantity`, `SKIP`, `USUAL [item]` | Change one week only, skip it, or undo those |
 | `ESSENTIAL item`, `OPTIONAL item` | Mark or unmark an essential |
 | `SUBS item [substitute ...]` | Replace an item's substitutes, best first |
-| `PACKING [week]` | Show what was packed for you, and why |
+| `PACKING [week]` | Show what was packed for you, why, and its bill |
+| `ACCOUNT [ALL]` | Show your balance, and your last 20 entries or all of them |
 
 | The shopkeeper | |
 |-|-|
 | `ITEM item description`, `DELIST item` | Keep the catalog |
+| `PRICE item amount` | Set a price, which ITEM keeps and DELIST clears |
 | `ENROL household`, `NEWCODE household`, `REMOVE household`, `HOUSEHOLDS` | Keep the households |
 | `CUTOFF yyyy-mm-dd hh:mm` | Close orders then, and at that time every week after. Until it's set, only CLOSE does |
 | `CLOSE week` | Close orders now |
 | `TOTALS [week]` | Add up what to order from the supplier, and what came |
 | `ARRIVED item count [week]` | Enter or correct a count. An item that isn't entered counts as 0 |
-| `PROPOSE` | Divide what arrived. A corrected count withdraws the proposal |
+| `PROPOSE` | Divide what arrived. A corrected count, or a change to a price for that week, withdraws the proposal |
 | `REVIEW [week]`, `SHARES item [week]`, `BOX household [week]` | Show a division as a whole, for one item, or as one packing list |
-| `CONFIRM proposal` | Make it final, and let households read their lists |
+| `CONFIRM proposal` | Make it final, charge its bills, and let households read their lists |
+| `PAID household amount reference`, `CHARGE household amount reference` | Enter a payment, or a charge such as freight |
+| `STATEMENT household [ALL]`, `BALANCES` | Show one account, or every balance that isn't zero and their sum |
 
 A count is for the oldest closed week that hasn't been packed. Naming a confirmed week gets `ERR stale`, and naming a later one gets `ERR early`. The week may be left out, with one exception: if it was already closed when the week before it was confirmed, counts with no week get `ERR stale` until one that names it is accepted. Only a count that names its week is sure never to reach another.
+
+## Prices, bills and accounts
+An amount has two decimals, from `0.00` to `99999.99`.
+
+A week is billed if any item has a price when it's proposed. Other weeks have no bills, and charge nothing. Once there are prices, PROPOSE gives `ERR missing` until everything that's wanted that week, or of which some arrived, has one.
+
+An item's price for a week is the lower of its prices at the cutoff and at PROPOSE, or the latter if it had none at the cutoff. Only packed units are billed, and a substitute costs the lower of its own price and that of the item that it replaces. Had the week above begun with `PRICE milk 4.50` and `PRICE uht 2.00`, Ann's list would end:
+
+      1 milk at $4.50: $4.50
+      2 uht for milk at $2.00: $4.00
+      total $8.50
+
+PROPOSE and REVIEW show each box's total, and CONFIRM charges it if it's above zero. After `PAID ann 9.00 r1`, her `ACCOUNT` gives:
+
+      2027-01-07 week 1: $8.50
+      2027-01-08 paid r1: -$9.00
+    OK ann: balance -$0.50
+
+Credit is negative, and entries before the last 20 are summed as `brought forward`. An entry is never edited or forgotten, so put a mistake right with another. A reference is written like a name, and is used once in each account. Sending it again with the same command and amount changes nothing, so that's safe if the link drops. Any other reuse gives `ERR exists`.
+
+A removed household's account stays, is charged for its closed orders, and takes PAID, CHARGE and STATEMENT. ENROL of its name gives `ERR in_use` while its balance isn't zero, or while any item has a price and it wants something in an unpacked week. The newcomer then starts an empty account, and **those commands reach only the newcomer's,** so take a `STATEMENT household ALL` first. If a name was reused before there were prices, the old box is charged to nobody.
 
 ## How a delivery is shared
 1. Everyone gets one unit of each item that they ordered, while it lasts.
@@ -122,20 +147,28 @@ The numbers are those of the rules in NOTES.md. The proofs assume that the store
 
 **Proved of the commands:**
 - A change to an order does just what it says to that order. ONCE, SKIP, USUAL, the cutoff, other households' changes and every keeper's change but REMOVE leave a standing order as it was (5). SET and ONCE are accepted for any listed item while the order has room. After SKIP, only ONCE and USUAL can put anything in that week.
-- The cutoff files each order as it stood, and the next week starts from the standing order. PROPOSE reads just that week's closed orders, their households' histories and the week's counts, and stores the lists that it's handed only if those counts still hold (8). The few lines that join its reading, dividing and storing are only tested.
+- The cutoff files each order as it stood, and the next week starts from the standing order. PROPOSE divides by just that week's closed orders, their households' histories and the week's counts, and so by no price or debt (17). It stores the lists that it's handed only if those counts still hold (8). The few lines that join its reading, dividing and storing are only tested.
 - A count that names a week is never recorded for another (12). One for a listed item that names the awaited week is accepted, and one that's refused changes nothing. Straight after a week is confirmed, a count with no week is refused. That it stays refused for as long as it should, and which ERR a count gets, are only tested.
 - Confirming the current proposal is accepted, and records in each household's history just the lines that were short. No other change by the keeper alters the history of a household that stays enrolled (7).
-- For every change to the store, including any that's added later (8): a closed week's orders and a confirmed week's lists don't change until they're forgotten, a proposal's lists and counts don't change under its number, and a week is only packed while it has a proposal. These are also checked at run time.
+- For every change to the store, including any that's added later (8): a closed week's orders and cutoff prices, and a confirmed week's lists and billed prices, don't change until they're forgotten, a proposal's lists, counts and prices don't change under its number, and a week is only packed while it has a proposal. These are also checked at run time.
 
-**Proved of privacy** (9, src/privacy.stet and `respond` in src/talk.stet):
-- An order is only read or changed for the household that signed in, while its code is still good. The keeper's commands only run for a caller whose token the library accepted. A request that's refused never signs anyone in.
+**Proved of money** (src/prices.stet, src/bill.stet and src/accounts.stet):
+- The cutoff files each price as it stood. A new proposal is billed if any item has a price, at the lower of that and the cutoff's, and isn't made while an item that's wanted or has arrived has none. PRICE withdraws it just when that item's price for the week changes.
+- A box's total is for just the units in it, each at its week's price, and no substitute costs more than the item that was ordered (13).
+- Confirming adds one entry for that total, at the proposal's prices, to the account of each household whose box costs anything, and changes no other account. Confirming again adds nothing. That PROPOSE, BOX and PACKING print the same total is only tested.
+- PAID or CHARGE with a new reference adds just that entry to that account. With a used one it changes nothing, and is refused unless the command and amount are the same. That a true repeat gets OK is only tested. Nothing else changes an account, but for CONFIRM and an ENROL of its name.
+- For every change to the store: no entry is edited or removed, and a balance moves only by the one entry that's added to its account (14, 16). These are also checked at run time.
+- ENROL is only accepted while the name's balance is zero, and the newcomer starts with no entries and no closed week's box (15). REMOVE doesn't change which boxes an account is charged for. That ENROL also waits for a box that's still to be billed is only tested.
+
+**Proved of privacy** (9 and 15, src/privacy.stet and `respond` in src/talk.stet):
+- A household's commands only run for the household that signed in, while its code is still good. The keeper's commands only run for a caller whose token the library accepted. A request that's refused never signs anyone in.
 - Once a sign-in has been refused, no other line on that call is read or run (11). Telling that a line begins with LOGIN or KEEPER is only tested.
-- Whether a household's code is accepted, and the replies and refusals to its commands, depend only on the catalog, the weeks, the cutoff and its own rows. No household's change alters those for another, beyond saving a cutoff that had already passed.
-- Its own rows include its confirmed lists, which do depend on others' orders: they give its share, its turn, and totals for the item. Where only two households ordered an item, those show what the other asked for, and rule 9 says what else they can reveal.
+- Whether a household's code is accepted, and the replies and refusals to its commands, depend only on the catalog, the weeks, the confirmed weeks' prices, the cutoff and its own rows. Those include its account, but not the entries of an earlier household with its name. No household's change alters those for another, beyond saving a cutoff that had already passed.
+- Its own rows also include its confirmed lists, which do depend on others' orders: they give its share, its turn, and totals for the item. Where only two households ordered an item, those show what the other asked for, and rule 9 says what else they can reveal.
 - This doesn't cover how long a reply takes, the limit on wrong sign-ins, a failure to save, or anyone who can watch the line.
 
 **Checked at run time,** with nothing saved if a check fails: when a week is proposed, its boxes are checked against the stored orders and arrivals for overpacking, early second units, early second substitutes and unlisted substitutes (src/audit.stet). Confirming checks them again, for all but the second substitutes. That the audit accepts every proposal is only tested.
 
-**Only tested:** reading a line into the right command, working out a lot, which substitute is chosen and who gets it, that as many essentials are covered as can be, the wording of the replies and lists, the cutoff's timing, the quotas, who gives way when the line is full, callers acting at once, restoring a backup, and that a change answered with OK survives a crash.
+**Only tested:** reading a line into the right command, working out a lot, which substitute is chosen and who gets it, that as many essentials are covered as can be, the wording of the replies and lists, ORDER's cost, which entries and sums a statement or BALANCES shows, that a bill never needs a price that its week lacks, the cutoff's timing, the quotas, who gives way when the line is full, callers acting at once, restoring a backup, and that a change answered with OK survives a crash. src/money_model.tests checks random runs of the commands about money against a plain model.
 
-test/week.py takes the built server through a week, and `slow/largest.sh "$PWD/tmp/main"` does so with 500 households that each order 200 items, most by the 999. PROPOSE then takes about 20 s, during which other callers are served, and every other command takes under half a second. With 13 such weeks kept, the server needs up to 2.6 GB of memory and 2 GB of disk, and starts in about 6 s.
+test/week.py takes the built server through a week, and `slow/largest.sh "$PWD/tmp/main"` does so with 500 households that each order 200 items, most by the 999, with prices and an account of 25,000 entries. PROPOSE then takes about 20 s, during which other callers are served, and every other command takes under half a second. With 13 such weeks kept, the server needs up to 2.6 GB of memory and 2 GB of disk, and starts in about 6 s. Entries are kept in memory for good, so that grows slowly with them.

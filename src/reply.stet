@@ -8,8 +8,8 @@ pub type Code =
   | usage    // An argument is missing or malformed.
   | denied   // The caller hasn't signed in as someone who may do this.
   | missing  // Something that the command names doesn't exist.
-  | exists   // The name is taken.
-  | in_use   // An order or the truck still has the item.
+  | exists   // The name or the reference is taken.
+  | in_use   // An order or the truck has the item, or the name's account isn't settled.
   | early    // The week hasn't got that far yet.
   | stale    // The proposal isn't the current one, or the count may be for a confirmed week.
   | full     // A quota has been reached.
