@@ -1,10 +1,9 @@
 # Notes
 
 ## Open questions
-These were decided here. The owner may want them otherwise.
+This was decided here. The owner may want it otherwise.
 
-1. **Should the shopkeeper still be able to read an account once its name has been reused?** Its entries stay in the data for good, but STATEMENT shows only the newcomer's. For the same reason, a PAID or CHARGE that's sent again after the ENROL is entered in the newcomer's account.
-2. **Who pays for the box of a household that an earlier release removed?** An account under its name, as if it had been removed today. That release kept no record of removals, so if it removed two households of one name, that account is charged for any box of either that's still to be packed.
+1. **Should DAMAGED be allowed to break rules 2 and 3?** Taking a box's last unit of an item can leave it with none while another box has two, or with nothing for an essential while another has two of its substitute. Other boxes mustn't change and no substitute is added, so that DAMAGED gets `ERR unfair`, and the shopkeeper lowers the count and proposes again. Rule 2 is read widely, as below, so this covers items that nobody marked essential too.
 
 ## Rules that must always hold
 1. We never pack more of anything than arrived.
@@ -24,12 +23,18 @@ These were decided here. The owner may want them otherwise.
 15. No other household can see, change or inherit my account.
 16. A confirmed bill never changes, and an entry is never edited or forgotten.
 17. Prices and debts never affect who gets what.
+18. A DAMAGED for another household's box never changes my list or my bill.
+19. I'm never charged for a unit that was taken out of my box.
+20. Sending the same DAMAGED again never takes out more.
 
 ## Other rules
 - "Waiting for its first" is read widely. A household that ordered an item and has none holds back everyone's second unit, whether or not it marked the item essential. A household with nothing at all for an essential also gets one unit of a listed substitute before anyone gets a second unit of that substitute, even those who ordered it. All other substitutes come from what is left over.
 - Within each round, essential outranks shorted last time. Nothing limits how many items a household marks essential.
 - The draw is public, so a household that ties with the same one over several weeks can work out who it is, as rule 9 says.
-- The shopkeeper can't change a proposed division by hand. They correct what arrived, and propose again.
+- Apart from DAMAGED, the shopkeeper can't change a proposed division by hand. They correct what arrived, and propose again.
+- Where a box has an item both as ordered and as a substitute, DAMAGED and its reply count only the ordered units. The substitutes still count as having some, for rules 2 and 3.
+- DAMAGED can't name more units than the box has, however many are left over.
+- After a DAMAGED, the reasons on a list still give the count that was divided. TOTALS and REVIEW give the lowered one, and ARRIVED replaces that, so sending the truck's first count again counts the damaged units as good.
 - The line is plain TCP, so sign-in codes can be read by anyone who can watch it.
 - A change made at or after the cutoff counts for the next week, even while the truck is still to come.
 - Closing a week early uses up its cutoff. If several cutoffs pass with no command from anyone, only one week closes.
@@ -42,11 +47,11 @@ These were decided here. The owner may want them otherwise.
 - "Short of something else last time" means short, but not of this item. So it doesn't part two households that were equally short of the item itself. If their misses are equal too, the draw decides.
 - A miss is a wanted line that gets no unit of the item itself, even if none arrived, and whatever substitutes it gets. Items are settled in the order that ITEMS lists them, and a line counts only its household's misses on earlier items. An essential line counts only missed essentials, and an optional line only missed optional lines.
 - Since an item that didn't come at all is a miss, a household can win ties by ordering things that never come. The shopkeeper can see that in REVIEW, but can't edit the order.
-- Where a line counts any misses, the grounds for its turn include "missed something else this week", placed as in the order of turns. Lists that an earlier release made count none.
+- Where a line counts any misses, the grounds for its turn include "missed something else this week", placed as in the order of turns. Lists that an earlier release made count none. A line that DAMAGED empties isn't a miss.
 - A substitute replaces one unit with one unit, whatever their sizes.
 - For an essential's first unit, a spare substitute is used before one that others ordered. A household's second call on the same substitutes waits for everyone else's first, whatever its turn or its lot, and even if its first call took a different substitute.
 - Substitutes are only rearranged for an essential's first unit. Any other line takes the best that's left at its turn, even if a later line then gets nothing where a swap would have filled both.
-- A proposal that an earlier release saved keeps its division and can be confirmed, even if it breaks rule 3 or its ties weren't drawn. To have it divided afresh, the shopkeeper changes a count, changes it back, and proposes again.
+- A proposal that an earlier release saved keeps its division and can be confirmed, even if it breaks rule 3 or its ties weren't drawn. To have it divided afresh, the shopkeeper changes a count, changes it back, and proposes again. A DAMAGED that would leave it breaking rule 3 gets `ERR unfair`.
 - Where rule 3 takes back a second unit, it's the last one that was given out. The line that loses it keeps its turn for its other substitutes.
 - Essential marks and substitutes last from week to week, and need the item to be on the order. `SET item 0` keeps them, and DROP clears them.
 - SET doesn't undo ONCE or SKIP. SKIP lasts until the cutoff, and also covers items that are added to the standing order after it. DROP clears an item's ONCE, but not a SKIP.
@@ -60,7 +65,8 @@ These were decided here. The owner may want them otherwise.
 - A price that's set while PROPOSE is still dividing counts for that proposal.
 - A week that an earlier release closed had no prices at its cutoff.
 - Entries are listed in the order that they were made, even if the clock was set back. If `--zone` changes, their dates are shown in the new zone.
-- A household that an earlier release removed has an account only if it wants something in an unpacked week, or has an entry.
+- Once a name is reused, its old entries stay in the data, but no command shows them. A PAID or CHARGE that's sent again after the ENROL is entered in the newcomer's account.
+- A household that an earlier release removed has an account only if it wants something in an unpacked week, or has an entry. It's charged as if it had been removed today. If that release removed two households of one name, the account is charged for any box of either that's still to be packed.
 - Before sign-in, any refused line ends the call. So does a line over 512 bytes at any time, 15 minutes of silence, or a line that takes over 5 minutes. A line that's cut off isn't run.
 - When the line is full, a new call takes the place of one that hasn't signed in and has been quiet for 5 seconds.
 - Nothing limits one caller's open calls. A household, or a stranger who keeps sending, can fill the line, and others are then told that it's busy.
