@@ -3,6 +3,7 @@
 import zone { Zone }
 import ./accounts
 import ./catalog
+import ./damage
 import ./households
 import ./ordering
 import ./prices
@@ -111,6 +112,7 @@ pub fn keeper_change(edit state: State, change: KeeperChange, now: Moment, local
     :cutoff(wall) => weeks.set_cutoff(edit state, wall, now, local)
     :close(week) => weeks.close_now(edit state, week, now, local)
     :arrived(item, count, week) => truck.record(edit state, item, count, week)
+    :damaged(name, item, units, number) => damage.report(edit state, name, item, units, number)
     :confirm(number) => proposals.confirm(edit state, number, now)
     :paid(name, amount, reference) => accounts.pay(edit state, name, amount, reference, now)
     :charge(name, amount, reference) => accounts.charge(edit state, name, amount, reference, now)

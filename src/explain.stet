@@ -18,6 +18,7 @@ pub fn packing_list(order: Order, list: PackingList) -> List<Text> {
     if list.allotments.get(item) is some(allotment) {
       lines.push("{item}: {contents(allotment.share)}")
       reasons += shortage_reasons(allotment)
+      if allotment.damaged > 0 { reasons.push("{allotment.damaged} damaged in packing") }
     } else if line.standing > 0 {
       lines.push("{item}: 0")
     }
@@ -48,9 +49,10 @@ pub fn grounds_for_turn(allotment: Allotment) -> Text {
   if grounds.is_empty() { "" } else { " ({grounds.join(", ")})" }
 }
 
+// Why the division left a line short, before any damage.
 fn shortage_reasons(allotment: Allotment) -> List<Text> {
   share = allotment.share
-  if share.own == share.need.wanted { return [] }
+  if share.own + allotment.damaged == share.need.wanted { return [] }
 
   var reasons = supply_reasons(allotment)
   for at, item in share.need.substitutes {
@@ -59,14 +61,15 @@ fn shortage_reasons(allotment: Allotment) -> List<Text> {
     reasons.push("{item} is substitute {at + 1} on your list{earlier}")
   }
 
-  if share.is_short() {
+  unfilled = share.need.wanted - share.total - allotment.damaged
+  if unfilled > 0 {
     cause = if share.need.substitutes.is_empty() {
       "you list no substitutes"
     } else {
       "there was no more {share.need.substitutes.join(" or ")} to spare"
     }
 
-    reasons.push("{share.need.wanted - share.total} not filled: {cause}")
+    reasons.push("{unfilled} not filled: {cause}")
   }
 
   reasons

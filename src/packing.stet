@@ -6,7 +6,7 @@ import ./order { Order }
 import ./promises
 import ./share { Need, Share }
 import ./turns { Favour, History, Turn }
-import ./words { Count, Item, Name, Week }
+import ./words { Count, Item, Name, Quantity, Week }
 
 pub data Customer { name: Name, order: Order, history: History }
 
@@ -20,7 +20,14 @@ pub data Supply {
 
 // `turn` counts from 1, among the households that ordered the item. `misses` is how many were
 // counted for that turn.
-pub data Allotment { share: Share, favour: Favour, turn: Int, supply: Supply, misses: Size = 0 }
+pub data Allotment {
+  share: Share,
+  favour: Favour,
+  turn: Int,
+  supply: Supply,
+  misses: Size = 0,
+  damaged: Quantity = 0,  // Units of the item that the share has lost since the division.
+}
 
 pub data PackingList { allotments: Map<Item, Allotment> = Map() }
 

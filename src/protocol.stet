@@ -5,7 +5,7 @@ import ./accounts { Extent }
 import ./money { Amount }
 import ./reply { rejection }
 import ./words {
-  max_count, max_quantity, Count, Description, Item, Name, Quantity, Reference, Week,
+  max_count, max_quantity, Count, Description, Item, Name, Quantity, Reference, Units, Week,
 }
 
 pub type Request =
@@ -44,6 +44,7 @@ pub type KeeperChange =
   | cutoff(LocalTime)
   | close(Week)
   | arrived(item: Item, count: Count, week: Week?)
+  | damaged(name: Name, item: Item, units: Units, proposal: Int)
   | confirm(proposal: Int)
   | paid(name: Name, amount: Amount, reference: Reference)
   | charge(name: Name, amount: Amount, reference: Reference)
@@ -60,44 +61,45 @@ pub type KeeperQuery =
 // Who a command is offered to by HELP.
 pub type Audience = anyone | stranger | signed_in | household | keeper
 
-table Verb   | audience: Audience | arguments: Str                | purpose: Str {
-  login      | :stranger          | " household code"             | "sign in"
-  keeper     | :stranger          | " token"                      | "sign in as the shopkeeper"
-  items      | :signed_in         | " [prefix]"                   | "list what can be ordered"
-  week       | :signed_in         | ""                            | "show the week and its cutoff"
-  order      | :household         | ""                            | "show your order"
-  set        | :household         | " item quantity"              | "get this many every week"
-  drop       | :household         | " item"                       | "take an item off your order"
-  once       | :household         | " item quantity"              | "get this many for one week only"
-  skip       | :household         | ""                            | "get nothing for one week"
-  usual      | :household         | " [item]"                     | "undo ONCE and SKIP"
-  essential  | :household         | " item"                       | "mark an item that you can't do without"
-  optional   | :household         | " item"                       | "undo ESSENTIAL"
-  subs       | :household         | " item [substitute ...]"      | "list what will do instead, best first"
-  packing    | :household         | " [week]"                     | "show what was packed for you, and why"
-  account    | :household         | " [ALL]"                      | "show your charges and payments"
-  item       | :keeper            | " item description"           | "add an item, or describe it again"
-  price      | :keeper            | " item amount"                | "set an item's price, such as 4.50"
-  delist     | :keeper            | " item"                       | "remove an item that nobody orders"
-  enrol      | :keeper            | " household"                  | "add a household, and get its code"
-  newcode    | :keeper            | " household"                  | "replace a lost code"
-  remove     | :keeper            | " household"                  | "remove a household and its standing order"
-  households | :keeper            | ""                            | "list the households"
-  cutoff     | :keeper            | " yyyy-mm-dd hh:mm"           | "close orders then, and weekly after that"
-  close      | :keeper            | " week"                       | "close orders now"
-  totals     | :keeper            | " [week]"                     | "add up what was ordered and what came"
-  arrived    | :keeper            | " item count [week]"          | "enter or correct what the truck brought"
-  propose    | :keeper            | ""                            | "divide what arrived"
-  review     | :keeper            | " [week]"                     | "show a division"
-  shares     | :keeper            | " item [week]"                | "show who gets an item"
-  box        | :keeper            | " household [week]"           | "show a packing list"
-  confirm    | :keeper            | " proposal"                   | "make a division final, and charge its bills"
-  paid       | :keeper            | " household amount reference" | "enter a payment"
-  charge     | :keeper            | " household amount reference" | "enter a charge, such as freight"
-  statement  | :keeper            | " household [ALL]"            | "show an account"
-  balances   | :keeper            | ""                            | "list what's owed"
-  help       | :anyone            | ""                            | "list the commands"
-  quit       | :anyone            | ""                            | "hang up"
+table Verb   | audience: Audience | arguments: Str                   | purpose: Str {
+  login      | :stranger          | " household code"                | "sign in"
+  keeper     | :stranger          | " token"                         | "sign in as the shopkeeper"
+  items      | :signed_in         | " [prefix]"                      | "list what can be ordered"
+  week       | :signed_in         | ""                               | "show the week and its cutoff"
+  order      | :household         | ""                               | "show your order"
+  set        | :household         | " item quantity"                 | "get this many every week"
+  drop       | :household         | " item"                          | "take an item off your order"
+  once       | :household         | " item quantity"                 | "get this many for one week only"
+  skip       | :household         | ""                               | "get nothing for one week"
+  usual      | :household         | " [item]"                        | "undo ONCE and SKIP"
+  essential  | :household         | " item"                          | "mark an item that you can't do without"
+  optional   | :household         | " item"                          | "undo ESSENTIAL"
+  subs       | :household         | " item [substitute ...]"         | "list what will do instead, best first"
+  packing    | :household         | " [week]"                        | "show what was packed for you, and why"
+  account    | :household         | " [ALL]"                         | "show your charges and payments"
+  item       | :keeper            | " item description"              | "add an item, or describe it again"
+  price      | :keeper            | " item amount"                   | "set an item's price, such as 4.50"
+  delist     | :keeper            | " item"                          | "remove an item that nobody orders"
+  enrol      | :keeper            | " household"                     | "add a household, and get its code"
+  newcode    | :keeper            | " household"                     | "replace a lost code"
+  remove     | :keeper            | " household"                     | "remove a household and its standing order"
+  households | :keeper            | ""                               | "list the households"
+  cutoff     | :keeper            | " yyyy-mm-dd hh:mm"              | "close orders then, and weekly after that"
+  close      | :keeper            | " week"                          | "close orders now"
+  totals     | :keeper            | " [week]"                        | "add up what was ordered and what came"
+  arrived    | :keeper            | " item count [week]"             | "enter or correct what the truck brought"
+  propose    | :keeper            | ""                               | "divide what arrived"
+  review     | :keeper            | " [week]"                        | "show a division"
+  shares     | :keeper            | " item [week]"                   | "show who gets an item"
+  box        | :keeper            | " household [week]"              | "show a packing list"
+  damaged    | :keeper            | " household item count proposal" | "report goods damaged in one box"
+  confirm    | :keeper            | " proposal"                      | "make a division final, and charge its bills"
+  paid       | :keeper            | " household amount reference"    | "enter a payment"
+  charge     | :keeper            | " household amount reference"    | "enter a charge, such as freight"
+  statement  | :keeper            | " household [ALL]"               | "show an account"
+  balances   | :keeper            | ""                               | "list what's owed"
+  help       | :anyone            | ""                               | "list the commands"
+  quit       | :anyone            | ""                               | "hang up"
 }
 
 fn Verb.usage(self) -> Text { "{@name.upper_ascii()}{@arguments}" }
@@ -159,8 +161,10 @@ pub fn parse(line: [u8]) -> Request {
       :keeper_query(:shares(parse_item(item), parse_any_week(words.get(2))))
     (:box, [name] | [name, _]) =>
       :keeper_query(:box(parse_name(name), parse_any_week(words.get(2))))
-    (:confirm, [number]) =>
-      :keeper_change(:confirm(number.parse_digits(10) else fail rejection(:usage, verb.usage())))
+    (:damaged, [name, item, count, number]) => :keeper_change(
+      :damaged(parse_name(name), parse_item(item), parse_units(count), parse_proposal(number, verb))
+    )
+    (:confirm, [number]) => :keeper_change(:confirm(parse_proposal(number, verb)))
     (:paid, [name, amount, reference]) =>
       :keeper_change(:paid(parse_name(name), parse_amount(amount), parse_reference(reference)))
     (:charge, [name, amount, reference]) =>
@@ -187,6 +191,15 @@ fn parse_quantity(word: Str) -> Quantity {
 fn parse_count(word: Str) -> Count {
   if word.parse_digits(10) is some(number) and Count.of(number) is some(count) { return count }
   fail rejection(:usage, "a count is a whole number from 0 to {max_count}")
+}
+
+fn parse_units(word: Str) -> Units {
+  if word.parse_digits(10) is some(number) and Units.of(number) is some(units) { return units }
+  fail rejection(:usage, "a damaged count is a whole number from 1 to {max_quantity}")
+}
+
+fn parse_proposal(word: Str, verb: Verb) -> Int {
+  word.parse_digits(10) else fail rejection(:usage, verb.usage())
 }
 
 fn parse_amount(word: Str) -> Amount {

@@ -52,6 +52,13 @@ pub fn Share.add_own(edit self) {
   @total += 1
 }
 
+pub fn Share.remove_own(edit self, units: Quantity) {
+  require units <= @own
+
+  @own -= units
+  @total -= units
+}
+
 pub fn Share.add_substitute(edit self, item: Item) {
   require @is_short(), @need.substitutes.has(item)
 

@@ -5,6 +5,7 @@ pub const max_quantity = 999
 pub const max_count = 1_000_000
 
 pub type Quantity = Int where 0 <= it <= max_quantity  // Of one item, for one household.
+pub type Units = Int where 1 <= it <= max_quantity  // Of one item, damaged in one box.
 pub type Count = Int where 0 <= it <= max_count  // Of one item, on the truck.
 pub type Week = Int where it >= 1  // Weeks are numbered from the day that the line began.
 pub type Name = Text where is_name(it)  // A household's.

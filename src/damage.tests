@@ -1,0 +1,73 @@
+import ./helpers { new_shop, TestShop }
+
+// A household's box, without the summary that names the proposal.
+fn box(edit shop: TestShop, name: Str) -> List<Text> {
+  reply = shop.send("keeper", "BOX {name}")
+  reply.lines().filter(line => line.starts_with(" ")).map(line => copy line)
+}
+
+test "a line that was already short keeps its reasons, and adds up what it has lost" {
+  var shop = new_shop()
+  shop.run("ann", ["SET milk 2", "ONCE milk 6", "SUBS milk uht"])
+  shop.run("keeper", ["CLOSE 1", "ARRIVED milk 3", "ARRIVED uht 1", "PROPOSE"])
+  expect shop.send("keeper", "DAMAGED ann milk 1 1") == "OK ann: 2 milk packed (week 1, proposal 2)"
+  expect shop.send("keeper", "damaged Ann MILK 2 2") == "OK ann: 0 milk packed (week 1, proposal 3)"
+  expect box(edit shop, "ann") == [
+    "  milk: 0 of 6, and instead 1 uht",
+    "    you asked for 6 this week, in place of your usual 2",
+    "    3 arrived, and 6 were ordered in all",
+    "    uht is substitute 1 on your list",
+    "    2 not filled: there was no more uht to spare",
+    "    3 damaged in packing",
+  ]
+}
+
+test "no substitute is added for a damaged unit, even if one is left over" {
+  var shop = new_shop()
+  shop.run("ann", ["SET milk 999", "SUBS milk uht"])
+  shop.run("keeper", ["CLOSE 1", "ARRIVED milk 1000", "ARRIVED uht 5", "PROPOSE"])
+  shop.run("keeper", ["DAMAGED ann milk 999 1"])
+  expect box(edit shop, "ann") == ["  milk: 1 of 999", "    998 damaged in packing"]
+}
+
+test "units that are packed as substitutes can't be reported, and aren't left over" {
+  var shop = new_shop()
+  shop.run("ann", ["SET uht 2", "SET milk 1", "SUBS milk uht"])
+  shop.run("bob", ["SET milk 1", "SUBS milk uht"])
+  shop.run("keeper", ["CLOSE 1", "ARRIVED uht 5", "PROPOSE"])
+  expect shop.send("keeper", "DAMAGED ann uht 3 1")
+    == "ERR missing: ann's box has 2 uht, not counting substitutes"
+  expect shop.send("keeper", "DAMAGED ann uht 2 1") == "OK ann: 1 uht packed (week 1, proposal 2)"
+  expect shop.send("keeper", "SHARES uht")
+    .starts_with("  ann (missed something else this week): 1 of 2\n  ann: 1 instead of milk\n")
+  expect shop.send("keeper", "REVIEW")
+    .contains("  item uht: 2 ordered, 3 arrived, 2 used instead\n")
+}
+
+test "a count or a price withdraws the result, and the lowered count is divided afresh" {
+  var shop = new_shop()
+  shop.run("ann", ["SET milk 2"])
+  shop.run("bob", ["SET milk 2"])
+  shop.run("keeper", ["PRICE milk 2.00", "PRICE tea 1.00", "CLOSE 1", "ARRIVED milk 4", "PROPOSE"])
+  shop.run("keeper", ["DAMAGED ann milk 1 1", "ARRIVED milk 3", "PRICE milk 9.00"])
+  expect box(edit shop, "ann")[..2] == ["  milk: 1 of 2", "    1 damaged in packing"]
+
+  shop.run("keeper", [each("ARRIVED tea 1", "PRICE milk 1.00")])
+  expect shop.send("keeper", "DAMAGED bob milk 1 2").starts_with("ERR stale")
+  shop.run("keeper", ["PROPOSE"])
+  expect shop.send("keeper", "SHARES milk")
+    == "  ann: 2\n  bob: 1 of 2\nOK milk, week 1, proposal 3, not confirmed"
+  expect not (box(edit shop, "ann") + box(edit shop, "bob")).any(line => line.contains("damaged"))
+}
+
+test "a removed household's box can be put right, and only in the awaited week" {
+  var shop = new_shop()
+  shop.run("ann", ["SET milk 2"])
+  shop.run("keeper", ["PRICE milk 1.00", "CLOSE 1", "ARRIVED milk 2", "PROPOSE", "CONFIRM 1"])
+  shop.run("keeper", ["CLOSE 2", "CLOSE 3", "REMOVE ann", "ARRIVED milk 2", "PROPOSE"])
+  first_week = shop.send("keeper", "REVIEW 1")
+  expect shop.send("keeper", "DAMAGED ann milk 1 2") == "OK ann: 1 milk packed (week 2, proposal 3)"
+  shop.run("keeper", ["CONFIRM 3"])
+  expect shop.send("keeper", "REVIEW 1") == first_week
+  expect shop.send("keeper", "BALANCES") == "  ann (removed): $3.00\nOK $3.00 in all"
+}
