@@ -1,5 +1,6 @@
 // Puts one box of the current proposal right when goods are damaged in packing, without dividing
 // again.
+import ./audit
 import ./packing { PackingList }
 import ./reply { ok, rejection, Reply }
 import ./state { Arrival, State }
@@ -29,6 +30,13 @@ pub fn report(edit state: State, name: Name, item: Item, units: Units, number: I
 
   state.lists.put((week, name), list)
   state.arrivals.put((week, item), Arrival { count: count - units })
+
+  // Only a fresh division can move a unit from another box.
+  if audit.find_fault(state, week) is some(:second_unit_too_soon | :second_substitute_too_soon) {
+    advice = "try ARRIVED {item} {count - units} {week} and PROPOSE"
+    fail rejection(:unfair, "one box would have two while another waits for its first, {advice}")
+  }
+
   state.proposals_made += 1
   state.proposal = state.proposals_made
   ok("{name}: {in_box - lost} {item} packed (week {week}, proposal {state.proposals_made})")

@@ -71,3 +71,61 @@ test "a removed household's box can be put right, and only in the awaited week" 
   expect shop.send("keeper", "REVIEW 1") == first_week
   expect shop.send("keeper", "BALANCES") == "  ann (removed): $3.00\nOK $3.00 in all"
 }
+
+// ## Rules 2 and 3
+
+test "a box's last unit isn't taken out while another has two, and the count can be corrected" {
+  var shop = new_shop()
+  shop.run("ann", ["SET milk 3"])
+  (mark, afresh) = each(
+    ("ESSENTIAL", "  bob (essential): 2\n  ann: 1 of 3\n"),
+    ("OPTIONAL", "  ann: 2 of 3\n  bob: 1 of 2\n"),
+  )
+  shop.run("bob", ["SET milk 2", "{mark} milk"])
+  shop.run("keeper", ["CLOSE 1", "ARRIVED milk 5"])
+  proposal = shop.send("keeper", "PROPOSE")
+  expect shop.send("keeper", "DAMAGED bob milk 2 1")
+    == "ERR unfair: one box would have two while another waits for its first, "
+      + "try ARRIVED milk 3 1 and PROPOSE"
+  expect shop.send("keeper", "REVIEW") == proposal
+
+  shop.run("keeper", ["ARRIVED milk 3 1", "PROPOSE", "CONFIRM 2"])
+  expect shop.send("keeper", "SHARES milk").starts_with(afresh)
+}
+
+test "a box's last unit can be reported if one is left over, or if no other box has two" {
+  var shop = new_shop()
+  (anns, bobs) = each((2, 1), (1, 0))
+  shop.run("ann", ["SET milk {anns}"])
+  shop.run("bob", ["SET milk 1", "ESSENTIAL milk"])
+  shop.run("keeper", ["CLOSE 1", "ARRIVED milk {anns + bobs + 1}", "PROPOSE"])
+  expect shop.send("keeper", "DAMAGED bob milk 1 1")
+    == "OK bob: {bobs} milk packed (week 1, proposal 2)"
+  expect shop.send("keeper", "REVIEW").contains("nothing for essential milk") == (bobs == 0)
+  shop.run("keeper", ["CONFIRM 2"])
+}
+
+test "an essential isn't left with nothing while another box has two of its substitute" {
+  var shop = new_shop()
+  shop.run("ann", ["SET uht 2"])
+  shop.run("bob", ["SET milk 1", "ESSENTIAL milk", "SUBS milk uht"])
+  (name, line, answer) = each(
+    ("bob", "ORDER", "ERR unfair"),
+    ("bob", "OPTIONAL milk", "OK bob: 0 milk"),
+    ("bob", "SET uht 1", "OK bob: 0 milk"),
+    ("ann", "SET uht 1", "OK bob: 0 milk"),
+  )
+  shop.run(Name(name), [line])
+  shop.run("keeper", ["CLOSE 1", "ARRIVED milk 1", "ARRIVED uht 9", "PROPOSE"])
+  expect shop.send("keeper", "DAMAGED bob milk 1 1").starts_with(answer)
+}
+
+test "a saved proposal with a second substitute too soon is only renumbered if that's put right" {
+  var shop = new_shop()
+  shop.run("ann", ["SET uht 2", "SET tea 2"])
+  shop.run("bob", ["SET milk 1", "ESSENTIAL milk"])
+  shop.run("keeper", ["CLOSE 1", "ARRIVED uht 2", "ARRIVED tea 2", "PROPOSE"])
+  expect shop.state.closed_orders.update((1, "bob"), it => it.set_substitutes("milk", ["uht"]))
+  expect shop.send("keeper", "DAMAGED ann tea 1 1").starts_with("ERR unfair")
+  shop.run("keeper", [each("DAMAGED ann uht 1 1", "CONFIRM 1")])
+}
