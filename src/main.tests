@@ -792,3 +792,57 @@ test "whatever fails, a bill or a payment that got OK is kept, and is counted on
     expect kept == statement or (kept == "OK ann: balance $0.00" and not reply.starts_with("OK"))
   })
 }
+
+// Proposal 1 bills Ann $9.00 for both her milk.
+fn propose_a_full_box() {
+  run("keeper", ["PRICE milk 4.50", "CLOSE 1", "ARRIVED milk 2", "PROPOSE"])
+}
+
+test "of a confirmation and a DAMAGED that's sent twice, all at once, only one goes through" {
+  with_server(() => {
+    _ = open_shop()
+    propose_a_full_box()
+    lines = ["CONFIRM 1", "DAMAGED ann milk 1 1", "DAMAGED ann milk 1 1"]
+    for at in 0..3 { sign_in_keeper("keeper-{at}") }
+
+    replies = simulate(only: [], () => tasks.map_index(3, at => send("keeper-{at}", lines[at])))
+    expect replies.count(reply => reply.starts_with("ERR stale")) == 2
+    was_confirmed = replies[0].starts_with("OK")
+    if not was_confirmed { run("keeper", ["CONFIRM 2"]) }
+    expect send("ann", "ACCOUNT").ends_with(if was_confirmed { "$9.00" } else { "$4.50" })
+  })
+}
+
+test "a PROPOSE that's still dividing never puts a damaged unit back" {
+  with_server(() => {
+    _ = open_shop()
+    run("keeper", ["CLOSE 1", "ARRIVED milk 2"])
+    sign_in_keeper("dock")
+    _ = simulate(
+      only: [],
+      () => tasks.all(
+        () => send("keeper", "PROPOSE"),
+        () => send("dock", "PROPOSE") + send("dock", "DAMAGED ann milk 1 1"),
+      ),
+    )
+    expect send("keeper", "BOX ann")
+      == "  milk: 1 of 2\n    1 damaged in packing\nOK ann, week 1, proposal 2, not confirmed"
+  })
+}
+
+test "whatever fails, a DAMAGED that got OK is kept, and takes out no more if it's repeated" {
+  with_server(() => {
+    _ = open_shop()
+    propose_a_full_box()
+    reply = simulate(() => send("keeper", "DAMAGED ann milk 1 1"))
+
+    sign_in_keeper("later")
+    again = send("later", "DAMAGED ann milk 1 1")
+    if reply.starts_with("OK") { expect again.starts_with("ERR stale") }
+    expect send("later", "REVIEW").lines() == [
+      "  item milk: 2 ordered, 1 arrived",
+      "  box ann: 1 of 2, $4.50",
+      "OK week 1, proposal 2, not confirmed",
+    ]
+  })
+}
