@@ -129,3 +129,95 @@ test "a saved proposal with a second substitute too soon is only renumbered if t
   expect shop.send("keeper", "DAMAGED ann tea 1 1").starts_with("ERR unfair")
   shop.run("keeper", [each("DAMAGED ann uht 1 1", "CONFIRM 1")])
 }
+
+// ## A plain model, from the ticket's words and rules 2 and 3
+
+const names: List<Name> = ["ann", "bob", "cy"]
+const items: List<Item> = ["milk", "powder", "uht"]
+
+type Which = Int where 0 <= it <= 2
+type Few = Int where 0 <= it <= 3
+
+// A line's substitute, if it lists one, is the next item.
+data Wish { wanted: Few, is_essential: Bool, takes_next: Bool }
+data PlainLine { wish: Wish, own: Int, instead: Int }
+data Model { boxes: List<List<PlainLine>>, counts: List<Int> }
+
+fn held(lines: [PlainLine], which: Int) -> Int { lines[which].own + lines[(which + 2) % 3].instead }
+
+fn waits_for(lines: [PlainLine], which: Int) -> Bool {
+  other = lines[(which + 2) % 3]
+  would_take = other.wish.wanted > 0 and other.wish.is_essential and other.wish.takes_next
+  held(lines, which) == 0
+    and (lines[which].wish.wanted > 0 or (would_take and other.own + other.instead == 0))
+}
+
+// Returns how the reply begins.
+fn Model.damage(edit self, who: Which, which: Which, units: Int) -> Text {
+  if @boxes[who][which].own < units { return "ERR missing" }
+  var next = copy self
+  for _ in 0..units {
+    next.counts[which] -= 1
+    if next.boxes.sum(lines => held(lines, which)) > next.counts[which] {
+      next.boxes[who][which].own -= 1
+    }
+  }
+
+  for any_item in 0..3 {
+    if next.boxes.any(lines => waits_for(lines, any_item))
+        and next.boxes.any(lines => held(lines, any_item) > 1) {
+      return "ERR unfair"
+    }
+  }
+
+  self = next
+  "OK {names[who]}: {@boxes[who][which].own} {items[which]} packed"
+}
+
+fn model_of(state: State, wishes: [[Wish; 3]; 3]) -> Model {
+  boxes = List.filled_by(3, who => List.filled_by(3, which => {
+    share = state.lists.get((1, names[who]))?.allotments.get(items[which])?.share
+    own = share?.own else 0
+    PlainLine { wish: wishes[who][which], own, instead: (share?.total else 0) - own }
+  }))
+
+  Model { boxes, counts: items.map(item => Int(state.arrivals.get((1, item))?.count else 0)) }
+}
+
+test "any damage is answered as the model says, and changes no other household's list or bill" (
+  wishes: [[Wish; 3]; 3],
+  crates: [(Few, Few); 3],
+  reports: [(Which, Which, Bool); 10],
+) {
+  var shop = new_shop()
+  for who, name in names {
+    for which, wish in wishes[who] {
+      item = items[which]
+      shop.run(name, ["SET {item} 1"])
+      if wish.is_essential { shop.run(name, ["ESSENTIAL {item}"]) }
+      if wish.takes_next { shop.run(name, ["SUBS {item} {items[(which + 1) % 3]}"]) }
+      shop.run(name, ["SET {item} {wish.wanted}"])
+    }
+  }
+
+  shop.run("keeper", ["CLOSE 1"])
+  for which, (pairs, singles) in crates {
+    item = items[which]
+    shop.run("keeper", ["PRICE {item} {which}.50", "ARRIVED {item} {2 * pairs + singles}"])
+  }
+
+  shop.run("keeper", ["PROPOSE"])
+  var model = model_of(shop.state, wishes), number = 1
+  for (who, which, is_pair) in reports {
+    others = names.filter(name => name != names[who])
+    before = others.map(name => box(edit shop, name))
+    units = if is_pair { 2 } else { 1 }
+    reply = shop.send("keeper", "DAMAGED {names[who]} {items[which]} {units} {number}")
+    expect reply.starts_with(model.damage(who, which, units))
+    expect model_of(shop.state, wishes) == model
+    expect others.map(name => box(edit shop, name)) == before
+    if reply.starts_with("OK") { number += 1 }
+  }
+
+  shop.run("keeper", ["CONFIRM {number}"])
+}

@@ -17,6 +17,7 @@ type Step =
   | order(Who, Which, Few)
   | close
   | propose(counts: [Few; 3])
+  | damage(Who, Which, is_pair: Bool, counts: [Few; 3])
   | confirm
   | week(counts: [Few; 3])
   | enter(Who, is_payment: Bool, amount: Few, reference: Which)
@@ -132,6 +133,32 @@ fn Model.propose(edit self, counts: [Few; 3]) {
   @reviewed = totals
 }
 
+// The total falls by what the twin's box loses.
+fn Model.damage(edit self, name: Name, item: Item, units: Int) {
+  line = "DAMAGED {name} {item} {units}"
+  reply = @shop.send("keeper", "{line} {@shop.state.proposals_made}")
+  var totals = @reviewed else {
+    expect reply.starts_with("ERR stale")
+    return
+  }
+
+  before = @units_packed(name, item)
+  twins_reply = @twin.send("keeper", "{line} {@twin.state.proposals_made}")
+  expect reply.cut_text(", proposal ").0 == twins_reply.cut_text(", proposal ").0
+  lost = before - @units_packed(name, item)
+  for id, edit total in totals {
+    if @homes[id].name == name and lost > 0 {
+      total -= lost * (@week_price(item) else panic("no price"))
+    }
+  }
+
+  @reviewed = totals
+}
+
+fn Model.units_packed(self, name: Name, item: Item) -> Int {
+  @twin.state.lists.get((@twin.state.unpacked_week, name))?.allotments.get(item)?.share.own else 0
+}
+
 fn Model.confirm(edit self) {
   was_confirmed = @shop.state.last_confirmed == @shop.state.proposals_made
   reply = @shop.send("keeper", "CONFIRM {@shop.state.proposals_made}")
@@ -191,6 +218,10 @@ fn Model.take_step(edit self, step: Step) {
     }
     :close => @close()
     :propose(counts) => @propose(counts)
+    :damage(who, which, is_pair, counts) => {
+      if @reviewed is none { @propose(counts) }
+      @damage(names[who], items[which], if is_pair { 2 } else { 1 })
+    }
     :confirm => @confirm()
     :week(counts) => {
       if @unpacked.is_empty() { @close() }
