@@ -129,6 +129,18 @@ def fill_account(keeper, name):
     assert len(keeper.timed(f"STATEMENT {name} ALL")) == entries + 1
 
 
+def damage_box(keeper, name, bystander, arrived):
+    """Reports all but one unit of a short line, so that none are left over to replace them."""
+    box, untouched = (keeper.send(f"BOX {whose}")[:-1] for whose in (name, bystander))
+    short = re.findall(r"^  (\S+): (\d+) of", "\n".join(box), re.MULTILINE)
+    units, item = max((int(own) - 1, item) for item, own in short)
+    assert keeper.timed(f"DAMAGED {name} {item} {units} 1") == [
+        f"OK {name}: 1 {item} packed (week 1, proposal 2)"]
+    assert f"    {units} damaged in packing" in keeper.send(f"BOX {name}")
+    assert keeper.send(f"BOX {bystander}")[:-1] == untouched
+    arrived[item] -= units
+
+
 def main():
     rng = random.Random(1)
     items = [f"item-{number:027}" for number in range(ITEMS)]
@@ -156,14 +168,16 @@ def main():
         dividing = pool.submit(keeper.timed, "PROPOSE")
         time.sleep(0.5)
         Call(logins[0]).timed("SKIP")  # This is for week 2, and shouldn't wait for the division.
-        proposal = dividing.result()
+        assert dividing.result() == keeper.send("REVIEW")
+        damage_box(keeper, names[0], names[1], arrived)
+        proposal = keeper.send("PROPOSE")
 
         server.kill()
         server.wait()
         server = start_server()
         keeper = Call(f"KEEPER {TOKEN}")
         assert keeper.timed("REVIEW") == proposal
-        for line in [f"SHARES {items[0]}", f"BOX {names[0]}", "CONFIRM 1"]:
+        for line in [f"SHARES {items[0]}", f"BOX {names[0]}", "CONFIRM 2"]:
             keeper.timed(line)
 
         server.terminate()
