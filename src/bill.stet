@@ -26,13 +26,13 @@ pub spec fn cents_for_box(list: PackingList, prices: Prices) -> Int {
   list.allotments.values().sum(line => cents_for_share(line.share, prices))
 }
 
-spec fn cents_for_share(share: Share, prices: Prices) -> Int {
+pub spec fn cents_for_share(share: Share, prices: Prices) -> Int {
   own_price = cents_each(prices, share.need.item)
   share.own * own_price
     + share.instead.entry_list().sum(it => it.value * min(cents_each(prices, it.key), own_price))
 }
 
-spec fn cents_each(prices: Prices, item: Item) -> Int { prices.get(item)?.units else 0 }
+pub spec fn cents_each(prices: Prices, item: Item) -> Int { prices.get(item)?.units else 0 }
 
 // The item's own units, and then its substitutes, best first.
 fn lines_of(share: Share, prices: Prices) -> List<Line> {

@@ -1,7 +1,10 @@
 // Puts one box of the current proposal right when goods are damaged in packing, without dividing
 // again.
 import ./audit
-import ./packing { PackingList }
+import ./bill
+import ./money { Prices }
+import ./packing { Allotment, PackingList }
+import ./promises
 import ./reply { ok, rejection, Reply }
 import ./state { Arrival, State }
 import ./words { Item, Name, Units, Week }
@@ -9,6 +12,26 @@ import ./words { Item, Name, Units, Week }
 // The shopkeeper names the proposal and the result gets a new number, so a line that's sent again
 // is stale.
 pub fn report(edit state: State, name: Name, item: Item, units: Units, number: Int) -> Reply {
+  spec was_in_box = (line_of(old state, name, item)?.share.own else 0) >= units
+  spec was_current = (old state).proposal == number
+  claim succeeds == (was_current and was_in_box and not is_unfair(state))
+  claim if succeeds { is_reported(state, old state, name, item, units) }
+
+  // Rule 20, given the store's rule that a number is never used again.
+  claim if succeeds { state.proposal == number + 1 }
+  claim (was_current and was_in_box) or identical(state, old state)
+
+  // Rule 18. A bill depends only on its list and its week's prices.
+  claim state.lists.differs_only_at((old state).lists, (state.unpacked_week, name))
+  claim state.arrivals.differs_only_at((old state).arrivals, (state.unpacked_week, item))
+  claim identical(state, State {
+    ..old state,
+    lists: state.lists,
+    arrivals: state.arrivals,
+    proposal: state.proposal,
+    proposals_made: state.proposals_made,
+  })
+
   if state.proposal != number {
     fail rejection(:stale, "proposal {number} isn't the current one, try PROPOSE")
   }
@@ -32,22 +55,72 @@ pub fn report(edit state: State, name: Name, item: Item, units: Units, number: I
   state.arrivals.put((week, item), Arrival { count: count - units })
 
   // Only a fresh division can move a unit from another box.
-  if audit.find_fault(state, week) is some(:second_unit_too_soon | :second_substitute_too_soon) {
+  if is_unfair(state) {
     advice = "try ARRIVED {item} {count - units} {week} and PROPOSE"
     fail rejection(:unfair, "one box would have two while another waits for its first, {advice}")
   }
 
+  if state.proposals_made != number { panic("the current proposal is the last one made") }
   state.proposals_made += 1
   state.proposal = state.proposals_made
   ok("{name}: {in_box - lost} {item} packed (week {week}, proposal {state.proposals_made})")
 }
 
+fn is_unfair(state: State) -> Bool {
+  fault = audit.find_fault(state, state.unpacked_week)
+  fault is some(:second_unit_too_soon | :second_substitute_too_soon)
+}
+
+// The count falls by all the units, and the line loses those that aren't replaced. The box's other
+// lines stay as they were.
+spec fn is_reported(after: State, before: State, name: Name, item: Item, units: Int) -> Bool {
+  week = before.unpacked_week
+  count = before.arrivals.row((week, item))?.count else return false
+  lowered = after.arrivals.row((week, item))?.count else return false
+  was = line_of(before, name, item) else return false
+  now = line_of(after, name, item) else return false
+  lowered == count - units
+    and has_lost(now, was, max(units_in_boxes(before, week, item) - lowered, 0))
+    and every other: Item {
+      other == item or identical(line_of(after, name, other), line_of(before, name, other))
+    }
+}
+
+// The line keeps its substitutes, its turn and the grounds for it.
+spec fn has_lost(now: Allotment, was: Allotment, units: Int) -> Bool {
+  now.share.own == was.share.own - units
+    and now.damaged == was.damaged + units
+    and identical(now.share.need, was.share.need)
+    and identical(now.share.instead, was.share.instead)
+    and identical(now, Allotment { ..was, share: now.share, damaged: now.damaged })
+}
+
+// Rule 19.
+pub proof fn lost_units_are_not_billed(now: Allotment, was: Allotment, units: Int, prices: Prices) {
+  require has_lost(now, was, units)
+  claim bill.cents_for_share(now.share, prices)
+    == bill.cents_for_share(was.share, prices)
+      - units * bill.cents_each(prices, was.share.need.item)
+}
+
+spec fn line_of(state: State, name: Name, item: Item) -> Allotment? {
+  state.lists.row((state.unpacked_week, name))?.allotments.get(item)
+}
+
+spec fn units_in_boxes(state: State, week: Week, item: Item) -> Int {
+  state.lists.all().under(week).to_list().sum(row => promises.units_in(row.1, item))
+}
+
 fn units_packed(state: State, week: Week, item: Item) -> Int {
-  state.lists.all().under(week).map(row => units_in(row.value(), item)).sum()
+  claim result == units_in_boxes(state, week, item)
+
+  state.lists.all().under(week).to_list().sum(row => units_in(row.1, item))
 }
 
 // Counts an item's use as a substitute too.
 fn units_in(list: PackingList, item: Item) -> Int {
+  claim result == promises.units_in(list, item)
+
   var units = 0
   for _, line in list.allotments {
     if line.share.need.item == item { units += line.share.own }
