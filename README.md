@@ -22,7 +22,7 @@ To restore, stop the server, move the data folder aside, put a copy of the backu
     mv data data-before-restore
     cp -a backup-2027-01-07 data
 
-Everything since the backup is undone, including NEWCODE, REMOVE, PRICE, PAID and CHARGE, so send those again. `KEEPER_TOKEN` and `--zone` aren't in the folder.
+Everything since the backup is undone, including NEWCODE, REMOVE, PRICE, DAMAGED, PAID and CHARGE, so send those again. `KEEPER_TOKEN` and `--zone` aren't in the folder.
 
 ## A week
 The shopkeeper sets up, and gives each household the LOGIN line that ENROL prints:
@@ -90,11 +90,34 @@ A refused line whose first word is LOGIN or KEEPER ends the call, and nothing se
 | `ARRIVED item count [week]` | Enter or correct a count. An item that isn't entered counts as 0 |
 | `PROPOSE` | Divide what arrived. A corrected count, or a change to a price for that week, withdraws the proposal |
 | `REVIEW [week]`, `SHARES item [week]`, `BOX household [week]` | Show a division as a whole, for one item, or as one packing list |
+| `DAMAGED household item count proposal` | Put one box right when goods are damaged in packing |
 | `CONFIRM proposal` | Make it final, charge its bills, and let households read their lists |
 | `PAID household amount reference`, `CHARGE household amount reference` | Enter a payment, or a charge such as freight |
 | `STATEMENT household [ALL]`, `BALANCES` | Show one account, or every balance that isn't zero and their sum |
 
 A count is for the oldest closed week that hasn't been packed. Naming a confirmed week gets `ERR stale`, and naming a later one gets `ERR early`. The week may be left out, with one exception: if it was already closed when the week before it was confirmed, counts with no week get `ERR stale` until one that names it is accepted. Only a count that names its week is sure never to reach another.
+
+## Goods damaged in packing
+DAMAGED reports 1 to 999 damaged units in one box of the current proposal, and changes no other box. It covers units that the household ordered, and not substitutes. The week's count falls by that many. Any that are left over replace them first, and the rest come out of the box and off its bill. Turns stay as they were, and no substitute is added.
+
+Sent before the CONFIRM above, `DAMAGED bob milk 1 1` gives `OK bob: 1 milk packed (week 1, proposal 2)`, and Bob's list becomes:
+
+      milk: 1 of 3
+        3 arrived, and 7 were ordered in all
+        shared one at a time, and your turn was 1 of 2 (essential)
+        1 not filled: you list no substitutes
+        1 damaged in packing
+
+The result is the current proposal under the next number, so it's safe to send the line again. Once that's confirmed, a line that lost units counts as short. If a count or a price withdraws it, PROPOSE divides afresh from the lowered counts.
+
+A DAMAGED that's refused changes nothing. The first of these that applies is given:
+
+| | |
+|-|-|
+| `ERR usage` | The count isn't from 1 to 999 |
+| `ERR stale` | The proposal isn't the current one |
+| `ERR missing` | There's no such box, or it has too few such units |
+| `ERR unfair` | The box would have none of the item while another has two, or nothing for an essential while another has two of a listed substitute that it lacks. Lower the count with ARRIVED, as the reply says, and PROPOSE again |
 
 ## Prices, bills and accounts
 An amount has two decimals, from `0.00` to `99999.99`.
@@ -137,7 +160,7 @@ Counting misses evens the boxes out, but can't always make them equal. Household
 ## What's proved, and what isn't
 The numbers are those of the rules in NOTES.md. The proofs assume that the store keeps rows as its authors say, and that memory doesn't run out.
 
-**Proved of the packing lists,** for any orders, histories and truck (`plan` in src/packing.stet, in the terms of src/promises.stet):
+**Proved of the packing lists as PROPOSE makes them,** before any DAMAGED, for any orders, histories and truck (`plan` in src/packing.stet, in the terms of src/promises.stet):
 - Making them always ends, and never panics. How long it takes is only measured.
 - A list has one line for each item that the household wanted, and no others. A line never gets more than it asked for, or a substitute that it didn't list (4).
 - No more of an item is packed than arrived, counting its use as a substitute (1). Nobody goes short while the item, or one of their substitutes for it, is left over.
@@ -160,6 +183,12 @@ The numbers are those of the rules in NOTES.md. The proofs assume that the store
 - For every change to the store: no entry is edited or removed, and a balance moves only by the one entry that's added to its account (14, 16). These are also checked at run time.
 - ENROL is only accepted while the name's balance is zero, and the newcomer starts with no entries and no closed week's box (15). REMOVE doesn't change which boxes an account is charged for. That ENROL also waits for a box that's still to be billed is only tested.
 
+**Proved of DAMAGED** (src/damage.stet):
+- It's accepted just when the proposal is current, the box has that many ordered units, and the audit below finds no early second unit or substitute in the result. So rules 2 and 3 are checked on every call. That the audit refuses no more than it should is only tested.
+- The count falls by the units reported, and the line loses just as many as the boxes would hold beyond that count. It keeps its substitutes and its turn, and costs less by just those units at its week's price (19). That it still prints its earlier reasons is only tested.
+- No other line, list, count, price, history or account changes (18).
+- The result has the next number, and one that names any but the current number changes nothing (20). Nor does one for units that aren't there. That the store discards an unfair one's edits, and which ERR is given, are only tested.
+
 **Proved of privacy** (9 and 15, src/privacy.stet and `respond` in src/talk.stet):
 - A household's commands only run for the household that signed in, while its code is still good. The keeper's commands only run for a caller whose token the library accepted. A request that's refused never signs anyone in.
 - Once a sign-in has been refused, no other line on that call is read or run (11). Telling that a line begins with LOGIN or KEEPER is only tested.
@@ -167,8 +196,8 @@ The numbers are those of the rules in NOTES.md. The proofs assume that the store
 - Its own rows also include its confirmed lists, which do depend on others' orders: they give its share, its turn, and totals for the item. Where only two households ordered an item, those show what the other asked for, and rule 9 says what else they can reveal.
 - This doesn't cover how long a reply takes, the limit on wrong sign-ins, a failure to save, or anyone who can watch the line.
 
-**Checked at run time,** with nothing saved if a check fails: when a week is proposed, its boxes are checked against the stored orders and arrivals for overpacking, early second units, early second substitutes and unlisted substitutes (src/audit.stet). Confirming checks them again, for all but the second substitutes. That the audit accepts every proposal is only tested.
+**Checked at run time,** with nothing saved if a check fails: when a week is proposed, and at each DAMAGED, its boxes are checked against the stored orders and arrivals for overpacking, early second units, early second substitutes and unlisted substitutes (src/audit.stet). Confirming checks them again, for all but the second substitutes. That the audit accepts every proposal is only tested.
 
-**Only tested:** reading a line into the right command, working out a lot, which substitute is chosen and who gets it, that as many essentials are covered as can be, the wording of the replies and lists, ORDER's cost, which entries and sums a statement or BALANCES shows, that a bill never needs a price that its week lacks, the cutoff's timing, the quotas, who gives way when the line is full, callers acting at once, restoring a backup, and that a change answered with OK survives a crash. src/money_model.tests checks random runs of the commands about money against a plain model.
+**Only tested:** reading a line into the right command, working out a lot, which substitute is chosen and who gets it, that as many essentials are covered as can be, the wording of the replies and lists, ORDER's cost, which entries and sums a statement or BALANCES shows, that a bill never needs a price that its week lacks, the cutoff's timing, the quotas, who gives way when the line is full, callers acting at once, restoring a backup, and that a change answered with OK survives a crash. src/money_model.tests checks random runs of the commands about money against a plain model, and src/damage.tests does so for DAMAGED.
 
 test/week.py takes the built server through a week, and `slow/largest.sh "$PWD/tmp/main"` does so with 500 households that each order 200 items, most by the 999, with prices and an account of 25,000 entries. PROPOSE then takes about 20 s, during which other callers are served, and every other command takes under half a second. With 13 such weeks kept, the server needs up to 2.6 GB of memory and 2 GB of disk, and starts in about 6 s. Entries are kept in memory for good, so that grows slowly with them.
