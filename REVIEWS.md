@@ -34,3 +34,34 @@ Each was seen, and could hurt a user. README.md, NOTES.md or the ticket allows t
 - slow/largest.sh, and four other largest weeks with every line essential and filled only by substitutes. PROPOSE took at most 16 s.
 
 The 5 and 15 minute timeouts weren't tried, nor 13 weeks at the largest size.
+
+## 2027-01-08, at dc5ec50
+This one looked where the review above didn't. It found no bug in the server either, and one more small one in README.md's restore steps. The two above are still there.
+
+### Bugs
+1. **The third restore restores nothing.**
+   - Input: send `ENROL ann` and `PAID ann 1.00 a`, and back up as README.md says. Then, three times, send a `PAID ann 2.00` with a new reference, and restore with README.md's two commands.
+   - Right answer: BALANCES gives `ann: -$1.00` each time, since "everything since the backup is undone".
+   - Seen: the second time, the folder that's moved aside lands inside the first, with no warning. The third time, `mv` says `Directory not empty`, `cp` puts the backup inside `data`, and the server starts as usual with `ann: -$3.00`. That line from `mv` is the only sign. Nothing is lost.
+
+### For the owner to decide
+Each was seen, and could hurt a user. README.md, NOTES.md or a ticket allows them all, though 2 is arguable.
+1. **Cheap essentials that don't come can buy someone else's dear goods, at the cheap price.** Bob orders 4 beef at $30.00 as an essential, and all 4 arrive. Ann orders 1 each of gum, mints and salt at $1.00, all essential with beef as the substitute, and none arrives. Ann gets 3 beef for $3.00, and Bob gets 1. The shop bills $33.00 for $120.00 of beef, and the shopkeeper can't edit her list or the division.
+2. **One box gets three of a substitute while another is empty,** if the lines aren't essential. Ann orders 1 each of cream, milk and yoghurt, and Bob 1 milk, all with uht as the substitute. Only 3 uht arrive in week 1. Ann gets all three, and Bob is told `there was no more uht to spare`. README.md's "whoever has least first" turns out to mean the line and not the box. It limits the wait for a second call to round 2, but rules 6 and 7 in NOTES.md read as if that always applied.
+3. **Ordering far too much always counts as short last time.** Ann orders 1 milk and Bob 999. Trucks bring 10, 1, 10, 1, 10 and 1. Bob gets 9 in each good week, and the only one in each bad week, as `short of it last time`. Ann goes without all three times.
+4. **A CUTOFF that's sent again can bring a week's cutoff forward.** Send `CUTOFF 2027-01-14 17:00` and `CLOSE 2`, and week 3 is open until the 21st. Send both again, as after a dropped link, and it's open only until the 14th, so two weeks of standing orders would close in one. The replies do show the date.
+5. **A SKIP that's sent again after the cutoff skips a second week.** README.md calls it safe to send again. Only `(week 3)` in place of `(week 2)` in the reply shows that another box will be empty.
+6. **Two households can each get the other's first choice.** Ann and Bob each order 1 milk as an essential, with `SUBS milk uht powder` and `SUBS milk powder uht`. Cy orders 2 uht, and 2 uht and 1 powder arrive in week 1. Ann gets powder and Bob uht, and each is told that the earlier one was `gone or spoken for`. A swap would cost Cy nothing. It's rare: none of the random weeks below had it.
+7. **When memory is short, PROPOSE drops the call with no reply.** With `STET_MEMORY=400M` and 200 households of 200 lines, week 5's PROPOSE did so, and again after a restart. Only the log says why, and the week can't be packed until there's more memory.
+8. **A `KEEPER_TOKEN` with spaces locks the shopkeeper out.** The server starts, and the right token gets `ERR usage`.
+
+### Tried, and found right
+- The timeouts, on the real clock: 15 minutes of silence, and 5 for half a line, which wasn't run. Ten minutes' thought, a line begun just before the limit, and 13 minutes of lines split across packets all went through.
+- The largest catalog arrived whole at 240 bytes a second, though that took 17 minutes and the call was then ended as silent. A call that stopped reading never ran its queued SET once it had timed out or been reset. Also 5,000 lines and a half-close, and lines sent after QUIT or a wrong code.
+- 16 weeks at the largest size, with all five substitutes used on every line. PROPOSE took about 10 s, and the server used 2.6 GB of memory, 2.2 GB of disk at its peak, and 4 s to start. Five more largest weeks, built to make the search for substitutes long, took at most 11 s.
+- Every reason on 29,000 packing-list lines from 3,000 random weeks, against the orders, the truck and the other boxes, and REVIEW's leftovers. The grounds in brackets weren't checked.
+- 40 shops upgraded through six earlier releases, in turn or in one jump: 27,400 replies read the same afterward. Trying an earlier release on today's data harmed nothing. The last one does open it if there has been no DAMAGED, though README.md says that it can't.
+- 40 kills and signals during the store's rewrite of its log, with 20 callers writing. No change that got OK was lost. Twelve calls that dropped during PROPOSE made one proposal.
+- Odd line endings, telnet's opening bytes, odd times and dates, and odd values of `--data`, `--zone` and `DATA_THERE`.
+
+A clock that jumps, and several cutoffs passing unattended, weren't tried.
