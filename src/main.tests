@@ -575,6 +575,52 @@ test "HELP offers DAMAGED to the shopkeeper alone" {
   })
 }
 
+// ## Boxes that are taped up
+
+const damaging_lines: List<Text> = ["ARRIVED milk 8 1", "PROPOSE", "DAMAGED ann milk 2 1"]
+
+// Ann and Bob ordered 4 milk each. All 8 came, and proposal 2 has lost 2 of Ann's.
+fn damage_a_week() {
+  sign_in_keeper("keeper")
+  run("keeper", ["ITEM milk x", "ITEM tea x", "PRICE milk 4.50", "PRICE tea 3.00"])
+  for name in ["ann", "bob"] {
+    sign_in(name, enrol(name))
+    run(name, ["SET milk 4"])
+  }
+
+  run("keeper", ["CLOSE 1"])
+  for line in damaging_lines { run("keeper", [line]) }
+}
+
+// Cuts the power, and then signs the keeper in on a new connection.
+fn restart(connection: Str) {
+  power_loss()
+  start([])
+  sign_in_keeper(connection)
+}
+
+test "lines that are sent again don't undo a DAMAGED, even after a power failure" {
+  with_server(() => {
+    damage_a_week()
+    second = send("keeper", "REVIEW")
+    for call in ["keeper", "till"] {
+      if call == "till" { restart(call) }
+      replies = damaging_lines.map(line => send(call, line))
+      expect replies[1] == second
+      expect replies[0].starts_with("ERR stale") and replies[2].starts_with("ERR stale")
+    }
+
+    for rest in ["milk 8", "milk 5 1", "tea 1 1"] {
+      expect send("till", "ARRIVED {rest}").starts_with("ERR stale")
+    }
+
+    expect send("till", "ARRIVED milk 6 1") == "OK milk: 6 arrived (week 1)"
+    run("till", ["ARRIVED tea 0 1", "CONFIRM 2"])
+    expect send("till", "BALANCES") == "  ann: $9.00\n  bob: $18.00\nOK $27.00 in all"
+    run("till", ["CLOSE 2", "ARRIVED milk 8 2"])
+  })
+}
+
 // ## Races and failures
 
 // Ann has a standing order for 2 milk, and she and the keeper are connected. Returns her LOGIN
