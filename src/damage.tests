@@ -221,3 +221,44 @@ test "any damage is answered as the model says, and changes no other household's
 
   shop.run("keeper", ["CONFIRM {number}"])
 }
+
+// ## Lines that are sent again
+
+type Naming = nothing | week | proposal
+type Step = count(Which, Few, Naming) | propose | damage(who: Which, which: Which)
+
+fn line_for(step: Step, last_made: Int) -> Text {
+  match step {
+    :count(which, few, :nothing) => "ARRIVED {items[which]} {3 * few}"
+    :count(which, few, :week) => "ARRIVED {items[which]} {3 * few} 1"
+    :count(which, few, :proposal) => "ARRIVED {items[which]} {3 * few} 1 {last_made}"
+    :propose => "PROPOSE"
+    :damage(who, which) => "DAMAGED {names[who]} {items[which]} 1 {last_made}"
+  }
+}
+
+test "once goods are damaged, no earlier lines change a box or a bill, in any order" (
+  before: [Step; 4],
+  after: [Step; 6],
+  repeats: [u8; 16],
+) {
+  var shop = new_shop(), sent = List<Text>()
+  for item in items {
+    shop.run("keeper", ["PRICE {item} 9.00"])
+    for name in names { shop.run(name, ["SET {item} 3"]) }
+  }
+
+  shop.run("keeper", ["CLOSE 1"])
+  damaging: List<Step> = [:count(0, 3, :week), :propose, :damage(0, 0)]
+  for step in before[..] + damaging + after[..] + [Step.propose] {
+    line = line_for(step, shop.state.proposals_made)
+    _ = shop.send("keeper", line)
+    sent.push(line)
+  }
+
+  packed = names.map(name => box(edit shop, name))
+  for at in repeats { _ = shop.send("keeper", sent[Int(at) % sent.size]) }
+
+  shop.run("keeper", ["PROPOSE"])
+  expect names.map(name => box(edit shop, name)) == packed
+}
