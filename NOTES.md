@@ -26,6 +26,7 @@ This was decided here. The owner may want it otherwise.
 18. A DAMAGED for another household's box never changes my list or my bill.
 19. I'm never charged for a unit that was taken out of my box.
 20. Sending the same DAMAGED again never takes out more.
+21. Lines that are sent again never put damaged goods back in my box or on my bill.
 
 ## Other rules
 - "Waiting for its first" is read widely. A household that ordered an item and has none holds back everyone's second unit, whether or not it marked the item essential. A household with nothing at all for an essential also gets one unit of a listed substitute before anyone gets a second unit of that substitute, even those who ordered it. All other substitutes come from what is left over.
@@ -34,7 +35,8 @@ This was decided here. The owner may want it otherwise.
 - Apart from DAMAGED, the shopkeeper can't change a proposed division by hand. They correct what arrived, and propose again.
 - Where a box has an item both as ordered and as a substitute, DAMAGED and its reply count only the ordered units. The substitutes still count as having some, for rules 2 and 3.
 - DAMAGED can't name more units than the box has, however many are left over.
-- After a DAMAGED, the reasons on a list still give the count that was divided. TOTALS and REVIEW give the lowered one, and ARRIVED replaces that, so sending the truck's first count again counts the damaged units as good.
+- After a DAMAGED, the reasons on a list still give the count that was divided. TOTALS and REVIEW give the lowered one. An ARRIVED that names the proposal replaces that, so it should count only good units.
+- A count that names a proposal makes the week's later changes name one, even if it changed nothing itself. An earlier release's DAMAGED doesn't. Until a week has its own proposal, the last one made is the week before's, and in week 1 there's none to name.
 - The line is plain TCP, so sign-in codes can be read by anyone who can watch it.
 - A change made at or after the cutoff counts for the next week, even while the truck is still to come.
 - Closing a week early uses up its cutoff. If several cutoffs pass with no command from anyone, only one week closes.

@@ -87,7 +87,7 @@ A refused line whose first word is LOGIN or KEEPER ends the call, and nothing se
 | `CUTOFF yyyy-mm-dd hh:mm` | Close orders then, and at that time every week after. Until it's set, only CLOSE does |
 | `CLOSE week` | Close orders now |
 | `TOTALS [week]` | Add up what to order from the supplier, and what came |
-| `ARRIVED item count [week]` | Enter or correct a count. An item that isn't entered counts as 0 |
+| `ARRIVED item count [week [proposal]]` | Enter or correct a count. An item that isn't entered counts as 0 |
 | `PROPOSE` | Divide what arrived. A corrected count, or a change to a price for that week, withdraws the proposal |
 | `REVIEW [week]`, `SHARES item [week]`, `BOX household [week]` | Show a division as a whole, for one item, or as one packing list |
 | `DAMAGED household item count proposal` | Put one box right when goods are damaged in packing |
@@ -96,6 +96,8 @@ A refused line whose first word is LOGIN or KEEPER ends the call, and nothing se
 | `STATEMENT household [ALL]`, `BALANCES` | Show one account, or every balance that isn't zero and their sum |
 
 A count is for the oldest closed week that hasn't been packed. Naming a confirmed week gets `ERR stale`, and naming a later one gets `ERR early`. The week may be left out, with one exception: if it was already closed when the week before it was confirmed, counts with no week get `ERR stale` until one that names it is accepted. Only a count that names its week is sure never to reach another.
+
+A count may also name the last proposal that was made, even if that's been withdrawn. Naming any other gets `ERR stale`. Once a week has accepted a DAMAGED, or a count that names a proposal, an ARRIVED that would change any of its counts has to name one, so that an old line that's sent again can't put damaged goods back. Otherwise it gets `ERR stale`, with the line to send. These checks come after those of the week and the item.
 
 ## Goods damaged in packing
 DAMAGED reports 1 to 999 damaged units in one box of the current proposal, and changes no other box. It covers units that the household ordered, and not substitutes. The week's count falls by that many. Any that are left over replace them first, and the rest come out of the box and off its bill. Turns stay as they were, and no substitute is added.

@@ -3,6 +3,7 @@ import ./money
 import ./order { Order }
 import ./reply { ok, rejection, Reply }
 import ./state { Listing, State }
+import ./truck
 import ./words { Description, Item }
 
 const max_items = 2_000
@@ -18,6 +19,8 @@ pub fn list_item(edit state: State, item: Item, description: Description) -> Rep
 
 // An item that's in use stays, so that no order changes behind a household's back.
 pub fn delist(edit state: State, item: Item) -> Reply {
+  claim truck.has_same_counts(state, old state)
+
   check_listed(state, item)
   for row in state.orders.all() {
     if names(row.value(), item) { fail rejection(:in_use, "{item} is on {row.key()}'s order") }

@@ -78,10 +78,20 @@ pub fn keeper_change(edit state: State, change: KeeperChange, now: Moment, local
   }
 
   // A count that names a week is never recorded for another, even if a cutoff has just passed.
-  claim if change is :arrived(_, _, some(week)) {
+  claim if change is :arrived(_, _, some(week), _) {
     every key: (Week, Item) {
       key.0 == week or state.arrivals.row(key) == (old state).arrivals.row(key)
     }
+  }
+
+  // Rule 21. From a DAMAGED until its week is confirmed, a count only changes by a line that names
+  // the last proposal. No line that was accepted before the DAMAGED does.
+  claim if succeeds
+      and (old state).count_needs_proposal
+      and state.unpacked_week == (old state).unpacked_week {
+    state.count_needs_proposal
+      and (proposal_named(change) == (old state).proposals_made
+        or truck.has_same_counts(state, old state))
   }
 
   // An account is only changed by confirming a week, or by a command that names it.
@@ -111,11 +121,18 @@ pub fn keeper_change(edit state: State, change: KeeperChange, now: Moment, local
     :remove(name) => households.remove(edit state, name)
     :cutoff(wall) => weeks.set_cutoff(edit state, wall, now, local)
     :close(week) => weeks.close_now(edit state, week, now, local)
-    :arrived(item, count, week) => truck.record(edit state, item, count, week)
+    :arrived(item, count, week, number) => truck.record(edit state, item, count, week, number)
     :damaged(name, item, units, number) => damage.report(edit state, name, item, units, number)
     :confirm(number) => proposals.confirm(edit state, number, now)
     :paid(name, amount, reference) => accounts.pay(edit state, name, amount, reference, now)
     :charge(name, amount, reference) => accounts.charge(edit state, name, amount, reference, now)
+  }
+}
+
+spec fn proposal_named(change: KeeperChange) -> Int? {
+  match change {
+    :arrived(_, _, _, some(number)) | :damaged(_, _, _, number) => number
+    else => none
   }
 }
 

@@ -21,6 +21,9 @@ pub fn report(edit state: State, name: Name, item: Item, units: Units, number: I
   claim if succeeds { state.proposal == number + 1 }
   claim (was_current and was_in_box) or identical(state, old state)
 
+  // Rule 21 starts here.
+  claim if succeeds { state.count_needs_proposal }
+
   // Rule 18. A bill depends only on its list and its week's prices.
   claim state.lists.differs_only_at((old state).lists, (state.unpacked_week, name))
   claim state.arrivals.differs_only_at((old state).arrivals, (state.unpacked_week, item))
@@ -30,6 +33,7 @@ pub fn report(edit state: State, name: Name, item: Item, units: Units, number: I
     arrivals: state.arrivals,
     proposal: state.proposal,
     proposals_made: state.proposals_made,
+    count_needs_proposal: state.count_needs_proposal,
   })
 
   if state.proposal != number {
@@ -56,13 +60,14 @@ pub fn report(edit state: State, name: Name, item: Item, units: Units, number: I
 
   // Only a fresh division can move a unit from another box.
   if is_unfair(state) {
-    advice = "try ARRIVED {item} {count - units} {week} and PROPOSE"
+    advice = "try ARRIVED {item} {count - units} {week} {number} and PROPOSE"
     fail rejection(:unfair, "one box would have two while another waits for its first, {advice}")
   }
 
   if state.proposals_made != number { panic("the current proposal is the last one made") }
   state.proposals_made += 1
   state.proposal = state.proposals_made
+  state.count_needs_proposal = true
   ok("{name}: {in_box - lost} {item} packed (week {week}, proposal {state.proposals_made})")
 }
 

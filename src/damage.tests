@@ -52,7 +52,7 @@ test "a count or a price withdraws the result, and the lowered count is divided 
   shop.run("keeper", ["DAMAGED ann milk 1 1", "ARRIVED milk 3", "PRICE milk 9.00"])
   expect box(edit shop, "ann")[..2] == ["  milk: 1 of 2", "    1 damaged in packing"]
 
-  shop.run("keeper", [each("ARRIVED tea 1", "PRICE milk 1.00")])
+  shop.run("keeper", [each("ARRIVED tea 1 1 2", "PRICE milk 1.00")])
   expect shop.send("keeper", "DAMAGED bob milk 1 2").starts_with("ERR stale")
   shop.run("keeper", ["PROPOSE"])
   expect shop.send("keeper", "SHARES milk")
@@ -86,7 +86,7 @@ test "a box's last unit isn't taken out while another has two, and the count can
   proposal = shop.send("keeper", "PROPOSE")
   expect shop.send("keeper", "DAMAGED bob milk 2 1")
     == "ERR unfair: one box would have two while another waits for its first, "
-      + "try ARRIVED milk 3 1 and PROPOSE"
+      + "try ARRIVED milk 3 1 1 and PROPOSE"
   expect shop.send("keeper", "REVIEW") == proposal
 
   shop.run("keeper", ["ARRIVED milk 3 1", "PROPOSE", "CONFIRM 2"])
@@ -223,6 +223,21 @@ test "any damage is answered as the model says, and changes no other household's
 }
 
 // ## Lines that are sent again
+
+test "a count that's lowered as ERR unfair advises isn't undone by sending it all again" {
+  var shop = new_shop()
+  shop.run("ann", ["SET tea 1"])
+  shop.run("bob", ["SET tea 2"])
+  shop.run("keeper", ["CLOSE 1"])
+  lines = ["ARRIVED tea 3 1", "PROPOSE", "DAMAGED ann tea 1 1", "ARRIVED tea 2 1 1", "PROPOSE"]
+  first = lines.map(line => shop.send("keeper", line))
+  expect first[2].starts_with("ERR unfair") and first[2].ends_with("try {lines[3]} and PROPOSE")
+  expect first[4].contains("  box ann: 1 of 1\n  box bob: 1 of 2\nOK week 1, proposal 2,")
+
+  again = lines.map(line => shop.send("keeper", line))
+  for at in [0, 2, 3] { expect again[at].starts_with("ERR stale") }
+  for at in [1, 4] { expect again[at] == first[4] }
+}
 
 type Naming = nothing | week | proposal
 type Step = count(Which, Few, Naming) | propose | damage(who: Which, which: Which)

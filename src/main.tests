@@ -559,7 +559,8 @@ fn confirm_after_a_restart(login: Str) {
 }
 
 fn divide_afresh() {
-  run("keeper", ["ARRIVED milk 8 1"])
+  expect send("keeper", "ARRIVED milk 8 1").starts_with("ERR stale")
+  run("keeper", ["ARRIVED milk 8 1 7"])
   expect send("keeper", "PROPOSE").ends_with("OK week 1, proposal 8, not confirmed")
   both = "  2 eggs at $6.00: $12.00\n  4 milk at $4.50: $18.00\n"
   expect box("ann").ends_with("{both}  1 tea at $3.00: $3.00\n  total $33.00\n")
@@ -618,6 +619,33 @@ test "lines that are sent again don't undo a DAMAGED, even after a power failure
     run("till", ["ARRIVED tea 0 1", "CONFIRM 2"])
     expect send("till", "BALANCES") == "  ann: $9.00\n  bob: $18.00\nOK $27.00 in all"
     run("till", ["CLOSE 2", "ARRIVED milk 8 2"])
+  })
+}
+
+test "a count is corrected after a DAMAGED by naming the last proposal, withdrawn or not" {
+  with_server(() => {
+    damage_a_week()
+    expect send("keeper", "HELP").contains("  ARRIVED item count [week [proposal]]: ")
+    second = send("keeper", "REVIEW")
+    for (rest, code) in [
+      ("milk 7 1 1", "stale"),
+      ("milk 7 1 3", "stale"),
+      ("milk 6 1 1", "stale"),
+      ("milk 7 2 1", "early"),
+      ("nosuch 7 1 1", "missing"),
+      ("milk 7 1 x", "usage"),
+    ] {
+      expect send("keeper", "ARRIVED {rest}").starts_with("ERR {code}")
+    }
+
+    expect send("keeper", "REVIEW") == second
+    expect send("keeper", "ARRIVED milk 5 1 2") == "OK milk: 5 arrived (week 1)"
+    run("keeper", ["ARRIVED milk 7 1 2"])
+    expect send("keeper", "PROPOSE")
+      .contains("  box ann: 4 of 4, $18.00\n  box bob: 3 of 4, $13.50\nOK week 1, proposal 3,")
+    for rest in ["milk 8 1", "milk 5 1 2"] {
+      expect send("keeper", "ARRIVED {rest}").starts_with("ERR stale")
+    }
   })
 }
 
@@ -876,6 +904,18 @@ test "a PROPOSE that's still dividing never puts a damaged unit back" {
   })
 }
 
+test "two calls that send the same count, PROPOSE and DAMAGED at once leave the damage out" {
+  with_server(() => {
+    _ = open_shop()
+    run("keeper", ["CLOSE 1"])
+    sign_in_keeper("dock")
+    lines = "ARRIVED milk 2 1\nPROPOSE\nDAMAGED ann milk 1 1"
+    _ = simulate(only: [], () => tasks.map(["keeper", "dock"], call => send(call, lines)))
+    expect send("keeper", "BOX ann")
+      == "  milk: 1 of 2\n    1 damaged in packing\nOK ann, week 1, proposal 2, not confirmed"
+  })
+}
+
 test "whatever fails, a DAMAGED that got OK is kept, and takes out no more if it's repeated" {
   with_server(() => {
     _ = open_shop()
@@ -885,6 +925,7 @@ test "whatever fails, a DAMAGED that got OK is kept, and takes out no more if it
     sign_in_keeper("later")
     again = send("later", "DAMAGED ann milk 1 1")
     if reply.starts_with("OK") { expect again.starts_with("ERR stale") }
+    expect send("later", "ARRIVED milk 2").starts_with("ERR stale")
     expect send("later", "REVIEW").lines() == [
       "  item milk: 2 ordered, 1 arrived",
       "  box ann: 1 of 2, $4.50",

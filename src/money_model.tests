@@ -88,11 +88,18 @@ fn Model.close(edit self) {
   @unpacked.push(ClosedWeek { prices: @prices, homes })
 }
 
+fn send_count(edit shop: TestShop, item: Item, count: Int) {
+  proposal = if shop.state.proposals_made > 0 { "{shop.state.proposals_made}" } else { "" }
+  shop.run("keeper", ["ARRIVED {item} {count} {shop.state.unpacked_week} {proposal}"])
+}
+
 fn Model.propose(edit self, counts: [Few; 3]) {
   week = @unpacked.first() else return
   number = @twin.state.unpacked_week
   for at, item in items {
-    @both("keeper", "ARRIVED {item} {counts[at] * at + counts[0]} {number}")
+    count = counts[at] * at + counts[0]
+    send_count(edit @shop, item, count)
+    send_count(edit @twin, item, count)
   }
 
   // The twin divides afresh whenever the shop has to, since a REMOVE since its last proposal takes

@@ -152,6 +152,7 @@ pub fn confirm(edit state: State, number: Int, now: Moment) -> Reply {
     state.last_confirmed = state.proposal.take()
     state.unpacked_week += 1
     state.count_needs_week = truck.awaited_week(state) is not none
+    state.count_needs_proposal = false
   }
 
   ok("week {state.unpacked_week - 1} is confirmed, and households can read their lists")

@@ -43,7 +43,7 @@ pub type KeeperChange =
   | remove(Name)
   | cutoff(LocalTime)
   | close(Week)
-  | arrived(item: Item, count: Count, week: Week?)
+  | arrived(item: Item, count: Count, week: Week?, proposal: Int?)
   | damaged(name: Name, item: Item, units: Units, proposal: Int)
   | confirm(proposal: Int)
   | paid(name: Name, amount: Amount, reference: Reference)
@@ -87,7 +87,7 @@ table Verb   | audience: Audience | arguments: Str                   | purpose: 
   cutoff     | :keeper            | " yyyy-mm-dd hh:mm"              | "close orders then, and weekly after that"
   close      | :keeper            | " week"                          | "close orders now"
   totals     | :keeper            | " [week]"                        | "add up what was ordered and what came"
-  arrived    | :keeper            | " item count [week]"             | "enter or correct what the truck brought"
+  arrived    | :keeper            | " item count [week [proposal]]"  | "enter or correct what the truck brought"
   propose    | :keeper            | ""                               | "divide what arrived"
   review     | :keeper            | " [week]"                        | "show a division"
   shares     | :keeper            | " item [week]"                   | "show who gets an item"
@@ -153,8 +153,12 @@ pub fn parse(line: [u8]) -> Request {
     (:cutoff, [date, clock]) => :keeper_change(:cutoff(parse_local_time(date, clock)))
     (:close, [week]) => :keeper_change(:close(parse_week(week)))
     (:totals, [] | [_]) => :keeper_query(:totals(parse_any_week(words.get(1))))
-    (:arrived, [item, count] | [item, count, _]) =>
-      :keeper_change(:arrived(parse_item(item), parse_count(count), parse_any_week(words.get(3))))
+    (:arrived, [item, count] | [item, count, _]) => :keeper_change(
+      :arrived(parse_item(item), parse_count(count), parse_any_week(words.get(3)), none)
+    )
+    (:arrived, [item, count, week, number]) => :keeper_change(
+      :arrived(parse_item(item), parse_count(count), parse_week(week), parse_proposal(number, verb))
+    )
     (:propose, []) => :propose
     (:review, [] | [_]) => :keeper_query(:review(parse_any_week(words.get(1))))
     (:shares, [item] | [item, _]) =>

@@ -11,7 +11,7 @@ pub type Code =
   | exists   // The name or the reference is taken.
   | in_use   // An order or the truck has the item, or the name's account isn't settled.
   | early    // The week hasn't got that far yet.
-  | stale    // The proposal isn't the current one, or the count may be for a confirmed week.
+  | stale    // The proposal isn't the current one, or the count may be an old one, sent again.
   | unfair   // One box would have a second unit while another waits for its first.
   | full     // A quota has been reached.
   | down     // The change couldn't be saved, or it isn't known whether it was.

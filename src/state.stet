@@ -84,6 +84,10 @@ pub data State {
   // named it yet. So a count with no week may be a repeat from the last truck.
   count_needs_week: Bool = false,
 
+  // The unpacked week has accepted a DAMAGED, or a count that named a proposal. So a count with no
+  // proposal may be a repeat from before that.
+  count_needs_proposal: Bool = false,
+
   // An account needs no row until it has an entry.
   accounts: store.Table<Name, Account> = store.Table(),
   entries: store.Table<EntryKey, Entry, store.InMemory, EntryIndexes> = store.Table(),

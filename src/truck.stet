@@ -42,17 +42,36 @@ pub spec fn has_counts_of(state: State, week: Week, goods: Goods) -> Bool {
 
 // The count replaces any earlier one, so this also corrects a mistake. An item that's never
 // entered counts as 0.
-pub fn record(edit state: State, item: Item, count: Count, named: Week?) -> Reply {
-  claim succeeds == (takes_count(old state, named) and (old state).catalog.has(item))
+pub fn record(edit state: State, item: Item, count: Count, named: Week?, proposal: Int?) -> Reply {
+  claim succeeds
+    == (takes_count(old state, named)
+      and (old state).catalog.has(item)
+      and is_up_to_date(old state, item, count, proposal))
   claim if succeeds {
-    state.arrivals.row((state.unpacked_week, item))?.count == count and takes_count(state, none)
+    state.arrivals.row((state.unpacked_week, item))?.count == count
+      and takes_count(state, none)
+      and state.count_needs_proposal == ((old state).count_needs_proposal or proposal is not none)
   } else {
     identical(state, old state)
   }
 
+  claim state.arrivals.differs_only_at((old state).arrivals, (state.unpacked_week, item))
+
   week = counted_week(state, named)
   catalog.check_listed(state, item)
-  if count != (state.arrivals.get((week, item))?.count else 0) { state.proposal = none }
+  earlier = state.arrivals.get((week, item))?.count else 0
+  if proposal is some(number) {
+    if number == 0 or number != state.proposals_made {
+      fail rejection(:stale, "proposal {number} isn't the last one made, try PROPOSE")
+    }
+
+    state.count_needs_proposal = true
+  } else if state.count_needs_proposal and count != earlier {
+    advice = "if {earlier} is wrong, send ARRIVED {item} {count} {week} {state.proposals_made}"
+    fail rejection(:stale, "week {week}'s counts have been corrected, so {advice}")
+  }
+
+  if count != earlier { state.proposal = none }
   state.arrivals.put((week, item), Arrival { count })
   state.count_needs_week = false
   ok("{item}: {count} arrived (week {week})")
@@ -61,6 +80,23 @@ pub fn record(edit state: State, item: Item, count: Count, named: Week?) -> Repl
 pub spec fn takes_count(state: State, named: Week?) -> Bool {
   state.unpacked_week < state.open_week
     and if named is some(week) { week == state.unpacked_week } else { not state.count_needs_week }
+}
+
+// The count names the last proposal that was made, or doesn't have to.
+spec fn is_up_to_date(state: State, item: Item, count: Count, proposal: Int?) -> Bool {
+  if proposal is some(number) {
+    return state.proposals_made > 0 and number == state.proposals_made
+  }
+
+  not state.count_needs_proposal or count == counted(state, item)
+}
+
+pub spec fn has_same_counts(after: State, before: State) -> Bool {
+  every item: Item { counted(after, item) == counted(before, item) }
+}
+
+spec fn counted(state: State, item: Item) -> Int {
+  state.arrivals.row((state.unpacked_week, item))?.count else 0
 }
 
 fn counted_week(state: State, named: Week?) -> Week {

@@ -53,11 +53,11 @@ test "a count can't name a week that's open, or queued behind another" {
       == "ERR early: week 1 has to be packed first"
   }
 
-  for week in ["0", "-1", "one", "1 1"] {
+  for week in ["0", "-1", "one", "1 x", "1 -1", "1 1 1"] {
     expect shop.send("keeper", "ARRIVED milk 2 {week}").starts_with("ERR usage")
   }
 
-  expect shop.send("keeper", "ARRIVED milk") == "ERR usage: ARRIVED item count [week]"
+  expect shop.send("keeper", "ARRIVED milk") == "ERR usage: ARRIVED item count [week [proposal]]"
   expect shop.send("keeper", "ARRIVED milk 2") == "OK milk: 2 arrived (week 1)"
 }
 
@@ -95,6 +95,30 @@ test "a count for a week that's no longer kept is stale" {
 
   expect shop.state.is_forgotten(1)
   expect shop.send("keeper", "ARRIVED milk 2 1") == "ERR stale: week 1 is already confirmed"
+}
+
+test "a count that names a proposal is never undone by one that doesn't, until the next week" {
+  var shop = new_shop()
+  shop.run("keeper", ["CLOSE 1", "CLOSE 2"])
+  for number in [0, 1] {
+    expect shop.send("keeper", "ARRIVED milk 2 1 {number}")
+      == "ERR stale: proposal {number} isn't the last one made, try PROPOSE"
+  }
+
+  // Lines that are refused start nothing.
+  shop.run("keeper", ["ARRIVED milk 2", "PROPOSE"])
+  for line in ["ARRIVED nosuch 1 1 1", "DAMAGED ann milk 1 1"] {
+    expect shop.send("keeper", line).starts_with("ERR missing")
+  }
+
+  shop.run("keeper", ["ARRIVED milk 3", "ARRIVED tea {each(0, 1)} 1 1"])
+  expect shop.send("keeper", "ARRIVED milk 2")
+    == "ERR stale: week 1's counts have been corrected, so if 3 is wrong, send ARRIVED milk 2 1 1"
+  shop.run("keeper", ["ARRIVED milk 2 1 1", "PROPOSE", "CONFIRM 2", "ARRIVED milk 9 2"])
+
+  // Nor does a CONFIRM that's sent again end it.
+  shop.run("keeper", ["PROPOSE", "ARRIVED milk 8 2 3", "CONFIRM 2"])
+  expect shop.send("keeper", "ARRIVED milk 9 2").starts_with("ERR stale")
 }
 
 type Few = Int where 1 <= it <= 4
