@@ -11,16 +11,38 @@ Call it with `nc 127.0.0.1 7070`, or any other line client. `--data` and `--zone
 Data from an earlier release opens as it is. An earlier release can't read what this one saves, so going back takes a backup from before the upgrade.
 
 ### Backing up and restoring
-Stop the server (Ctrl-C or SIGTERM), wait for it to exit, copy its whole data folder, and start it again:
+Stop the server (Ctrl-C or SIGTERM) and wait for it to exit. Put your data folder and a new name for the backup in the first line below, run all of it as one command, and start the server again:
 
-    cp -a data backup-2027-01-07
+    data=data backup=backup-2027-01-07 sh -ec '
+      stop() { echo "Not backed up: $1" >&2; exit 1; }
+      [ -f "$data/state.0" ] || stop "$data has no data in it"
+      if [ -e "$backup" ] || [ -L "$backup" ]; then stop "$backup exists, so use a new name"; fi
+      copy=$(mktemp -d "${backup%/}.unfinished.XXXXXX")
+      cp -RLp "$data/." "$copy"
+      diff -r "$data/" "$copy" || stop "the copy differs, so is the server still running?"
+      mv "$copy" "${backup%/}"
+      echo "Backed up to $backup"
+    '
+
+It copies the files themselves, even through links. Unless it prints `Backed up`, it has stopped and said why, and any `unfinished` folder can be deleted. A backup that was made by `cp -a` may be only a link, so take a new one.
 
 The copy holds everyone's orders and accounts, so keep it private, and on another machine too. The server doesn't know about it, and still warns at startup that it has no backup. `BACKUP_SENT=none` quiets that.
 
-To restore, stop the server, move the data folder aside, put a copy of the backup in its place, and start it again. Don't copy over the files that are there:
+To restore, stop the server and wait for it to exit, run this in the same way, and start it again:
 
-    mv data data-before-restore
-    cp -a backup-2027-01-07 data
+    data=data backup=backup-2027-01-07 sh -ec '
+      stop() { echo "Not restored: $1" >&2; exit 1; }
+      if [ -L "${backup%/}" ] || [ "$backup" -ef "$data" ]; then stop "$backup is a link, or the data itself"; fi
+      [ -f "$backup/state.0" ] || stop "$backup has no data in it"
+      if [ -d "$data" ]; then data=$(realpath "$data"); else data=${data%/}; fi
+      aside=$(mktemp -d "$data-before-restore.XXXXXX")
+      cp -RLp "$backup/." "$aside/unfinished"
+      if [ -e "$data" ] || [ -L "$data" ]; then mv "$data" "$aside/data"; fi
+      mv "$aside/unfinished" "$data"
+      echo "Restored to $data. Anything that was there is in $aside"
+    '
+
+Unless it prints `Restored`, it has stopped and said why. It deletes nothing, and only moves the old data aside once the copy is whole. If the data folder is a link, the folder that it points to is replaced. If that's gone, a plain folder takes the link's place. A disk's mount point can't be moved aside, so keep the data in a folder inside one.
 
 Everything since the backup is undone, including NEWCODE, REMOVE, PRICE, DAMAGED, PAID and CHARGE, so send those again. `KEEPER_TOKEN` and `--zone` aren't in the folder.
 

@@ -16,6 +16,8 @@ import subprocess
 import sys
 import time
 
+import readme
+
 HOUSEHOLDS, ITEMS, LINES = map(int, sys.argv[1:] or (40, 250, 200))
 PORT = int(os.environ["PORT"])
 TOKEN = os.urandom(16).hex()
@@ -182,8 +184,8 @@ def main():
 
         server.terminate()
         assert server.wait(20) == 0
-        subprocess.run("cp -a data backup && mv data lost && cp -a backup data",
-                       shell=True, check=True)
+        readme.complete(readme.BACK_UP)
+        readme.complete(readme.RESTORE)
         server = start_server()
 
         boxes = list(pool.map(read_box, logins, orders, [prices] * HOUSEHOLDS))
