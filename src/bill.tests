@@ -63,3 +63,29 @@ test "a week that was confirmed with no prices never gets a bill" {
   set_prices(edit shop)
   expect not (shop.send("ann", "PACKING") + shop.send("keeper", "REVIEW")).contains("$")
 }
+
+// ## What a substitute costs
+
+// Bob ordered 4 beef, which Ann lists for three cheap essentials.
+fn beef_week() -> TestShop {
+  var shop = new_shop()
+  shop.run("keeper", ["ITEM beef x", "PRICE beef 30.00"])
+  shop.run("bob", ["SET beef 4", "ESSENTIAL beef"])
+  for item in ["gum", "mints", "salt"] {
+    shop.run("keeper", ["ITEM {item} x", "PRICE {item} 1.00"])
+    shop.run("ann", ["SET {item} 1", "ESSENTIAL {item}", "SUBS {item} beef"])
+  }
+
+  shop.run("keeper", ["CLOSE 1"])
+  shop
+}
+
+test "a substitute costs its own price for the week" {
+  var shop = beef_week()
+  shop.run("keeper", ["PRICE beef {each("30.00", "35.00")}", "ARRIVED beef 4"])
+  expect shop.send("keeper", "PROPOSE")
+    .contains("  box ann: 3 of 3, 3 substituted, $90.00\n  box bob: 1 of 4, $30.00\n")
+  shop.run("keeper", ["CONFIRM 1"])
+  expect shop.send("ann", "PACKING").contains("on your list\n  1 beef for gum at $30.00: $30.00\n")
+  expect shop.send("keeper", "BALANCES") == "  ann: $90.00\n  bob: $30.00\nOK $120.00 in all"
+}
