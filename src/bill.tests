@@ -89,3 +89,44 @@ test "a substitute costs its own price for the week" {
   expect shop.send("ann", "PACKING").contains("on your list\n  1 beef for gum at $30.00: $30.00\n")
   expect shop.send("keeper", "BALANCES") == "  ann: $90.00\n  bob: $30.00\nOK $120.00 in all"
 }
+
+type Few = Int where 0 <= it <= 3
+
+data Wish { wanted: Few, is_essential: Bool, substitute: Few }
+data Stock { count: Few, at_cutoff: Amount, later: Amount }
+
+test "the bills add up to the worth of the goods that were packed, whatever they stood in for" (
+  wishes: [[Wish; 4]; 2],
+  stocks: [Stock; 4],
+) {
+  items: List<Item> = ["milk", "powder", "tea", "uht"]
+  names: List<words.Name> = ["ann", "bob"]
+  var shop = new_shop()
+  for at, item in items {
+    shop.run("keeper", ["PRICE {item} {stocks[at].at_cutoff}"])
+    for who, name in names {
+      wish = wishes[who][at]
+      if wish.wanted == 0 { continue }
+      shop.run(name, ["SET {item} {wish.wanted}"])
+      if wish.is_essential { shop.run(name, ["ESSENTIAL {item}"]) }
+      if wish.substitute != at { shop.run(name, ["SUBS {item} {items[wish.substitute]}"]) }
+    }
+  }
+
+  shop.run("keeper", ["CLOSE 1"])
+  for at, item in items {
+    shop.run("keeper", ["PRICE {item} {stocks[at].later}", "ARRIVED {item} {2 * stocks[at].count}"])
+  }
+
+  shop.run("keeper", ["PROPOSE", "CONFIRM 1"])
+  shares = shop.state.lists.all().values().flat_map(list => list.shares())
+  var worth = Dollars(0)
+  for at, item in items {
+    for share in shares {
+      units = (share.instead.get(item) else 0) + if share.need.item == item { share.own } else { 0 }
+      worth += min(stocks[at].at_cutoff, stocks[at].later) * units
+    }
+  }
+
+  expect shop.send("keeper", "BALANCES").lines().last() == "OK ${worth} in all"
+}
