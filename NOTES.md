@@ -18,7 +18,7 @@ This was decided here. The owner may want it otherwise.
 10. Which of two tied households goes first depends only on their two lots for that week.
 11. After a refused sign-in, nothing more is done on that call.
 12. A count that names a week is never recorded for another.
-13. I'm charged just the total that the shopkeeper reviewed, only for what's in my box, and never more per unit than my ordered item's cutoff price, if it had one.
+13. I'm charged just the total that the shopkeeper reviewed, only for what's in my box, and no unit costs more than its own cutoff price, if it had one.
 14. My balance is my charges less my payments, to the cent, each counted once.
 15. No other household can see, change or inherit my account.
 16. A confirmed bill never changes, and an entry is never edited or forgotten.
@@ -65,7 +65,8 @@ This was decided here. The owner may want it otherwise.
 - A PRICE that changes an item's price for the awaited week withdraws the proposal even if nobody wants that item. DELIST never withdraws one. As after a corrected count, the next PROPOSE divides afresh, so a household that has been removed meanwhile no longer counts as short last time.
 - An item that's delisted and listed again has no price for any unpacked week until it's given one.
 - A price that's set while PROPOSE is still dividing counts for that proposal.
-- A week that an earlier release closed had no prices at its cutoff.
+- A week that was closed by a release without prices had none at its cutoff.
+- The week that's open at an upgrade bills substitutes at their own prices, even those that were listed before it.
 - Entries are listed in the order that they were made, even if the clock was set back. If `--zone` changes, their dates are shown in the new zone.
 - Once a name is reused, its old entries stay in the data, but no command shows them. A PAID or CHARGE that's sent again after the ENROL is entered in the newcomer's account.
 - A household that an earlier release removed has an account only if it wants something in an unpacked week, or has an entry. It's charged as if it had been removed today. If that release removed two households of one name, the account is charged for any box of either that's still to be packed.

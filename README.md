@@ -148,7 +148,7 @@ An amount has two decimals, from `0.00` to `99999.99`.
 
 A week is billed if any item has a price when it's proposed. Other weeks have no bills, and charge nothing. Once there are prices, PROPOSE gives `ERR missing` until everything that's wanted that week, or of which some arrived, has one.
 
-An item's price for a week is the lower of its prices at the cutoff and at PROPOSE, or the latter if it had none at the cutoff. Only packed units are billed, and a substitute costs the lower of its own price and that of the item that it replaces. Had the week above begun with `PRICE milk 4.50` and `PRICE uht 2.00`, Ann's list would end:
+An item's price for a week is the lower of its prices at the cutoff and at PROPOSE, or the latter if it had none at the cutoff. Only packed units are billed, and **a substitute costs its own price,** even if the item that it replaces is cheaper. In weeks that an earlier release closed, confirmed or not, it costs the lower of the two. Had the week above begun with `PRICE milk 4.50` and `PRICE uht 2.00`, Ann's list would end:
 
       1 milk at $4.50: $4.50
       2 uht for milk at $2.00: $4.00

@@ -93,7 +93,7 @@ pub fn charge_bills(edit state: State, week: Week, now: Moment) {
   claim every name: Name { is_charged(state, old state, week, name, now) }
   claim entries_are_appended(old state, state) and balances_follow_entries(old state, state)
 
-  billed = state.billed_prices.get(week) else return
+  billed = state.tariff(week) else return
   lists = state.lists.all().under(week).to_list()
   for at, (key, list) in lists {
     invariant every done in lists[..at] { is_charged(state, old state, week, done.0.1, now) }
@@ -113,7 +113,7 @@ pub fn charge_bills(edit state: State, week: Week, now: Moment) {
 // The account gets one entry, for just what its own box costs, or else nothing.
 pub spec fn is_charged(after: State, before: State, week: Week, name: Name, now: Moment) -> Bool {
   if before.lists.row((week, name)) is some(list)
-      and before.billed_prices.row(week) is some(billed)
+      and before.tariff(week) is some(billed)
       and bill.cents_for_box(list, billed) > 0
       and is_own_box(before, name, week) {
     account = before.account(name)

@@ -17,7 +17,7 @@ fn set_prices(edit shop: TestShop) {
   }
 }
 
-test "a list ends with a bill for what was packed, and no substitute costs more than its item" {
+test "a list ends with a bill for what was packed" {
   var unbilled = short_week(), shop = short_week()
   set_prices(edit shop)
   unbilled.run("keeper", ["PROPOSE"])
@@ -25,9 +25,9 @@ test "a list ends with a bill for what was packed, and no substitute costs more 
   bill = """
       1 milk at $4.50: $4.50
       2 uht for milk at $2.00: $4.00
-      1 powder for milk at $4.50: $4.50
+      1 powder for milk at $9.99: $9.99
       2 tea at $0.00: $0.00
-      total $13.00
+      total $18.49
     OK ann
     """
   expect shop.send("keeper", "BOX ann")
@@ -40,7 +40,7 @@ test "each box line of a proposal ends with its total" {
   set_prices(edit shop)
   proposal = shop.send("keeper", "PROPOSE")
   expect proposal.lines().filter(line => line.starts_with("  box ")) == [
-    "  box ann: 6 of 8, 3 substituted, $13.00",
+    "  box ann: 6 of 8, 3 substituted, $18.49",
     "  box bob: 0 of 1, nothing for essential bread, $0.00",
   ]
   expect shop.send("keeper", "REVIEW") == proposal
@@ -88,6 +88,34 @@ test "a substitute costs its own price for the week" {
   shop.run("keeper", ["CONFIRM 1"])
   expect shop.send("ann", "PACKING").contains("on your list\n  1 beef for gum at $30.00: $30.00\n")
   expect shop.send("keeper", "BALANCES") == "  ann: $90.00\n  bob: $30.00\nOK $120.00 in all"
+}
+
+test "in a week that an earlier release closed, no substitute costs more than its item" {
+  var shop = short_week()
+  shop.state.first_uncapped_week = none
+  set_prices(edit shop)
+  shop.run("keeper", ["CLOSE 2", "PROPOSE"])
+  expect shop.send("keeper", "BOX ann")
+    .contains("  2 uht for milk at $2.00: $4.00\n  1 powder for milk at $4.50: $4.50\n")
+}
+
+test "an earlier release's weeks keep their billing, confirmed or not, and the next one doesn't" {
+  var shop = beef_week()
+  shop.run("keeper", ["CLOSE 2"])
+  shop.state.first_uncapped_week = none
+  shop.run("keeper", ["ARRIVED beef 4", "PROPOSE", "CONFIRM 1", "ARRIVED beef 4 2", "PROPOSE"])
+  expect shop.send("keeper", "BOX ann 2").contains("  total $3.00\n")
+
+  shop.run("keeper", ["PRICE beef 20.00"])
+  expect shop.send("keeper", "PROPOSE").contains(", $3.00\n  box bob: 1 of 4, $20.00\n")
+  shop.run("keeper", ["CONFIRM 3", "CLOSE 3", "ARRIVED beef 4"])
+  expect shop.send("keeper", "PROPOSE").contains(", $60.00\n  box bob: 1 of 4, $20.00\n")
+  shop.run("keeper", ["CLOSE 4", "CONFIRM 4"])
+  for week in 1..=2 {
+    expect shop.send("ann", "PACKING {week}").contains("  total $3.00\n")
+  }
+
+  expect shop.send("ann", "ACCOUNT").ends_with("balance $66.00")
 }
 
 type Few = Int where 0 <= it <= 3

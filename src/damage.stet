@@ -2,7 +2,7 @@
 // again.
 import ./audit
 import ./bill
-import ./money { Prices }
+import ./money { Tariff }
 import ./packing { Allotment, PackingList }
 import ./promises
 import ./reply { ok, rejection, Reply }
@@ -101,11 +101,11 @@ spec fn has_lost(now: Allotment, was: Allotment, units: Int) -> Bool {
 }
 
 // Rule 19.
-pub proof fn lost_units_are_not_billed(now: Allotment, was: Allotment, units: Int, prices: Prices) {
+pub proof fn lost_units_are_not_billed(now: Allotment, was: Allotment, units: Int, tariff: Tariff) {
   require has_lost(now, was, units)
-  claim bill.cents_for_share(now.share, prices)
-    == bill.cents_for_share(was.share, prices)
-      - units * bill.cents_each(prices, was.share.need.item)
+  claim bill.cents_for_share(now.share, tariff)
+    == bill.cents_for_share(was.share, tariff)
+      - units * bill.cents_each(tariff.prices, was.share.need.item)
 }
 
 spec fn line_of(state: State, name: Name, item: Item) -> Allotment? {

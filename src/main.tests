@@ -406,25 +406,25 @@ test "four weeks are priced, billed and paid for, and a removed household settle
     expect send("till", "PROPOSE") == "ERR missing: tea has no price, try PRICE"
     run("till", ["PRICE tea 3.00", "PROPOSE", "CONFIRM 4"])
     expect send("ann-again", "PACKING")
-      .contains("on your list\n  2 uht for milk at $1.50: $3.00\n  total $3.00\nOK")
+      .contains("on your list\n  2 uht for milk at $2.00: $4.00\n  total $4.00\nOK")
     expect send("till", "BOX bob").contains("you list no substitutes\n  total $0.00\nOK")
     expect send("till", "STATEMENT bob").replace(today(), "DATE")
       == "  DATE week 1: $9.00\n  DATE week 2: $12.00\nOK bob: balance $21.00"
 
-    expect send("till", "PAID ann 20.00 r1") == "OK ann: balance -$0.50"
-    expect send("till", "PAID ann 20.00 R1") == "OK ann: balance -$0.50, already entered"
+    expect send("till", "PAID ann 20.00 r1") == "OK ann: balance $0.50"
+    expect send("till", "PAID ann 20.00 R1") == "OK ann: balance $0.50, already entered"
     expect send("till", "PAID ann 25.00 r1").starts_with("ERR exists")
     expect send("till", "CHARGE ann 20.00 r1").starts_with("ERR exists")
     expect send("till", "PAID zed 1.00 r1").starts_with("ERR missing")
-    expect send("till", "CHARGE ann 2.00 freight") == "OK ann: balance $1.50"
+    expect send("till", "CHARGE ann 2.00 freight") == "OK ann: balance $2.50"
     expect send("till", "PAID bob 1.00 r1") == "OK bob: balance $20.00"
     expect send("ann-again", "ACCOUNT").replace(today(), "DATE").lines() == [
       "  DATE week 1: $8.50",
       "  DATE week 2: $8.00",
-      "  DATE week 3: $3.00",
+      "  DATE week 3: $4.00",
       "  DATE paid r1: -$20.00",
       "  DATE charged freight: $2.00",
-      "OK ann: balance $1.50",
+      "OK ann: balance $2.50",
     ]
     expect send("till", "STATEMENT ann") == send("ann-again", "ACCOUNT")
 
@@ -433,7 +433,7 @@ test "four weeks are priced, billed and paid for, and a removed household settle
     expect send("till", "PAID bob 20.00 r2") == "OK bob: balance $0.00"
     expect send("till", "ENROL bob").starts_with("ERR in_use")
     run("till", ["ARRIVED milk 5 4", "PROPOSE", "CONFIRM 5"])
-    expect send("till", "BALANCES") == "  ann: $9.50\n  bob (removed): $12.00\nOK $21.50 in all"
+    expect send("till", "BALANCES") == "  ann: $10.50\n  bob (removed): $12.00\nOK $22.50 in all"
     expect send("till", "ENROL bob").starts_with("ERR in_use")
     run("till", ["PAID bob 12.00 r3"])
     sign_in("newcomer", login_line(send("till", "ENROL bob")))
@@ -447,6 +447,7 @@ test "HELP offers the commands about money to those who may use them" {
     _ = open_shop()
     (keepers, anns) = (send("keeper", "HELP"), send("ann", "HELP"))
     expect anns.contains("  ACCOUNT [ALL]: ") and not keepers.contains("ACCOUNT")
+    expect anns.contains("A substitute costs its own price")
     for usage in [
       "PRICE item amount",
       "PAID household amount reference",

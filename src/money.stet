@@ -9,6 +9,10 @@ pub type Amount = Dollars where 0 <= it <= 99_999.99
 // Each item that has a price.
 pub type Prices = Map<Item, Amount>
 
+// What a week is billed at. Where substitutes are capped, one costs no more than the item that it
+// replaces.
+pub data Tariff { prices: Prices, caps_substitutes: Bool }
+
 // Reads digits, a point and two more digits.
 pub fn parse(word: Str) -> Amount? {
   (whole, after_point) = word.cut('.')

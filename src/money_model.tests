@@ -127,7 +127,7 @@ fn Model.propose(edit self, counts: [Few; 3]) {
       price = @week_price(item) else panic("no price")
       total += allotment.share.own * price
       for other, units in allotment.share.instead {
-        total += units * min(price, @week_price(other) else panic("no price"))
+        total += units * (@week_price(other) else panic("no price"))
       }
     }
 

@@ -15,6 +15,7 @@ pub spec fn look_alike(one: State, other: State, name: Name) -> Bool {
   identical(one.catalog, other.catalog)
     and one.open_week == other.open_week
     and one.unpacked_week == other.unpacked_week
+    and one.first_uncapped_week == other.first_uncapped_week
     and identical(one.cutoff, other.cutoff)
     and identical(one.households.row(name), other.households.row(name))
     and identical(one.orders.row(name), other.orders.row(name))

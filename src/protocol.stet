@@ -74,7 +74,7 @@ table Verb   | audience: Audience | arguments: Str                   | purpose: 
   usual      | :household         | " [item]"                        | "undo ONCE and SKIP"
   essential  | :household         | " item"                          | "mark an item that you can't do without"
   optional   | :household         | " item"                          | "undo ESSENTIAL"
-  subs       | :household         | " item [substitute ...]"         | "list what will do instead, best first"
+  subs       | :household         | " item [substitute ...]"         | "list what will do instead, best first. A substitute costs its own price"
   packing    | :household         | " [week]"                        | "show what was packed for you, and why"
   account    | :household         | " [ALL]"                         | "show your charges and payments"
   item       | :keeper            | " item description"              | "add an item, or describe it again"

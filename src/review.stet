@@ -2,7 +2,7 @@
 import ./bill
 import ./explain
 import ./households
-import ./money { Prices }
+import ./money { Tariff }
 import ./packing { PackingList, Supply }
 import ./reply { rejection, Reply }
 import ./state { State }
@@ -17,8 +17,8 @@ pub fn overview(state: State, asked: Week?) -> Reply {
   supplies = packing.supplies_of(shares, truck.arrivals(state, week))
 
   var lines = supplies.keys().sorted().filter_map(item => item_line(item, supplies[item]))
-  prices = state.billed_prices.get(week)
-  for (key, list) in lists { lines.push(household_line(key.1, list, prices)) }
+  tariff = state.tariff(week)
+  for (key, list) in lists { lines.push(household_line(key.1, list, tariff)) }
 
   Reply { lines, summary: stage(state, week) }
 }
@@ -32,7 +32,7 @@ fn item_line(item: Item, supply: Supply) -> Text? {
   line
 }
 
-fn household_line(name: Name, list: PackingList, billed_at: Prices?) -> Text {
+fn household_line(name: Name, list: PackingList, billed_at: Tariff?) -> Text {
   shares = list.shares()
   wanted = shares.sum(share => Int(share.need.wanted))
   var line = "box {name}: {shares.sum(share => Int(share.total))} of {wanted}"
@@ -45,7 +45,7 @@ fn household_line(name: Name, list: PackingList, billed_at: Prices?) -> Text {
     line.add(", nothing for essential {without.map(share => share.need.item).join(", ")}")
   }
 
-  if billed_at is some(prices) { line.add(", {money.show(bill.total(list, prices))}") }
+  if billed_at is some(tariff) { line.add(", {money.show(bill.total(list, tariff))}") }
   line
 }
 
@@ -75,7 +75,7 @@ pub fn box(state: State, name: Name, asked: Week?) -> Reply {
     else fail rejection(:missing, "{name} had no order in week {week}")
   list = state.lists.get((week, name)) else panic("a divided week has a list for each order")
   var lines = explain.packing_list(order, list)
-  if state.billed_prices.get(week) is some(prices) { lines += bill.show(list, prices) }
+  if state.tariff(week) is some(tariff) { lines += bill.show(list, tariff) }
   Reply { lines, summary: "{name}, {stage(state, week)}" }
 }
 

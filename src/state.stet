@@ -3,7 +3,7 @@ import zone
 import server/saved_state
 import server/store
 import ./audit
-import ./money { Amount, Dollars, Prices }
+import ./money { Amount, Dollars, Prices, Tariff }
 import ./order { lasting, Line, Order }
 import ./packing { PackingList }
 import ./turns { History }
@@ -66,6 +66,10 @@ pub data State {
   closed_orders: store.Table<(Week, Name), Order> = store.Table(),
   cutoff_prices: store.Table<Week, Prices> = store.Table(),
 
+  // From this week on, a substitute costs its own price. An earlier release closed the weeks before
+  // it, or all of them while it's none.
+  first_uncapped_week: Week? = none,
+
   // The oldest week that hasn't been packed.
   unpacked_week: Week = 1,
   arrivals: store.Table<(Week, Item), Arrival> = store.Table(),
@@ -98,6 +102,12 @@ pub State is store.Tables
 pub fn State.is_forgotten(self, week: Week) -> Bool { week < @unpacked_week - packed_weeks_kept }
 
 pub fn State.account(self, name: Name) -> Account { @accounts.get(name) else Account {} }
+
+// Returns none for a week that isn't billed.
+pub fn State.tariff(self, week: Week) -> Tariff? {
+  is_uncapped = @first_uncapped_week is some(first) and first <= week
+  Tariff { prices: try @billed_prices.get(week), caps_substitutes: not is_uncapped }
+}
 
 // What a household has said about an item, for the open week.
 pub spec fn State.line(self, name: Name, item: Item) -> Line {
@@ -180,6 +190,8 @@ pub fn orders_are_frozen(before: State, after: State) -> Bool {
       before.cutoff_prices,
       (week, _, _) => week >= before.open_week or after.is_forgotten(week),
     )
+    and (after.first_uncapped_week else before.open_week)
+      == (before.first_uncapped_week else before.open_week)
 }
 
 pub fn lists_are_final(before: State, after: State) -> Bool {

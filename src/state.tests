@@ -70,6 +70,11 @@ test "a closed week's prices can't change, nor those of a proposal or a confirme
   if each(false, true) { shop.run("keeper", ["CONFIRM 1"]) }
   expect not is_allowed(shop.state, state => state.cutoff_prices.remove(1))
   expect not is_allowed(shop.state, state => state.billed_prices.put(1, Prices()))
+  expect not is_allowed(shop.state, state => { state.first_uncapped_week = none })
+  expect not is_allowed(shop.state, state => { state.first_uncapped_week = 2 })
+
+  shop.state.first_uncapped_week = none
+  expect not is_allowed(shop.state, state => { state.first_uncapped_week = 1 })
 }
 
 test "a week can't be packed without a proposal" {

@@ -35,6 +35,7 @@ pub spec fn is_closing_of(after: State, before: State) -> Bool {
     and after.cutoff_prices.row(before.open_week) is some(filed)
     and prices.are_todays(filed, before)
     and after.cutoff_prices.differs_only_at(before.cutoff_prices, before.open_week)
+    and after.first_uncapped_week == (before.first_uncapped_week else before.open_week)
     and identical(after, State {
       ..before,
       open_week: after.open_week,
@@ -42,6 +43,7 @@ pub spec fn is_closing_of(after: State, before: State) -> Bool {
       orders: after.orders,
       closed_orders: after.closed_orders,
       cutoff_prices: after.cutoff_prices,
+      first_uncapped_week: after.first_uncapped_week,
     })
 }
 
@@ -78,6 +80,7 @@ fn close_open_week(edit state: State, now: Moment, local: Zone) {
   }
 
   state.cutoff_prices.put(state.open_week, prices.all_today(state))
+  if state.first_uncapped_week is none { state.first_uncapped_week = state.open_week }
   state.open_week += 1
   state.cutoff = next_cutoff(state.cutoff, now, local)
 }

@@ -104,7 +104,7 @@ def read_box(login, order, prices):
             units[substitute] = int(count)
         assert sum(units.values()) <= order[item].wanted, text
         for packed, count in units.items():
-            price = min(prices[packed], prices[item])
+            price = prices[packed]
             what = item if packed == item else f"{packed} for {item}"
             if count:
                 bill.append(f"  {count} {what} at ${dollars(price)}: ${dollars(count * price)}")
