@@ -200,6 +200,29 @@ test "a box may have two of a substitute when nobody is left waiting" {
   expect box_line(edit shop, "bob", "milk") == "0 of 1, and instead 1 powder"
 }
 
+test "one box doesn't get uht for three optional lines while another gets none" {
+  var shop = new_shop()
+  for item in ["cream", "milk", "yoghurt"] {
+    shop.run("keeper", ["ITEM {item} x"])
+    shop.run("ann", ["SET {item} 1", "SUBS {item} uht"])
+  }
+
+  shop.run("bob", ["SET milk 1", "SUBS milk uht"])
+  count = each(1..5)
+  deliver(edit shop, ["uht {count}"])
+  for at, (name, item) in [("ann", "yoghurt"), ("bob", "milk"), ("ann", "milk"), ("ann", "cream")] {
+    expect box_line(edit shop, name, item).ends_with("instead 1 uht") == (at < count)
+  }
+}
+
+test "an optional line waits for a substitute that its box has by its own order" {
+  var shop = new_shop()
+  shop.run("ann", ["SET uht 1", "SET milk 1", "SUBS milk uht"])
+  shop.run("bob", ["SET milk 1", "SUBS milk uht"])
+  deliver(edit shop, ["uht 2"])
+  expect shop.send("keeper", "SHARES uht").contains("): 1\n  bob: 1 instead of milk\nOK")
+}
+
 // ## Misses
 
 const the_six: List<Text> = ["bread", "eggs", "flour", "milk", "rice", "tea"]
