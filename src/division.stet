@@ -74,14 +74,7 @@ pub fn divide(needs: [Need], arrived: Goods) -> List<Share> {
     division.share_ordered_items(round)
   }
 
-  for round in 1..max_rounds + 1 {
-    invariant builds_on(division, after_first_units) and follows_turns(division.shares)
-    invariant is_ready_for_substitutes(division) and substitutes_are_even(division.shares)
-    invariant every share in division.shares { is_topped_up(share, division.left, round - 1) }
-
-    division.share_substitutes(round)
-  }
-
+  division.share_leftovers()
   division.shares
 }
 
@@ -117,6 +110,24 @@ pub spec fn no_box_adds_to(shares: [Share], item: Item) -> Bool {
     every j, other in shares {
       if i != j and one.need.household == other.need.household and one.units_instead(item) > 0 {
         other.units_of(item) == 0
+      }
+    }
+  }
+}
+
+// The line has nothing, and its box has none of its substitutes.
+spec fn is_left_out(shares: [Share], share: Share) -> Bool {
+  share.need.wanted > 0
+    and share.total == 0
+    and every item in share.need.substitutes { box_has_none(shares, share.need.household, item) }
+}
+
+// Any unit of the item that a line has gained is the only one in its box.
+spec fn adds_only_firsts(shares: [Share], before: [Share], item: Item) -> Bool {
+  shares.size == before.size and every i, one in shares {
+    if one.units_of(item) > before[i].units_of(item) {
+      one.units_of(item) == 1 and every j, other in shares {
+        i == j or other.need.household != one.need.household or other.units_of(item) == 0
       }
     }
   }
@@ -297,6 +308,31 @@ fn Division.give_picks(edit self, picks: [pairing.Pick]) {
 
     prove count_of(@left, @shares[pick.turn].need.substitutes[pick.choice]) > 0
     @give_substitute(pick.turn, pick.choice)
+  }
+}
+
+// README.md's round 4.
+fn Division.share_leftovers(edit self) {
+  proved require follows_turns(@shares)
+  proved require is_ready_for_substitutes(self) and substitutes_are_even(@shares)
+  claim never panics
+  claim builds_on(self, old self) and follows_turns(@shares)
+  claim is_ready_for_substitutes(self) and substitutes_are_even(@shares)
+  claim every share in @shares { is_topped_up(share, @left, max_rounds) }
+
+  // Rule 22.
+  claim every share in @shares {
+    if is_left_out(@shares, share) {
+      every item in share.need.substitutes { adds_only_firsts(@shares, old @shares, item) }
+    }
+  }
+
+  for round in 1..max_rounds + 1 {
+    invariant builds_on(self, old self) and follows_turns(@shares)
+    invariant is_ready_for_substitutes(self) and substitutes_are_even(@shares)
+    invariant every share in @shares { is_topped_up(share, @left, round - 1) }
+
+    @share_substitutes(round)
   }
 }
 

@@ -1,3 +1,5 @@
+import random
+
 fn need(item: Item, wanted: words.Quantity, substitutes: List<Item> = []) -> Need {
   Need { household: "any", item, wanted, is_essential: false, substitutes }
 }
@@ -149,4 +151,76 @@ test "no box has two of a substitute that another waits for, and as many are cov
       for household in names { expect units_in_box(shares, household, item) <= 1 }
     }
   }
+}
+
+// ## A plain model of round 4, from README.md's words
+
+// What a line had before round 4. An essential with none of its item got its first substitute in
+// round 2.
+fn before_leftovers(share: Share) -> Share {
+  var earlier = Share(share.need)
+  for _ in 0..share.own { earlier.add_own() }
+  if share.need.is_essential and share.own == 0 and share.instead.keys().first() is some(item) {
+    earlier.add_substitute(item)
+  }
+
+  earlier
+}
+
+fn best_left(shares: [Share], turn: Int, arrived: Goods) -> Item? {
+  households = Set.of(shares.map(share => share.need.household)).keys()
+  shares[turn].need.substitutes.first_where(item => {
+    households.sum(household => units_in_box(shares, household, item)) < arrived[item]
+  })
+}
+
+fn add_leftovers(edit shares: List<Share>, arrived: Goods) {
+  var waited = List<Int>()
+  for turn in 0..shares.size {
+    if shares[turn].total > 0 { continue }
+    item = best_left(shares, turn, arrived) else continue
+    if units_in_box(shares, shares[turn].need.household, item) > 0 {
+      waited.push(turn)
+    } else {
+      shares[turn].add_substitute(item)
+    }
+  }
+
+  for turn in waited {
+    if best_left(shares, turn, arrived) is some(item) { shares[turn].add_substitute(item) }
+  }
+
+  loop {
+    turn = List
+        .filled_by(shares.size, at => at)
+        .filter(at => shares[at].is_short() and best_left(shares, at, arrived) is not none)
+        .min_by(at => (shares[at].total, at))
+      else return
+    if best_left(shares, turn, arrived) is some(item) { shares[turn].add_substitute(item) }
+  }
+}
+
+// Most lines are optional, and for something that didn't come, so that they compete in round 4.
+test "whatever was ordered, what's left over goes round as the model says" (seed: u32) {
+  var rng = random.new(seed), needs = List<Need>(), arrived = Goods()
+  for n in 0..4 { arrived[Item("i{n}")] = rng.below(9) }
+
+  for _ in 0..16 {
+    item = Item("i{rng.below(12)}")
+    var others = arrived.keys().filter(other => other != item)
+    rng.shuffle(edit others)
+    others.truncate(rng.below(4))
+    needs.push(Need {
+      household: Name("h{rng.below(4)}"),
+      item,
+      wanted: 1 + rng.below(3),
+      is_essential: rng.below(5) == 0,
+      substitutes: others,
+    })
+  }
+
+  shares = divide(needs, arrived)
+  var model = shares.map(before_leftovers)
+  add_leftovers(edit model, arrived)
+  expect shares == model
 }
