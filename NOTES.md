@@ -11,8 +11,10 @@ This was decided here. The owner may want it otherwise.
 3. While I have nothing for an essential and none of a substitute that I listed for it, no other household's box has two of that substitute.
 4. I only get substitutes that I listed for that item, and never more in all than I asked for.
 5. A change for one week leaves my standing order as it was.
-6. If I've missed more this week, I go ahead of anyone who needs the item no more than I do, unless they were shorter of that very item last time. The exception is that my second call on the same substitutes waits for everyone else's first.
-7. If I was shorted last time, I go ahead of those who weren't and need it no more than I do, unless I was only short of other items and they've missed more this week. Here too, my second call on the same substitutes waits for everyone else's first.
+6. If I've missed more this week, I go ahead of anyone who needs the item no more than I do, unless they were shorter of that very item last time. The exception is that my second call on a substitute waits for everyone else's first, in just these cases:
+   - In round 2, each of my essential's substitutes that's left is one that I ordered, or that an earlier essential of mine has called on. Or rule 3 takes the unit back.
+   - At the start of round 4, my line has nothing, and my box already has some of its best substitute that's left, ordered or substituted.
+7. If I was shorted last time, I go ahead of those who weren't and need it no more than I do, unless I was only short of other items and they've missed more this week. Here too, my second call on a substitute waits, in just the cases that rule 6 gives for round 2 and the start of round 4.
 8. What's divided is my order as it stood at the cutoff, and what's packed is the division that the shopkeeper reviewed.
 9. No other household can see or change my order, and a change that was answered with OK isn't lost. The exception is what the totals and turns on its own list reveal. Where only the two of us ordered an item, they give my quantity. They can also show that I marked a line essential, listed a substitute, was short last time or have missed something. A list never names me, but its turns and the weeks' lots can point to me.
 10. Which of two tied households goes first depends only on their two lots for that week.
@@ -27,6 +29,7 @@ This was decided here. The owner may want it otherwise.
 19. I'm never charged for a unit that was taken out of my box.
 20. Sending the same DAMAGED again never takes out more.
 21. Lines that are sent again never put damaged goods back in my box or on my bill.
+22. While a line of mine gets nothing in a division and my box has none of its substitutes, round 4 gives no box a second of any of them.
 
 ## Other rules
 - "Waiting for its first" is read widely. A household that ordered an item and has none holds back everyone's second unit, whether or not it marked the item essential. A household with nothing at all for an essential also gets one unit of a listed substitute before anyone gets a second unit of that substitute, even those who ordered it. All other substitutes come from what is left over.
@@ -52,8 +55,8 @@ This was decided here. The owner may want it otherwise.
 - Where a line counts any misses, the grounds for its turn include "missed something else this week", placed as in the order of turns. Lists that an earlier release made count none. A line that DAMAGED empties isn't a miss.
 - A substitute replaces one unit with one unit, whatever their sizes.
 - For an essential's first unit, a spare substitute is used before one that others ordered. A household's second call on the same substitutes waits for everyone else's first, whatever its turn or its lot, and even if its first call took a different substitute.
-- Substitutes are only rearranged for an essential's first unit. Any other line takes the best that's left at its turn, even if a later line then gets nothing where a swap would have filled both.
-- A proposal that an earlier release saved keeps its division and can be confirmed, even if it breaks rule 3 or its ties weren't drawn. To have it divided afresh, the shopkeeper changes a count, changes it back, and proposes again. A DAMAGED that would leave it breaking rule 3 gets `ERR unfair`.
+- Substitutes are only rearranged for an essential's first unit. Any other line takes the best that's left when it goes, even if a later line then gets nothing where a swap would have filled both. A line that waits in round 4 doesn't take its next best instead, so it may end up with neither.
+- A proposal that an earlier release saved keeps its division and can be confirmed, even if it breaks rule 3 or 22, or its ties weren't drawn. To have it divided afresh, the shopkeeper changes a count, changes it back, and proposes again. A DAMAGED that would leave it breaking rule 3 gets `ERR unfair`.
 - Where rule 3 takes back a second unit, it's the last one that was given out. The line that loses it keeps its turn for its other substitutes.
 - Essential marks and substitutes last from week to week, and need the item to be on the order. `SET item 0` keeps them, and DROP clears them.
 - SET doesn't undo ONCE or SKIP. SKIP lasts until the cutoff, and also covers items that are added to the standing order after it. DROP clears an item's ONCE, but not a SKIP.

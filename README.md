@@ -168,9 +168,9 @@ A removed household's account stays, is charged for its closed orders, and takes
 1. Everyone gets one unit of each item that they ordered, while it lasts.
 2. Each essential that got nothing gets one unit of a listed substitute. These are arranged to cover as many as possible. No box holds two of an item while another household has nothing for an essential, lists that item for it, and has none of it.
 3. The rest of each item goes round to those who ordered it, one unit at a time.
-4. What's left over goes round as substitutes, to whoever has least first.
+4. What's left over goes round as substitutes, starting with the lines that have nothing. In turn, each takes its best substitute that's left, unless its box already has some of that item, ordered or substituted. Such a line waits. Those that waited then go in turn, and take their best that's left. The rest goes to whichever lines have least first.
 
-The same turns serve every round, substitutes included, except that in round 2 a household's second call on the same substitutes waits for everyone else's first. Each of these settles only what those above it leave tied:
+The same turns serve every round, substitutes included, except for the lines that wait in round 4, and that in round 2 a household's second call on the same substitutes waits for everyone else's first. Each of these settles only what those above it leave tied:
 1. Those who marked the item essential.
 2. Those who were short of that item last time, the worst served first.
 3. Those with the most misses this week. A miss is a line that gets none of the item itself. A line counts its household's misses on the items that ITEMS lists before it: missed essentials if it's essential, and missed optional lines if it's optional.

@@ -327,13 +327,83 @@ fn Division.share_leftovers(edit self) {
     }
   }
 
+  @share_first_substitutes()
+  spec after_firsts = self
+
+  // The lines that waited are the first level.
   for round in 1..max_rounds + 1 {
-    invariant builds_on(self, old self) and follows_turns(@shares)
+    invariant builds_on(self, after_firsts) and follows_turns(@shares)
+    invariant keeps_every_unit(@shares, after_firsts.shares)
     invariant is_ready_for_substitutes(self) and substitutes_are_even(@shares)
     invariant every share in @shares { is_topped_up(share, @left, round - 1) }
 
     @share_substitutes(round)
   }
+}
+
+// Gives each line that has nothing the best of its substitutes that's left, unless its box has some
+// of that already. Such a line waits, and doesn't try its next best.
+fn Division.share_first_substitutes(edit self) {
+  proved require follows_turns(@shares)
+  proved require is_ready_for_substitutes(self) and substitutes_are_even(@shares)
+  claim never panics
+  claim builds_on(self, old self) and follows_turns(@shares)
+  claim is_ready_for_substitutes(self) and substitutes_are_even(@shares)
+  claim every item: Item { adds_only_firsts(@shares, old @shares, item) }
+  claim every share in @shares {
+    if is_left_out(@shares, share) { is_topped_up(share, @left, 1) }
+  }
+
+  var contents = contents_of(@shares)
+  for turn in 0..@shares.size {
+    invariant builds_on(self, old self) and follows_turns(@shares)
+    invariant is_ready_for_substitutes(self) and substitutes_are_even(@shares)
+    invariant are_contents_of(contents, @shares)
+    invariant every item: Item { adds_only_firsts(@shares, old @shares, item) }
+    invariant every i, share in @shares {
+      i >= turn
+        or is_topped_up(share, @left, 1)
+        or any item in share.need.substitutes { contents.has((share.need.household, item)) }
+    }
+
+    share = @shares[turn]
+    if share.total > 0 or not share.is_short() { continue }
+    choice = share.need.substitutes.find_where(item => count_of(@left, item) > 0) else continue
+    spec (before, earlier, item) = (@shares, contents, share.need.substitutes[choice])
+    if not contents.add((share.need.household, share.need.substitutes[choice])) { continue }
+    @give_substitute(turn, choice)
+    prove adds_a_first(@shares, before, turn, item)
+    proof first_stays_even(@shares, before, turn, item)
+    proof first_is_alone(@shares, before, old @shares, turn, item)
+    proof first_is_listed(contents, earlier, @shares, before, turn, item)
+  }
+}
+
+// Each household, with each item that its box has some of.
+fn contents_of(shares: [Share]) -> Set<(Name, Item)> {
+  claim never panics
+  claim are_contents_of(result, shares)
+
+  var contents = Set<(Name, Item)>()
+  for at, share in shares {
+    invariant are_contents_of(contents, shares[..at])
+
+    if share.own > 0 { _ = contents.add((share.need.household, share.need.item)) }
+    spec earlier = contents
+    for item, units in share.instead {
+      invariant every unit: (Name, Item) {
+        contents.has(unit)
+          == (earlier.has(unit)
+            or (unit.0 == share.need.household
+              and share.units_instead(unit.1) > 0
+              and not _rest.has(unit.1)))
+      }
+
+      if units > 0 { _ = contents.add((share.need.household, item)) }
+    }
+  }
+
+  contents
 }
 
 // A round is a level, so someone with two of what they ordered has no turn until the third.
@@ -345,6 +415,7 @@ fn Division.share_substitutes(edit self, round: Int) {
   claim builds_on(self, old self) and follows_turns(@shares)
   claim is_ready_for_substitutes(self) and substitutes_are_even(@shares)
   claim every share in @shares { is_topped_up(share, @left, round) }
+  claim keeps_every_unit(@shares, old @shares)
 
   for turn in 0..@shares.size {
     // The earlier turns have reached this round's level, and the rest are one behind.
@@ -360,7 +431,7 @@ fn Division.share_substitutes(edit self, round: Int) {
 fn Division.top_up(edit self, turn: Size, level: Int) {
   proved require turn < @shares.size
   claim never panics
-  claim builds_on(self, old self)
+  claim builds_on(self, old self) and keeps_every_unit(@shares, old @shares)
   claim identical(@shares[turn], (old @shares)[turn])
     or @shares[turn].total > (old @shares)[turn].total
   claim every i, share in @shares { i == turn or identical(share, (old @shares)[i]) }

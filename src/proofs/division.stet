@@ -38,6 +38,65 @@ spec fn is_topped_up(share: Share, left: Goods, level: Int) -> Bool {
     or every item in share.need.substitutes { count_of(left, item) == 0 }
 }
 
+spec fn keeps_every_unit(shares: [Share], before: [Share]) -> Bool {
+  shares.size == before.size and every i, share in shares {
+    every item: Item { share.units_of(item) >= before[i].units_of(item) }
+  }
+}
+
+spec fn are_contents_of(contents: Set<(Name, Item)>, shares: [Share]) -> Bool {
+  (every share in shares {
+    every item: Item {
+      share.units_of(item) == 0 or contents.has((share.need.household, item))
+    }
+  }) and every unit in contents { not box_has_none(shares, unit.0, unit.1) }
+}
+
+// The line at `turn` had nothing, and now has one unit of the item. No other line has changed.
+spec fn adds_a_first(shares: [Share], before: [Share], turn: Size, item: Item) -> Bool {
+  turn < shares.size
+    and shares.size == before.size
+    and (every i, share in shares { i == turn or identical(share, before[i]) })
+    and identical(shares[turn].need, before[turn].need)
+    and before[turn].total == 0
+    and shares[turn].total == 1
+    and every other: Item { shares[turn].units_of(other) == Int(other == item) }
+}
+
+proof fn first_stays_even(shares: [Share], before: [Share], turn: Size, item: Item) {
+  require adds_a_first(shares, before, turn, item), substitutes_are_even(before)
+  claim substitutes_are_even(shares)
+}
+
+proof fn first_is_alone(
+  shares: [Share],
+  before: [Share],
+  at_first: [Share],
+  turn: Size,
+  item: Item,
+) {
+  require adds_a_first(shares, before, turn, item)
+  require box_has_none(before, before[turn].need.household, item)
+  require every other: Item { adds_only_firsts(before, at_first, other) }
+  claim every other: Item { adds_only_firsts(shares, at_first, other) }
+}
+
+proof fn first_is_listed(
+  contents: Set<(Name, Item)>,
+  earlier: Set<(Name, Item)>,
+  shares: [Share],
+  before: [Share],
+  turn: Size,
+  item: Item,
+) {
+  require adds_a_first(shares, before, turn, item), are_contents_of(earlier, before)
+  require every unit: (Name, Item) {
+    contents.has(unit) == (earlier.has(unit) or unit == (before[turn].need.household, item))
+  }
+
+  claim are_contents_of(contents, shares)
+}
+
 // ## What holds while essentials are covered
 
 // No line has more than one unit, and only an essential's is a substitute.
