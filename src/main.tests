@@ -650,6 +650,28 @@ test "a count is corrected after a DAMAGED by naming the last proposal, withdraw
   })
 }
 
+test "a price leaves the boxes as they were, even across a power failure, until a count changes" {
+  with_server(() => {
+    damage_a_week()
+    anns = box("ann")
+    run("keeper", ["ITEM jam j", "PRICE jam 5.00"])
+    expect send("keeper", "CONFIRM 2").starts_with("ERR stale")
+    expect send("keeper", "PROPOSE")
+      .contains("  box ann: 2 of 4, $9.00\n  box bob: 4 of 4, $18.00\nOK week 1, proposal 3,")
+    expect box("ann") == anns and anns.contains("    2 damaged in packing\n")
+
+    run("keeper", ["PRICE milk 4.00"])
+    restart("till")
+    expect send("till", "PROPOSE")
+      .contains("  box ann: 2 of 4, $8.00\n  box bob: 4 of 4, $16.00\nOK week 1, proposal 4,")
+
+    run("till", ["PRICE milk 3.00", "ARRIVED milk 5 1 4", "ARRIVED milk 6 1 4"])
+    expect send("till", "PROPOSE")
+      .contains("  box ann: 3 of 4, $9.00\n  box bob: 3 of 4, $9.00\nOK week 1, proposal 5,")
+    expect not (send("till", "BOX ann") + send("till", "BOX bob")).contains("damaged")
+  })
+}
+
 // ## Races and failures
 
 // Ann has a standing order for 2 milk, and she and the keeper are connected. Returns her LOGIN
