@@ -240,13 +240,19 @@ test "a count that's lowered as ERR unfair advises isn't undone by sending it al
 }
 
 type Naming = nothing | week | proposal
-type Step = count(Which, Few, Naming) | propose | damage(who: Which, which: Which)
+
+type Step =
+  | count(Which, Few, Naming)
+  | price(Which, Few)
+  | propose
+  | damage(who: Which, which: Which)
 
 fn line_for(step: Step, last_made: Int) -> Text {
   match step {
     :count(which, few, :nothing) => "ARRIVED {items[which]} {3 * few}"
     :count(which, few, :week) => "ARRIVED {items[which]} {3 * few} 1"
     :count(which, few, :proposal) => "ARRIVED {items[which]} {3 * few} 1 {last_made}"
+    :price(which, few) => "PRICE {items[which]} {few}.00"
     :propose => "PROPOSE"
     :damage(who, which) => "DAMAGED {names[who]} {items[which]} 1 {last_made}"
   }
@@ -273,6 +279,9 @@ test "once goods are damaged, no earlier lines change a box or a bill, in any or
 
   packed = names.map(name => box(edit shop, name))
   for at in repeats { _ = shop.send("keeper", sent[Int(at) % sent.size]) }
+
+  // An old PRICE does take effect, so the prices are brought back to the latest.
+  for line in sent.filter(it => it.starts_with("PRICE")) { shop.run("keeper", [line]) }
 
   shop.run("keeper", ["PROPOSE"])
   expect names.map(name => box(edit shop, name)) == packed

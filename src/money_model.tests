@@ -102,10 +102,6 @@ fn Model.propose(edit self, counts: [Few; 3]) {
     send_count(edit @twin, item, count)
   }
 
-  // The twin divides afresh whenever the shop has to, since a REMOVE since its last proposal takes
-  // away a history.
-  if @reviewed is none { @twin.state.proposal = none }
-  @twin.run("keeper", ["PROPOSE"])
   reply = @shop.send("keeper", "PROPOSE")
   @reviewed = none
   for at, item in items {
@@ -116,6 +112,7 @@ fn Model.propose(edit self, counts: [Few; 3]) {
     }
   }
 
+  @twin.run("keeper", ["PROPOSE"])
   var totals = Map<Int, Int>()
   for id, home in week.homes {
     list = @twin.state.lists.get((number, home.name)) else panic("no list")

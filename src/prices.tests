@@ -105,3 +105,49 @@ test "a price that's set during the division counts for that proposal" {
   _ = proposals.adopt(edit shop.state, draft)
   expect billed_price(shop, 1, "milk") == 2
 }
+
+// ## Boxes stay as they were
+
+type Few = Int where 0 <= it <= 2
+
+type Step =
+  | price(Few, Amount)
+  | count(Few, Few)
+  | damage(who: Few, Few)
+  | remove(who: Few)
+  | propose
+
+test "whatever else is sent, the boxes are those of a shop whose prices never changed" (
+  steps: [Step; 12],
+) {
+  names: List<words.Name> = ["ann", "bob", "cy"]
+  items = ["milk", "tea", "uht"]
+  var shop = new_shop()
+  for name in names { shop.run(name, ["SET milk 3", "SET tea 2"]) }
+  for item in items { shop.run("keeper", ["PRICE {item} 99999.99"]) }
+
+  // Week 1 leaves histories for REMOVE to take away.
+  shop.run("keeper", ["CLOSE 1", "ARRIVED milk 7", "PROPOSE", "CONFIRM 1", "CLOSE 2"])
+  shop.run("keeper", ["ARRIVED milk 8", "ARRIVED tea 6", "PROPOSE", "DAMAGED bob milk 2 2"])
+  var twin = copy shop
+  for step in steps[..] + [Step.propose] {
+    if step is :price(which, amount) {
+      shop.run("keeper", ["PRICE {items[which]} {amount}"])
+      continue
+    }
+
+    for is_twin in [false, true] {
+      edit one = if is_twin { twin } else { shop }
+      if step is :propose | :damage(_, _) { one.run("keeper", ["PROPOSE"]) }
+      number = one.state.proposals_made
+      _ = one.send("keeper", match step {
+        :count(which, few) => "ARRIVED {items[which]} {6 + few} 2 {number}"
+        :damage(who, which) => "DAMAGED {names[who]} {items[which]} 1 {number}"
+        :remove(who) => "REMOVE {names[who]}"
+        :propose | :price(_, _) => continue
+      })
+    }
+
+    expect shop.state.lists.all().values() == twin.state.lists.all().values()
+  }
+}
