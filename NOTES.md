@@ -30,6 +30,7 @@ This was decided here. The owner may want it otherwise.
 20. Sending the same DAMAGED again never takes out more.
 21. Lines that are sent again never put damaged goods back in my box or on my bill.
 22. While a line of mine gets nothing in a division and my box has none of its substitutes, round 4 gives no box a second of any of them.
+23. A change of price never changes what's in my box. The exception is a proposal that an earlier release withdrew, or made in breach of rule 3, which is divided afresh.
 
 ## Other rules
 - "Waiting for its first" is read widely. A household that ordered an item and has none holds back everyone's second unit, whether or not it marked the item essential. A household with nothing at all for an essential also gets one unit of a listed substitute before anyone gets a second unit of that substitute, even those who ordered it. All other substitutes come from what is left over.
@@ -65,7 +66,8 @@ This was decided here. The owner may want it otherwise.
 - SHARES doesn't check the item's name, so a misspelt one lists nobody.
 - The last 13 confirmed weeks are kept, with their bills.
 - An amount has digits before its point, and no sign, `$` or commas. Leading zeros are allowed, as in quantities. A price of 0.00 is a price, and a payment or charge of 0.00 is an entry.
-- A PRICE that changes an item's price for the awaited week withdraws the proposal even if nobody wants that item. DELIST never withdraws one. As after a corrected count, the next PROPOSE divides afresh, so a household that has been removed meanwhile no longer counts as short last time.
+- A PRICE that changes an item's price for the awaited week withdraws the proposal even if nobody wants that item. DELIST never withdraws one. Until the next PROPOSE, the lists can't be read or take a DAMAGED.
+- After a corrected count, even one that's changed back, PROPOSE divides afresh. A household that has been removed meanwhile then no longer counts as short last time.
 - An item that's delisted and listed again has no price for any unpacked week until it's given one.
 - A price that's set while PROPOSE is still dividing counts for that proposal.
 - A week that was closed by a release without prices had none at its cutoff.

@@ -110,7 +110,7 @@ A refused line whose first word is LOGIN or KEEPER ends the call, and nothing se
 | `CLOSE week` | Close orders now |
 | `TOTALS [week]` | Add up what to order from the supplier, and what came |
 | `ARRIVED item count [week [proposal]]` | Enter or correct a count. An item that isn't entered counts as 0 |
-| `PROPOSE` | Divide what arrived. A corrected count, or a change to a price for that week, withdraws the proposal |
+| `PROPOSE` | Divide what arrived. A corrected count, or a change to a price for that week, withdraws the proposal. After prices alone, the same lists are billed afresh |
 | `REVIEW [week]`, `SHARES item [week]`, `BOX household [week]` | Show a division as a whole, for one item, or as one packing list |
 | `DAMAGED household item count proposal` | Put one box right when goods are damaged in packing |
 | `CONFIRM proposal` | Make it final, charge its bills, and let households read their lists |
@@ -132,7 +132,7 @@ Sent before the CONFIRM above, `DAMAGED bob milk 1 1` gives `OK bob: 1 milk pack
         1 not filled: you list no substitutes
         1 damaged in packing
 
-The result is the current proposal under the next number, so it's safe to send the line again. Once that's confirmed, a line that lost units counts as short. If a count or a price withdraws it, PROPOSE divides afresh from the lowered counts.
+The result is the current proposal under the next number, so it's safe to send the line again. Once that's confirmed, a line that lost units counts as short. If a count is then changed, PROPOSE divides afresh from the lowered counts.
 
 A DAMAGED that's refused changes nothing. The first of these that applies is given:
 
@@ -153,6 +153,8 @@ An item's price for a week is the lower of its prices at the cutoff and at PROPO
       1 milk at $4.50: $4.50
       2 uht for milk at $2.00: $4.00
       total $8.50
+
+A PRICE that changes an item's price for the week withdraws the proposal. If no count has changed since that was made, the next PROPOSE keeps its lists, damage included, and only bills them afresh, under the next number. It divides afresh if an earlier release withdrew the proposal, or its lists break rule 3.
 
 PROPOSE and REVIEW show each box's total, and CONFIRM charges it if it's above zero. After `PAID ann 9.00 r1`, her `ACCOUNT` gives:
 

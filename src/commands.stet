@@ -94,6 +94,13 @@ pub fn keeper_change(edit state: State, change: KeeperChange, now: Moment, local
         or truck.has_same_counts(state, old state))
   }
 
+  // Rule 23. Until its week is confirmed, only a change to a count changes or ends a division.
+  claim if succeeds
+      and state.unpacked_week == (old state).unpacked_week
+      and truck.has_same_counts(state, old state) {
+    identical(state.lists, (old state).lists) and state.has_division() == (old state).has_division()
+  }
+
   // An account is only changed by confirming a week, or by a command that names it.
   claim every name: Name {
     match change {

@@ -44,7 +44,7 @@ test "units that are packed as substitutes can't be reported, and aren't left ov
     .contains("  item uht: 2 ordered, 3 arrived, 2 used instead\n")
 }
 
-test "a count or a price withdraws the result, and the lowered count is divided afresh" {
+test "a count withdraws the result, and the lowered count is divided afresh" {
   var shop = new_shop()
   shop.run("ann", ["SET milk 2"])
   shop.run("bob", ["SET milk 2"])
@@ -52,7 +52,7 @@ test "a count or a price withdraws the result, and the lowered count is divided 
   shop.run("keeper", ["DAMAGED ann milk 1 1", "ARRIVED milk 3", "PRICE milk 9.00"])
   expect box(edit shop, "ann")[..2] == ["  milk: 1 of 2", "    1 damaged in packing"]
 
-  shop.run("keeper", [each("ARRIVED tea 1 1 2", "PRICE milk 1.00")])
+  shop.run("keeper", ["ARRIVED tea 1 1 2"])
   expect shop.send("keeper", "DAMAGED bob milk 1 2").starts_with("ERR stale")
   shop.run("keeper", ["PROPOSE"])
   expect shop.send("keeper", "SHARES milk")

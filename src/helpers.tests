@@ -58,8 +58,7 @@ fn TestShop.respond(self, edit state: State, who: Name, line: Str) -> Reply {
     :order_change(change) => commands.order_change(edit state, who, change, @now, @local)
     :household_query(query) => commands.household_query(state, who, query, @local)
     :propose => {
-      job = proposals.next_job(state)
-        else return commands.keeper_query(state, :review(none), @local)
+      job = proposals.next_job(state) else return proposals.rebill(edit state)
       proposals.adopt(edit state, job.run())
     }
     :help | :quit | :sign_in(_, _) | :keeper_sign_in(_) => panic("that needs a connection")

@@ -939,6 +939,25 @@ test "two calls that send the same count, PROPOSE and DAMAGED at once leave the 
   })
 }
 
+test "prices and proposals at once, or whatever fails, leave a damaged box as it was" {
+  with_server(() => {
+    damage_a_week()
+    lines = ["PRICE milk 4.00", "PROPOSE", "PRICE tea 1.00", "PROPOSE"]
+    if each(true, false) {
+      for at in 0..4 { sign_in_keeper("keeper-{at}") }
+
+      _ = simulate(only: [], () => tasks.map_index(4, at => send("keeper-{at}", lines[at])))
+    } else {
+      _ = simulate(() => send("keeper", lines[..2].join("\n")))
+    }
+
+    sign_in_keeper("later")
+    run("later", lines[..1])
+    expect send("later", "PROPOSE")
+      .contains("  box ann: 2 of 4, $8.00\n  box bob: 4 of 4, $16.00\n")
+  })
+}
+
 test "whatever fails, a DAMAGED that got OK is kept, and takes out no more if it's repeated" {
   with_server(() => {
     _ = open_shop()

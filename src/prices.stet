@@ -19,6 +19,7 @@ pub fn set(edit state: State, item: Item, price: Amount) -> Reply {
   catalog.check_listed(state, item)
   at_cutoff = state.cutoff_prices.get(state.unpacked_week)?.get(item)
   if today(state, item).map(was => capped(was, at_cutoff)) != capped(price, at_cutoff) {
+    if state.proposal is not none { state.only_prices_changed = true }
     state.proposal = none
   }
 

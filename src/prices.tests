@@ -108,6 +108,55 @@ test "a price that's set during the division counts for that proposal" {
 
 // ## Boxes stay as they were
 
+// There are no prices yet, and proposal 2 has lost 2 of Ann's 4 milk. Bob has all of his.
+fn damaged_week() -> TestShop {
+  var shop = new_shop()
+  shop.run("ann", ["SET milk 4", "SET tea 2"])
+  shop.run("bob", ["SET milk 4", "SET bread 1", "ESSENTIAL bread"])
+  shop.run("keeper", [
+    "CLOSE 1",
+    "ARRIVED milk 8",
+    "ARRIVED tea 2",
+    "PROPOSE",
+    "DAMAGED ann milk 2 1",
+  ])
+  shop
+}
+
+test "the lists outlast a PROPOSE that lacks a price, and counts that change nothing" {
+  var shop = damaged_week()
+  shop.run("keeper", ["PRICE bread 1.00", "PRICE tea 0.00"])
+  expect shop.send("keeper", "PROPOSE") == "ERR missing: milk has no price, try PRICE"
+  shop.run("keeper", ["ARRIVED milk 6", "ARRIVED uht 0 1 2", "DELIST uht", "PRICE milk 1.00"])
+  expect shop.send("keeper", "PROPOSE").contains("  box ann: 4 of 6, $2.00\n")
+
+  shop.run("keeper", ["CONFIRM 3", "CLOSE 2", "PRICE milk 0.50"])
+  expect shop.send("keeper", "PROPOSE").contains("  box ann: 0 of 6, $0.00\n")
+}
+
+test "lists are divided afresh if an earlier release withdrew them, or they break rule 3" {
+  var shop = damaged_week()
+  if each(true, false) {
+    shop.state.proposal = none
+  } else {
+    expect shop.state.closed_orders.update((1, "bob"), it => it.set_substitutes("bread", ["tea"]))
+  }
+
+  shop.run("keeper", ["PRICE bread 1.00", "PRICE milk 1.00", "PRICE tea 0.00"])
+  expect shop.send("keeper", "PROPOSE").contains(", $3.00\n  box bob: ")
+}
+
+test "a PROPOSE that's overtaken neither replaces lists that stand, nor bills those that don't" {
+  var other = damaged_week(), shop = damaged_week()
+  other.state.proposal = none
+  draft = (proposals.next_job(other.state) else panic("it was withdrawn")).run()
+  shop.run("keeper", ["PRICE bread 1.00", "PRICE milk 1.00", "PRICE tea 0.00"])
+  expect proposals.adopt(edit shop.state, draft).lines.has("box ann: 4 of 6, $2.00")
+
+  shop.run("keeper", ["PRICE milk 0.50", "ARRIVED milk 7 1 3"])
+  expect proposals.rebill(edit shop.state) fails reply.Rejection { code: :stale, .. }
+}
+
 type Few = Int where 0 <= it <= 2
 
 type Step =

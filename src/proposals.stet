@@ -1,6 +1,7 @@
 // A proposal is a numbered set of packing lists for the awaited week. Confirming it makes them
 // final, and charges their bills.
 import ./accounts
+import ./audit
 import ./division { Goods }
 import ./households
 import ./packing { Customer, PackingList }
@@ -19,13 +20,12 @@ pub type Job { week: Week, customers: List<Customer>, arrived: Goods }
 
 pub data Draft { week: Week, arrived: Goods, lists: Map<Name, PackingList> }
 
-// Returns none if the proposal is still current. It then keeps its number, so asking again doesn't
-// spoil a review.
+// Returns none if there's nothing to divide, since the last proposal's lists stand.
 pub fn next_job(state: State) -> Job? {
   claim fails
     == (state.unpacked_week >= state.open_week
       or (state.proposal is none and prices.lacks_a_price(state, state.unpacked_week)))
-  claim if succeeds and state.proposal is none {
+  claim if succeeds and state.proposal is none and not keeps_lists(state) {
     result is some(job)
       and job.week == state.unpacked_week
       and has_orders_of(state, job.week, job.customers)
@@ -35,6 +35,7 @@ pub fn next_job(state: State) -> Job? {
   week = truck.check_awaited(state)
   if state.proposal is not none { return none }
   _ = prices.for_week(state, week)  // A missing price is reported before the long division.
+  if keeps_lists(state) { return none }
   Job { week, customers: customers(state, week), arrived: truck.arrivals(state, week) }
 }
 
@@ -42,46 +43,87 @@ pub fn Job.run(self) -> Draft {
   Draft { week: @week, arrived: @arrived, lists: packing.plan(@customers, @arrived, @week) }
 }
 
-// Makes a draft the proposal, unless another call got there first.
+// Only an earlier release's lists can fail the audit, by breaking rule 3.
+fn keeps_lists(state: State) -> Bool {
+  state.only_prices_changed and audit.find_fault(state, state.unpacked_week) is none
+}
+
+// Proposes the same lists again after a price has withdrawn them, unless another call got there
+// first.
+pub fn rebill(edit state: State) -> Reply {
+  claim identical(state.lists, (old state).lists)
+  claim if succeeds and (old state).proposal is none {
+    keeps_lists(old state) and is_issued(state, old state)
+  }
+
+  if state.proposal is none {
+    if not keeps_lists(state) {
+      fail rejection(:stale, "the delivery has just changed, try PROPOSE again")
+    }
+
+    issue(edit state)
+  }
+
+  review.overview(state, state.unpacked_week)
+}
+
+// Makes a draft the proposal. If another call got there first, its lists stand, even if a price has
+// withdrawn them since.
 pub fn adopt(edit state: State, draft: Draft) -> Reply {
   // A new proposal has the draft's lists, and they were made for the counts that are stored now.
-  claim if succeeds and (old state).proposal is none {
-    state.proposal is not none
-      and draft.week == state.unpacked_week
+  claim if succeeds and (old state).proposal is none and not keeps_lists(old state) {
+    draft.week == state.unpacked_week
       and truck.has_counts_of(state, draft.week, draft.arrived)
       and every name, list in draft.lists { identical(state.lists.row((draft.week, name)), list) }
   }
 
-  // It's billed at the week's prices as they are now, and none that it needs is missing.
-  claim if succeeds and (old state).proposal is none {
-    prices.are_for_week(state.billed_prices.row(draft.week), old state, draft.week)
-      and not prices.lacks_a_price(old state, draft.week)
+  claim if (old state).proposal is not none or keeps_lists(old state) {
+    identical(state.lists, (old state).lists)
   }
+
+  claim if succeeds and (old state).proposal is none { is_issued(state, old state) }
 
   if draft.week != state.unpacked_week or draft.arrived != truck.arrivals(state, draft.week) {
     fail rejection(:stale, "the delivery changed while it was being divided, try PROPOSE again")
   }
 
   if state.proposal is none {
-    // Prices are read here and not in the job, so they can't affect the division or go out of date.
-    match prices.for_week(state, draft.week) {
-      some(billed) => state.billed_prices.put(draft.week, billed)
-      none => state.billed_prices.remove(draft.week)
-    }
+    is_kept = keeps_lists(state)
+    issue(edit state)
+    if not is_kept {
+      for name, list in draft.lists {
+        invariant every done, filed in draft.lists {
+          _rest.has(done) or identical(state.lists.row((draft.week, done)), filed)
+        }
 
-    for name, list in draft.lists {
-      invariant every done, filed in draft.lists {
-        _rest.has(done) or identical(state.lists.row((draft.week, done)), filed)
+        state.lists.put((draft.week, name), list)
       }
-
-      state.lists.put((draft.week, name), list)
     }
-
-    state.proposals_made += 1
-    state.proposal = state.proposals_made
   }
 
   review.overview(state, draft.week)
+}
+
+// Gives the unpacked week its prices and the next number. Prices are read here and not in the job,
+// so they can't affect the division or go out of date.
+fn issue(edit state: State) {
+  match prices.for_week(state, state.unpacked_week) {
+    some(billed) => state.billed_prices.put(state.unpacked_week, billed)
+    none => state.billed_prices.remove(state.unpacked_week)
+  }
+
+  state.proposals_made += 1
+  state.proposal = state.proposals_made
+  state.only_prices_changed = false
+}
+
+// The proposal has the next number. It's billed at the week's prices as they are now, and none that
+// it needs is missing.
+spec fn is_issued(after: State, before: State) -> Bool {
+  week = before.unpacked_week
+  after.proposal == before.proposals_made + 1
+    and prices.are_for_week(after.billed_prices.row(week), before, week)
+    and not prices.lacks_a_price(before, week)
 }
 
 // The customers are just the week's closed orders. Each has its own household's history, unless

@@ -145,10 +145,15 @@ fn respond(edit caller: Caller, request: Request, socket: net.Conn, shop: Shop) 
   }
 }
 
+// A proposal that's still current keeps its number, so asking again doesn't spoil a review.
 fn propose(shop: Shop) -> Reply {
   before = shop.current_state()
+  if before.proposal is not none {
+    return commands.keeper_query(before, :review(none), shop.local)
+  }
+
   job = proposals.next_job(before)
-    else return commands.keeper_query(before, :review(none), shop.local)
+    else return database.change(rules.no_caller(), (state, _) => proposals.rebill(edit state))
   draft = cores.compute(() => Frozen.of(job.run()))
     else fail rejection(:down, "the division was interrupted, send it again later")
   database.change(rules.no_caller(), (state, _) => proposals.adopt(edit state, draft))

@@ -56,6 +56,7 @@ pub fn record(edit state: State, item: Item, count: Count, named: Week?, proposa
   }
 
   claim state.arrivals.differs_only_at((old state).arrivals, (state.unpacked_week, item))
+  claim if succeeds and count != counted(old state, item) { not state.has_division() }
 
   week = counted_week(state, named)
   catalog.check_listed(state, item)
@@ -71,7 +72,11 @@ pub fn record(edit state: State, item: Item, count: Count, named: Week?, proposa
     fail rejection(:stale, "week {week}'s counts have been corrected, so {advice}")
   }
 
-  if count != earlier { state.proposal = none }
+  if count != earlier {
+    state.proposal = none
+    state.only_prices_changed = false
+  }
+
   state.arrivals.put((week, item), Arrival { count })
   state.count_needs_week = false
   ok("{item}: {count} arrived (week {week})")

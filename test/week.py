@@ -141,6 +141,20 @@ def damage_box(keeper, name, bystander, arrived):
     assert f"    {units} damaged in packing" in keeper.send(f"BOX {name}")
     assert keeper.send(f"BOX {bystander}")[:-1] == untouched
     arrived[item] -= units
+    keeper.timed(f"ARRIVED {item} {arrived[item]} 1 2")
+
+
+def cut_a_price(keeper, names, prices):
+    """Makes the dearest item free, which withdraws the proposal and changes no box."""
+    def contents():
+        return [[text for text in box[:-1] if "$" not in text]
+                for box in keeper.send_all([f"BOX {name}" for name in names])]
+
+    before, item = contents(), max(prices, key=prices.get)
+    keeper.timed(f"PRICE {item} 0.00")
+    prices[item] = 0
+    assert keeper.timed("PROPOSE")[-1] == "OK week 1, proposal 3, not confirmed"
+    assert contents() == before
 
 
 def main():
@@ -172,6 +186,7 @@ def main():
         Call(logins[0]).timed("SKIP")  # This is for week 2, and shouldn't wait for the division.
         assert dividing.result() == keeper.send("REVIEW")
         damage_box(keeper, names[0], names[1], arrived)
+        cut_a_price(keeper, names[:10], prices)
         proposal = keeper.send("PROPOSE")
 
         server.kill()
@@ -179,7 +194,7 @@ def main():
         server = start_server()
         keeper = Call(f"KEEPER {TOKEN}")
         assert keeper.timed("REVIEW") == proposal
-        for line in [f"SHARES {items[0]}", f"BOX {names[0]}", "CONFIRM 2"]:
+        for line in [f"SHARES {items[0]}", f"BOX {names[0]}", "CONFIRM 3"]:
             keeper.timed(line)
 
         server.terminate()
