@@ -3,7 +3,7 @@
 ## Open questions
 This was decided here. The owner may want it otherwise.
 
-1. **Should DAMAGED be allowed to break rules 2 and 3?** Taking a box's last unit of an item can leave it with none while another box has two, or with nothing for an essential while another has two of its substitute. Other boxes mustn't change and no substitute is added, so that DAMAGED gets `ERR unfair`, and the shopkeeper lowers the count and proposes again. Rule 2 is read widely, as below, so this covers items that nobody marked essential too.
+1. **Should rule 21 cover damage that's only entered as a lower count?** Counts that name the same proposal can't be told from repeats, and each has to be accepted. So after `ARRIVED tea 3 1 1` and `ARRIVED tea 2 1 1`, the first puts the tea back if it's sent again before the next PROPOSE. A lower count that names no proposal isn't protected at all. Goods that a DAMAGED took out are safe from every line that was accepted before it.
 
 ## Rules that must always hold
 1. We never pack more of anything than arrived.
@@ -52,7 +52,6 @@ This was decided here. The owner may want it otherwise.
 - Among those short of an item, the first turn goes to whoever got fewest of it, then to whoever has gone without for longest, and then to whoever got fewest substitutes.
 - "Short of something else last time" means short, but not of this item. So it doesn't part two households that were equally short of the item itself. If their misses are equal too, the draw decides.
 - A miss is a wanted line that gets no unit of the item itself, even if none arrived, and whatever substitutes it gets. Items are settled in the order that ITEMS lists them, and a line counts only its household's misses on earlier items. An essential line counts only missed essentials, and an optional line only missed optional lines.
-- Since an item that didn't come at all is a miss, a household can win ties by ordering things that never come. The shopkeeper can see that in REVIEW, but can't edit the order.
 - Where a line counts any misses, the grounds for its turn include "missed something else this week", placed as in the order of turns. Lists that an earlier release made count none. A line that DAMAGED empties isn't a miss.
 - A substitute replaces one unit with one unit, whatever their sizes.
 - For an essential's first unit, a spare substitute is used before one that others ordered. A household's second call on the same substitutes waits for everyone else's first, whatever its turn or its lot, and even if its first call took a different substitute.
@@ -73,9 +72,8 @@ This was decided here. The owner may want it otherwise.
 - A week that was closed by a release without prices had none at its cutoff.
 - The week that's open at an upgrade bills substitutes at their own prices, even those that were listed before it.
 - Entries are listed in the order that they were made, even if the clock was set back. If `--zone` changes, their dates are shown in the new zone.
-- Once a name is reused, its old entries stay in the data, but no command shows them. A PAID or CHARGE that's sent again after the ENROL is entered in the newcomer's account.
+- Once a name is reused, its old entries stay in the data, but no command shows them.
 - A household that an earlier release removed has an account only if it wants something in an unpacked week, or has an entry. It's charged as if it had been removed today. If that release removed two households of one name, the account is charged for any box of either that's still to be packed.
 - Before sign-in, any refused line ends the call. So does a line over 512 bytes at any time, 15 minutes of silence, or a line that takes over 5 minutes. A line that's cut off isn't run.
-- When the line is full, a new call takes the place of one that hasn't signed in and has been quiet for 5 seconds.
-- Nothing limits one caller's open calls. A household, or a stranger who keeps sending, can fill the line, and others are then told that it's busy.
+- When the line is full, a new call takes the place of one that hasn't signed in and has been quiet for 5 seconds. If there's none, it's told that the line is busy.
 - The quotas are 500 households, 2,000 items, 200 items on an order, 5 substitutes for an item, 999 of an item for a household, and 1,000,000 of an item on the truck. Names are up to 32 letters, digits and hyphens. Nothing limits an account's entries or its balance.

@@ -81,7 +81,7 @@ Ann sends `PACKING`, and gets:
     OK ann, week 1, confirmed
 
 ## Commands
-A command is one line, in either case. A reply is any number of indented lines, and then `OK …` or `ERR code: …` (src/reply.stet lists the codes). Lines can be sent without waiting for replies. A change to an order sets a value and never adds to one, so it's safe to send again if the link drops, and its reply names the week that it counts for.
+A command is one line, in either case. A reply is any number of indented lines, and then `OK …` or `ERR code: …` (src/reply.stet lists the codes). Lines can be sent without waiting for replies. A change to an order sets a value and never adds to one, so until the cutoff it's safe to send again if the link drops, and its reply names the week that it counts for.
 
 A refused line whose first word is LOGIN or KEEPER ends the call, and nothing sent after it runs. Other refusals leave a signed-in call open, even a misspelt `LOGN`, whose next lines would still be run for whoever had signed in. So **make one call for each household.**
 
@@ -164,7 +164,7 @@ PROPOSE and REVIEW show each box's total, and CONFIRM charges it if it's above z
 
 Credit is negative, and entries before the last 20 are summed as `brought forward`. An entry is never edited or forgotten, so put a mistake right with another. A reference is written like a name, and is used once in each account. Sending it again with the same command and amount changes nothing, so that's safe if the link drops. Any other reuse gives `ERR exists`.
 
-A removed household's account stays, is charged for its closed orders, and takes PAID, CHARGE and STATEMENT. ENROL of its name gives `ERR in_use` while its balance isn't zero, or while any item has a price and it wants something in an unpacked week. The newcomer then starts an empty account, and **those commands reach only the newcomer's,** so take a `STATEMENT household ALL` first. If a name was reused before there were prices, the old box is charged to nobody.
+A removed household's account stays, is charged for its closed orders, and takes PAID, CHARGE and STATEMENT. ENROL of its name gives `ERR in_use` while its balance isn't zero, or while any item has a price and it wants something in an unpacked week. The newcomer then starts an empty account, and **those commands reach only the newcomer's,** so take a `STATEMENT household ALL` first.
 
 ## How a delivery is shared
 1. Everyone gets one unit of each item that they ordered, while it lasts.
@@ -182,6 +182,30 @@ The same turns serve every round, substitutes included, except for the lines tha
 A household's lot is the SHA-256, in hex, of its lower-case name, a comma and the number of the week being packed. Anyone can check one: `printf ann,1 | sha256sum` gives Ann's for week 1, which begins 34b0. A draw is even in the long run only, so a household can lose several ties in a row.
 
 Counting misses evens the boxes out, but can't always make them equal. Households order different things, the first two steps come ahead of it, and a miss on a late item can't be made up on an earlier one.
+
+## Limits
+The owner has settled these as they stand.
+
+Sharing:
+- `ERR unfair` covers optional items too. If Ann's only tea breaks while Bob has two, the shopkeeper has to lower the count and open Bob's box.
+- An essential that doesn't come takes one unit of its substitute ahead of anyone's second, even if they ordered it. So several cheap essentials can take most of another household's dear goods, at those goods' own price.
+- Ordering something that never comes counts as a miss, so it wins ties, and costs nothing.
+- Ordering far too much always counts as short last time, so it wins the scarce weeks.
+- Two households can each get the other's first choice of substitute, where a swap would suit both.
+
+Lines that are sent again:
+- A PAID or CHARGE that's sent again after its name has been reused is entered in the newcomer's account, which then shows its reference.
+- A CUTOFF that's sent again after an early CLOSE brings the next week's cutoff forward to its date. The reply shows the date.
+- A SKIP, or any other change to an order, that's sent again after the cutoff counts for the next week too. The reply names the week.
+
+Bills:
+- If a name was reused before there were any prices, the old household's box can be billed, and is then charged to nobody.
+
+The line:
+- A sign-in that isn't recognized leaves the last household signed in. That includes a pasted LOGIN with a byte-order mark before it, or a no-break space after it.
+- One caller, even a stranger, can fill the line with calls that keep sending, and keep everyone else off it.
+- When memory is short, PROPOSE drops the call with no reply, and only the log says why. The week can't be packed until there's more.
+- A `KEEPER_TOKEN` with spaces in it lets the server start, but can't be used to sign in.
 
 ## What's proved, and what isn't
 The numbers are those of the rules in NOTES.md. The proofs assume that the store keeps rows as its authors say, and that memory doesn't run out.
