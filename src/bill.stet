@@ -27,8 +27,9 @@ pub spec fn cents_for_box(list: PackingList, tariff: Tariff) -> Int {
 }
 
 pub spec fn cents_for_share(share: Share, tariff: Tariff) -> Int {
-  share.own * cents_each(tariff.prices, share.need.item) + share.instead.entry_list()
-    .sum(it => it.value * cents_instead(tariff, it.key, share.need.item))
+  ordered = share.need.item
+  share.own * cents_each(tariff.prices, ordered)
+    + share.instead.entry_list().sum(it => it.value * cents_instead(tariff, it.key, ordered))
 }
 
 spec fn cents_instead(tariff: Tariff, substitute: Item, ordered: Item) -> Int {

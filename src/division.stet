@@ -357,8 +357,10 @@ fn Division.share_first_substitutes(edit self) {
   var contents = contents_of(@shares)
   for turn in 0..@shares.size {
     invariant builds_on(self, old self) and follows_turns(@shares)
-    invariant is_ready_for_substitutes(self) and substitutes_are_even(@shares)
     invariant are_contents_of(contents, @shares)
+
+    // Only first units go out. So a line that's passed over either waits, or has lost all of its
+    // substitutes to those.
     invariant every item: Item { adds_only_firsts(@shares, old @shares, item) }
     invariant every i, share in @shares {
       i >= turn
@@ -373,7 +375,6 @@ fn Division.share_first_substitutes(edit self) {
     if not contents.add((share.need.household, share.need.substitutes[choice])) { continue }
     @give_substitute(turn, choice)
     prove adds_a_first(@shares, before, turn, item)
-    proof first_stays_even(@shares, before, turn, item)
     proof first_is_alone(@shares, before, old @shares, turn, item)
     proof first_is_listed(contents, earlier, @shares, before, turn, item)
   }

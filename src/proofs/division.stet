@@ -63,11 +63,6 @@ spec fn adds_a_first(shares: [Share], before: [Share], turn: Size, item: Item) -
     and every other: Item { shares[turn].units_of(other) == Int(other == item) }
 }
 
-proof fn first_stays_even(shares: [Share], before: [Share], turn: Size, item: Item) {
-  require adds_a_first(shares, before, turn, item), substitutes_are_even(before)
-  claim substitutes_are_even(shares)
-}
-
 proof fn first_is_alone(
   shares: [Share],
   before: [Share],
