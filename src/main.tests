@@ -180,7 +180,11 @@ test "any refused line that begins with LOGIN or KEEPER ends the call" (
     _ = open_shop()
     caller = if is_keepers_call { "keeper" } else { "ann" }
     reply = write_bytes(caller, concat([line, [gap], rest, "\nWEEK\n"]), 5s)
-    expect codes(reply.bytes()) is [code] and code.starts_with("ERR ") and reply.is_closed()
+    if rest.cut('\n').0.trim() == keeper_token and not is_login {
+      expect codes(reply.bytes()).first() == "OK hello, shopkeeper"  // The right token was drawn.
+    } else {
+      expect codes(reply.bytes()) is [code] and code.starts_with("ERR ") and reply.is_closed()
+    }
   })
 }
 
