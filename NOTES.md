@@ -1,10 +1,5 @@
 # Notes
 
-## Open questions
-This was decided here. The owner may want it otherwise.
-
-1. **Should rule 21 cover damage that's only entered as a lower count?** Counts that name the same proposal can't be told from repeats, and each has to be accepted. So after `ARRIVED tea 3 1 1` and `ARRIVED tea 2 1 1`, the first puts the tea back if it's sent again before the next PROPOSE. A lower count that names no proposal isn't protected at all. Goods that a DAMAGED took out are safe from every line that was accepted before it.
-
 ## Rules that must always hold
 1. We never pack more of anything than arrived.
 2. Nobody gets a second unit of a scarce essential while I'm waiting for my first.
@@ -28,7 +23,7 @@ This was decided here. The owner may want it otherwise.
 18. A DAMAGED for another household's box never changes my list or my bill.
 19. I'm never charged for a unit that was taken out of my box.
 20. Sending the same DAMAGED again never takes out more.
-21. Lines that are sent again never put damaged goods back in my box or on my bill.
+21. Lines that are sent again never put goods that a DAMAGED took out back in my box or on my bill.
 22. While a line of mine gets nothing in a division and my box has none of its substitutes, round 4 gives no box a second of any of them.
 23. A change of price never changes what's in my box. The exception is a proposal that an earlier release withdrew, or made in breach of rule 3, which is divided afresh.
 

@@ -194,6 +194,7 @@ Sharing:
 - Two households can each get the other's first choice of substitute, where a swap would suit both.
 
 Lines that are sent again:
+- Damage that's only entered as a lower count can be undone by an earlier count that's sent again. After `ARRIVED tea 3 1 1` and `ARRIVED tea 2 1 1`, the first puts the tea back if it's sent again before the next PROPOSE. A lower count that names no proposal isn't protected at all. Only goods that a DAMAGED took out are safe from every line that was accepted before it.
 - A PAID or CHARGE that's sent again after its name has been reused is entered in the newcomer's account, which then shows its reference.
 - A CUTOFF that's sent again after an early CLOSE brings the next week's cutoff forward to its date. The reply shows the date.
 - A SKIP, or any other change to an order, that's sent again after the cutoff counts for the next week too. The reply names the week.
