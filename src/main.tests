@@ -214,6 +214,17 @@ test "a household can't use the shopkeeper's commands" {
   })
 }
 
+test "the shopkeeper can't use a household's commands, and the call stays open" {
+  with_server(() => {
+    _ = open_shop()
+    for line in ["ORDER", "SET milk 1", "PACKING", "ACCOUNT"] {
+      expect send("keeper", line) == "ERR denied: that's for a household"
+    }
+
+    expect send("keeper", "WEEK") == "OK week 1 is open, with no cutoff set"
+  })
+}
+
 // Each of these is a different secret of Bob's, and Ann is sent the same bytes for all of them.
 test "a household can't tell what another has ordered, or whether it's enrolled" {
   with_server(() => {

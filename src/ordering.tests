@@ -11,6 +11,18 @@ test "a household builds up its own order" {
   expect shop.send("bob", "ORDER") == "OK 0 items (week 1)"
 }
 
+test "a quantity of 0 keeps an item's mark and substitutes, and DROP clears them" {
+  var shop = new_shop()
+  expect shop.send("ann", "SET milk 007") == "OK milk: 7 a week (week 1)"
+  shop.run("ann", ["ESSENTIAL milk", "SUBS milk uht"])
+  expect shop.send("ann", "SET milk 0") == "OK milk: 0 a week, essential, or else uht (week 1)"
+  expect shop.send("keeper", "DELIST uht").starts_with("ERR in_use")
+
+  shop.run("ann", ["DROP milk"])
+  expect shop.send("ann", "SET milk 1") == "OK milk: 1 a week (week 1)"
+  shop.run("keeper", ["DELIST uht"])
+}
+
 test "one-week changes can be undone, one at a time or all together" {
   var shop = new_shop()
   shop.run("ann", ["SET milk 2", "ESSENTIAL milk", "SET bread 1"])

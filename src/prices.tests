@@ -85,6 +85,18 @@ test "a billed week needs a price for all that's wanted or arrived, and PROPOSE 
   expect shop.send("keeper", "PROPOSE").ends_with("OK week 1, proposal 1, not confirmed")
 }
 
+test "an item that's listed again needs a new price, even though it had one at the cutoff" {
+  var shop = new_shop()
+  shop.run("ann", ["SET milk 1"])
+  shop.run("keeper", ["PRICE milk 4.50", "PRICE tea 3.00", "CLOSE 1", "DELIST tea", "ITEM tea x"])
+  shop.run("keeper", ["ARRIVED milk 1", "ARRIVED tea 1"])
+  expect shop.send("keeper", "PROPOSE") == "ERR missing: tea has no price, try PRICE"
+
+  shop.run("keeper", ["ARRIVED tea 0"])
+  expect shop.send("keeper", "PROPOSE")
+    == "  box ann: 1 of 1, $4.50\nOK week 1, proposal 1, not confirmed"
+}
+
 test "a week isn't billed if no item has a price when it's proposed" {
   var shop = new_shop()
   shop.run("keeper", ["PRICE tea 1.00", "CLOSE 1", "PROPOSE", "DELIST tea"])

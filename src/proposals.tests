@@ -42,6 +42,25 @@ test "correcting an arrival withdraws the proposal, but repeating one doesn't" {
     .starts_with("  bob (essential, missed something else this week): 1 of 3\n")
 }
 
+test "a price withdraws the proposal even if it's put back, and the same lists get the next number" {
+  var shop = new_shop()
+  shop.run("ann", ["SET milk 4"])
+  shop.run("keeper", ["PRICE milk 4.50", "CLOSE 1", "ARRIVED milk 4 1", "PROPOSE"])
+  shop.run("keeper", ["DAMAGED ann milk 1 1", "PRICE milk 4.00", "PRICE milk 4.50"])
+  for line in ["REVIEW", "BOX ann", "SHARES milk"] {
+    expect shop.send("keeper", line) == "ERR early: week 1 has no proposal, or it's out of date"
+  }
+
+  for line in ["DAMAGED ann milk 1 2", "CONFIRM 2"] {
+    expect shop.send("keeper", line) == "ERR stale: proposal 2 isn't the current one, try PROPOSE"
+  }
+
+  third = shop.send("keeper", "PROPOSE")
+  expect third.ends_with("  box ann: 3 of 4, $13.50\nOK week 1, proposal 3, not confirmed")
+  expect shop.send("keeper", "PROPOSE") == third
+  expect shop.send("keeper", "SHARES mlik") == "OK mlik, week 1, proposal 3, not confirmed"
+}
+
 test "a draft is refused if its arrivals or its week have gone by" {
   var shop = short_week()
   draft = (next_job(shop.state) else panic("there's no proposal yet")).run()
@@ -213,6 +232,22 @@ test "one box doesn't get uht for three optional lines while another gets none" 
   for at, (name, item) in [("ann", "yoghurt"), ("bob", "milk"), ("ann", "milk"), ("ann", "cream")] {
     expect box_line(edit shop, name, item).ends_with("instead 1 uht") == (at < count)
   }
+}
+
+test "a line that waits for its best substitute doesn't take its next best ahead of others" {
+  var shop = new_shop()
+  shop.run("ann", ["SET milk 1", "SUBS milk uht powder", "SET uht 1"])
+  shop.run("bob", ["SET milk 1", "SUBS milk uht"])
+  shop.run("cy", ["SET milk 1", "SUBS milk powder"])
+  (powder, anns_milk) = each((1, "0 of 1"), (2, "0 of 1, and instead 1 powder"))
+  deliver(edit shop, ["uht 2", "powder {powder}"])
+  expect box_line(edit shop, "bob", "milk") == "0 of 1, and instead 1 uht"
+  expect box_line(edit shop, "cy", "milk") == "0 of 1, and instead 1 powder"
+  expect box_line(edit shop, "ann", "uht") == "1"
+  expect box_line(edit shop, "ann", "milk") == anns_milk
+
+  reason = "    1 not filled: there was no more uht or powder to spare\n"
+  expect shop.send("ann", "PACKING").contains(reason) == (powder == 1)
 }
 
 test "an optional line waits for a substitute that its box has by its own order" {

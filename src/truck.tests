@@ -121,6 +121,19 @@ test "a count that names a proposal is never undone by one that doesn't, until t
   expect shop.send("keeper", "ARRIVED milk 9 2").starts_with("ERR stale")
 }
 
+test "until a week has a proposal of its own, a count may name the week before's" {
+  var shop = new_shop()
+  shop.run("ann", ["SET milk 2"])
+  shop.run("keeper", ["CLOSE 1", "PROPOSE", "CONFIRM 1", "CLOSE 2"])
+  expect shop.send("keeper", "ARRIVED milk 2 2 1") == "OK milk: 2 arrived (week 2)"
+  expect shop.send("keeper", "ARRIVED milk 1 2")
+    == "ERR stale: week 2's counts have been corrected, so if 2 is wrong, send ARRIVED milk 1 2 1"
+
+  shop.run("keeper", ["ARRIVED milk 1 2 1", "ARRIVED milk 2 2 1"])
+  expect shop.send("keeper", "PROPOSE") == "  box ann: 2 of 2\nOK week 2, proposal 2, not confirmed"
+  expect shop.send("keeper", "ARRIVED milk 1 2 1").starts_with("ERR stale")
+}
+
 type Few = Int where 1 <= it <= 4
 
 type Step = close | propose | confirm | confirm_again | count(milk: Few, week: Few?)
