@@ -7,6 +7,7 @@ import ./damage
 import ./households
 import ./ordering
 import ./prices
+import ./proposal_life { has_division }
 import ./proposals
 import ./protocol { HouseholdQuery, KeeperChange, KeeperQuery, OrderChange, PublicQuery }
 import ./reply { ok, Reply }
@@ -98,7 +99,7 @@ pub fn keeper_change(edit state: State, change: KeeperChange, now: Moment, local
   claim if succeeds
       and state.unpacked_week == (old state).unpacked_week
       and truck.has_same_counts(state, old state) {
-    identical(state.lists, (old state).lists) and state.has_division() == (old state).has_division()
+    identical(state.lists, (old state).lists) and has_division(state) == has_division(old state)
   }
 
   // An account is only changed by confirming a week, or by a command that names it.

@@ -5,6 +5,7 @@ import ./bill
 import ./money { Tariff }
 import ./packing { Allotment, PackingList }
 import ./promises
+import ./proposal_life
 import ./reply { ok, rejection, Reply }
 import ./state { Arrival, State }
 import ./words { Item, Name, Units, Week }
@@ -33,13 +34,11 @@ pub fn report(edit state: State, name: Name, item: Item, units: Units, number: I
     arrivals: state.arrivals,
     proposal: state.proposal,
     proposals_made: state.proposals_made,
+    only_prices_changed: if succeeds { false } else { (old state).only_prices_changed },
     count_needs_proposal: state.count_needs_proposal,
   })
 
-  if state.proposal != number {
-    fail rejection(:stale, "proposal {number} isn't the current one, try PROPOSE")
-  }
-
+  proposal_life.check_current(state, number)
   week = state.unpacked_week
   var list = state.lists.get((week, name))
     else fail rejection(:missing, "{name} had no order in week {week}")
@@ -64,9 +63,7 @@ pub fn report(edit state: State, name: Name, item: Item, units: Units, number: I
     fail rejection(:unfair, "one box would have two while another waits for its first, {advice}")
   }
 
-  if state.proposals_made != number { panic("the current proposal is the last one made") }
-  state.proposals_made += 1
-  state.proposal = state.proposals_made
+  proposal_life.make_current(edit state)
   state.count_needs_proposal = true
   ok("{name}: {in_box - lost} {item} packed (week {week}, proposal {state.proposals_made})")
 }

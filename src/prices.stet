@@ -2,6 +2,7 @@
 import ./catalog
 import ./money { Amount, Dollars, Prices }
 import ./order { Order }
+import ./proposal_life
 import ./reply { ok, rejection, Reply }
 import ./state { State }
 import ./truck
@@ -19,8 +20,7 @@ pub fn set(edit state: State, item: Item, price: Amount) -> Reply {
   catalog.check_listed(state, item)
   at_cutoff = state.cutoff_prices.get(state.unpacked_week)?.get(item)
   if today(state, item).map(was => capped(was, at_cutoff)) != capped(price, at_cutoff) {
-    if state.proposal is not none { state.only_prices_changed = true }
-    state.proposal = none
+    proposal_life.withdraw_for_price(edit state)
   }
 
   _ = state.catalog.update(item, listing => { listing.price = price })

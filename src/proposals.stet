@@ -6,6 +6,7 @@ import ./division { Goods }
 import ./households
 import ./packing { Customer, PackingList }
 import ./prices
+import ./proposal_life
 import ./reply { ok, rejection, Reply }
 import ./review
 import ./state { balances_follow_entries, entries_are_appended, packed_weeks_kept, State }
@@ -112,9 +113,7 @@ fn issue(edit state: State) {
     none => state.billed_prices.remove(state.unpacked_week)
   }
 
-  state.proposals_made += 1
-  state.proposal = state.proposals_made
-  state.only_prices_changed = false
+  proposal_life.make_current(edit state)
 }
 
 // The proposal has the next number. It's billed at the week's prices as they are now, and none that
@@ -184,14 +183,11 @@ pub fn confirm(edit state: State, number: Int, now: Moment) -> Reply {
   claim state.unpacked_week == (old state).unpacked_week or not truck.takes_count(state, none)
 
   if state.last_confirmed != number {
-    if state.proposal != number {
-      fail rejection(:stale, "proposal {number} isn't the current one, try PROPOSE")
-    }
-
+    proposal_life.check_current(state, number)
     remember_shortfalls(edit state, state.unpacked_week)
     accounts.charge_bills(edit state, state.unpacked_week, now)
     if Week.of(state.unpacked_week - packed_weeks_kept) is some(week) { forget(edit state, week) }
-    state.last_confirmed = state.proposal.take()
+    proposal_life.mark_confirmed(edit state)
     state.unpacked_week += 1
     state.count_needs_week = truck.awaited_week(state) is not none
     state.count_needs_proposal = false

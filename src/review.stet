@@ -4,6 +4,7 @@ import ./explain
 import ./households
 import ./money { Tariff }
 import ./packing { PackingList, Supply }
+import ./proposal_life
 import ./reply { rejection, Reply }
 import ./state { State }
 import ./truck
@@ -96,7 +97,8 @@ fn latest_confirmed(state: State) -> Week { max(state.unpacked_week - 1, 1) }
 // Returns a week whose lists are up to date. By default that's the awaited one, if there is one.
 fn divided_week(state: State, asked: Week?) -> Week {
   week = asked else truck.awaited_week(state) else latest_confirmed(state)
-  if week > state.unpacked_week or (week == state.unpacked_week and state.proposal is none) {
+  is_proposed = week == state.unpacked_week and proposal_life.status(state) is :current(_)
+  if week >= state.unpacked_week and not is_proposed {
     fail rejection(:early, "week {week} has no proposal, or it's out of date")
   }
 
@@ -105,7 +107,7 @@ fn divided_week(state: State, asked: Week?) -> Week {
 }
 
 fn stage(state: State, week: Week) -> Text {
-  if week == state.unpacked_week and state.proposal is some(number) {
+  if week == state.unpacked_week and proposal_life.status(state) is :current(number) {
     "week {week}, proposal {number}, not confirmed"
   } else {
     "week {week}, confirmed"

@@ -79,13 +79,11 @@ pub data State {
   billed_prices: store.Table<Week, Prices> = store.Table(),
 
   // The number of the proposal that the unpacked week's lists belong to. While it's none, any
-  // lists and billed prices for that week are a withdrawn proposal's.
+  // lists and billed prices for that week are a withdrawn proposal's. proposal_life.stet makes
+  // every change to these four fields, and says what they mean together.
   proposal: Size? = none,
   proposals_made: Size = 0,
   last_confirmed: Size? = none,
-
-  // A price withdrew the last proposal, and no count has changed since. So its lists are still
-  // good.
   only_prices_changed: Bool = false,
 
   // The unpacked week was already closed when the one before it was confirmed, and no count has
@@ -112,9 +110,6 @@ pub fn State.tariff(self, week: Week) -> Tariff? {
   is_uncapped = @first_uncapped_week is some(first) and first <= week
   Tariff { prices: try @billed_prices.get(week), caps_substitutes: not is_uncapped }
 }
-
-// The unpacked week has lists, and no count has changed since they were last proposed.
-pub spec fn State.has_division(self) -> Bool { @proposal is not none or @only_prices_changed }
 
 // What a household has said about an item, for the open week.
 pub spec fn State.line(self, name: Name, item: Item) -> Line {

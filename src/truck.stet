@@ -2,6 +2,7 @@
 import ./catalog
 import ./division { Goods }
 import ./order { Order }
+import ./proposal_life
 import ./reply { ok, rejection, Reply }
 import ./state { Arrival, State }
 import ./words { Count, Item, Name, Week }
@@ -56,27 +57,20 @@ pub fn record(edit state: State, item: Item, count: Count, named: Week?, proposa
   }
 
   claim state.arrivals.differs_only_at((old state).arrivals, (state.unpacked_week, item))
-  claim if succeeds and count != counted(old state, item) { not state.has_division() }
+  claim if succeeds and count != counted(old state, item) { not proposal_life.has_division(state) }
 
   week = counted_week(state, named)
   catalog.check_listed(state, item)
   earlier = state.arrivals.get((week, item))?.count else 0
   if proposal is some(number) {
-    if number == 0 or number != state.proposals_made {
-      fail rejection(:stale, "proposal {number} isn't the last one made, try PROPOSE")
-    }
-
+    proposal_life.check_last_made(state, number)
     state.count_needs_proposal = true
   } else if state.count_needs_proposal and count != earlier {
     advice = "if {earlier} is wrong, send ARRIVED {item} {count} {week} {state.proposals_made}"
     fail rejection(:stale, "week {week}'s counts have been corrected, so {advice}")
   }
 
-  if count != earlier {
-    state.proposal = none
-    state.only_prices_changed = false
-  }
-
+  if count != earlier { proposal_life.withdraw_for_count(edit state) }
   state.arrivals.put((week, item), Arrival { count })
   state.count_needs_week = false
   ok("{item}: {count} arrived (week {week})")
