@@ -45,6 +45,8 @@ pub fn TestShop.order_lines(edit self, name: Name) -> List<Text> {
   @send(name, "ORDER").lines().filter(line => line.starts_with(" ")).map(line => copy line)
 }
 
+pub fn draft_for(state: State) -> Frozen<proposals.Draft> { Frozen.of(proposals.Job(state).run()) }
+
 fn TestShop.respond(self, edit state: State, who: Name, line: Str) -> Reply {
   request = protocol.parse(line)
   if request is not :keeper_change(_) | :order_change(_) {
@@ -57,9 +59,9 @@ fn TestShop.respond(self, edit state: State, who: Name, line: Str) -> Reply {
     :keeper_query(query) => commands.keeper_query(state, query, @local)
     :order_change(change) => commands.order_change(edit state, who, change, @now, @local)
     :household_query(query) => commands.household_query(state, who, query, @local)
-    :propose => {
-      job = proposals.next_job(state) else return proposals.rebill(edit state)
-      proposals.adopt(edit state, job.run())
+    :propose => match proposals.begin(state) {
+      :show | :bill_afresh => proposals.finish(edit state, none)
+      :divide => proposals.finish(edit state, draft_for(state))
     }
     :help | :quit | :sign_in(_, _) | :keeper_sign_in(_) => panic("that needs a connection")
   }

@@ -1,4 +1,4 @@
-import ./helpers { new_shop, TestShop }
+import ./helpers { draft_for, new_shop, TestShop }
 import ./proposals
 
 test "ITEMS shows a price, which ITEM keeps and DELIST clears" {
@@ -109,12 +109,13 @@ test "a price that's set during the division counts for that proposal" {
   var shop = new_shop()
   shop.run("ann", ["SET milk 1"])
   shop.run("keeper", ["CLOSE 1"])
-  draft = (proposals.next_job(shop.state) else panic("there's no proposal yet")).run()
+  expect proposals.begin(shop.state) is :divide
+  draft = draft_for(shop.state)
   shop.run("keeper", ["PRICE tea 1.00"])
-  expect proposals.adopt(edit shop.state, draft) fails reply.Rejection { code: :missing, .. }
+  expect proposals.finish(edit shop.state, draft) fails reply.Rejection { code: :missing, .. }
 
   shop.run("keeper", ["PRICE milk 2.00"])
-  _ = proposals.adopt(edit shop.state, draft)
+  _ = proposals.finish(edit shop.state, draft)
   expect billed_price(shop, 1, "milk") == 2
 }
 
@@ -161,12 +162,13 @@ test "lists are divided afresh if an earlier release withdrew them, or they brea
 test "a PROPOSE that's overtaken neither replaces lists that stand, nor bills those that don't" {
   var other = damaged_week(), shop = damaged_week()
   other.state.proposal = none
-  draft = (proposals.next_job(other.state) else panic("it was withdrawn")).run()
+  expect proposals.begin(other.state) is :divide
+  draft = draft_for(other.state)
   shop.run("keeper", ["PRICE bread 1.00", "PRICE milk 1.00", "PRICE tea 0.00"])
-  expect proposals.adopt(edit shop.state, draft).lines.has("box ann: 4 of 6, $2.00")
+  expect proposals.finish(edit shop.state, draft).lines.has("box ann: 4 of 6, $2.00")
 
   shop.run("keeper", ["PRICE milk 0.50", "ARRIVED milk 7 1 3"])
-  expect proposals.rebill(edit shop.state) fails reply.Rejection { code: :stale, .. }
+  expect proposals.finish(edit shop.state, none) fails reply.Rejection { code: :stale, .. }
 }
 
 type Few = Int where 0 <= it <= 2

@@ -1,5 +1,5 @@
-// A proposal is a numbered set of packing lists for the awaited week. Confirming it makes them
-// final, and charges their bills.
+// PROPOSE and CONFIRM. A proposal is a numbered set of packing lists for the awaited week.
+// Confirming it makes them final, and charges their bills.
 import ./accounts
 import ./audit
 import ./division { Goods }
@@ -14,6 +14,39 @@ import ./truck
 import ./turns { History }
 import ./words { Name, Week }
 
+// ## PROPOSE
+
+pub type Step = show | bill_afresh | divide
+
+// What PROPOSE has to do. A proposal that's still current keeps its number, so asking again doesn't
+// spoil a review.
+fn next_step(state: State) -> Step {
+  claim (result is :show) == (state.proposal is not none)
+  claim (result is :bill_afresh)
+    == (state.proposal is none and state.only_prices_changed and passes_audit(state))
+
+  match proposal_life.status(state) {
+    :current(_) => :show
+    :withdrawn_by_price if passes_audit(state) => :bill_afresh
+    :withdrawn_by_price | :undivided => :divide
+  }
+}
+
+// Only an earlier release's lists can fail the audit, by breaking rule 3.
+fn passes_audit(state: State) -> Bool { audit.find_fault(state, state.unpacked_week) is none }
+
+// Returns the step to take. A missing price is reported here, before the long division.
+pub fn begin(state: State) -> Step {
+  claim fails
+    == (state.unpacked_week >= state.open_week
+      or (state.proposal is none and prices.lacks_a_price(state, state.unpacked_week)))
+  claim if succeeds { result == next_step(state) }
+
+  week = truck.check_awaited(state)
+  if proposal_life.status(state) is not :current(_) { _ = prices.for_week(state, week) }
+  next_step(state)
+}
+
 // All that a division depends on. It's copied out of the store, because the largest division takes
 // many seconds, and other callers shouldn't wait for it.
 pub type Job { week: Week, customers: List<Customer>, arrived: Goods }
@@ -21,22 +54,12 @@ pub type Job { week: Week, customers: List<Customer>, arrived: Goods }
 
 pub data Draft { week: Week, arrived: Goods, lists: Map<Name, PackingList> }
 
-// Returns none if there's nothing to divide, since the last proposal's lists stand.
-pub fn next_job(state: State) -> Job? {
-  claim fails
-    == (state.unpacked_week >= state.open_week
-      or (state.proposal is none and prices.lacks_a_price(state, state.unpacked_week)))
-  claim if succeeds and state.proposal is none and not keeps_lists(state) {
-    result is some(job)
-      and job.week == state.unpacked_week
-      and has_orders_of(state, job.week, job.customers)
-      and truck.has_counts_of(state, job.week, job.arrived)
-  }
+pub fn Job.new(state: State) -> Job {
+  claim result.week == state.unpacked_week
+  claim has_orders_of(state, result.week, result.customers)
+  claim truck.has_counts_of(state, result.week, result.arrived)
 
-  week = truck.check_awaited(state)
-  if state.proposal is not none { return none }
-  _ = prices.for_week(state, week)  // A missing price is reported before the long division.
-  if keeps_lists(state) { return none }
+  week = state.unpacked_week
   Job { week, customers: customers(state, week), arrived: truck.arrivals(state, week) }
 }
 
@@ -44,65 +67,45 @@ pub fn Job.run(self) -> Draft {
   Draft { week: @week, arrived: @arrived, lists: packing.plan(@customers, @arrived, @week) }
 }
 
-// Only an earlier release's lists can fail the audit, by breaking rule 3.
-fn keeps_lists(state: State) -> Bool {
-  state.only_prices_changed and audit.find_fault(state, state.unpacked_week) is none
-}
-
-// Proposes the same lists again after a price has withdrawn them, unless another call got there
-// first.
-pub fn rebill(edit state: State) -> Reply {
-  claim identical(state.lists, (old state).lists)
-  claim if succeeds and (old state).proposal is none {
-    keeps_lists(old state) and is_issued(state, old state)
+// Stores the proposal. There's a draft if the step that `begin` gave was to divide. Other calls may
+// have acted since then, so the step is chosen again, and lists that stand are never replaced.
+pub fn finish(edit state: State, draft: Frozen<Draft>?) -> Reply {
+  // New lists are the draft's, and they were made for the counts that are stored now.
+  claim if succeeds and next_step(old state) is :divide {
+    draft is some(made)
+      and made.week == state.unpacked_week
+      and truck.has_counts_of(state, made.week, made.arrived)
+      and every name, list in made.lists { identical(state.lists.row((made.week, name)), list) }
   }
 
-  if state.proposal is none {
-    if not keeps_lists(state) {
-      fail rejection(:stale, "the delivery has just changed, try PROPOSE again")
-    }
-
-    issue(edit state)
-  }
-
-  review.overview(state, state.unpacked_week)
-}
-
-// Makes a draft the proposal. If another call got there first, its lists stand, even if a price has
-// withdrawn them since.
-pub fn adopt(edit state: State, draft: Draft) -> Reply {
-  // A new proposal has the draft's lists, and they were made for the counts that are stored now.
-  claim if succeeds and (old state).proposal is none and not keeps_lists(old state) {
-    draft.week == state.unpacked_week
-      and truck.has_counts_of(state, draft.week, draft.arrived)
-      and every name, list in draft.lists { identical(state.lists.row((draft.week, name)), list) }
-  }
-
-  claim if (old state).proposal is not none or keeps_lists(old state) {
+  claim if draft is none or next_step(old state) is not :divide {
     identical(state.lists, (old state).lists)
   }
 
   claim if succeeds and (old state).proposal is none { is_issued(state, old state) }
 
-  if draft.week != state.unpacked_week or draft.arrived != truck.arrivals(state, draft.week) {
+  week = state.unpacked_week
+  if draft is some(made) and (made.week != week or made.arrived != truck.arrivals(state, week)) {
     fail rejection(:stale, "the delivery changed while it was being divided, try PROPOSE again")
   }
 
-  if state.proposal is none {
-    is_kept = keeps_lists(state)
-    issue(edit state)
-    if not is_kept {
-      for name, list in draft.lists {
-        invariant every done, filed in draft.lists {
-          _rest.has(done) or identical(state.lists.row((draft.week, done)), filed)
+  match next_step(state) {
+    :show => {}
+    :bill_afresh => issue(edit state)
+    :divide => {
+      made = draft else fail rejection(:stale, "the delivery has just changed, try PROPOSE again")
+      issue(edit state)
+      for name, list in made.lists {
+        invariant every done, filed in made.lists {
+          _rest.has(done) or identical(state.lists.row((week, done)), filed)
         }
 
-        state.lists.put((draft.week, name), list)
+        state.lists.put((week, name), list)
       }
     }
   }
 
-  review.overview(state, draft.week)
+  review.overview(state, week)
 }
 
 // Gives the unpacked week its prices and the next number. Prices are read here and not in the job,
@@ -154,6 +157,8 @@ fn customers(state: State, week: Week) -> List<Customer> {
     Customer { name: key.1, order, history }
   })
 }
+
+// ## CONFIRM
 
 // The shopkeeper names the proposal, so only one that they've seen can be confirmed.
 pub fn confirm(edit state: State, number: Int, now: Moment) -> Reply {

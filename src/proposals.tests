@@ -1,4 +1,4 @@
-import ./helpers { new_shop, TestShop }
+import ./helpers { draft_for, new_shop, TestShop }
 
 // Week 1 is closed, and its truck is short of milk.
 fn short_week() -> TestShop {
@@ -63,14 +63,15 @@ test "a price withdraws the proposal even if it's put back, and the same lists g
 
 test "a draft is refused if its arrivals or its week have gone by" {
   var shop = short_week()
-  draft = (next_job(shop.state) else panic("there's no proposal yet")).run()
+  expect begin(shop.state) is :divide
+  draft = draft_for(shop.state)
   if each(true, false) {
     shop.run("keeper", ["ARRIVED milk 1"])
   } else {
     shop.run("keeper", ["PROPOSE", "CONFIRM 1", "CLOSE 2"])
   }
 
-  expect adopt(edit shop.state, draft) fails reply.Rejection { code: :stale, .. }
+  expect finish(edit shop.state, draft) fails reply.Rejection { code: :stale, .. }
 }
 
 test "changes after the cutoff don't reach the division" {

@@ -145,18 +145,20 @@ fn respond(edit caller: Caller, request: Request, socket: net.Conn, shop: Shop) 
   }
 }
 
-// A proposal that's still current keeps its number, so asking again doesn't spoil a review.
+// The division runs outside the store, so that other callers are served meanwhile.
 fn propose(shop: Shop) -> Reply {
   before = shop.current_state()
-  if before.proposal is not none {
-    return commands.keeper_query(before, :review(none), shop.local)
+  draft: Frozen<proposals.Draft>? = match proposals.begin(before) {
+    :show => return commands.keeper_query(before, :review(none), shop.local)
+    :bill_afresh => none
+    :divide => {
+      job = proposals.Job(before)
+      cores.compute(() => Frozen.of(job.run()))
+        else fail rejection(:down, "the division was interrupted, send it again later")
+    }
   }
 
-  job = proposals.next_job(before)
-    else return database.change(rules.no_caller(), (state, _) => proposals.rebill(edit state))
-  draft = cores.compute(() => Frozen.of(job.run()))
-    else fail rejection(:down, "the division was interrupted, send it again later")
-  database.change(rules.no_caller(), (state, _) => proposals.adopt(edit state, draft))
+  database.change(rules.no_caller(), (state, _) => proposals.finish(edit state, draft))
 }
 
 // Saves a cutoff that has passed, so that nobody is shown a week that's no longer open.
