@@ -47,9 +47,8 @@ test "the audit finds a second substitute that another household's essential is 
   shop.run("keeper", ["CLOSE 1", "ARRIVED uht 3", "PROPOSE"])
   expect find_fault(shop.state, 1) is none
 
-  expect shop.state.closed_orders.update((1, "bob"), order => order.set_substitutes("milk", [
-    "uht",
-  ]))
+  // It's no breach after all if Bob has a uht by his own order.
+  shop.fake_breach_of_rule_3("bob", essential: "milk", substitute: "uht")
   expect find_fault(shop.state, 1) == if bob_has_one { none } else { :second_substitute_too_soon }
 
   expect shop.state.closed_orders.update((1, "bob"), order => order.set_essential("milk", false))

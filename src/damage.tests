@@ -1,18 +1,12 @@
 import ./helpers { new_shop, TestShop }
 
-// A household's box, without the summary that names the proposal.
-fn box(edit shop: TestShop, name: Str) -> List<Text> {
-  reply = shop.send("keeper", "BOX {name}")
-  reply.lines().filter(line => line.starts_with(" ")).map(line => copy line)
-}
-
 test "a line that was already short keeps its reasons, and adds up what it has lost" {
   var shop = new_shop()
   shop.run("ann", ["SET milk 2", "ONCE milk 6", "SUBS milk uht"])
   shop.run("keeper", ["CLOSE 1", "ARRIVED milk 3", "ARRIVED uht 1", "PROPOSE"])
   expect shop.send("keeper", "DAMAGED ann milk 1 1") == "OK ann: 2 milk packed (week 1, proposal 2)"
   expect shop.send("keeper", "damaged Ann MILK 2 2") == "OK ann: 0 milk packed (week 1, proposal 3)"
-  expect box(edit shop, "ann") == [
+  expect shop.box_lines("ann") == [
     "  milk: 0 of 6, and instead 1 uht",
     "    you asked for 6 this week, in place of your usual 2",
     "    3 arrived, and 6 were ordered in all",
@@ -27,7 +21,7 @@ test "no substitute is added for a damaged unit, even if one is left over" {
   shop.run("ann", ["SET milk 999", "SUBS milk uht"])
   shop.run("keeper", ["CLOSE 1", "ARRIVED milk 1000", "ARRIVED uht 5", "PROPOSE"])
   shop.run("keeper", ["DAMAGED ann milk 999 1"])
-  expect box(edit shop, "ann") == ["  milk: 1 of 999", "    998 damaged in packing"]
+  expect shop.box_lines("ann") == ["  milk: 1 of 999", "    998 damaged in packing"]
 }
 
 test "units that are packed as substitutes can't be reported, and aren't left over" {
@@ -50,14 +44,14 @@ test "a count withdraws the result, and the lowered count is divided afresh" {
   shop.run("bob", ["SET milk 2"])
   shop.run("keeper", ["PRICE milk 2.00", "PRICE tea 1.00", "CLOSE 1", "ARRIVED milk 4", "PROPOSE"])
   shop.run("keeper", ["DAMAGED ann milk 1 1", "ARRIVED milk 3", "PRICE milk 9.00"])
-  expect box(edit shop, "ann")[..2] == ["  milk: 1 of 2", "    1 damaged in packing"]
+  expect shop.box_lines("ann")[..2] == ["  milk: 1 of 2", "    1 damaged in packing"]
 
   shop.run("keeper", ["ARRIVED tea 1 1 2"])
   expect shop.send("keeper", "DAMAGED bob milk 1 2").starts_with("ERR stale")
   shop.run("keeper", ["PROPOSE"])
   expect shop.send("keeper", "SHARES milk")
     == "  ann: 2\n  bob: 1 of 2\nOK milk, week 1, proposal 3, not confirmed"
-  expect not (box(edit shop, "ann") + box(edit shop, "bob")).any(line => line.contains("damaged"))
+  expect not (shop.box_lines("ann") + shop.box_lines("bob")).any(line => line.contains("damaged"))
 }
 
 test "a removed household's box can be put right, and only in the awaited week" {
@@ -125,12 +119,12 @@ test "a saved proposal with a second substitute too soon is only renumbered if t
   shop.run("ann", ["SET uht 2", "SET tea 2"])
   shop.run("bob", ["SET milk 1", "ESSENTIAL milk"])
   shop.run("keeper", ["CLOSE 1", "ARRIVED uht 2", "ARRIVED tea 2", "PROPOSE"])
-  expect shop.state.closed_orders.update((1, "bob"), it => it.set_substitutes("milk", ["uht"]))
+  shop.fake_breach_of_rule_3("bob", essential: "milk", substitute: "uht")
   expect shop.send("keeper", "DAMAGED ann tea 1 1").starts_with("ERR unfair")
   shop.run("keeper", [each("DAMAGED ann uht 1 1", "CONFIRM 1")])
 }
 
-// ## A plain model, from the ticket's words and rules 2 and 3
+// ## A plain model, from README.md's "Goods damaged in packing"
 
 const names: List<Name> = ["ann", "bob", "cy"]
 const items: List<Item> = ["milk", "powder", "uht"]
@@ -210,12 +204,12 @@ test "any damage is answered as the model says, and changes no other household's
   var model = model_of(shop.state, wishes), number = 1
   for (who, which, is_pair) in reports {
     others = names.filter(name => name != names[who])
-    before = others.map(name => box(edit shop, name))
+    before = others.map(name => shop.box_lines(name))
     units = if is_pair { 2 } else { 1 }
     reply = shop.send("keeper", "DAMAGED {names[who]} {items[which]} {units} {number}")
     expect reply.starts_with(model.damage(who, which, units))
     expect model_of(shop.state, wishes) == model
-    expect others.map(name => box(edit shop, name)) == before
+    expect others.map(name => shop.box_lines(name)) == before
     if reply.starts_with("OK") { number += 1 }
   }
 
@@ -277,12 +271,12 @@ test "once goods are damaged, no earlier lines change a box or a bill, in any or
     sent.push(line)
   }
 
-  packed = names.map(name => box(edit shop, name))
+  packed = names.map(name => shop.box_lines(name))
   for at in repeats { _ = shop.send("keeper", sent[Int(at) % sent.size]) }
 
   // An old PRICE does take effect, so the prices are brought back to the latest.
   for line in sent.filter(it => it.starts_with("PRICE")) { shop.run("keeper", [line]) }
 
   shop.run("keeper", ["PROPOSE"])
-  expect names.map(name => box(edit shop, name)) == packed
+  expect names.map(name => shop.box_lines(name)) == packed
 }

@@ -8,7 +8,7 @@ import ./protocol
 import ./reply { Reply }
 import ./state { State }
 import ./weeks
-import ./words { Name }
+import ./words { Item, Name }
 
 pub data TestShop { state: State = State {}, now: Moment, local: Zone }
 
@@ -41,8 +41,22 @@ pub fn TestShop.run(edit self, who: Name, lines: [Str]) {
 }
 
 // A household's order, without the summary that names the week.
-pub fn TestShop.order_lines(edit self, name: Name) -> List<Text> {
-  @send(name, "ORDER").lines().filter(line => line.starts_with(" ")).map(line => copy line)
+pub fn TestShop.order_lines(edit self, name: Name) -> List<Text> { body_of(@send(name, "ORDER")) }
+
+// A household's box, without the summary that names the proposal.
+pub fn TestShop.box_lines(edit self, name: Str) -> List<Text> {
+  body_of(@send("keeper", "BOX {name}"))
+}
+
+fn body_of(reply: Str) -> List<Text> {
+  reply.lines().filter(line => line.starts_with(" ")).map(line => copy line)
+}
+
+// Makes week 1's proposal break rule 3, as one that an earlier release saved may. No command can do
+// that, so this edits the closed order behind the store's back. The household has to have nothing
+// for the essential, and then seems to have listed a substitute that another box has two of.
+pub fn TestShop.fake_breach_of_rule_3(edit self, name: Name, essential: Item, substitute: Item) {
+  expect @state.closed_orders.update((1, name), it => it.set_substitutes(essential, [substitute]))
 }
 
 pub fn draft_for(state: State) -> Frozen<proposals.Draft> { Frozen.of(proposals.Job(state).run()) }

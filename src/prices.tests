@@ -152,7 +152,7 @@ test "lists are divided afresh if an earlier release withdrew them, or they brea
   if each(true, false) {
     shop.state.proposal = none
   } else {
-    expect shop.state.closed_orders.update((1, "bob"), it => it.set_substitutes("bread", ["tea"]))
+    shop.fake_breach_of_rule_3("bob", essential: "bread", substitute: "tea")
   }
 
   shop.run("keeper", ["PRICE bread 1.00", "PRICE milk 1.00", "PRICE tea 0.00"])

@@ -97,9 +97,7 @@ test "a second substitute can't be proposed too soon, but one that's saved can b
   expect is_allowed(shop.state, state => renumber(edit state))
 
   // Ann has both uht, and now Bob is waiting for one.
-  expect shop.state.closed_orders.update((1, "bob"), order => order.set_substitutes("milk", [
-    "uht",
-  ]))
+  shop.fake_breach_of_rule_3("bob", essential: "milk", substitute: "uht")
   expect broken_rule(shop.state, state => renumber(edit state)) == "a new proposal passes the audit"
   shop.run("keeper", ["PROPOSE", "CONFIRM 1"])
 }
