@@ -10,6 +10,8 @@ import ./state { State }
 import ./weeks
 import ./words { Item, Name }
 
+pub const everyone: List<Name> = ["ann", "bob", "cy"]
+
 pub data TestShop { state: State = State {}, now: Moment, local: Zone }
 
 // It's 10:00 on Monday 4 January 2027 in Darwin.
@@ -17,7 +19,7 @@ pub fn new_shop() -> TestShop {
   local = tzdata.load("Australia/Darwin") else panic("no such zone")
   var shop = TestShop { now: Moment.from_seconds(1_799_022_600), local }
   for item in ["milk", "uht", "powder", "bread", "tea"] { shop.run("keeper", ["ITEM {item} x"]) }
-  for name in ["ann", "bob", "cy"] { shop.run("keeper", ["ENROL {name}"]) }
+  for name in everyone { shop.run("keeper", ["ENROL {name}"]) }
 
   shop
 }
@@ -40,12 +42,28 @@ pub fn TestShop.run(edit self, who: Name, lines: [Str]) {
   }
 }
 
+// Closes the open week, divides these arrivals, and confirms the result.
+pub fn TestShop.deliver(edit self, arrivals: [Str]) {
+  @run("keeper", ["CLOSE {@state.open_week}"])
+  for arrival in arrivals { @run("keeper", ["ARRIVED {arrival}"]) }
+
+  @run("keeper", ["PROPOSE"])
+  @run("keeper", ["CONFIRM {@state.proposals_made}"])
+}
+
 // A household's order, without the summary that names the week.
 pub fn TestShop.order_lines(edit self, name: Name) -> List<Text> { body_of(@send(name, "ORDER")) }
 
 // A household's box, without the summary that names the proposal.
 pub fn TestShop.box_lines(edit self, name: Str) -> List<Text> {
   body_of(@send("keeper", "BOX {name}"))
+}
+
+// The line about an item in a household's box, without its reasons.
+pub fn TestShop.box_line(edit self, name: Str, item: Str) -> Text {
+  lines = @box_lines(name)
+  line = lines.first_where(line => line.starts_with("  {item}: ")) else panic("no such line")
+  line.trim_prefix("  {item}: ")
 }
 
 fn body_of(reply: Str) -> List<Text> {
