@@ -1,6 +1,7 @@
 // These tests run the real main on a simulated network, disk and clock.
 import tasks
 import tzdata
+import zone { Zone }
 import server/scenarios {
   checkpoint, move_clock, power_loss, send_sigterm, set_disk_fault, start, wait, write_bytes,
 }
@@ -21,6 +22,13 @@ fn with_server(scenario: fn()) {
 // ends, which is empty if nothing does.
 fn send(connection: Str, line: Str) -> Text {
   write_bytes(connection, "{line}\r\n", 10s).bytes().utf8_lossy().replace("\r\n", "\n").trim_end()
+}
+
+// Sends lines that all have to be accepted.
+fn run(connection: Str, lines: [Str]) {
+  for line in lines {
+    expect send(connection, line).lines().last()?.starts_with("OK ") == true
+  }
 }
 
 // Each line that came back, up to its colon, such as "ERR usage".
@@ -47,15 +55,61 @@ fn sign_in(connection: Str, login: Str) {
   expect send(connection, login).starts_with("OK hello, ")
 }
 
+// Cuts the power, and then signs the keeper in on a new connection.
+fn restart(connection: Str) {
+  power_loss()
+  start([])
+  sign_in_keeper(connection)
+}
+
+fn darwin() -> Zone { tzdata.load("Australia/Darwin") else panic("no such zone") }
+
+fn set_cutoff_in(delay: Duration) {
+  cutoff = darwin().format("%F %H:%M", Clock.now() + delay)
+  expect send("keeper", "CUTOFF {cutoff}").starts_with("OK week 1 is open until")
+}
+
+// ## Shops to start from
+
+// Ann has a standing order for 2 milk, and she and the keeper are connected. Returns her LOGIN
+// line.
+fn open_shop() -> Text {
+  sign_in_keeper("keeper")
+  expect send("keeper", "ITEM milk 2 L") == "OK milk: 2 L"
+  login = enrol("ann")
+  sign_in("ann", login)
+  expect send("ann", "SET milk 2") == "OK milk: 2 a week (week 1)"
+  login
+}
+
+// Closes week 1, and makes proposal 1 for that much milk. It's billed if there's a price.
+fn propose_milk(arrived: Int, price: Str? = none) {
+  if price is some(amount) { run("keeper", ["PRICE milk {amount}"]) }
+  run("keeper", ["CLOSE 1", "ARRIVED milk {arrived}", "PROPOSE"])
+}
+
+const damaging_lines: List<Text> = ["ARRIVED milk 8 1", "PROPOSE", "DAMAGED ann milk 2 1"]
+
+// Ann and Bob ordered 4 milk each. All 8 came, and proposal 2 has lost 2 of Ann's.
+fn damage_a_week() {
+  sign_in_keeper("keeper")
+  run("keeper", ["ITEM milk x", "ITEM tea x", "PRICE milk 4.50", "PRICE tea 3.00"])
+  for name in ["ann", "bob"] {
+    sign_in(name, enrol(name))
+    run(name, ["SET milk 4"])
+  }
+
+  run("keeper", ["CLOSE 1"])
+  for line in damaging_lines { run("keeper", [line]) }
+}
+
 test "the shopkeeper's catalog survives a power failure" {
   with_server(() => {
     sign_in_keeper("before")
     expect send("before", "item Milk  2 L Full Cream") == "OK milk: 2 L Full Cream"
     expect send("before", "ITEM bread white loaf") == "OK bread: white loaf"
 
-    power_loss()
-    start([])
-    sign_in_keeper("after")
+    restart("after")
     expect send("after", "ITEMS") == "  bread: white loaf\n  milk: 2 L Full Cream\nOK 2 items"
     expect send("after", "ITEMS M") == "  milk: 2 L Full Cream\nOK 1 item"
   })
@@ -233,15 +287,12 @@ test "a household can't tell what another has ordered, or whether it's enrolled"
     secret = each("", "SKIP", "SET milk 3", "SET tea 9;ESSENTIAL tea;SUBS tea milk", "ONCE tea 1")
     if not secret.is_empty() {
       sign_in("bob", enrol("bob"))
-      for line in secret.split(';') { expect send("bob", line).starts_with("OK") }
+      run("bob", secret.split(';').list())
     }
 
     expect send("ann", "ORDER") == "  milk: 2 a week\nOK 1 item (week 1)"
     expect send("ann", "ESSENTIAL tea") == "ERR missing: tea isn't on your order, so SET it first"
-    for line in ["CLOSE 1", "ARRIVED milk 20", "PROPOSE"] {
-      expect not send("keeper", line).starts_with("ERR")
-    }
-
+    propose_milk(20)
     expect send("ann", "PACKING") == "ERR early: week 1 hasn't been packed yet"
     for line in ["TOTALS", "REVIEW", "DELIST tea"] {
       expect send("ann", line) == "ERR denied: that's for the shopkeeper"
@@ -278,7 +329,7 @@ test "a new code or a removal shuts out a call that's already open" {
 test "a line that a dropped link cuts short isn't run" {
   with_server(() => {
     sign_in_keeper("keeper")
-    _ = send("keeper", "ITEM milk 2 L")
+    run("keeper", ["ITEM milk 2 L"])
     login = enrol("ann")
     sign_in("first", login)
     _ = write_bytes("first", "SET milk 1", 1s)  // It was going to be 12.
@@ -292,9 +343,7 @@ test "a line that a dropped link cuts short isn't run" {
 test "a cutoff that passes while the server is down still closes the week, for good" {
   with_server(() => {
     sign_in_keeper("keeper")
-    darwin = tzdata.load("Australia/Darwin") else panic("no such zone")
-    cutoff = darwin.format("%F %H:%M", Clock.now() + 2h)
-    expect send("keeper", "CUTOFF {cutoff}").starts_with("OK week 1 is open until")
+    set_cutoff_in(2h)
 
     send_sigterm()
     move_clock(3h)
@@ -309,8 +358,7 @@ test "a cutoff that passes while the server is down still closes the week, for g
 test "a restart in another time zone doesn't close two weeks in one day" {
   with_server(() => {
     sign_in_keeper("keeper")
-    darwin = tzdata.load("Australia/Darwin") else panic("no such zone")
-    expect send("keeper", "CUTOFF {darwin.format("%F %H:%M", Clock.now() + 2h)}").starts_with("OK")
+    set_cutoff_in(2h)
 
     send_sigterm()
     start(["--listen", "127.0.0.1:8090", "--zone", "Australia/Perth"])
@@ -325,8 +373,7 @@ test "a restart in another time zone doesn't close two weeks in one day" {
 test "whichever command is the first after a cutoff finds the week closed" {
   with_server(() => {
     _ = open_shop()
-    darwin = tzdata.load("Australia/Darwin") else panic("no such zone")
-    expect send("keeper", "CUTOFF {darwin.format("%F %H:%M", Clock.now() + 5m)}").starts_with("OK")
+    set_cutoff_in(5m)
     expect send("ann", "ONCE milk 5").ends_with("(week 1)")
 
     wait(6m)
@@ -348,11 +395,6 @@ test "whichever command is the first after a cutoff finds the week closed" {
 
 // ## Prices, bills and accounts
 
-// Sends lines that all have to be accepted.
-fn run(connection: Str, lines: [Str]) {
-  for line in lines { expect not send(connection, line).starts_with("ERR") }
-}
-
 // README.md's households and orders, with tea in the catalog too. Returns Ann's LOGIN line.
 fn open_readme_shop() -> Text {
   sign_in_keeper("keeper")
@@ -365,9 +407,7 @@ fn open_readme_shop() -> Text {
   login
 }
 
-fn today() -> Text {
-  (tzdata.load("Australia/Darwin") else panic("no such zone")).format("%F", Clock.now())
-}
+fn today() -> Text { darwin().format("%F", Clock.now()) }
 
 test "four weeks are priced, billed and paid for, and a removed household settles up" {
   with_server(() => {
@@ -395,9 +435,7 @@ test "four weeks are priced, billed and paid for, and a removed household settle
     ]
     expect send("ann", "ACCOUNT") == "OK ann: balance $0.00"
     run("keeper", ["CONFIRM 1", "CONFIRM 1"])
-    power_loss()
-    start([])
-    sign_in_keeper("till")
+    restart("till")
     sign_in("ann-again", login)
     run("till", ["CONFIRM 1"])
     expect send("till", "BALANCES") == "  ann: $8.50\n  bob: $9.00\nOK $17.50 in all"
@@ -562,9 +600,7 @@ test "two boxes are put right a line at a time, and then confirmed or divided af
 
 fn confirm_after_a_restart(login: Str) {
   reviewed = box("ann")
-  power_loss()
-  start([])
-  sign_in_keeper("till")
+  restart("till")
   sign_in("ann-again", login)
   run("till", ["CONFIRM 7"])
   expect send("till", "BALANCES") == "  ann: $24.00\n  bob: $23.00\nOK $47.00 in all"
@@ -593,28 +629,6 @@ test "HELP offers DAMAGED to the shopkeeper alone" {
 }
 
 // ## Boxes that are taped up
-
-const damaging_lines: List<Text> = ["ARRIVED milk 8 1", "PROPOSE", "DAMAGED ann milk 2 1"]
-
-// Ann and Bob ordered 4 milk each. All 8 came, and proposal 2 has lost 2 of Ann's.
-fn damage_a_week() {
-  sign_in_keeper("keeper")
-  run("keeper", ["ITEM milk x", "ITEM tea x", "PRICE milk 4.50", "PRICE tea 3.00"])
-  for name in ["ann", "bob"] {
-    sign_in(name, enrol(name))
-    run(name, ["SET milk 4"])
-  }
-
-  run("keeper", ["CLOSE 1"])
-  for line in damaging_lines { run("keeper", [line]) }
-}
-
-// Cuts the power, and then signs the keeper in on a new connection.
-fn restart(connection: Str) {
-  power_loss()
-  start([])
-  sign_in_keeper(connection)
-}
 
 test "lines that are sent again don't undo a DAMAGED, even after a power failure" {
   with_server(() => {
@@ -689,21 +703,11 @@ test "a price leaves the boxes as they were, even across a power failure, until 
 
 // ## Races and failures
 
-// Ann has a standing order for 2 milk, and she and the keeper are connected. Returns her LOGIN
-// line.
-fn open_shop() -> Text {
-  sign_in_keeper("keeper")
-  expect send("keeper", "ITEM milk 2 L") == "OK milk: 2 L"
-  login = enrol("ann")
-  sign_in("ann", login)
-  expect send("ann", "SET milk 2") == "OK milk: 2 a week (week 1)"
-  login
-}
+// Sends each line on a shopkeeper's call of its own, all at once, and returns their replies.
+fn send_at_once(lines: [Str]) -> List<Text> {
+  for at in 0..lines.size { sign_in_keeper("keeper-{at}") }
 
-fn propose_one_milk() {
-  for line in ["CLOSE 1", "ARRIVED milk 1", "PROPOSE"] {
-    expect not send("keeper", line).starts_with("ERR")
-  }
+  simulate(only: [], () => tasks.map_index(lines.size, at => send("keeper-{at}", lines[at])))
 }
 
 test "a change that races the cutoff lands in exactly the week that its reply names" {
@@ -735,7 +739,7 @@ test "two callers from one household don't undo each other's changes" {
 test "of a correction and a confirmation at once, only one goes through" {
   with_server(() => {
     _ = open_shop()
-    propose_one_milk()
+    propose_milk(1)
     sign_in_keeper("dock")
     (confirmed, corrected) = simulate(
       only: [],
@@ -749,7 +753,7 @@ test "of a correction and a confirmation at once, only one goes through" {
 test "a count that races a confirmation never reaches the next week, even after a power failure" {
   with_server(() => {
     _ = open_shop()
-    propose_one_milk()
+    propose_milk(1)
     expect send("keeper", "CLOSE 2").starts_with("OK")
     sign_in_keeper("dock")
     count = each("ARRIVED milk 1", "ARRIVED milk 1 1")
@@ -759,9 +763,7 @@ test "a count that races a confirmation never reaches the next week, even after 
     )
     expect send("dock", count).starts_with("ERR stale")
 
-    power_loss()
-    start([])
-    sign_in_keeper("after")
+    restart("after")
     expect send("after", count).starts_with("ERR stale")
     expect send("after", "TOTALS 2") == "  milk: 2 ordered\nOK 1 item (week 2, closed)"
   })
@@ -770,12 +772,8 @@ test "a count that races a confirmation never reaches the next week, even after 
 test "two proposals and a correction at once leave a proposal for what really came" {
   with_server(() => {
     _ = open_shop()
-    for line in ["CLOSE 1", "ARRIVED milk 2"] { expect send("keeper", line).starts_with("OK") }
-
-    lines = ["PROPOSE", "ARRIVED milk 1", "PROPOSE"]
-    for at in 0..3 { sign_in_keeper("keeper-{at}") }
-
-    _ = simulate(only: [], () => tasks.map_index(3, at => send("keeper-{at}", lines[at])))
+    run("keeper", ["CLOSE 1", "ARRIVED milk 2"])
+    _ = send_at_once(["PROPOSE", "ARRIVED milk 1", "PROPOSE"])
     expect send("keeper", "PROPOSE").contains("  box ann: 1 of 2\n")
   })
 }
@@ -795,8 +793,7 @@ test "a change that can't be saved is reported, and orders can still be read" {
 test "a sign-in that's refused because the cutoff can't be saved doesn't sign the caller in" {
   with_server(() => {
     login = open_shop()
-    darwin = tzdata.load("Australia/Darwin") else panic("no such zone")
-    expect send("keeper", "CUTOFF {darwin.format("%F %H:%M", Clock.now() + 5m)}").starts_with("OK")
+    set_cutoff_in(5m)
     set_disk_fault(:full)
     wait(6m)
 
@@ -823,7 +820,7 @@ test "whatever fails, a change that got OK is kept" {
 test "whatever fails, confirming again gives the reviewed list, and one week is packed" {
   with_server(() => {
     login = open_shop()
-    propose_one_milk()
+    propose_milk(1)
     reviewed = send("keeper", "BOX ann")
     _ = simulate(() => send("keeper", "CONFIRM 1"))
 
@@ -834,16 +831,10 @@ test "whatever fails, confirming again gives the reviewed list, and one week is 
   })
 }
 
-// Proposal 1 bills Ann $4.50 for her one milk.
-fn propose_a_bill() {
-  run("keeper", ["PRICE milk 4.50"])
-  propose_one_milk()
-}
-
 test "of a price cut and a confirmation at once, only what was reviewed is ever charged" {
   with_server(() => {
     _ = open_shop()
-    propose_a_bill()
+    propose_milk(1, price: "4.50")
     sign_in_keeper("till")
     (confirmed, _) = simulate(
       only: [],
@@ -875,11 +866,9 @@ test "a proposal and a price cut at once never leave a proposal at the old price
 test "a payment and a confirmation that are each sent twice at once are each counted once" {
   with_server(() => {
     _ = open_shop()
-    propose_a_bill()
+    propose_milk(1, price: "4.50")
     lines = ["PAID ann 1.00 r1", "CONFIRM 1", "PAID ann 1.00 r1", "CONFIRM 1"]
-    for at in 0..4 { sign_in_keeper("keeper-{at}") }
-
-    replies = simulate(only: [], () => tasks.map_index(4, at => send("keeper-{at}", lines[at])))
+    replies = send_at_once(lines)
     expect replies.all(reply => reply.starts_with("OK"))
     expect replies.count(reply => reply.ends_with("already entered")) == 1
     expect send("ann", "ACCOUNT").lines() is [_, _, "OK ann: balance $3.50"]
@@ -889,7 +878,7 @@ test "a payment and a confirmation that are each sent twice at once are each cou
 test "whatever fails, a bill or a payment that got OK is kept, and is counted once if it's repeated" {
   with_server(() => {
     _ = open_shop()
-    propose_a_bill()
+    propose_milk(1, price: "4.50")
     (line, entry, balance) =
       each(("CONFIRM 1", "week 1", "$4.50"), ("PAID ann 1.00 r1", "paid r1", "-$1.00"))
     reply = simulate(() => send("keeper", line))
@@ -905,19 +894,12 @@ test "whatever fails, a bill or a payment that got OK is kept, and is counted on
   })
 }
 
-// Proposal 1 bills Ann $9.00 for both her milk.
-fn propose_a_full_box() {
-  run("keeper", ["PRICE milk 4.50", "CLOSE 1", "ARRIVED milk 2", "PROPOSE"])
-}
-
 test "of a confirmation and a DAMAGED that's sent twice, all at once, only one goes through" {
   with_server(() => {
     _ = open_shop()
-    propose_a_full_box()
+    propose_milk(2, price: "4.50")
     lines = ["CONFIRM 1", "DAMAGED ann milk 1 1", "DAMAGED ann milk 1 1"]
-    for at in 0..3 { sign_in_keeper("keeper-{at}") }
-
-    replies = simulate(only: [], () => tasks.map_index(3, at => send("keeper-{at}", lines[at])))
+    replies = send_at_once(lines)
     expect replies.count(reply => reply.starts_with("ERR stale")) == 2
     was_confirmed = replies[0].starts_with("OK")
     if not was_confirmed { run("keeper", ["CONFIRM 2"]) }
@@ -959,9 +941,7 @@ test "prices and proposals at once, or whatever fails, leave a damaged box as it
     damage_a_week()
     lines = ["PRICE milk 4.00", "PROPOSE", "PRICE tea 1.00", "PROPOSE"]
     if each(true, false) {
-      for at in 0..4 { sign_in_keeper("keeper-{at}") }
-
-      _ = simulate(only: [], () => tasks.map_index(4, at => send("keeper-{at}", lines[at])))
+      _ = send_at_once(lines)
     } else {
       _ = simulate(() => send("keeper", lines[..2].join("\n")))
     }
@@ -976,7 +956,7 @@ test "prices and proposals at once, or whatever fails, leave a damaged box as it
 test "whatever fails, a DAMAGED that got OK is kept, and takes out no more if it's repeated" {
   with_server(() => {
     _ = open_shop()
-    propose_a_full_box()
+    propose_milk(2, price: "4.50")
     reply = simulate(() => send("keeper", "DAMAGED ann milk 1 1"))
 
     sign_in_keeper("later")
