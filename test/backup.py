@@ -2,39 +2,26 @@
 """Backs up and restores the built server's data, by the steps in README.md.
 
 However the folders stand, each step either does its whole job, or stops, says why and loses nothing.
-PROGRAM and PORT come from the environment.
 """
 import os
 import re
 import shutil
-import socket
 import subprocess
 import tempfile
 
+import server
 from readme import BACK_UP, RESTORE, complete, follow
 
-PORT = int(os.environ["PORT"])
-TOKEN = os.urandom(16).hex()
 TOP = os.getcwd()
 BACKUP = re.search(r"backup-[\d-]+", BACK_UP)[0]
 
 
 def serve(*lines):
     """Starts the server, sends it the shopkeeper's lines and stops it. Returns the replies' lines."""
-    server = subprocess.Popen(
-        [os.environ["PROGRAM"], "--listen", f"127.0.0.1:{PORT}"], stdout=subprocess.PIPE, text=True,
-        env={**os.environ, "KEEPER_TOKEN": TOKEN, "BACKUP_SENT": "none"})
-    try:
-        assert server.stdout.readline().startswith("listening on")
-        with socket.create_connection(("127.0.0.1", PORT), timeout=30) as call:
-            call.sendall("\n".join([f"KEEPER {TOKEN}", *lines, "QUIT\n"]).encode())
-            replies = call.makefile().read().splitlines()
-        assert not any(reply.startswith("ERR") for reply in replies), replies
-        server.terminate()
-        assert server.wait(20) == 0
-        return replies
-    finally:
-        server.kill()
+    with server.running() as process:
+        replies = server.sign_in(server.KEEPER).send_all([*lines, "QUIT"])
+        server.stop(process)
+    return [line for reply in replies for line in reply]
 
 
 def has_paid(dollars):

@@ -3,67 +3,26 @@
 
 The packing lists, bills and accounts are checked as a household reads them from a restored backup,
 against the orders and prices that were sent.
-PROGRAM and PORT come from the environment. The arguments are the numbers of households, of items
-and of items on each order, and slow/largest.sh passes the largest that are allowed.
+The arguments are the numbers of households, of items and of items on each order, and
+slow/largest.sh passes the largest that are allowed.
 """
 import collections
 import concurrent.futures
-import os
 import random
 import re
-import socket
-import subprocess
 import sys
 import time
 
 import readme
+import server
 
 HOUSEHOLDS, ITEMS, LINES = map(int, sys.argv[1:] or (40, 250, 200))
-PORT = int(os.environ["PORT"])
-TOKEN = os.urandom(16).hex()
 
 Line = collections.namedtuple("Line", "wanted is_essential substitutes")
 
 
-class Call:
-    def __init__(self, sign_in):
-        self.file = socket.create_connection(("127.0.0.1", PORT), timeout=120).makefile("rw")
-        self.reply()
-        self.send(sign_in)
-
-    def reply(self):
-        lines = [self.file.readline()]
-        while lines[-1].startswith(" "):
-            lines.append(self.file.readline())
-        assert lines[-1].startswith("OK "), lines[-1] or "the line went dead"
-        return [line.rstrip() for line in lines]
-
-    def send(self, line):
-        return self.send_all([line])[0]
-
-    def send_all(self, lines):
-        """Sends lines in batches without waiting for each reply, as a slow link would."""
-        replies = []
-        for start in range(0, len(lines), 50):
-            batch = lines[start:start + 50]
-            self.file.write("".join(line + "\n" for line in batch))
-            self.file.flush()
-            replies += [self.reply() for _ in batch]
-        return replies
-
-    def timed(self, line):
-        began = time.monotonic()
-        reply = self.send(line)
-        print(f"{line.split()[0]}: {len(reply)} lines in {time.monotonic() - began:.2f} s")
-        return reply
-
-
-def start_server():
-    server = subprocess.Popen(
-        [os.environ["PROGRAM"], "--listen", f"127.0.0.1:{PORT}"],
-        env={**os.environ, "KEEPER_TOKEN": TOKEN}, stdout=subprocess.PIPE, text=True)
-    assert server.stdout.readline().startswith("listening on")
-    return server
+def sign_in(line):
+    return server.sign_in(line, timeout=120)  # The largest PROPOSE takes a while.
 
 
 def make_order(rng, items):
@@ -80,7 +39,7 @@ def place_order(login, order):
         lines += [f"SET {item} {line.wanted}", f"SUBS {item} {' '.join(line.substitutes)}"]
         if line.is_essential:
             lines.append(f"ESSENTIAL {item}")
-    Call(login).send_all(lines)
+    sign_in(login).send_all(lines)
 
 
 def dollars(cents):
@@ -90,7 +49,7 @@ def dollars(cents):
 def read_box(login, order, prices):
     """Returns the units of each item in a household's box, the items it's waiting for, and its cost."""
     box, waiting, would_take, seen = collections.Counter(), set(), set(), set()
-    call, bill, total = Call(login), [], 0
+    call, bill, total = sign_in(login), [], 0
     packing = call.send("PACKING")[:-1]
     for text in packing:
         if text.startswith("    ") or "$" in text:
@@ -167,15 +126,14 @@ def main():
     prices = {item: min(at_cutoff[item], later[item]) for item in items}
     pool = concurrent.futures.ThreadPoolExecutor(40)
 
-    server = start_server()
-    try:
-        keeper = Call(f"KEEPER {TOKEN}")
+    with server.running():
+        keeper = sign_in(server.KEEPER)
         keeper.send_all([f"ITEM {item} {'x' * 120}" for item in items])
-        logins = [reply[0].split(" with ")[1]
+        logins = [server.login_line(reply)
                   for reply in keeper.send_all([f"ENROL {name}" for name in names])]
         list(pool.map(place_order, logins, orders))
         keeper.send_all([f"PRICE {item} {dollars(cents)}" for item, cents in at_cutoff.items()])
-        assert Call(logins[0]).timed("ORDER")[-2].startswith("  about $")
+        assert sign_in(logins[0]).timed("ORDER")[-2].startswith("  about $")
         fill_account(keeper, names[0])
         for line in ["ITEMS", "HOUSEHOLDS", "TOTALS", "CLOSE 1", f"PRICE {items[0]} 0.00"]:
             keeper.timed(line)
@@ -183,26 +141,23 @@ def main():
         keeper.send_all([f"ARRIVED {item} {count} 1" for item, count in arrived.items()])
         dividing = pool.submit(keeper.timed, "PROPOSE")
         time.sleep(0.5)
-        Call(logins[0]).timed("SKIP")  # This is for week 2, and shouldn't wait for the division.
+        sign_in(logins[0]).timed("SKIP")  # This is for week 2, and shouldn't wait for the division.
         assert dividing.result() == keeper.send("REVIEW")
         damage_box(keeper, names[0], names[1], arrived)
         cut_a_price(keeper, names[:10], prices)
         proposal = keeper.send("PROPOSE")
 
-        server.kill()
-        server.wait()
-        server = start_server()
-        keeper = Call(f"KEEPER {TOKEN}")
+    # That server was killed, with no chance to shut down.
+    with server.running() as process:
+        keeper = sign_in(server.KEEPER)
         assert keeper.timed("REVIEW") == proposal
         for line in [f"SHARES {items[0]}", f"BOX {names[0]}", "CONFIRM 3"]:
             keeper.timed(line)
+        server.stop(process)
 
-        server.terminate()
-        assert server.wait(20) == 0
-        readme.complete(readme.BACK_UP)
-        readme.complete(readme.RESTORE)
-        server = start_server()
-
+    readme.complete(readme.BACK_UP)
+    readme.complete(readme.RESTORE)
+    with server.running() as process:
         boxes = list(pool.map(read_box, logins, orders, [prices] * HOUSEHOLDS))
         awaited = set().union(*(waiting for _, waiting, _ in boxes))
         for item in items:
@@ -210,14 +165,10 @@ def main():
             assert sum(units) <= arrived[item], f"{item} is overpacked"
             assert item not in awaited or max(units) <= 1, f"a second {item} came too soon"
 
-        keeper = Call(f"KEEPER {TOKEN}")
+        keeper = sign_in(server.KEEPER)
         owed = sum(total for _, _, total in boxes)
         assert keeper.timed("BALANCES")[-1] == f"OK ${dollars(owed)} in all"
-
-        server.terminate()
-        assert server.wait(20) == 0
-    finally:
-        server.kill()
+        server.stop(process)
 
 
 main()
