@@ -1,4 +1,7 @@
-// Shares out a delivery in rounds, one unit at a time.
+// Shares out a delivery in README.md's four rounds.
+//
+// A round keeps the shares even by raising them one level at a time. A level is a number of units,
+// and raising the shares to it is one pass over the turns, in which each gains at most one.
 part proofs/division
 
 import ./handover { units_of }
@@ -6,7 +9,7 @@ import ./pairing
 import ./share { Need, Share }
 import ./words { Count, Item, Name }
 
-const max_rounds = words.max_quantity
+const top_level = words.max_quantity
 
 pub type Goods = Map<Item, Count>
 
@@ -61,19 +64,9 @@ pub fn divide(needs: [Need], arrived: Goods) -> List<Share> {
   }
 
   var division = Division { arrived, left: arrived, shares: needs.map(need => Share(need)) }
-  division.share_ordered_items(1)
+  division.share_first_units()
   division.cover_essentials()
-  spec after_first_units = division
-
-  for round in 2..max_rounds + 1 {
-    invariant builds_on(division, after_first_units) and follows_turns(division.shares)
-
-    // Everyone who could have had a unit in each round has, which is what keeps the shares level.
-    invariant every share in division.shares { has_had_rounds(share, division.left, round - 1) }
-
-    division.share_ordered_items(round)
-  }
-
+  division.share_further_units()
   division.share_leftovers()
   division.shares
 }
@@ -158,25 +151,36 @@ spec fn substitutes_are_even(shares: [Share]) -> Bool {
   }
 }
 
-// ## The rounds
+// ## A division in progress
 
 type Division { arrived: Goods, left: Goods, shares: List<Share> }
   claim every item: Item {
     packed(@shares, item) + count_of(@left, item) == count_of(@arrived, item)
   }
 
-// Gives a unit to each share that is short, while its item lasts.
-fn Division.share_ordered_items(edit self, round: Int) {
-  proved require round >= 1 and follows_turns(@shares)
-  proved require every share in @shares { has_had_rounds(share, @left, round - 1) }
+// ## Round 1: one unit of each item that was ordered
+
+fn Division.share_first_units(edit self) {
+  proved require every share in @shares { share.total == 0 }
   claim never panics
   claim builds_on(self, old self) and follows_turns(@shares)
-  claim every share in @shares { has_had_rounds(share, @left, round) }
+  claim every share in @shares { is_at_level(share, @left, 1) and share.total == share.own }
+
+  @raise_with_ordered(1)
+}
+
+// Gives each share that is short a unit of the item that it ordered, while that lasts.
+fn Division.raise_with_ordered(edit self, level: Int) {
+  proved require level >= 1 and follows_turns(@shares)
+  proved require every share in @shares { is_at_level(share, @left, level - 1) }
+  claim never panics
+  claim builds_on(self, old self) and follows_turns(@shares)
+  claim every share in @shares { is_at_level(share, @left, level) }
   claim every i, share in @shares { identical(share.instead, (old @shares)[i].instead) }
 
   for turn in 0..@shares.size {
     invariant every i, share in @shares {
-      has_had_rounds(share, @left, if i < turn { round } else { round - 1 })
+      is_at_level(share, @left, if i < turn { level } else { level - 1 })
     }
 
     share = @shares[turn]
@@ -184,16 +188,18 @@ fn Division.share_ordered_items(edit self, round: Int) {
   }
 }
 
-// Gives one substitute for each essential that got nothing in the first round. This comes before
-// anyone's second unit, and is the only time that a substitute isn't from the leftovers.
+// ## Round 2: a substitute for each essential that got nothing
+
+// This comes before anyone's second unit, and is the only time that a substitute isn't from the
+// leftovers.
 fn Division.cover_essentials(edit self) {
   proved require follows_turns(@shares)
-  proved require every share in @shares { has_had_rounds(share, @left, 1) }
+  proved require every share in @shares { is_at_level(share, @left, 1) }
   proved require every share in @shares { share.total == share.own }
   claim terminates
   claim never panics
   claim builds_on(self, old self) and follows_turns(@shares)
-  claim every share in @shares { has_had_rounds(share, @left, 1) }
+  claim every share in @shares { is_at_level(share, @left, 1) }
   claim every share in @shares {
     if share.need.is_essential { is_topped_up(share, @left, 1) }
   }
@@ -311,14 +317,34 @@ fn Division.give_picks(edit self, picks: [pairing.Pick]) {
   }
 }
 
-// README.md's round 4.
+// ## Round 3: the rest of each item that was ordered
+
+fn Division.share_further_units(edit self) {
+  proved require follows_turns(@shares)
+  proved require every share in @shares { is_at_level(share, @left, 1) }
+  claim never panics
+  claim builds_on(self, old self) and follows_turns(@shares)
+  claim every share in @shares { is_at_level(share, @left, top_level) }
+
+  for level in 2..top_level + 1 {
+    invariant builds_on(self, old self) and follows_turns(@shares)
+
+    // Everyone who could have had a unit at each level has, which is what keeps the shares even.
+    invariant every share in @shares { is_at_level(share, @left, level - 1) }
+
+    @raise_with_ordered(level)
+  }
+}
+
+// ## Round 4: what's left over, as substitutes
+
 fn Division.share_leftovers(edit self) {
   proved require follows_turns(@shares)
   proved require is_ready_for_substitutes(self) and substitutes_are_even(@shares)
   claim never panics
   claim builds_on(self, old self) and follows_turns(@shares)
   claim is_ready_for_substitutes(self) and substitutes_are_even(@shares)
-  claim every share in @shares { is_topped_up(share, @left, max_rounds) }
+  claim every share in @shares { is_topped_up(share, @left, top_level) }
 
   // Rule 22.
   claim every share in @shares {
@@ -330,14 +356,14 @@ fn Division.share_leftovers(edit self) {
   @share_first_substitutes()
   spec after_firsts = self
 
-  // The lines that waited are the first level.
-  for round in 1..max_rounds + 1 {
+  // Level 1 serves the lines that waited.
+  for level in 1..top_level + 1 {
     invariant builds_on(self, after_firsts) and follows_turns(@shares)
     invariant keeps_every_unit(@shares, after_firsts.shares)
     invariant is_ready_for_substitutes(self) and substitutes_are_even(@shares)
-    invariant every share in @shares { is_topped_up(share, @left, round - 1) }
+    invariant every share in @shares { is_topped_up(share, @left, level - 1) }
 
-    @share_substitutes(round)
+    @raise_with_substitutes(level)
   }
 }
 
@@ -407,26 +433,28 @@ fn contents_of(shares: [Share]) -> Set<(Name, Item)> {
   contents
 }
 
-// A round is a level, so someone with two of what they ordered has no turn until the third.
-fn Division.share_substitutes(edit self, round: Int) {
-  proved require round >= 1 and follows_turns(@shares)
+// Ordered units count too, so someone with two of those gets no substitute until level 3.
+fn Division.raise_with_substitutes(edit self, level: Int) {
+  proved require level >= 1 and follows_turns(@shares)
   proved require is_ready_for_substitutes(self) and substitutes_are_even(@shares)
-  proved require every share in @shares { is_topped_up(share, @left, round - 1) }
+  proved require every share in @shares { is_topped_up(share, @left, level - 1) }
   claim never panics
   claim builds_on(self, old self) and follows_turns(@shares)
   claim is_ready_for_substitutes(self) and substitutes_are_even(@shares)
-  claim every share in @shares { is_topped_up(share, @left, round) }
+  claim every share in @shares { is_topped_up(share, @left, level) }
   claim keeps_every_unit(@shares, old @shares)
 
   for turn in 0..@shares.size {
-    // The earlier turns have reached this round's level, and the rest are one behind.
+    // The earlier turns have reached this level, and the rest are one behind.
     invariant every i, share in @shares {
-      is_topped_up(share, @left, if i < turn { round } else { round - 1 })
+      is_topped_up(share, @left, if i < turn { level } else { level - 1 })
     }
 
-    @top_up(turn, round)
+    @top_up(turn, level)
   }
 }
+
+// ## One unit at a time
 
 // Gives a share that is below `level` a unit of the best of its substitutes that's left.
 fn Division.top_up(edit self, turn: Size, level: Int) {

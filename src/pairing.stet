@@ -11,7 +11,7 @@ import ./words { Count, Item, Name }
 // `choice` is a position in the list of substitutes of the share at `turn`.
 pub data Pick { turn: Size, choice: Size }
 
-// `left` is what remains after the first round.
+// `left` is what remains after round 1.
 pub fn pick(shares: [Share], left: Goods) -> List<Pick> {
   claim terminates
   claim never panics

@@ -1,7 +1,7 @@
 // What the proofs of the division's rounds rest on.
 part of division
 
-// ## What holds between rounds
+// ## What holds between rounds, and between levels
 
 // Nothing is taken back, so once an item has run out, who has it is settled.
 spec fn builds_on(now: Division, before: Division) -> Bool {
@@ -18,12 +18,12 @@ spec fn builds_on(now: Division, before: Division) -> Bool {
     }
 }
 
-// A share has had a unit in each round, unless it was full or its item had run out. So far, a
+// A share has gained a unit at each level, unless it was full or its item had run out. So far, a
 // substitute can only be its first unit.
-spec fn has_had_rounds(share: Share, left: Goods, rounds: Int) -> Bool {
-  share.total <= rounds
+spec fn is_at_level(share: Share, left: Goods, level: Int) -> Bool {
+  share.total <= level
     and (share.total == share.own or share.total == 1)
-    and (count_of(left, share.need.item) == 0 or share.own == min(share.need.wanted, rounds))
+    and (count_of(left, share.need.item) == 0 or share.own == min(share.need.wanted, level))
 }
 
 spec fn is_ready_for_substitutes(division: Division) -> Bool {
@@ -117,7 +117,7 @@ spec fn only_moves_substitutes(now: Division, before: Division) -> Bool {
     }
 }
 
-// A substitute that's held was left after the first round, so each line that lists it is queued.
+// A substitute that's held was left after round 1, so each line that lists it is queued.
 proof fn queue_has_every_call(queue: handover.Queue, now: Division, before: Division) {
   require builds_on(now, before), has_only_firsts(now.shares)
   require every share in before.shares { share.total == share.own }

@@ -58,7 +58,7 @@ spec fn unreached(shares: [Share], moves: Map<Item, Pick>) -> Int {
   shares.sum(share => share.need.substitutes.count(item => not moves.has(item)))
 }
 
-// `full` has the items that this level of the search has added.
+// `full` has the items that this step of the search has added.
 spec fn has_grown(
   moves: Map<Item, Pick>,
   at_first: Map<Item, Pick>,
