@@ -4,7 +4,7 @@
 // and raising the shares to it is one pass over the turns, in which each gains at most one.
 part proofs/division
 
-import ./handover { units_of }
+import ./handover { unit_of_each }
 import ./pairing
 import ./share { Need, Share }
 import ./words { Count, Item, Name }
@@ -210,11 +210,11 @@ fn Division.cover_essentials(edit self) {
   @give_picks(pairing.pick(@shares, @left))
   loop {
     invariant builds_on(self, old self) and follows_turns(@shares)
-    invariant has_only_firsts(@shares)
+    invariant is_within_round_2(@shares)
     decreases (
       lines_without(@shares),
-      handover.seconds(units_of(@shares)),
-      handover.places_held(units_of(@shares), queue),
+      handover.seconds(unit_of_each(@shares)),
+      handover.places_held(unit_of_each(@shares), queue),
     )
 
     // The pairing should have left nothing to do. That's only tested, so the claim that essentials
@@ -229,9 +229,9 @@ fn Division.cover_essentials(edit self) {
 }
 
 fn Division.top_up_essentials(edit self) {
-  proved require has_only_firsts(@shares)
+  proved require is_within_round_2(@shares)
   claim never panics
-  claim builds_on(self, old self) and has_only_firsts(@shares)
+  claim builds_on(self, old self) and is_within_round_2(@shares)
   claim every i, share in @shares { share.own == (old @shares)[i].own }
   claim every share in @shares {
     if share.need.is_essential { is_topped_up(share, @left, 1) }
@@ -245,17 +245,17 @@ fn Division.top_up_essentials(edit self) {
 }
 
 fn Division.hand_over_all(edit self, handovers: [handover.Handover]) {
-  proved require has_only_firsts(@shares) and handover.can_be_made(handovers, @shares)
+  proved require is_within_round_2(@shares) and handover.can_be_made(handovers, @shares)
   claim never panics
-  claim only_moves_substitutes(self, old self) and has_only_firsts(@shares)
+  claim only_moves_substitutes(self, old self) and is_within_round_2(@shares)
   claim lines_without(@shares) == lines_without(old @shares)
-  claim units_of(@shares) == handover.after(units_of(old @shares), handovers, old @shares)
+  claim unit_of_each(@shares) == handover.after(unit_of_each(old @shares), handovers, old @shares)
 
   for at, one in handovers {
-    invariant only_moves_substitutes(self, old self) and has_only_firsts(@shares)
+    invariant only_moves_substitutes(self, old self) and is_within_round_2(@shares)
     invariant lines_without(@shares) == lines_without(old @shares)
-    invariant units_of(@shares)
-      == handover.after(units_of(old @shares), handovers[..at], old @shares)
+    invariant unit_of_each(@shares)
+      == handover.after(unit_of_each(old @shares), handovers[..at], old @shares)
     invariant every i, share in @shares {
       identical(share, (old @shares)[i])
         or any done in handovers[..at] { done.from == i or done.to.turn == i }
@@ -273,21 +273,21 @@ fn Division.hand_over_all(edit self, handovers: [handover.Handover]) {
       and identical(@shares[one.to.turn], (old @shares)[one.to.turn])
     @hand_over(one)
     prove handovers[..at + 1][..at] == handovers[..at]
-    prove handover.moved(units_of(before), one, before)
-      == handover.moved(units_of(before), one, old @shares)
+    prove handover.moved(unit_of_each(before), one, before)
+      == handover.moved(unit_of_each(before), one, old @shares)
   }
 }
 
 fn Division.hand_over(edit self, one: handover.Handover) {
-  proved require has_only_firsts(@shares) and handover.can_be_made([one], @shares)
+  proved require is_within_round_2(@shares) and handover.can_be_made([one], @shares)
   claim never panics
-  claim only_moves_substitutes(self, old self) and has_only_firsts(@shares)
+  claim only_moves_substitutes(self, old self) and is_within_round_2(@shares)
   claim every i, share in @shares {
     i == one.from or i == one.to.turn or identical(share, (old @shares)[i])
   }
 
   claim lines_without(@shares) == lines_without(old @shares)
-  claim units_of(@shares) == handover.moved(units_of(old @shares), one, old @shares)
+  claim unit_of_each(@shares) == handover.moved(unit_of_each(old @shares), one, old @shares)
 
   item = @shares[one.to.turn].need.substitutes[one.to.choice]
   prove @shares[one.from].units_of(item) == 1 and packed(@shares, item) >= 1
@@ -298,13 +298,13 @@ fn Division.hand_over(edit self, one: handover.Handover) {
 }
 
 fn Division.give_picks(edit self, picks: [pairing.Pick]) {
-  proved require has_only_firsts(@shares) and pairing.can_be_given(picks, @shares, @left)
+  proved require is_within_round_2(@shares) and pairing.can_be_given(picks, @shares, @left)
   claim never panics
-  claim builds_on(self, old self) and has_only_firsts(@shares)
+  claim builds_on(self, old self) and is_within_round_2(@shares)
   claim every i, share in @shares { share.own == (old @shares)[i].own }
 
   for at, pick in picks {
-    invariant builds_on(self, old self) and has_only_firsts(@shares)
+    invariant builds_on(self, old self) and is_within_round_2(@shares)
     invariant every i, share in @shares { share.own == (old @shares)[i].own }
     invariant every later in picks[at..] { @shares[later.turn].total == 0 }
     invariant every item: Item {

@@ -45,7 +45,7 @@ pub fn due(shares: [Share], queue: Queue) -> List<Handover> {
   claim if result.is_empty() { boxes_wait_for_firsts(shares) }
   claim can_be_made(result, shares)
   claim result.is_empty()
-    or is_progress(after(units_of(shares), result, shares), units_of(shares), queue)
+    or is_progress(after(unit_of_each(shares), result, shares), unit_of_each(shares), queue)
 
   var boxes = boxes_of(shares, queue), handovers = List<Handover>()
   proof batch_begins(boxes, shares, queue)
@@ -59,7 +59,7 @@ pub fn due(shares: [Share], queue: Queue) -> List<Handover> {
 
     spec (earlier, earlier_boxes) = (handovers, boxes)
     proof batch_moves_on(handovers, boxes, shares, queue, turn)
-    if not (share.need.is_essential and share.total == 0 and share.is_short()) { continue }
+    if not share.is_waiting_essential() { continue }
     for choice, item in share.need.substitutes {
       invariant if handovers.is_empty() {
         identical(boxes, at_first) and every done in share.need.substitutes[..choice] {
@@ -133,7 +133,7 @@ fn boxes_of(shares: [Share], queue: Queue) -> Boxes {
     }
 
     invariant every item: Item {
-      has_second(held, item) or has_only_firsts(shares, item, turn)
+      has_second(held, item) or no_second_is_counted(shares, item, turn)
     }
 
     invariant every unit in contents {
@@ -199,7 +199,7 @@ pub spec fn unit_of(share: Share) -> Unit? {
   )
 }
 
-pub spec fn units_of(shares: [Share]) -> [Unit?] { shares.map(share => unit_of(share)) }
+pub spec fn unit_of_each(shares: [Share]) -> [Unit?] { shares.map(share => unit_of(share)) }
 
 pub spec fn after(units: [Unit?], handovers: [Handover], shares: [Share]) -> [Unit?] {
   claim result.size == units.size

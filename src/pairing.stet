@@ -18,7 +18,7 @@ pub fn pick(shares: [Share], left: Goods) -> List<Pick> {
   claim can_be_given(result, shares, left)
 
   // What nobody else ordered is tried first, so that no one goes short for no reason.
-  var spare = Supply { goods: unordered(shares, left) }, all = Supply { goods: left }
+  var spare = Pool { goods: unordered(shares, left) }, all = Pool { goods: left }
   var pairing = Pairing {}
   queue = waiting_turns(shares, left)
   for at, turn in queue {
@@ -46,6 +46,7 @@ pub spec fn item_of(shares: [Share], turn: Int, choice: Int) -> Item? {
   shares.get(turn)?.need.substitutes.get(choice)
 }
 
+// The claims' own test, which is kept apart from `Share.is_waiting_essential` so that it checks it.
 pub spec fn is_waiting(share: Share) -> Bool {
   share.need.is_essential and share.total == 0 and share.need.wanted > 0
 }
@@ -88,7 +89,7 @@ pub fn waiting_turns(shares: [Share], left: Goods) -> List<Size> {
       }
     }
 
-    if not (share.need.is_essential and share.total == 0 and share.is_short()) { continue }
+    if not share.is_waiting_essential() { continue }
     options = share.need.substitutes.filter(item => count_of(left, item) > 0)
     earlier =
       options.map(item => calls.get((share.need.household, item)) else 0).min() else continue
@@ -99,26 +100,27 @@ pub fn waiting_turns(shares: [Share], left: Goods) -> List<Size> {
   queue.sorted().map(entry => entry.1)
 }
 
-// `used_up` has the items that a search has failed on. No later search can get anywhere by them.
-type Supply { goods: Goods, used_up: Set<Item> = Set() }
+// The goods that a search may draw on. `used_up` has the items that a search has failed on. No
+// later search can get anywhere by them.
+type Pool { goods: Goods, used_up: Set<Item> = Set() }
 
 type Pairing { choices: Map<Size, Size> = Map(), holders: Map<Item, Set<Size>> = Map() }
 
 // Searches breadth first for an item with a unit free, through the holders who could move to it.
-fn Pairing.place(edit self, shares: [Share], turn: Size, edit supply: Supply) -> Bool {
+fn Pairing.place(edit self, shares: [Share], turn: Size, edit pool: Pool) -> Bool {
   proved require @is_valid(shares) and turn < shares.size and not @choices.has(turn)
   claim terminates
   claim never panics
-  claim @is_valid(shares) and identical(supply.goods, (old supply).goods)
+  claim @is_valid(shares) and identical(pool.goods, (old pool).goods)
   claim result or identical(self, old self)
   claim every placed, _ in @choices { placed == turn or (old @choices).has(placed) }
   claim every item: Item {
-    @held(item) <= max((old self).held(item), count_of(supply.goods, item))
+    @held(item) <= max((old self).held(item), count_of(pool.goods, item))
   }
 
   var moves = Map<Item, Pick>(), movers: List<Size> = [turn]
   while not movers.is_empty() {
-    invariant identical(self, old self) and identical(supply, old supply)
+    invariant identical(self, old self) and identical(pool, old pool)
     invariant @leads_back(moves, shares, turn)
     invariant every mover in movers { @is_reached(mover, moves, shares, turn) }
     decreases (unreached(shares, moves), movers.size)
@@ -134,11 +136,11 @@ fn Pairing.place(edit self, shares: [Share], turn: Size, edit supply: Supply) ->
         invariant has_grown(moves, at_first, full, shares)
 
         spec earlier = moves
-        if moves.has(item) or supply.used_up.has(item) { continue }
+        if moves.has(item) or pool.used_up.has(item) { continue }
         moves[item] = Pick { turn: mover, choice }
         prove @is_reached(mover, earlier, shares, turn)
         proof search_goes_on(self, moves, earlier, item, shares, turn)
-        if (@holders.get(item)?.size else 0) < count_of(supply.goods, item) {
+        if (@holders.get(item)?.size else 0) < count_of(pool.goods, item) {
           @shift(shares, moves, item, proof_only(turn))
           return true
         }
@@ -150,7 +152,7 @@ fn Pairing.place(edit self, shares: [Share], turn: Size, edit supply: Supply) ->
     movers = full.flat_map(item => @holders.get(item)?.keys() else [])
   }
 
-  supply.used_up.extend(moves.keys())
+  pool.used_up.extend(moves.keys())
   false
 }
 

@@ -30,6 +30,11 @@ pub fn Share.new(need: Need) -> Share { Share { need } }
 
 pub fn Share.is_short(self) -> Bool { @total < @need.wanted }
 
+// An essential that's wanted, and has nothing at all so far.
+pub fn Share.is_waiting_essential(self) -> Bool {
+  @need.is_essential and @total == 0 and @is_short()
+}
+
 pub spec fn Share.units_instead(self, item: Item) -> Int { @instead.get(item) else 0 }
 
 pub spec fn Share.units_of(self, item: Item) -> Int {

@@ -95,7 +95,7 @@ proof fn first_is_listed(
 // ## What holds while essentials are covered
 
 // No line has more than one unit, and only an essential's is a substitute.
-spec fn has_only_firsts(shares: [Share]) -> Bool {
+spec fn is_within_round_2(shares: [Share]) -> Bool {
   every share in shares {
     share.total <= 1 and (share.total == share.own or share.need.is_essential)
   }
@@ -119,7 +119,7 @@ spec fn only_moves_substitutes(now: Division, before: Division) -> Bool {
 
 // A substitute that's held was left after round 1, so each line that lists it is queued.
 proof fn queue_has_every_call(queue: handover.Queue, now: Division, before: Division) {
-  require builds_on(now, before), has_only_firsts(now.shares)
+  require builds_on(now, before), is_within_round_2(now.shares)
   require every share in before.shares { share.total == share.own }
   require every turn, share in before.shares {
     if pairing.is_waiting(share)

@@ -12,7 +12,7 @@ spec fn has_second(held: Map<Item, List<Call>>, item: Item) -> Bool {
   held.get(item) is some(calls) and calls.any(call => call.is_second)
 }
 
-spec fn has_only_firsts(shares: [Share], item: Item, turn: Int) -> Bool {
+spec fn no_second_is_counted(shares: [Share], item: Item, turn: Int) -> Bool {
   every i, one in shares {
     every j, other in shares {
       if i < turn and i != j and one.need.household == other.need.household {
@@ -124,10 +124,10 @@ spec fn is_batch(
   turn: Int,
 ) -> Bool {
   opaque
-  units = after(units_of(shares), handovers, shares)
+  units = after(unit_of_each(shares), handovers, shares)
   can_be_made(handovers, shares)
     and (every one in handovers { one.to.turn < turn })
-    and (handovers.is_empty() or is_progress(units, units_of(shares), queue))
+    and (handovers.is_empty() or is_progress(units, unit_of_each(shares), queue))
     and (every i, share in shares { is_in(handovers, i) or units[i] == unit_of(share) })
     and (every held in units {
       if held is some(unit) { boxes.contents.has(unit) }
@@ -239,7 +239,7 @@ proof fn batch_goes_on(
 
   claim is_batch(handovers, boxes, shares, queue, turn + 1)
 
-  units = after(units_of(shares), earlier, shares)
+  units = after(unit_of_each(shares), earlier, shares)
   prove are_left(calls, item, earlier, shares, queue) and can_be_made(earlier, shares)
   prove from < shares.size and shares[from].units_instead(item) > 0
   lost = (shares[from].need.household, item)
@@ -250,7 +250,7 @@ proof fn batch_goes_on(
   emptied = units.with_item_at(from, none)
   now = emptied.with_item_at(turn, some(gained))
   prove handovers[..handovers.size - 1] == earlier
-  prove after(units_of(shares), handovers, shares) == now
+  prove after(unit_of_each(shares), handovers, shares) == now
   moving_a_unit(units, from, turn, lost, gained, queue)
 
   // A box that gives up a second keeps its first.
