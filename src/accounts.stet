@@ -1,6 +1,7 @@
 // What each household owes. Entries are only ever added, and a mistake is put right by another.
 import zone { Zone }
 import ./bill
+import ./households { box_owner }
 import ./money { Amount, Dollars }
 import ./prices
 import ./reply { ok, rejection, Reply }
@@ -74,7 +75,7 @@ spec fn enters_once(
 
 // The reference makes it safe to send a command again if the link drops.
 fn enter_once(edit state: State, name: Name, reference: Reference, entry: Entry) -> Reply {
-  check_exists(state, name)
+  check_enrolled_or_removed(state, name)
   holder = state.account(name).holder
   if state.entries.find(it => it.reference, (name, holder, reference)) is some((_, earlier)) {
     if earlier.reason != entry.reason or earlier.amount != entry.amount {
@@ -104,7 +105,7 @@ pub fn charge_bills(edit state: State, week: Week, now: Moment) {
     prove key.0 == week and identical(state.lists.row((week, key.1)), list)
     prove every done in lists[..at] { done.0.1 != key.1 }
     total = bill.total(list, billed)
-    if total > 0 and first_week(state, key.1) <= week {
+    if total > 0 and box_owner(state, key.1, week) is :enrolled(_) | :removed {
       enter(edit state, key.1, Entry { at: now, reason: :week(week), amount: total })
     }
   }
@@ -164,24 +165,20 @@ fn enter(edit state: State, name: Name, entry: Entry) {
   })
 }
 
-pub fn check_exists(state: State, name: Name) {
+pub fn check_enrolled_or_removed(state: State, name: Name) {
   if state.households.has(name) or state.removed.has(name) { return }
 
-  // An earlier release may have removed it.
+  // An earlier release kept no record of a removal, so only an entry or a box can show one.
   if not state.accounts.has(name) and awaited_box(state, name) is none {
     fail rejection(:missing, "no household is called {name}")
   }
 }
 
-// Boxes from before this week were for an earlier household of the same name.
-pub fn first_week(state: State, name: Name) -> Week {
-  state.households.get(name)?.first_week else state.removed.get(name)?.first_week else 1
-}
-
 // The first unpacked week in which the account's holder wants something.
 fn awaited_box(state: State, name: Name) -> Week? {
-  for week in max(state.unpacked_week, first_week(state, name))..state.open_week {
+  for week in state.unpacked_week..state.open_week {
     order = state.closed_orders.get((Week(week), name)) else continue
+    if box_owner(state, name, Week(week)) is :replaced { continue }
     if order.lines.any((_, line) => line.wanted() > 0) { return Week(week) }
   }
 

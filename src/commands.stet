@@ -152,7 +152,7 @@ pub fn keeper_query(state: State, query: KeeperQuery, local: Zone) -> Reply {
     :shares(item, week) => review.item_shares(state, item, week)
     :box(name, week) => review.box(state, name, week)
     :statement(name, extent) => {
-      accounts.check_exists(state, name)
+      accounts.check_enrolled_or_removed(state, name)
       accounts.statement(state, name, extent, local)
     }
     :balances => accounts.balances(state)

@@ -1,4 +1,5 @@
-// The households, and the codes that they sign in with. Only a code's hash is stored.
+// The households, the codes that they sign in with, and whose a week's box is. Only a code's hash
+// is stored.
 import codec
 import sha256
 import ./accounts
@@ -66,7 +67,7 @@ pub fn enrol(edit state: State, name: Name, code: Str) -> Reply {
 }
 
 pub fn replace_code(edit state: State, name: Name, code: Str) -> Reply {
-  check_enrolled(state, name)
+  _ = check_still_enrolled(state, name)
   _ = state.households.update(name, household => { household.code_hash = hash(code) })
   ok("{name} signs in with LOGIN {name} {code}")
 }
@@ -77,8 +78,8 @@ pub fn remove(edit state: State, name: Name) -> Reply {
     accounts.is_own_box(state, name, week) == accounts.is_own_box(old state, name, week)
   }
 
-  check_enrolled(state, name)
-  state.removed.put(name, Removed { first_week: accounts.first_week(state, name) })
+  first_week = check_still_enrolled(state, name).first_week
+  state.removed.put(name, Removed { first_week })
   state.households.remove(name)
   state.orders.remove(name)
   ok("{name} is removed")
@@ -89,12 +90,25 @@ pub fn show(state: State) -> Reply {
   Reply { lines, summary: lines.size.with_noun("household", "households") }
 }
 
-// Returns the household that a week's order under this name came from, if it's still enrolled.
-pub fn as_of(state: State, name: Name, week: Week) -> Household? {
-  household = try state.households.get(name)
-  if household.first_week <= week { household } else { none }
+// Refuses a removed household, which `accounts.check_enrolled_or_removed` accepts.
+fn check_still_enrolled(state: State, name: Name) -> Household {
+  state.households.get(name) else fail rejection(:missing, "no household is called {name}")
 }
 
-fn check_enrolled(state: State, name: Name) {
-  if not state.households.has(name) { fail rejection(:missing, "no household is called {name}") }
+// A week's order and box are filed under a name, and a name can pass to a newcomer. This is where
+// the household that placed the order stands now.
+pub type BoxOwner =
+  | enrolled(Household)  // It's charged, reads its list, and has a history.
+  | removed              // It's still charged, and that's all.
+  | replaced             // A later household has had the name, so nobody is charged.
+
+pub fn box_owner(state: State, name: Name, week: Week) -> BoxOwner {
+  if state.households.get(name) is some(household) {
+    return if household.first_week <= week { :enrolled(household) } else { :replaced }
+  }
+
+  // An earlier release kept no record of a removal, so nothing says when that household began.
+  // Its closed orders still have to be paid for, so every box under its name counts as its own.
+  removed = state.removed.get(name) else return :removed
+  if removed.first_week <= week { :removed } else { :replaced }
 }

@@ -29,3 +29,21 @@ test "a removed household keeps its account, but loses its turn once the week is
   expect shop.send("keeper", "NEWCODE ann") == "ERR missing: no household is called ann"
   expect shop.send("keeper", "STATEMENT ann").ends_with("OK ann: balance $4.50")
 }
+
+test "a box stays with the household that ordered it, until its name passes to another" {
+  var shop = new_shop()
+  shop.run("keeper", ["CLOSE 1"])
+  expect box_owner(shop.state, "ann", 1) is :enrolled(_)
+  shop.run("keeper", ["REMOVE ann"])
+  expect box_owner(shop.state, "ann", 1) is :removed
+
+  shop.run("keeper", ["ENROL ann", "CLOSE 2"])
+  expect box_owner(shop.state, "ann", 1) is :replaced
+  expect box_owner(shop.state, "ann", 2) is :enrolled(_)
+  shop.run("keeper", ["REMOVE ann"])
+  expect box_owner(shop.state, "ann", 1) is :replaced
+  expect box_owner(shop.state, "ann", 2) is :removed
+
+  shop.state.removed.clear()  // An earlier release had no such table.
+  expect box_owner(shop.state, "ann", 1) is :removed
+}

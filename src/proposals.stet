@@ -9,7 +9,9 @@ import ./prices
 import ./proposal_life
 import ./reply { ok, rejection, Reply }
 import ./review
-import ./state { balances_follow_entries, entries_are_appended, packed_weeks_kept, State }
+import ./state {
+  balances_follow_entries, entries_are_appended, Household, packed_weeks_kept, State,
+}
 import ./truck
 import ./turns { History }
 import ./words { Name, Week }
@@ -153,7 +155,11 @@ fn customers(state: State, week: Week) -> List<Customer> {
   prove orders.all_distinct(row => row.0)
   prove every row in orders { row.0.0 == week }
   orders.map(((key, order)) => {
-    history = households.as_of(state, key.1, week)?.history else History()
+    history = match households.box_owner(state, key.1, week) {
+      :enrolled(household) => household.history
+      :removed | :replaced => History()
+    }
+
     Customer { name: key.1, order, history }
   })
 }
@@ -231,9 +237,9 @@ fn remember_shortfalls(edit state: State, week: Week) {
     prove key.0 == week and identical(state.lists.row((week, key.1)), list)
     prove every done in lists[..at] { done.0.1 != key.1 }
     if list.allotments.is_empty() { continue }
-    var household = households.as_of(state, key.1, week) else continue
-    household.history = list.next_history(household.history)
-    state.households.put(key.1, household)
+    :enrolled(household) = households.box_owner(state, key.1, week) else continue
+    remembered = Household { ..household, history: list.next_history(household.history) }
+    state.households.put(key.1, remembered)
   }
 }
 

@@ -84,7 +84,7 @@ pub fn box(state: State, name: Name, asked: Week?) -> Reply {
 pub fn own_box(state: State, name: Name, asked: Week?) -> Reply {
   week = asked else latest_confirmed(state)
   if week >= state.unpacked_week { fail rejection(:early, "week {week} hasn't been packed yet") }
-  if households.as_of(state, name, week) is none {
+  if households.box_owner(state, name, week) is not :enrolled(_) {
     fail rejection(:missing, "{name} had no order in week {week}")
   }
 
