@@ -94,7 +94,7 @@ pub fn charge_bills(edit state: State, week: Week, now: Moment) {
   claim every name: Name { is_charged(state, old state, week, name, now) }
   claim entries_are_appended(old state, state) and balances_follow_entries(old state, state)
 
-  billed = state.tariff(week) else return
+  tariff = state.tariff(week) else return
   lists = state.lists.all().under(week).to_list()
   for at, (key, list) in lists {
     invariant every done in lists[..at] { is_charged(state, old state, week, done.0.1, now) }
@@ -104,7 +104,7 @@ pub fn charge_bills(edit state: State, week: Week, now: Moment) {
 
     prove key.0 == week and identical(state.lists.row((week, key.1)), list)
     prove every done in lists[..at] { done.0.1 != key.1 }
-    total = bill.total(list, billed)
+    total = bill.total(list, tariff)
     if total > 0 and box_owner(state, key.1, week) is :enrolled(_) | :removed {
       enter(edit state, key.1, Entry { at: now, reason: :week(week), amount: total })
     }
@@ -114,14 +114,14 @@ pub fn charge_bills(edit state: State, week: Week, now: Moment) {
 // The account gets one entry, for just what its own box costs, or else nothing.
 pub spec fn is_charged(after: State, before: State, week: Week, name: Name, now: Moment) -> Bool {
   if before.lists.row((week, name)) is some(list)
-      and before.tariff(week) is some(billed)
-      and bill.cents_for_box(list, billed) > 0
+      and before.tariff(week) is some(tariff)
+      and bill.cents_for_box(list, tariff) > 0
       and is_own_box(before, name, week) {
     account = before.account(name)
     after.entries.row((name, account.holder, account.entry_count)) is some(entry)
       and entry.at == now
       and entry.reason == :week(week)
-      and entry.amount.units == bill.cents_for_box(list, billed)
+      and entry.amount.units == bill.cents_for_box(list, tariff)
       and is_entered(after, before, name, entry)
   } else {
     is_untouched(after, before, name)

@@ -1,6 +1,11 @@
-// Checks a week's boxes against the households' own orders and the truck, when they're proposed
-// and again when they're confirmed. Making the lists is proved, but not the lines that join it to
-// the store, nor lists that an earlier release saved. So this works from the stored rows alone.
+// Checks a week's boxes against the households' own orders and the truck. Making the lists is
+// proved, but not the lines that join it to the store, nor lists that DAMAGED has changed or an
+// earlier release saved. So this works from the stored rows alone.
+//
+// It's more than a safety net, and a change here changes answers. It decides:
+// - whether the store saves a new proposal, or a confirmed week (state.stet)
+// - whether a DAMAGED gets `ERR unfair` (damage.stet)
+// - whether PROPOSE keeps the lists that a price withdrew, or divides afresh (proposals.stet)
 import ./state { State }
 import ./words { Item, Week }
 

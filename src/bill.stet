@@ -56,8 +56,8 @@ fn lines_of(share: Share, tariff: Tariff) -> List<Line> {
   price = price_of(tariff.prices, ordered)
   var lines = share.instead.entry_list().map(it => {
     its_own = price_of(tariff.prices, it.key)
-    billed = if tariff.caps_substitutes { min(its_own, price) } else { its_own }
-    Line { ordered, packed: it.key, units: it.value, price: billed }
+    unit_price = if tariff.caps_substitutes { min(its_own, price) } else { its_own }
+    Line { ordered, packed: it.key, units: it.value, price: unit_price }
   })
 
   lines.sort_by(line => share.need.substitutes.find(line.packed) else panic("it was listed"))

@@ -1,5 +1,6 @@
 // What a household can do with its order. Each command sets a value and none adds to one, so a
-// caller whose link dropped can safely send it again.
+// caller whose link dropped can safely send it again until the cutoff. After that, it counts for
+// the next week too.
 import ./catalog
 import ./money
 import ./order { lasting, Line, Order }

@@ -19,7 +19,8 @@ pub fn set(edit state: State, item: Item, price: Amount) -> Reply {
 
   catalog.check_listed(state, item)
   at_cutoff = state.cutoff_prices.get(state.unpacked_week)?.get(item)
-  if today(state, item).map(was => capped(was, at_cutoff)) != capped(price, at_cutoff) {
+  if today(state, item).map(was => held_to_cutoff(was, at_cutoff))
+      != held_to_cutoff(price, at_cutoff) {
     proposal_life.withdraw_for_price(edit state)
   }
 
@@ -45,7 +46,7 @@ pub spec fn are_todays(prices: Prices, state: State) -> Bool {
 }
 
 // A price can fall after the cutoff, but a rise waits for the next week.
-fn capped(price: Amount, at_cutoff: Amount?) -> Amount { min(price, at_cutoff else price) }
+fn held_to_cutoff(price: Amount, at_cutoff: Amount?) -> Amount { min(price, at_cutoff else price) }
 
 // The prices that a closed week would be billed at if it were proposed now, or none if it wouldn't
 // be billed.
@@ -55,9 +56,9 @@ pub fn for_week(state: State, week: Week) -> Prices? {
 
   // Nothing costs more than it did at the cutoff.
   claim if succeeds
-      and result is some(billed)
+      and result is some(week_prices)
       and state.cutoff_prices.row(week) is some(at_cutoff) {
-    every item, price in billed { at_cutoff.get(item) is none or price <= at_cutoff[item] }
+    every item, price in week_prices { at_cutoff.get(item) is none or price <= at_cutoff[item] }
   }
 
   var all = all_today(state)
@@ -68,7 +69,7 @@ pub fn for_week(state: State, week: Week) -> Prices? {
   }
 
   at_cutoff = state.cutoff_prices.get(week) else Prices()
-  for item, edit price in all { price = capped(price, at_cutoff.get(item)) }
+  for item, edit price in all { price = held_to_cutoff(price, at_cutoff.get(item)) }
 
   all
 }
@@ -84,8 +85,9 @@ pub spec fn lacks_a_price(state: State, week: Week) -> Bool {
 }
 
 pub spec fn are_for_week(prices: Prices?, state: State, week: Week) -> Bool {
-  billed = prices else return not has_any_price(state)
-  has_any_price(state) and every item: Item { billed.get(item) == week_price(state, week, item) }
+  week_prices = prices else return not has_any_price(state)
+  has_any_price(state)
+    and every item: Item { week_prices.get(item) == week_price(state, week, item) }
 }
 
 spec fn week_price(state: State, week: Week, item: Item) -> Amount? {

@@ -1,4 +1,5 @@
 import ./helpers { draft_for, new_shop, TestShop }
+import ./proposal_life
 import ./proposals
 
 test "ITEMS shows a price, which ITEM keeps and DELIST clears" {
@@ -150,7 +151,7 @@ test "the lists outlast a PROPOSE that lacks a price, and counts that change not
 test "lists are divided afresh if an earlier release withdrew them, or they break rule 3" {
   var shop = damaged_week()
   if each(true, false) {
-    shop.state.proposal = none
+    shop.state.proposal = none  // That release didn't record why.
   } else {
     shop.fake_breach_of_rule_3("bob", essential: "bread", substitute: "tea")
   }
@@ -161,7 +162,7 @@ test "lists are divided afresh if an earlier release withdrew them, or they brea
 
 test "a PROPOSE that's overtaken neither replaces lists that stand, nor bills those that don't" {
   var other = damaged_week(), shop = damaged_week()
-  other.state.proposal = none
+  proposal_life.withdraw_for_count(edit other.state)
   expect proposals.begin(other.state) is :divide
   draft = draft_for(other.state)
   shop.run("keeper", ["PRICE bread 1.00", "PRICE milk 1.00", "PRICE tea 0.00"])

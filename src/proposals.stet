@@ -114,7 +114,7 @@ pub fn finish(edit state: State, draft: Frozen<Draft>?) -> Reply {
 // so they can't affect the division or go out of date.
 fn issue(edit state: State) {
   match prices.for_week(state, state.unpacked_week) {
-    some(billed) => state.billed_prices.put(state.unpacked_week, billed)
+    some(week_prices) => state.billed_prices.put(state.unpacked_week, week_prices)
     none => state.billed_prices.remove(state.unpacked_week)
   }
 

@@ -33,7 +33,7 @@ fn item_line(item: Item, supply: Supply) -> Text? {
   line
 }
 
-fn household_line(name: Name, list: PackingList, billed_at: Tariff?) -> Text {
+fn household_line(name: Name, list: PackingList, week_tariff: Tariff?) -> Text {
   shares = list.shares()
   wanted = shares.sum(share => Int(share.need.wanted))
   var line = "box {name}: {shares.sum(share => Int(share.total))} of {wanted}"
@@ -46,7 +46,7 @@ fn household_line(name: Name, list: PackingList, billed_at: Tariff?) -> Text {
     line.add(", nothing for essential {without.map(share => share.need.item).join(", ")}")
   }
 
-  if billed_at is some(tariff) { line.add(", {money.show(bill.total(list, tariff))}") }
+  if week_tariff is some(tariff) { line.add(", {money.show(bill.total(list, tariff))}") }
   line
 }
 

@@ -67,7 +67,7 @@ pub data State {
   cutoff_prices: store.Table<Week, Prices> = store.Table(),
 
   // From this week on, a substitute costs its own price. An earlier release closed the weeks before
-  // it, or all of them while it's none.
+  // it, or all of them while it's none, and in those it's capped at the ordered item's price.
   first_uncapped_week: Week? = none,
 
   // The oldest week that hasn't been packed.
