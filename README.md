@@ -1,84 +1,110 @@
 # Outback Grocery Order Line
-A TCP line on which remote households keep standing grocery orders. When the truck comes in short, it shares out what arrived in rounds, uses each household's own substitutes, and writes packing lists that explain every change. It also bills each box, and keeps an account for each household.
+This is a server for an outback roadhouse that orders groceries for distant households. Each household calls in over a plain TCP connection, and keeps a standing order with a few typed commands, which suits a slow link.
 
-## Running it
+The weekly truck doesn't always bring all that was ordered. When it's short, the server shares out what came, uses the substitutes that each household has said it will take, and favours those who went short last time. It then writes a packing list that explains every change, bills each box, and keeps an account for each household.
+
+## A first week
+In this week, Ann and Bob order 7 milk between them, and only 3 arrive.
+
+**Start the server.** These lines build it, make up and print a secret token for the shopkeeper, and start it with no data:
+
     stet build
     export KEEPER_TOKEN=$(openssl rand -hex 16); echo $KEEPER_TOKEN
     tmp/main --listen 127.0.0.1:7070 --data data --zone Australia/Darwin
 
-Call it with `nc 127.0.0.1 7070`, or any other line client. `--data` and `--zone` default to the values above. The line isn't encrypted, so put it on a private network or behind a tunnel.
+`--data` is the folder where it saves everything, and `--zone` is the shop's time zone. Both default to the values above. The line isn't encrypted, and anyone who can watch it can read the sign-in codes, so put it on a private network or behind a tunnel.
 
-Data from an earlier release opens as it is. An earlier release may refuse what this one saves, so going back takes a backup from before the upgrade.
+Each block below is one call. Begin it in another terminal with `nc 127.0.0.1 7070`, or any other line client. Type what follows each `>`, with the real token or code in place of the words in angle brackets. The other lines are the server's.
 
-### Backing up and restoring
-Stop the server (Ctrl-C or SIGTERM) and wait for it to exit. Put your data folder and a new name for the backup in the first line below, run all of it as one command, and start the server again:
+**The shopkeeper lists the goods and their prices, and enrols the households.** Each household is given the LOGIN line that ENROL prints.
 
-    data=data backup=backup-2027-01-07 sh -ec '
-      stop() { echo "Not backed up: $1" >&2; exit 1; }
-      [ -f "$data/state.0" ] || stop "$data has no data in it"
-      if [ -e "$backup" ] || [ -L "$backup" ]; then stop "$backup exists, so use a new name"; fi
-      copy=$(mktemp -d "${backup%/}.unfinished.XXXXXX")
-      cp -RLp "$data/." "$copy"
-      diff -r "$data/" "$copy" || stop "the copy differs, so is the server still running?"
-      mv "$copy" "${backup%/}"
-      echo "Backed up to $backup"
-    '
+    OK Outback order line. Sign in, or try HELP
+    > KEEPER <token>
+    OK hello, shopkeeper: week 1 is open, with no cutoff set
+    > ITEM milk 2 L full cream
+    OK milk: 2 L full cream
+    > PRICE milk 4.50
+    OK milk: $4.50
+    > ITEM uht 1 L long life
+    OK uht: 1 L long life
+    > PRICE uht 2.00
+    OK uht: $2.00
+    > ENROL ann
+    OK ann signs in with LOGIN ann <ann's code>
+    > ENROL bob
+    OK bob signs in with LOGIN bob <bob's code>
+    > QUIT
+    OK goodbye
 
-It copies the files themselves, even through links. Unless it prints `Backed up`, it has stopped and said why, and any `unfinished` folder can be deleted. A backup that was made by `cp -a` may be only a link, so take a new one.
+**Ann orders.** She wants 2 milk every week, but 4 this time, and will take long-life milk instead.
 
-The copy holds everyone's orders and accounts, so keep it private, and on another machine too. The server doesn't know about it, and still warns at startup that it has no backup. `BACKUP_SENT=none` quiets that.
+    OK Outback order line. Sign in, or try HELP
+    > LOGIN ann <ann's code>
+    OK hello, ann: week 1 is open, with no cutoff set
+    > SET milk 2
+    OK milk: 2 a week (week 1)
+    > ONCE milk 4
+    OK milk: 2 a week, 4 this week only (week 1)
+    > SUBS milk uht
+    OK milk: 2 a week, 4 this week only, or else uht (week 1)
+    > QUIT
+    OK goodbye
 
-To restore, stop the server and wait for it to exit, run this in the same way, and start it again:
+**Bob orders.** He wants 3 milk every week, and can't do without it.
 
-    data=data backup=backup-2027-01-07 sh -ec '
-      stop() { echo "Not restored: $1" >&2; exit 1; }
-      if [ -L "${backup%/}" ] || [ "$backup" -ef "$data" ]; then stop "$backup is a link, or the data itself"; fi
-      [ -f "$backup/state.0" ] || stop "$backup has no data in it"
-      if [ -d "$data" ]; then data=$(realpath "$data"); else data=${data%/}; fi
-      aside=$(mktemp -d "$data-before-restore.XXXXXX")
-      cp -RLp "$backup/." "$aside/unfinished"
-      if [ -e "$data" ] || [ -L "$data" ]; then mv "$data" "$aside/data"; fi
-      mv "$aside/unfinished" "$data"
-      echo "Restored to $data. Anything that was there is in $aside"
-    '
+    OK Outback order line. Sign in, or try HELP
+    > LOGIN bob <bob's code>
+    OK hello, bob: week 1 is open, with no cutoff set
+    > SET milk 3
+    OK milk: 3 a week (week 1)
+    > ESSENTIAL milk
+    OK milk: 3 a week, essential (week 1)
+    > QUIT
+    OK goodbye
 
-Unless it prints `Restored`, it has stopped and said why. It deletes nothing, and only moves the old data aside once the copy is whole. If the data folder is a link, the folder that it points to is replaced. If that's gone, a plain folder takes the link's place. A disk's mount point can't be moved aside, so keep the data in a folder inside one.
+**The shopkeeper closes the week, and shares out the truck.** Orders close at the weekly cutoff, or here by hand. Any later change counts for the next week, even while the truck is still to come. ARRIVED takes an item, how many came, and the week. PROPOSE shows a numbered proposal for dividing them, and CONFIRM makes that one final.
 
-Everything since the backup is undone, including NEWCODE, REMOVE, PRICE, DAMAGED, PAID and CHARGE, so send those again. `KEEPER_TOKEN` and `--zone` aren't in the folder.
+    OK Outback order line. Sign in, or try HELP
+    > KEEPER <token>
+    OK hello, shopkeeper: week 1 is open, with no cutoff set
+    > CLOSE 1
+    OK week 1 is closed, and week 2 is open, with no cutoff set
+    > TOTALS
+      milk: 7 ordered
+    OK 1 item (week 1, closed)
+    > ARRIVED milk 3 1
+    OK milk: 3 arrived (week 1)
+    > ARRIVED uht 2 1
+    OK uht: 2 arrived (week 1)
+    > PROPOSE
+      item milk: 7 ordered, 3 arrived
+      item uht: 0 ordered, 2 arrived, 2 used instead
+      box ann: 3 of 4, 2 substituted, $8.50
+      box bob: 2 of 3, $9.00
+    OK week 1, proposal 1, not confirmed
+    > CONFIRM 1
+    OK week 1 is confirmed, and households can read their lists
+    > QUIT
+    OK goodbye
 
-## A week
-The shopkeeper sets up, and gives each household the LOGIN line that ENROL prints:
+**Ann reads her list and her bill.**
 
-    KEEPER <token>
-    ITEM milk 2 L full cream
-    ITEM uht 1 L long life
-    ENROL ann
-    ENROL bob
-
-Ann and Bob each call:
-
-    LOGIN ann <code>            LOGIN bob <code>
-    SET milk 2                  SET milk 3
-    ONCE milk 4                 ESSENTIAL milk
-    SUBS milk uht
-
-Orders close at the weekly cutoff, or here by hand. Week 1's truck brings 3 of the 7 milk:
-
-    CLOSE 1
-    ARRIVED milk 3 1
-    ARRIVED uht 2 1
-    PROPOSE
-    CONFIRM 1
-
-Ann sends `PACKING`, and gets:
-
+    OK Outback order line. Sign in, or try HELP
+    > LOGIN ann <ann's code>
+    OK hello, ann: week 2 is open, with no cutoff set
+    > PACKING
       milk: 1 of 4, and instead 2 uht
         you asked for 4 this week, in place of your usual 2
         3 arrived, and 7 were ordered in all
         shared one at a time, and your turn was 2 of 2
         uht is substitute 1 on your list
         1 not filled: there was no more uht to spare
+      1 milk at $4.50: $4.50
+      2 uht for milk at $2.00: $4.00
+      total $8.50
     OK ann, week 1, confirmed
+    > QUIT
+    OK goodbye
 
 ## Commands
 A command is one line, in either case. A reply is any number of indented lines, and then `OK …` or `ERR code: …` (src/reply.stet lists the codes). Lines can be sent without waiting for replies. A change to an order sets a value and never adds to one, so until the cutoff it's safe to send again if the link drops, and its reply names the week that it counts for.
@@ -124,7 +150,7 @@ A count may also name the last proposal that was made, even if that's been withd
 ## Goods damaged in packing
 DAMAGED reports 1 to 999 damaged units in one box of the current proposal, and changes no other box. It covers units that the household ordered, and not substitutes. The week's count falls by that many. Any that are left over replace them first, and the rest come out of the box and off its bill. Turns stay as they were, and no substitute is added.
 
-Sent before the CONFIRM above, `DAMAGED bob milk 1 1` gives `OK bob: 1 milk packed (week 1, proposal 2)`, and Bob's list becomes:
+Sent before the first week's CONFIRM, `DAMAGED bob milk 1 1` gives `OK bob: 1 milk packed (week 1, proposal 2)`, and Bob's list then begins:
 
       milk: 1 of 3
         3 arrived, and 7 were ordered in all
@@ -148,15 +174,11 @@ An amount has two decimals, from `0.00` to `99999.99`.
 
 A week is billed if any item has a price when it's proposed. Other weeks have no bills, and charge nothing. Once there are prices, PROPOSE gives `ERR missing` until everything that's wanted that week, or of which some arrived, has one.
 
-An item's price for a week is the lower of its prices at the cutoff and at PROPOSE, or the latter if it had none at the cutoff. Only packed units are billed, and **a substitute costs its own price,** even if the item that it replaces is cheaper. In weeks that an earlier release closed, confirmed or not, it costs the lower of the two. Had the week above begun with `PRICE milk 4.50` and `PRICE uht 2.00`, Ann's list would end:
+An item's price for a week is the lower of its prices at the cutoff and at PROPOSE, or the latter if it had none at the cutoff. Only packed units are billed, and **a substitute costs its own price,** even if the item that it replaces is cheaper. In weeks that an earlier release closed, confirmed or not, it costs the lower of the two.
 
-      1 milk at $4.50: $4.50
-      2 uht for milk at $2.00: $4.00
-      total $8.50
+A PRICE that changes an item's price for the week withdraws the proposal. If no count has changed since that was made, the next PROPOSE keeps its lists, damage included, and only bills them afresh, under the next number. It divides afresh if an earlier release withdrew the proposal, or made one that gives a box two of a substitute too soon, which round 2 below rules out.
 
-A PRICE that changes an item's price for the week withdraws the proposal. If no count has changed since that was made, the next PROPOSE keeps its lists, damage included, and only bills them afresh, under the next number. It divides afresh if an earlier release withdrew the proposal, or its lists break rule 3.
-
-PROPOSE and REVIEW show each box's total, and CONFIRM charges it if it's above zero. After `PAID ann 9.00 r1`, her `ACCOUNT` gives:
+PROPOSE and REVIEW show each box's total, and CONFIRM charges it if it's above zero. After the first week and `PAID ann 9.00 r1`, Ann's `ACCOUNT` gives each entry with its date:
 
       2027-01-07 week 1: $8.50
       2027-01-08 paid r1: -$9.00
@@ -167,6 +189,7 @@ Credit is negative, and entries before the last 20 are summed as `brought forwar
 A removed household's account stays, is charged for its closed orders, and takes PAID, CHARGE and STATEMENT. ENROL of its name gives `ERR in_use` while its balance isn't zero, or while any item has a price and it wants something in an unpacked week. The newcomer then starts an empty account, and **those commands reach only the newcomer's,** so take a `STATEMENT household ALL` first.
 
 ## How a delivery is shared
+A *line* is one item on one household's order. A delivery is shared among the lines in four rounds:
 1. Everyone gets one unit of each item that they ordered, while it lasts.
 2. Each essential that got nothing gets one unit of a listed substitute. These are arranged to cover as many as possible. No box holds two of an item while another household has nothing for an essential, lists that item for it, and has none of it.
 3. The rest of each item goes round to those who ordered it, one unit at a time.
@@ -182,6 +205,44 @@ The same turns serve every round, substitutes included, except for the lines tha
 A household's lot is the SHA-256, in hex, of its lower-case name, a comma and the number of the week being packed. Anyone can check one: `printf ann,1 | sha256sum` gives Ann's for week 1, which begins 34b0. A draw is even in the long run only, so a household can lose several ties in a row.
 
 Counting misses evens the boxes out, but can't always make them equal. Households order different things, the first two steps come ahead of it, and a miss on a late item can't be made up on an earlier one.
+
+## Backing up and restoring
+Stop the server (Ctrl-C or SIGTERM) and wait for it to exit. Put your data folder and a new name for the backup in the first line below, run all of it as one command, and start the server again:
+
+    data=data backup=backup-2027-01-07 sh -ec '
+      stop() { echo "Not backed up: $1" >&2; exit 1; }
+      [ -f "$data/state.0" ] || stop "$data has no data in it"
+      if [ -e "$backup" ] || [ -L "$backup" ]; then stop "$backup exists, so use a new name"; fi
+      copy=$(mktemp -d "${backup%/}.unfinished.XXXXXX")
+      cp -RLp "$data/." "$copy"
+      diff -r "$data/" "$copy" || stop "the copy differs, so is the server still running?"
+      mv "$copy" "${backup%/}"
+      echo "Backed up to $backup"
+    '
+
+It copies the files themselves, even through links. Unless it prints `Backed up`, it has stopped and said why, and any `unfinished` folder can be deleted. A backup that was made by `cp -a` may be only a link, so take a new one.
+
+The copy holds everyone's orders and accounts, so keep it private, and on another machine too. The server doesn't know about it, and still warns at startup that it has no backup. `BACKUP_SENT=none` quiets that.
+
+To restore, stop the server and wait for it to exit, run this in the same way, and start it again:
+
+    data=data backup=backup-2027-01-07 sh -ec '
+      stop() { echo "Not restored: $1" >&2; exit 1; }
+      if [ -L "${backup%/}" ] || [ "$backup" -ef "$data" ]; then stop "$backup is a link, or the data itself"; fi
+      [ -f "$backup/state.0" ] || stop "$backup has no data in it"
+      if [ -d "$data" ]; then data=$(realpath "$data"); else data=${data%/}; fi
+      aside=$(mktemp -d "$data-before-restore.XXXXXX")
+      cp -RLp "$backup/." "$aside/unfinished"
+      if [ -e "$data" ] || [ -L "$data" ]; then mv "$data" "$aside/data"; fi
+      mv "$aside/unfinished" "$data"
+      echo "Restored to $data. Anything that was there is in $aside"
+    '
+
+Unless it prints `Restored`, it has stopped and said why. It deletes nothing, and only moves the old data aside once the copy is whole. If the data folder is a link, the folder that it points to is replaced. If that's gone, a plain folder takes the link's place. A disk's mount point can't be moved aside, so keep the data in a folder inside one.
+
+Everything since the backup is undone, including NEWCODE, REMOVE, PRICE, DAMAGED, PAID and CHARGE, so send those again. `KEEPER_TOKEN` and `--zone` aren't in the folder.
+
+Data from an earlier release opens as it is. An earlier release may refuse what this one saves, so going back takes a backup from before the upgrade.
 
 ## Limits
 The owner has settled these as they stand.
