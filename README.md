@@ -269,57 +269,56 @@ The line:
 - When memory is short, PROPOSE drops the call with no reply, and only the log says why. The week can't be packed until there's more.
 - A `KEEPER_TOKEN` with spaces in it lets the server start, but can't be used to sign in.
 
-## What's proved, and what isn't
-The numbers are those of the rules in NOTES.md. The proofs assume that the store keeps rows as its authors say, and that memory doesn't run out.
+## What's proved, and what's only tested
+*Proved* means that `stet prove` has shown it for every possible input. *Tested* means that `stet test --scripts` tries it on examples, many of them random.
 
-Several of the rules share these gaps:
-- Most proofs are of the code that carries out one command. That a line reaches the right code, with the names and numbers that were sent, is only tested.
-- The rules about which commands can change a standing order, a history, a count or an account don't cover PROPOSE. That it leaves those alone is only tested.
-- A command that's "accepted" breaks none of its own rules. It could still fail a run-time check, panic, or not be saved.
+The proofs assume that the library which saves the data works as its authors say, and that memory doesn't run out. Most are about the code for one command, and don't rule out its stopping on an internal error. It's only tested that a typed line reaches the right code with the right values, that replies show the right words and figures, that callers can act at once, and that a change answered with OK survives a crash. Anything that isn't called proved below is at most tested, including the cutoff's timing, the quotas and the backup steps.
 
-**Proved of the packing lists as PROPOSE makes them,** before any DAMAGED, for any orders, histories and truck (`plan` in src/packing.stet, in the terms of src/promises.stet):
-- Making them always ends, and never panics. How long it takes is only measured.
-- A list has one line for each item that the household wanted, and no others. A line never gets more than it asked for, or a substitute that it didn't list (4).
-- No more of an item is packed than arrived, counting its use as a substitute (1). Nobody goes short while the item, or one of their substitutes for it, is left over.
-- While someone who ordered an item has none of it, no box has two (2). Nor has any box two of a substitute while another household has nothing for an essential, lists that substitute for it, and has none of it (3).
-- While a line has nothing and its box has none of its substitutes, any unit of those that round 4 gave is the only one in its box (22). That's proved of round 4 itself, `share_leftovers` in src/division.stet.
-- A line's misses are just the earlier lines of its own list, with the same mark, that got none of their item.
-- The turns on the lists follow the five steps above, and so rules 6, 7 and 10 hold for the item that was ordered. Someone who is short of an item gets at least as many as anyone with a later turn, and at most one fewer than the rest. That a lot is the right hash is only tested, and so is who gets a substitute first.
+**Sharing.** These are proved of the lists as PROPOSE divides them, before any DAMAGED:
+- No more is packed than arrived, and nobody goes short while the item, or one of their substitutes for it, is left over.
+- Nobody gets more than they asked for, or a substitute that they didn't list.
+- No box has two of an item while someone who ordered it has none. Nor has any box two while another household has nothing for an essential, lists that item for it, and has none of it.
+- While a line has nothing and its box has none of its substitutes, round 4 gives no box a second of them.
+- Turns follow the five steps under "How a delivery is shared". Among the lines for one item, a line that's short gets at least as many of it as any with a later turn, and at most one fewer than the rest.
 
-**Proved of the commands:**
-- A change to an order does just what it says to that order. ONCE, SKIP, USUAL, the cutoff and other households' changes leave a standing order as it was (5). So do the shopkeeper's commands, except REMOVE. SET and ONCE are accepted for any listed item while the order has room. After SKIP, the household can only put something in that week with ONCE or USUAL.
-- The cutoff files each order as it stood, and the next week starts from the standing order. PROPOSE divides by just that week's closed orders, their households' histories and the week's counts, and so by no price or debt (17). It stores the lists that it's handed only if those counts still hold (8). The few lines that join its reading, dividing and storing are only tested.
-- A count that names a week is never recorded for another (12). One for a listed item that names the awaited week is accepted just when it names the last proposal, or names none and needn't. One that's refused changes nothing. Straight after a week is confirmed, a count with no week is refused. That it stays refused for as long as it should, and which ERR a count gets, are only tested.
-- From a DAMAGED, or a count that names a proposal, until the week is confirmed, the shopkeeper only changes a count by a line that names the last proposal (21). That lines which are sent again therefore leave every box as it was, and that the next week starts free of this, are only tested.
-- Until a week is confirmed, the shopkeeper's other commands only change its lists, or mark them to be divided afresh, by changing a count (23). PROPOSE leaves lists alone that aren't so marked and pass the run-time check below. That it's then accepted is only tested.
-- Confirming the current proposal is accepted, and records in each household's history just the lines that were short. No other command alters the history of a household that stays enrolled (7).
-- A closed week's orders, cutoff prices and way of billing substitutes never change while they're kept, and nor do a confirmed week's lists and billed prices. A proposal's lists, counts and prices don't change under its number, and a week is only packed while it has a proposal (8). These hold for every change to the store, including any that's added later, and are also checked at run time.
+Which substitute is chosen, who gets it first, covering as many essentials as possible and working out a lot are only tested.
 
-**Proved of money** (src/prices.stet, src/bill.stet and src/accounts.stet):
-- The cutoff files each price as it stood. A new proposal is billed if any item has a price, at the lower of that and the cutoff's, and isn't made while an item that's wanted or has arrived has none. PRICE withdraws it just when that item's price for the week changes.
-- A box's total is for just the units in it, each at its own price for the week (13). In an earlier release's weeks, a substitute costs the lower of that and the ordered item's. Telling which weeks those are is only tested.
-- Confirming adds one entry for that total, at the proposal's prices, to the account of each household whose box costs anything, unless its name has passed to a newcomer. It changes no other account. Confirming again adds nothing. That PROPOSE, BOX and PACKING print the same total is only tested.
-- PAID or CHARGE with a new reference adds just that entry to that account. With a used one it changes nothing, and is refused unless the command and amount are the same. It's only tested that a true repeat gets OK, that a removed household's account takes entries, and that an unknown name is refused.
-- Only PAID, CHARGE, CONFIRM and an ENROL of its name change an account.
-- For every change to the store: no entry is edited or removed, and a balance moves only by the one entry that's added to its account (14, 16). These are also checked at run time.
-- ENROL is only accepted while the name's balance is zero, and the newcomer starts with no entries and isn't charged for a week that had already closed (15). REMOVE doesn't change which boxes an account is charged for. That ENROL also waits for a box that's still to be billed is only tested.
+**Orders and weeks.** These are proved:
+- A one-week change, the cutoff and other households' changes all leave a standing order as it was.
+- The cutoff files each order and price as it stood, and those never change while they're kept.
+- A count that names a week is never recorded for another.
+- A proposal's lists, counts and prices never change under its number. Only the current proposal can be made final, and its lists and prices then never change while they're kept.
+- CONFIRM remembers just the lines that were short, for next time.
+- The division is given only that week's orders and counts, and who was short before, so no price or debt affects it.
+- PRICE changes no list. If it withdraws a proposal, the next PROPOSE keeps the same lists, so long as no count has changed and they pass the audit below.
 
-**Proved of DAMAGED** (src/damage.stet):
-- It's accepted just when the proposal is current, the box has that many ordered units, and the result passes the run-time check of rules 2 and 3. After a DAMAGED, those two rules rest on that check, which is made on every call.
-- The count falls by the units reported, and any that are left over replace them first. The line loses just the rest, and its cost falls by just their price (19). It keeps its substitutes and its turn. That it still prints its earlier reasons is only tested.
-- No other line, list, count, price, history or account changes (18). But if a count is then changed, the next PROPOSE divides afresh, and may pass the loss to another box.
-- The proposal gets the next number, so the same line sent again changes nothing (20). Nor does a DAMAGED for units that aren't in the box. That one refused as unfair changes nothing, and which ERR is given, are only tested.
+The few lines that join PROPOSE's reading, dividing and storing are only tested. So is the fact that it leaves orders, counts, accounts and who was short alone.
 
-**Proved of privacy** (9 and 15, src/privacy.stet and `respond` in src/talk.stet):
-- A household's commands only run for the household that signed in, while its code is still good. The keeper's commands only run for a caller whose token the library accepted. A request that's refused never signs anyone in. It's only tested that a call begins signed out, and that NEWCODE and REMOVE cancel the old code.
-- Once a sign-in has been refused, no other line on that call is read or run (11). Telling that a line begins with LOGIN or KEEPER is only tested.
-- Whether a household's code is accepted, and the replies and refusals to its commands, depend only on the catalog, the weeks and which of them an earlier release closed, the confirmed weeks' prices, the cutoff and its own rows. Those include its account, but not the entries of an earlier household with its name. No household's change alters those for another, beyond saving a cutoff that had already passed.
-- Its own rows also include its confirmed lists, which do depend on others' orders: they give its share, its turn, and totals for the item. Where only two households ordered an item, those show what the other asked for, and rule 9 says what else they can reveal.
-- That a newcomer can't read the packing lists and bills of a removed household with its name is only tested.
-- These proofs don't cover how long a reply takes, the limit on wrong sign-ins, a failure to save, or anyone who can watch the line.
+**Money.** These are proved:
+- An item's price for a week is the lower of its prices at the cutoff and at PROPOSE. A box's total is for just the units in it, and none costs more than its own price for the week.
+- CONFIRM charges that total once, to the household's account, unless its name has passed to a newcomer.
+- A PAID or CHARGE whose reference has been used in that account changes nothing.
+- No entry is ever edited or removed, and a balance moves only by the entry that's added.
+- A name is only reused while its balance is zero. The newcomer starts with no entries, and isn't charged for a week that had already closed.
 
-**Checked at run time,** with nothing saved if a check fails: when a week is proposed, and at each DAMAGED, its boxes are checked against the stored orders and arrivals for overpacking, early second units, early second substitutes and unlisted substitutes (src/audit.stet). Confirming checks them again, for all but the second substitutes. That this check catches each of those faults, and passes boxes that have none, is only tested.
+Telling which weeks an earlier release closed is only tested, and so is ENROL's wait for a box that's still to be billed.
 
-**Also only tested:** working out a lot, which substitute is chosen and who gets it, that as many essentials are covered as can be, the wording of the replies and lists, ORDER's cost, which entries and sums a statement or BALANCES shows, that a bill never needs a price that its week lacks, the cutoff's timing, the quotas, who gives way when the line is full, callers acting at once, and that a change answered with OK survives a crash. src/money_model.tests checks random runs of the commands about money against a plain model, src/damage.tests does so for DAMAGED, and src/division.tests for round 4. test/backup.py runs the steps for backing up and restoring as they're printed above.
+**Damage.** These are proved:
+- DAMAGED lowers the count, and takes out of the line just the units that leftovers can't replace. The line's cost falls by their price, and no other line or box changes.
+- The same DAMAGED, sent again, changes nothing.
+- From then until the week is confirmed, a count only changes by a command that names the last proposal.
 
-test/week.py takes the built server through a week, and `slow/largest.sh "$PWD/tmp/main"` does so with 500 households that each order 200 items, most by the 999, with prices and an account of 25,000 entries. PROPOSE then takes about 20 s, during which other callers are served, or under a second if it only bills afresh. Every other command takes under half a second. With 13 such weeks kept, the server needs up to 2.6 GB of memory and 2 GB of disk, and starts in about 6 s. Entries are kept in memory for good, so that grows slowly with them.
+It's only tested that lines which are sent again therefore never put those goods back.
+
+**Privacy.** These are proved:
+- A household's commands only run for the household that signed in, while its code is good. The shopkeeper's only run for a caller whose token was accepted.
+- Once a sign-in has been refused, nothing more is run on that call.
+- The replies to a household depend on nothing about the others, except through its own confirmed lists. Those give its turn and the totals for an item, so where only two households ordered it, they show what the other asked for.
+- No household's change alters another's order, lists or account.
+
+It's only tested that a call begins signed out, that a line is recognized as a sign-in, that NEWCODE and REMOVE cancel the old code, and that a newcomer can't read a removed namesake's lists. The proofs don't cover how long a reply takes, the limit on wrong sign-ins, a failure to save, or anyone who can watch the line.
+
+**Checked as it runs.** At each new proposal and each DAMAGED, an audit checks the boxes against the stored orders and counts, and nothing is saved if it fails. It looks for more packed than arrived, goods that weren't asked for, and a second unit or substitute that's given too soon. CONFIRM repeats all but the check of second substitutes. After a DAMAGED, the rules about second units rest on this audit, which is itself only tested.
+
+## Size and speed
+`slow/largest.sh "$PWD/tmp/main"` takes the built server through a week with 500 households that each order 200 items, most by the 999, with prices and an account of 25,000 entries. PROPOSE then takes about 20 s, during which other callers are served, or under a second if it only bills afresh. Every other command takes under half a second. With 13 such weeks kept, the server needs up to 2.6 GB of memory and 2 GB of disk, and starts in about 6 s. Entries are kept in memory for good, so that grows slowly with them.
