@@ -145,7 +145,7 @@ A refused line whose first word is LOGIN or KEEPER ends the call, and nothing se
 
 A count is for the oldest closed week that hasn't been packed. Naming a confirmed week gets `ERR stale`, and naming a later one gets `ERR early`. The week may be left out, with one exception: if it was already closed when the week before it was confirmed, counts with no week get `ERR stale` until one that names it is accepted. Only a count that names its week is sure never to reach another.
 
-A count may also name the last proposal that was made, even if that's been withdrawn. Naming any other gets `ERR stale`. Once a week has accepted a DAMAGED, or a count that names a proposal, an ARRIVED that would change any of its counts has to name one, so that an old line that's sent again can't put damaged goods back. Otherwise it gets `ERR stale`, with the line to send. These checks come after those of the week and the item.
+A count may also name the last proposal that was made, even if that's been withdrawn. Until a week has its own, that's the week before's, and week 1 has none. Naming any other gets `ERR stale`. Once a week has accepted a DAMAGED, or any count that names a proposal, even an unchanged one, an ARRIVED that would change any of its counts has to name one, so that an old line that's sent again can't put damaged goods back. Otherwise it gets `ERR stale`, with the line to send. These checks come after those of the week and the item.
 
 ## Goods damaged in packing
 DAMAGED reports 1 to 999 damaged units in one box of the current proposal, and changes no other box. It covers units that the household ordered, and not substitutes. The week's count falls by that many. Any that are left over replace them first, and the rest come out of the box and off its bill. Turns stay as they were, and no substitute is added.
@@ -198,7 +198,7 @@ A *line* is one item on one household's order. A delivery is shared among the li
 The same turns serve every round, substitutes included, except for the lines that wait in round 4, and that in round 2 a household's second call on the same substitutes waits for everyone else's first. Each of these settles only what those above it leave tied:
 1. Those who marked the item essential.
 2. Those who were short of that item last time, the worst served first.
-3. Those with the most misses this week. A miss is a line that gets none of the item itself. A line counts its household's misses on the items that ITEMS lists before it: missed essentials if it's essential, and missed optional lines if it's optional.
+3. Those with the most misses this week. A miss is a wanted line that gets none of the item itself, even if none arrived, and whatever substitutes it gets. A line counts its household's misses on the items that ITEMS lists before it: missed essentials if it's essential, and missed optional lines if it's optional.
 4. Those who were short of something else last time.
 5. The week's draw, lowest lot first.
 

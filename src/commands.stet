@@ -85,7 +85,7 @@ pub fn keeper_change(edit state: State, change: KeeperChange, now: Moment, local
     }
   }
 
-  // Rule 21. From a DAMAGED until its week is confirmed, a count only changes by a line that names
+  // Rule 19. From a DAMAGED until its week is confirmed, a count only changes by a line that names
   // the last proposal. No line that was accepted before the DAMAGED does.
   claim if succeeds
       and (old state).count_needs_proposal
@@ -95,7 +95,7 @@ pub fn keeper_change(edit state: State, change: KeeperChange, now: Moment, local
         or truck.has_same_counts(state, old state))
   }
 
-  // Rule 23. Until its week is confirmed, only a change to a count changes or ends a division.
+  // Rule 17. Until its week is confirmed, only a change to a count changes or ends a division.
   claim if succeeds
       and state.unpacked_week == (old state).unpacked_week
       and truck.has_same_counts(state, old state) {

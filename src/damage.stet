@@ -18,11 +18,11 @@ pub fn report(edit state: State, name: Name, item: Item, units: Units, number: I
   claim succeeds == (was_current and was_in_box and not is_unfair(state))
   claim if succeeds { is_reported(state, old state, name, item, units) }
 
-  // Rule 20, given the store's rule that a number is never used again.
+  // Rule 19: a repeat takes out no more, given the store's rule that a number is never used again.
   claim if succeeds { state.proposal == number + 1 }
   claim (was_current and was_in_box) or identical(state, old state)
 
-  // Rule 21 starts here.
+  // Rule 19: from here on, an old count can't put the units back.
   claim if succeeds { state.count_needs_proposal }
 
   // Rule 18. A bill depends only on its list and its week's prices.
@@ -97,7 +97,7 @@ spec fn has_lost(now: Allotment, was: Allotment, units: Int) -> Bool {
     and identical(now, Allotment { ..was, share: now.share, damaged: now.damaged })
 }
 
-// Rule 19.
+// Rule 19: a unit that's taken out isn't charged for.
 pub proof fn lost_units_are_not_billed(now: Allotment, was: Allotment, units: Int, tariff: Tariff) {
   require has_lost(now, was, units)
   claim bill.cents_for_share(now.share, tariff)

@@ -346,7 +346,7 @@ fn Division.share_leftovers(edit self) {
   claim is_ready_for_substitutes(self) and substitutes_are_even(@shares)
   claim every share in @shares { is_topped_up(share, @left, top_level) }
 
-  // Rule 22.
+  // Rule 20.
   claim every share in @shares {
     if is_left_out(@shares, share) {
       every item in share.need.substitutes { adds_only_firsts(@shares, old @shares, item) }

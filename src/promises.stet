@@ -1,7 +1,7 @@
 // The rules in NOTES.md that are about dividing a delivery, in terms of the lists that households
 // read. `packing.plan` is proved to keep them. None of this is compiled.
 //
-// A list doesn't say which round gave a unit, so rule 22 is claimed in division.stet instead.
+// A list doesn't say which round gave a unit, so rule 20 is claimed in division.stet instead.
 import ./division { count_of, Goods }
 import ./packing { Allotment, Customer, Lists, PackingList }
 import ./share { Need }
