@@ -295,7 +295,7 @@ Which substitute is chosen, who gets it first, covering as many essentials as po
 The few lines that join PROPOSE's reading, dividing and storing are only tested. So is the fact that it leaves orders, counts, accounts and who was short alone.
 
 **Money.** These are proved:
-- An item's price for a week is the lower of its prices at the cutoff and at PROPOSE. A box's total is for just the units in it, and none costs more than its own price for the week.
+- An item's price for a week is the lower of its prices at the cutoff, if it had one, and at PROPOSE. A box's total is for just the units in it, and none costs more than its own price for the week.
 - CONFIRM charges that total once, to the household's account, unless its name has passed to a newcomer.
 - A PAID or CHARGE whose reference has been used in that account changes nothing.
 - No entry is ever edited or removed, and a balance moves only by the entry that's added.
@@ -314,7 +314,7 @@ It's only tested that lines which are sent again therefore never put those goods
 - A household's commands only run for the household that signed in, while its code is good. The shopkeeper's only run for a caller whose token was accepted.
 - Once a sign-in has been refused, nothing more is run on that call.
 - The replies to a household depend on nothing about the others, except through its own confirmed lists. Those give its turn and the totals for an item, so where only two households ordered it, they show what the other asked for.
-- No household's change alters another's order, lists or account.
+- No household's change alters another's order, lists or account, beyond saving a cutoff that had already passed.
 
 It's only tested that a call begins signed out, that a line is recognized as a sign-in, that NEWCODE and REMOVE cancel the old code, and that a newcomer can't read a removed namesake's lists. The proofs don't cover how long a reply takes, the limit on wrong sign-ins, a failure to save, or anyone who can watch the line.
 

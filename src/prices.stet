@@ -17,6 +17,10 @@ pub fn set(edit state: State, item: Item, price: Amount) -> Reply {
       and state.proposal == if is_changed { none } else { (old state).proposal }
   }
 
+  // Rule 17. The lists stay as they were, and are still good if they were before.
+  claim identical(state.lists, (old state).lists)
+  claim proposal_life.has_division(state) == proposal_life.has_division(old state)
+
   catalog.check_listed(state, item)
   at_cutoff = state.cutoff_prices.get(state.unpacked_week)?.get(item)
   if today(state, item).map(was => held_to_cutoff(was, at_cutoff))
