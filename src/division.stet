@@ -327,8 +327,6 @@ fn Division.share_further_units(edit self) {
   claim every share in @shares { is_at_level(share, @left, top_level) }
 
   for level in 2..top_level + 1 {
-    invariant builds_on(self, old self) and follows_turns(@shares)
-
     // Everyone who could have had a unit at each level has, which is what keeps the shares even.
     invariant every share in @shares { is_at_level(share, @left, level - 1) }
 
