@@ -81,6 +81,24 @@ test "a sign-in that can't be read doesn't leave the shopkeeper's commands open"
   })
 }
 
+// `opening` is LOGIN or KEEPER, with the space around it. Only the right token can be accepted.
+fn check_sign_in(is_keepers_call: Bool, is_login: Bool, opening: [u8], rest: [u8]) {
+  with_server(() => {
+    _ = open_shop()
+    caller = if is_keepers_call { "keeper" } else { "ann" }
+    reply = write_bytes(caller, concat([opening, rest, "\nWEEK\n"]), 5s)
+    if rest.cut('\n').0.trim() == keeper_token and not is_login {
+      expect codes(reply.bytes()).first() == "OK hello, shopkeeper"
+    } else {
+      expect codes(reply.bytes()) is [code] and code.starts_with("ERR ") and reply.is_closed()
+    }
+  })
+}
+
+test "the right token is accepted on a call that has already signed in" {
+  check_sign_in(each(true, false), is_login: false, opening: "KEEPER ", rest: keeper_token)
+}
+
 type Gap = u8 where it is ' ' | '\t' | '\r' | 12
 
 test "any refused line that begins with LOGIN or KEEPER ends the call" (
@@ -98,16 +116,7 @@ test "any refused line that begins with LOGIN or KEEPER ends the call" (
     line.push(if capitals[at] { letter.upper_ascii() } else { letter })
   }
 
-  with_server(() => {
-    _ = open_shop()
-    caller = if is_keepers_call { "keeper" } else { "ann" }
-    reply = write_bytes(caller, concat([line, [gap], rest, "\nWEEK\n"]), 5s)
-    if rest.cut('\n').0.trim() == keeper_token and not is_login {
-      expect codes(reply.bytes()).first() == "OK hello, shopkeeper"  // The right token was drawn.
-    } else {
-      expect codes(reply.bytes()) is [code] and code.starts_with("ERR ") and reply.is_closed()
-    }
-  })
+  check_sign_in(is_keepers_call, is_login, concat([line, [gap]]), rest)
 }
 
 test "a household's other mistakes leave its call open, even a misspelt LOGIN" {
